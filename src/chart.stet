@@ -1,0 +1,27 @@
+// A chart, in the form that's run. src/parser.stet makes one from text.
+
+// A shell command line. Its name is unique in the chart.
+pub data Action { name: Text, command: Text, timeout: Duration? = none }
+
+// The exit codes besides 0 that let the chart go on.
+pub type Allowed = codes(List<Int>) | every_code
+
+pub data Step { action: Action, allowed: Allowed = :codes([]) }
+
+pub fn Step.allows(self, code: Int) -> Bool {
+  match @allowed {
+    :codes(codes) => code == 0 or codes.has(code)
+    :every_code => true
+  }
+}
+
+pub type Node = step(Step)
+
+// A sequence that one token moves along. A *place* in it is the index of a node, or the number of
+// nodes for its end.
+pub data Lane { nodes: List<Node> }
+
+// The lane where a run begins.
+pub const main_lane = 0
+
+pub data Chart { lanes: List<Lane>, failure_step: Step? } where lanes.size > main_lane

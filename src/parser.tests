@@ -1,0 +1,38 @@
+fn mistake_in(text: Str) -> Text {
+  _ = parse(text) catch e { return "{e.line}: {e.message}" }
+  "no mistake"
+}
+
+test "steps are read with their settings" {
+  parsed = parse("""
+    step build
+      run make  all # everything
+      timeout 1m30s
+      allow 1 3
+    failure step tidy-up
+      run make clean
+      allow any
+    """)
+  build = Action { name: "build", command: "make  all # everything", timeout: 90s }
+  expect parsed.lanes == [Lane { nodes: [:step(Step { action: build, allowed: :codes([1, 3]) })] }]
+  expect parsed.failure_step
+    == Step { action: Action { name: "tidy-up", command: "make clean" }, allowed: :every_code }
+}
+
+test mistake_in {
+  ""                                       => "1: the chart has no steps"
+  "stop a"                                 => "1: expected `step`"
+  "step a"                                 => "1: `a` needs a `run` line"
+  "step ../a\n run x"                      => "1: expected one name, made of letters, digits, - and _"
+  "step\n run x"                           => "1: expected one name, made of letters, digits, - and _"
+  "step a\n run x\nstep a\n run y"         => "3: `a` is also declared on line 1"
+  "step a\n run"                           => "2: `run` needs a value"
+  "step a\n run x\n run y"                 => "3: `run` is given twice"
+  "step a\n run x\n  y"                    => "3: nothing can be indented below `run`"
+  "step a\n run x\n timeuot 1s"            => "3: expected one of: run, timeout, allow"
+  "step a\n run x\n timeout 0s"            => "3: expected a time above zero, such as 500ms, 30s or 1h30m"
+  "step a\n run x\n timeout 5"             => "3: expected a time above zero, such as 500ms, 30s or 1h30m"
+  "step a\n run x\n allow 256"             => "3: expected an exit code from 0 to 255"
+  "failure a\n run x"                      => "1: expected `failure step NAME`"
+  "failure step a\n run x\nfailure step b" => "3: a chart has only one failure step"
+}
