@@ -1,0 +1,160 @@
+// The rules of a run. This module starts nothing and reads no clock. Its caller says what has
+// happened and when, and carries out the events that `Run.next` returns.
+import ./chart { Action, Chart, Node, Step, main_lane }
+import ./events { Activation, Ended, Event, Exit, Finished, Instant, Outcome, Verdict }
+
+pub type Phase =
+  | running
+  | failing          // Commands are being stopped, and then the failure step starts.
+  | recovering       // The failure step is running.
+  | ending(Verdict)  // Commands are being stopped, and nothing more starts.
+  | over
+
+// Where a lane has got to.
+data Token { place: Size }
+
+// A command that has been launched, and hasn't yet been seen to end.
+pub data Job {
+  activation: Activation,
+  step: Step,
+  since: Duration,
+  deadline: Duration?,
+  has_timed_out: Bool = false,
+  is_stopping: Bool = false,
+}
+
+pub type Run {
+  chart: Chart,
+  pub readonly phase: Phase = :running,
+  // The first thing that went wrong.
+  reason: Text? = none,
+  // These two are keyed by lane, so a lane has at most one of each.
+  tokens: Map<Size, Token>,
+  pub readonly jobs: Map<Size, Job> = Map(),
+  launch_count: Int = 0,
+}
+
+pub fn Run.new(take chart: Chart) -> Run {
+  Run { chart, tokens: Map.of_pairs([(main_lane, Token { place: 0 })]) }
+}
+
+// Makes one move. Returns none if there's nothing to do until a command ends or `wake_time` comes.
+pub fn Run.next(edit self, now: Instant) -> Event? {
+  match @phase {
+    :running => @time_out(now) else @move_token(now)
+    :failing => @stop_job() else @start_failure_step(now)
+    :recovering => @time_out(now)
+    :ending(verdict) => @stop_job() else @finish(verdict)
+    :over => none
+  }
+}
+
+// The time at which `next` will have a move to make, even if nothing else happens.
+pub fn Run.wake_time(self) -> Duration? {
+  if @phase is not :running | :recovering { return none }
+
+  @jobs.filter_map((_, job) => job.deadline).min()
+}
+
+// Takes note that the lane's command has ended.
+pub fn Run.end_job(edit self, lane: Size, exit: Exit, now: Instant) -> Event {
+  require @jobs.has(lane)
+
+  job = @jobs.swap_remove(lane) else panic("the lane has a job")
+  outcome = job.outcome(exit)
+  if outcome is :failed { @halt("{job.activation.name} failed ({exit})") }
+
+  // The failure step mustn't start beside a process that may still be running.
+  if exit is :unknown and @phase is :failing { @phase = :ending(:failed) }
+
+  match @phase {
+    :running => @tokens[lane].place += 1
+    :recovering => @phase = :ending(:failed)
+    :failing | :ending(_) | :over => {}
+  }
+
+  duration = now.elapsed - job.since
+  :ended(Ended { activation: job.activation, end: now.time, duration, outcome, exit })
+}
+
+fn Job.outcome(self, exit: Exit) -> Outcome {
+  if @has_timed_out { return :timed_out }
+  if @is_stopping { return :stopped }
+
+  match exit {
+    :code(0) => :succeeded
+    :code(code) if @step.allows(code) => :allowed
+    :code(_) | :signal(_) | :error(_) | :unknown => :failed
+  }
+}
+
+// Gives up on the chart, or on its failure step.
+fn Run.halt(edit self, take reason: Text) {
+  if @reason is none { @reason = reason }
+
+  match @phase {
+    :running => @phase = if @chart.failure_step is none { :ending(:failed) } else { :failing }
+    :recovering => @phase = :ending(:failed)
+    :failing | :ending(_) | :over => {}
+  }
+}
+
+fn Run.time_out(edit self, now: Instant) -> Event? {
+  for _, edit job in @jobs {
+    if job.deadline is some(deadline) and now.elapsed >= deadline {
+      job.has_timed_out = true
+      activation = job.activation
+      @halt("{activation.name} timed out")
+      return :timed_out(activation)
+    }
+  }
+
+  none
+}
+
+fn Run.stop_job(edit self) -> Event? {
+  for _, edit job in @jobs {
+    if not job.is_stopping {
+      job.is_stopping = true
+      return :stopping(job.activation)
+    }
+  }
+
+  none
+}
+
+fn Run.start_failure_step(edit self, now: Instant) -> Event? {
+  if not @jobs.is_empty() { return none }
+
+  step = @chart.failure_step else panic("only a chart with a failure step can be failing")
+  @phase = :recovering
+  @launch(main_lane, step, now)
+}
+
+fn Run.finish(edit self, verdict: Verdict) -> Event? {
+  if not @jobs.is_empty() { return none }
+
+  @phase = :over
+  :finished(Finished { verdict, reason: @reason })
+}
+
+fn Run.move_token(edit self, now: Instant) -> Event? {
+  if @jobs.has(main_lane) { return none }
+
+  match @node_at(main_lane) {
+    some(:step(step)) => @launch(main_lane, step, now)
+    none => @finish(:completed)
+  }
+}
+
+// The node that the lane's token is at, or none at the lane's end.
+fn Run.node_at(self, lane: Size) -> read Node? { @chart.lanes[lane].nodes.get(@tokens[lane].place) }
+
+fn Run.launch(edit self, lane: Size, step: Step, now: Instant) -> Event {
+  Action { name, command, timeout } = step.action
+  @launch_count += 1
+  activation = Activation { number: @launch_count, lane, name, command, start: now.time }
+  deadline = timeout.map(limit => now.elapsed + limit)
+  @jobs[lane] = Job { activation, step, since: now.elapsed, deadline }
+  :started(activation)
+}

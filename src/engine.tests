@@ -1,0 +1,98 @@
+// Each test plays the commands by hand, and expects all of the moves that follow.
+import ./parser
+import ./report
+
+type Play { run: Run, elapsed: Duration = 0s }
+
+fn Play.new(chart_text: Str) -> Play { Play { run: Run.new(parser.parse(chart_text)) } }
+
+fn Play.now(self) -> Instant {
+  Instant { time: Moment.epoch() + @elapsed, elapsed: @elapsed }
+}
+
+// Makes every move that can be made now.
+fn Play.moves(edit self) -> Text {
+  var moves = List<Text>()
+  while @run.next(@now()) is some(event) { moves.push(report.describe(event)) }
+
+  moves.join(", ")
+}
+
+fn Play.wait(edit self, time: Duration) -> Text {
+  @elapsed += time
+  @moves()
+}
+
+fn Play.end(edit self, name: Str, exit: Exit = :code(0)) -> Text {
+  job = @run.jobs.values().first_where(job => job.activation.name == name)
+    else return "{name} isn't running"
+  ended = report.describe(@run.end_job(job.activation.lane, exit, @now()))
+  moves = @moves()
+  if moves.is_empty() { ended } else { "{ended}, {moves}" }
+}
+
+const two_steps = """
+  step a
+    run x
+    timeout 10s
+    allow 3
+  step b
+    run x
+  failure step undo
+    run x
+    timeout 5s
+  """
+
+test "steps run one after another" {
+  var play = Play(two_steps)
+  expect play.moves() == "a started"
+  expect play.end("a") == "a succeeded, b started"
+  expect play.wait(1000h) == ""
+  expect play.end("b") == "b succeeded, run completed"
+}
+
+test "an allowed exit code lets the chart go on" {
+  var play = Play(two_steps)
+  _ = play.moves()
+  expect play.end("a", :code(3)) == "a ended (exit code 3), b started"
+}
+
+test "any other end leads to the failure step" {
+  exit = each(Exit.code(1), Exit.signal(3), Exit.error("no shell"))
+  var play = Play(two_steps)
+  _ = play.moves()
+  expect play.end("a", exit) == "a failed ({exit}), undo started"
+  expect play.end("undo") == "undo succeeded, run failed: a failed ({exit})"
+}
+
+test "without a failure step, a failure ends the run" {
+  var play = Play("step a\n run x\nstep b\n run x")
+  _ = play.moves()
+  expect play.end("a", :code(1)) == "a failed (exit code 1), run failed: a failed (exit code 1)"
+}
+
+test "a step that reaches its timeout has timed out, however it then exits" {
+  var play = Play(two_steps)
+  _ = play.moves()
+  expect play.run.wake_time() == 10s
+  expect play.wait(10s - 1us) == ""
+  expect play.wait(1us) == "a reached its timeout, a is being stopped"
+  expect play.run.wake_time() is none
+  expect play.end("a") == "a timed out (exit code 0), undo started"
+}
+
+test "the failure step can time out too, and isn't run again" {
+  var play = Play(two_steps)
+  _ = play.moves()
+  _ = play.end("a", :code(1))
+  expect play.wait(5s) == "undo reached its timeout, undo is being stopped"
+  expect play.end("undo", :signal(15))
+    == "undo timed out (signal 15), run failed: a failed (exit code 1)"
+}
+
+test "the failure step doesn't start beside a command that couldn't be killed" {
+  var play = Play(two_steps)
+  _ = play.moves()
+  _ = play.wait(10s)
+  expect play.end("a", :unknown) == "a timed out (couldn't be killed), run failed: a timed out"
+}

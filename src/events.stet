@@ -1,0 +1,50 @@
+// The things that happen in a run.
+import time
+
+// `elapsed` counts from the start of the run. Timeouts use it, since the date may be changed.
+pub data Instant { time: Moment, elapsed: time.Seconds }
+
+// How a process ended. `error` means that it couldn't be run, and `unknown` that it was killed but
+// wasn't seen to end.
+pub type Exit = code(Int) | signal(Int) | error(Text) | unknown
+
+// What a command's end means for the chart.
+pub type Outcome =
+  | succeeded
+  | allowed  // It exited with another code that its step allows.
+  | failed
+  | timed_out  // It was stopped at its own timeout.
+  | stopped    // It was stopped for something else's sake.
+
+// One launch of a command. They're numbered from 1.
+pub data Activation { number: Int, lane: Size, name: Text, command: Text, start: Moment }
+
+pub data Ended {
+  activation: Activation,
+  end: Moment,
+  duration: time.Seconds,
+  outcome: Outcome,
+  exit: Exit,
+}
+
+pub type Verdict = completed | failed
+
+pub data Finished { verdict: Verdict, reason: Text? }
+
+pub type Event =
+  | started(Activation)
+  | timed_out(Activation)
+  | stopping(Activation)
+  | ended(Ended)
+  | finished(Finished)
+
+Exit is Shown {
+  fn text(self) -> Text {
+    match self {
+      :code(code) => "exit code {code}"
+      :signal(number) => "signal {number}"
+      :error(reason) => "couldn't be run: {reason}"
+      :unknown => "couldn't be killed"
+    }
+  }
+}

@@ -1,0 +1,24 @@
+// What the operator reads.
+import ./events { Event }
+
+pub fn describe(event: Event) -> Text {
+  match event {
+    :started(activation) => "{activation.name} started"
+    :timed_out(activation) => "{activation.name} reached its timeout"
+    :stopping(activation) => "{activation.name} is being stopped"
+    :ended(ended) => {
+      name = ended.activation.name
+      match ended.outcome {
+        :succeeded => "{name} succeeded"
+        :allowed => "{name} ended ({ended.exit})"
+        :failed => "{name} failed ({ended.exit})"
+        :timed_out => "{name} timed out ({ended.exit})"
+        :stopped => "{name} stopped ({ended.exit})"
+      }
+    }
+    :finished(finished) => {
+      because = if finished.reason is some(reason) { ": {reason}" } else { "" }
+      "run {finished.verdict.name}{because}"
+    }
+  }
+}
