@@ -5,18 +5,34 @@ import system
 import ./chart { Chart }
 import ./outline
 import ./parser
+import ./runner
+import ./screen { Screen }
 
 // Runs the commands of a sequential step chart.
 data Options { command: Subcommand }
 
 type Subcommand =
-  | check(chart: cli.File)  // look for mistakes in a chart, and run nothing
+  | run(chart: cli.File, RunOptions)  // run a chart
+  | check(chart: cli.File)            // look for mistakes in a chart, and run nothing
+
+data RunOptions {
+  out: cli.File,      // where to put the output of each command
+  grace: Grace = 5s,  // how long a command gets between SIGTERM and SIGKILL
+}
+
+type Grace = Duration where it >= 0s, "can't be negative"
 
 Options is cli.Cli { command as "COMMAND" }
+
+RunOptions is cli.Cli {
+  out as "--out FOLDER"
+  grace as "--grace TIME"
+}
 
 // Why a subcommand couldn't begin its work.
 data Refusal { message: Text }
 
+const exit_failed: u8 = 1
 const exit_refused: u8 = 2
 
 fn read_chart(file: cli.File) -> Chart {
@@ -25,8 +41,24 @@ fn read_chart(file: cli.File) -> Chart {
   }
 }
 
+fn run_chart(file: cli.File, options: RunOptions) -> u8 {
+  parsed = read_chart(file)
+  folder = options.out.path()
+  io.make_folders(folder)
+
+  verdict = with Screen = screen.new() {
+    screen.during(() => runner.run(parsed, runner.Options { folder, grace: options.grace }))
+  }
+
+  match verdict {
+    :completed => 0
+    :failed => exit_failed
+  }
+}
+
 fn perform(command: Subcommand) -> u8 {
   match command {
+    :run(file, options) => run_chart(file, options)
     :check(file) => {
       _ = read_chart(file)
       0

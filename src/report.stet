@@ -1,5 +1,11 @@
 // What the operator reads.
-import ./events { Event }
+import ./events { Event, Instant }
+
+fn seconds(duration: Duration) -> Text { "{duration.float_seconds().to_fixed(1)}s" }
+
+pub fn progress_line(event: Event, now: Instant) -> Text {
+  "{seconds(now.elapsed).pad_start(8)}  {describe(event)}"
+}
 
 pub fn describe(event: Event) -> Text {
   match event {

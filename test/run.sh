@@ -21,3 +21,20 @@ expect_text() {
 echo 'step a' > bad.chart
 expect_exit 2 "$PROGRAM" check bad.chart
 expect_text err 'bad.chart:1: `a` needs a `run` line'
+
+# A timeout ends all that the step started, even in another session, before the failure step starts.
+# But a step that ends by itself may leave a process running.
+cat > timeout.chart <<'END'
+step serve
+  run sleep 60 & echo $! > server.pid
+step hang
+  run trap '' TERM; setsid sleep 60 & echo $! > hang.pid; echo said; echo complained >&2; wait
+  timeout 2s
+failure step undo
+  run ! kill -0 "$(cat hang.pid)"
+END
+expect_exit 1 "$PROGRAM" run timeout.chart --out timeout --grace 200ms
+kill "$(cat server.pid)"
+expect_text out 'hang timed out (signal 9)'
+expect_text out 'undo succeeded'
+printf 'said\ncomplained\n' | diff - timeout/hang.log

@@ -1,0 +1,53 @@
+// The processes that a run has launched, at most one for each lane.
+import children
+import exec
+import ./events { Activation, Exit }
+
+pub type Commands { processes: children.Children<Size>, log_folder: Path, grace: Duration }
+
+// `grace` is the time between SIGTERM and SIGKILL.
+pub fn Commands.new(log_folder: Path, grace: Duration) -> Commands {
+  Commands { processes: children.Children<Size>.new(max_queued_bytes: 0), log_folder, grace }
+}
+
+// If the command can't be started, that's reported by `next_end`, like any other end.
+pub fn Commands.launch(edit self, activation: Activation) {
+  log: Path = "{@log_folder}/{activation.name}.log"
+  options = exec.Start {
+    output: :file(log, :append),
+    error: :file(log, :append),
+    // A command that's stopped has only ended once all of its descendants have. But one that ends
+    // by itself may leave a server running.
+    group: :tree_until_exit,
+  }
+
+  started = exec.start(exec.any_program("/bin/sh", ["-c", "--", activation.command]), options)
+  if not @processes.add(activation.lane, started, stop: exec.StopOptions { grace: @grace }) {
+    panic("a lane runs one command at a time")
+  }
+}
+
+pub fn Commands.stop(edit self, activation: Activation) { @processes.stop(activation.lane) }
+
+// Waits until a command has ended. Canceling it loses nothing.
+pub fn Commands.wait(edit self) { @processes.wait() }
+
+// Returns the lane and the exit of a command that `wait` has seen end.
+pub fn Commands.next_end(edit self) -> (Size, Exit)? {
+  :exited(lane, ended) = try @processes.next() else panic("a command has no pipes")
+  (lane, exit_of(ended))
+}
+
+fn exit_of(ended: exec.RunResult) -> Exit {
+  match ended.status {
+    :exited(code) => :code(code)
+    :killed(signal) => :signal(signal)
+    :not_runnable => :error("/bin/sh isn't a program")
+    :failed(error) => :error("{error}")
+    :canceled | :timed_out | :needs_terminal | :too_large => match ended.stop_result {
+      some(:exited(code)) => :code(code)
+      some(:killed(signal)) => :signal(signal)
+      some(:gone | :timed_out) | none => :unknown
+    }
+  }
+}
