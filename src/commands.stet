@@ -1,6 +1,7 @@
 // The processes that a run has launched, at most one for each lane.
 import children
 import exec
+import io
 import ./events { Activation, Exit }
 
 pub type Commands { processes: children.Children<Size>, log_folder: Path, grace: Duration }
@@ -12,10 +13,9 @@ pub fn Commands.new(log_folder: Path, grace: Duration) -> Commands {
 
 // If the command can't be started, that's reported by `next_end`, like any other end.
 pub fn Commands.launch(edit self, activation: Activation) {
-  log: Path = "{@log_folder}/{activation.name}.log"
   options = exec.Start {
-    output: :file(log, :append),
-    error: :file(log, :append),
+    output: @open_log(activation.name),
+    error: :same_as_output,
     // A command that's stopped has only ended once all of its descendants have. But one that ends
     // by itself may leave a server running.
     group: :tree_until_exit,
@@ -25,6 +25,18 @@ pub fn Commands.launch(edit self, activation: Activation) {
   if not @processes.add(activation.lane, started, stop: exec.StopOptions { grace: @grace }) {
     panic("a lane runs one command at a time")
   }
+}
+
+// A command runs even if it can't have a log, since a full disk may be why the failure step is
+// needed.
+fn Commands.open_log(self, name: Str) -> exec.Stdio {
+  log: Path = "{@log_folder}/{name}.log"
+  _ = io.open_to_write(log, durable: false) catch e {
+    Log.line("stepchart: the output of {name} isn't being logged: {e}")
+    return :inherit
+  }
+
+  :file(log, :append)
 }
 
 pub fn Commands.stop(edit self, activation: Activation) { @processes.stop(activation.lane) }

@@ -1,8 +1,9 @@
-// The things that happen in a run.
+// The things that happen in a run. Each is a line of the trace.
+import json { Json }
 import time
 
 // `elapsed` counts from the start of the run. Timeouts use it, since the date may be changed.
-pub data Instant { time: Moment, elapsed: time.Seconds }
+pub data Instant is Json { time: Moment, elapsed: time.Seconds }
 
 // How a process ended. `error` means that it couldn't be run, and `unknown` that it was killed but
 // wasn't seen to end.
@@ -37,6 +38,9 @@ pub type Event =
   | stopping(Activation)
   | ended(Ended)
   | finished(Finished)
+
+pub Exit is Json
+pub Event is Json { tag = :member("event") }
 
 Exit is Shown {
   fn text(self) -> Text {

@@ -3,7 +3,7 @@ import cli
 import io
 import system
 import ./chart { Chart }
-import ./outline
+import ./journal { Journal }
 import ./parser
 import ./runner
 import ./screen { Screen }
@@ -16,7 +16,7 @@ type Subcommand =
   | check(chart: cli.File)            // look for mistakes in a chart, and run nothing
 
 data RunOptions {
-  out: cli.File,      // where to put the output of each command
+  out: cli.File,      // where to put the trace, and the output of each command
   grace: Grace = 5s,  // how long a command gets between SIGTERM and SIGKILL
 }
 
@@ -34,23 +34,30 @@ data Refusal { message: Text }
 
 const exit_failed: u8 = 1
 const exit_refused: u8 = 2
+const exit_trace_not_saved: u8 = 4
 
-fn read_chart(file: cli.File) -> Chart {
-  parser.parse(io.read_text(file.path())) catch outline.Mistake(mistake) {
+fn parse_chart(file: cli.File, text: Str) -> Chart {
+  parser.parse(text) catch mistake {
     fail Refusal { message: "{file}:{mistake.line}: {mistake.message}" }
   }
 }
 
 fn run_chart(file: cli.File, options: RunOptions) -> u8 {
-  parsed = read_chart(file)
+  text = io.read_text(file.path())
+  parsed = parse_chart(file, text)
   folder = options.out.path()
-  io.make_folders(folder)
+  trace_file = Journal.create(folder, journal.Header { chart_file: file.text(), chart: text })
 
-  verdict = with Screen = screen.new() {
-    screen.during(() => runner.run(parsed, runner.Options { folder, grace: options.grace }))
+  summary = with Screen = screen.new() {
+    screen.during(() => runner.run(parsed, trace_file, runner.Options {
+      folder,
+      grace: options.grace,
+    }))
   }
 
-  match verdict {
+  if not summary.is_trace_saved { return exit_trace_not_saved }
+
+  match summary.verdict {
     :completed => 0
     :failed => exit_failed
   }
@@ -60,7 +67,7 @@ fn perform(command: Subcommand) -> u8 {
   match command {
     :run(file, options) => run_chart(file, options)
     :check(file) => {
-      _ = read_chart(file)
+      _ = parse_chart(file, io.read_text(file.path()))
       0
     }
   }

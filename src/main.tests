@@ -1,7 +1,11 @@
 // These tests run the real main on a simulated machine.
 import exec { Script }
+import json
 import sim
-import server/scenarios { CommandResult, read_file, run_command, start_command }
+import server/scenarios {
+  CommandResult, read_file, run_command, set_disk_fault, power_loss, start_command, wait,
+  write_file,
+}
 
 with scenarios
 
@@ -85,5 +89,61 @@ test "the run goes on if its reader goes away" {
     process = start_command("run chart --out out")
     process.close_output()
     expect process.wait_for_exit(1m) == 0 and Exec.calls.last()?.last() == "upload"
+  })
+}
+
+fn trace_lines() -> List<Text> {
+  (read_file("out/trace.jsonl") else "").lines().map(line => copy line)
+}
+
+test "the trace has the chart, and each command's start, end and outcome" {
+  with_chart("step a\n run x", () => {
+    sim.set_max_delay(0ms)
+    given("x", takes(2s, code: 3))
+    _ = run_command("run chart --out out")
+    lines = trace_lines().map(line => json.parse(line))
+    expect lines.size == 4 and lines[0].at("chart").text() == "step a\n run x"
+    expect lines[1..].map(line => copy line.at("event").text()) == ["started", "ended", "finished"]
+
+    ended = lines[2]
+    start = ended.at("activation").at("start").decode<Moment>()
+    expect 2s <= ended.at("end").decode<Moment>() - start < 2.1s
+    expect ended.at("activation").at("command").text() == "x"
+    expect ended.at("outcome").text() == "failed" and ended.at("exit").at("code").int() == 3
+  })
+}
+
+test "a trace is never overwritten" {
+  with_chart(build_and_ship, () => {
+    write_file("out/trace.jsonl", "last week's")
+    expect run_command("run chart --out out")
+      == CommandResult { exit_code: 2, stderr: "stepchart: out/trace.jsonl: it already exists\n" }
+    expect trace_lines() == ["last week's"] and Exec.calls.is_empty()
+  })
+}
+
+test "a launch is in the trace even if the power fails" {
+  with_chart(build_and_ship, () => {
+    given("make", takes(1h))
+    _ = start_command("run chart --out out")
+    wait(1s)
+    power_loss()
+    expect trace_lines().size == 2 and trace_lines()[1].contains(`"event":"started"`)
+  })
+}
+
+test "a full disk doesn't stop the run or lose its trace" {
+  has_room_again = each(true, false)
+  with_chart(build_and_ship, () => {
+    for command in ["make", "upload"] { given(command, takes(10s)) }
+    process = start_command("run chart --out out")
+    wait(5s)
+    set_disk_fault(:full)
+    wait(10s)
+    if has_room_again { set_disk_fault(:ok) }
+
+    expect process.wait_for_exit(1m) == if has_room_again { 0 } else { 4 }
+    kept = if has_room_again { trace_lines().join("\n") } else { process.stderr() }
+    expect kept.count(`"outcome":"succeeded"`) == 2 and kept.count(`"verdict":"completed"`) == 1
   })
 }

@@ -5,37 +5,48 @@ import ./chart { Chart }
 import ./commands { Commands }
 import ./engine { Run }
 import ./events { Event, Instant, Verdict }
+import ./journal { Journal }
 import ./report
 import ./screen
 
 pub data Options { folder: Path, grace: Duration }
 
-type Runner { run: Run, commands: Commands, began: MonotonicTime }
+type Runner { run: Run, commands: Commands, journal: Journal, began: MonotonicTime }
+
+pub data Summary { verdict: Verdict, is_trace_saved: Bool }
 
 // Runs the chart to its end.
-pub fn run(take chart: Chart, options: Options) -> Verdict {
+pub fn run(take chart: Chart, take journal: Journal, options: Options) -> Summary {
   var runner = Runner {
     run: Run.new(chart),
     commands: Commands.new(options.folder, options.grace),
+    journal,
     began: Clock.monotonic(),
   }
 
+  verdict = runner.follow_chart()
+  Summary { verdict, is_trace_saved: runner.journal.finish() }
+}
+
+fn Runner.follow_chart(edit self) -> Verdict {
   loop {
-    now = runner.now()
-    event = runner.run.next(now) else {
-      runner.listen(runner.run.wake_time().map(time => time - now.elapsed) else forever)
+    now = @now()
+    event = @run.next(now) else {
+      @journal.flush()
+      @listen(@run.wake_time().map(time => time - @now().elapsed) else forever)
       continue
     }
 
-    runner.record(event, now)
+    @record(event, now)
     match event {
       :started(activation) => {
-        runner.commands.launch(activation)
+        @journal.flush()  // This comes first, so that no crash can hide a launch.
+        @commands.launch(activation)
 
         // A launch takes a while, and what has happened meanwhile may rule out the next one.
-        runner.listen(0s)
+        @listen(0s)
       }
-      :stopping(activation) => runner.commands.stop(activation)
+      :stopping(activation) => @commands.stop(activation)
       :finished(finished) => return finished.verdict
       :timed_out(_) | :ended(_) => {}
     }
@@ -54,6 +65,7 @@ fn Runner.listen(edit self, limit: Duration) {
   while @commands.next_end() is some((lane, exit)) { @record(@run.end_job(lane, exit, now), now) }
 }
 
-fn Runner.record(self, event: Event, now: Instant) {
+fn Runner.record(edit self, event: Event, now: Instant) {
+  @journal.add(event, now)
   screen.print(report.progress_line(event, now))
 }

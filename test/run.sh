@@ -38,3 +38,14 @@ kill "$(cat server.pid)"
 expect_text out 'hang timed out (signal 9)'
 expect_text out 'undo succeeded'
 printf 'said\ncomplained\n' | diff - timeout/hang.log
+
+# A step that cleans the run's folder away doesn't keep the next from running, or lose the trace.
+cat > clean.chart <<'END'
+step clean
+  run rm -r cleaned
+step build
+  run echo built
+END
+expect_exit 0 "$PROGRAM" run clean.chart --out cleaned
+expect_text out built
+[ "$(grep -c '"event":"\(started\|ended\)"' cleaned/trace.jsonl)" = 4 ]
