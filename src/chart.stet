@@ -15,11 +15,14 @@ pub fn Step.allows(self, code: Int) -> Bool {
   }
 }
 
-pub type Node = step(Step)
+// A parallel split and its convergence. Each branch is a lane of its own.
+pub data Split { line: Int, branches: List<Size> }
+
+pub type Node = step(Step) | split(Split)
 
 // A sequence that one token moves along. A *place* in it is the index of a node, or the number of
 // nodes for its end.
-pub data Lane { nodes: List<Node> }
+pub data Lane { line: Int, nodes: List<Node> }
 
 // The lane where a run begins.
 pub const main_lane = 0

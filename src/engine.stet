@@ -1,7 +1,7 @@
 // The rules of a run. This module starts nothing and reads no clock. Its caller says what has
 // happened and when, and carries out the events that `Run.next` returns.
-import ./chart { Action, Chart, Node, Step, main_lane }
-import ./events { Activation, Ended, Event, Exit, Finished, Instant, Outcome, Verdict }
+import ./chart { Action, Chart, Node, Split, Step, main_lane }
+import ./events { Activation, Ended, Event, Exit, Finished, Instant, Outcome, Site, Verdict }
 
 pub type Phase =
   | running
@@ -10,8 +10,13 @@ pub type Phase =
   | ending(Verdict)  // Commands are being stopped, and nothing more starts.
   | over
 
-// Where a lane has got to.
-data Token { place: Size }
+type Stage =
+  | ready    // It's at a node, which may have a job running.
+  | split    // It waits for the branches of its split.
+  | arrived  // It's at the end of its branch.
+
+// Where a lane has got to, and when it got there.
+data Token { place: Size, since: Duration, stage: Stage = :ready }
 
 // A command that has been launched, and hasn't yet been seen to end.
 pub data Job {
@@ -35,7 +40,7 @@ pub type Run {
 }
 
 pub fn Run.new(take chart: Chart) -> Run {
-  Run { chart, tokens: Map.of_pairs([(main_lane, Token { place: 0 })]) }
+  Run { chart, tokens: Map.of_pairs([(main_lane, Token { place: 0, since: 0s })]) }
 }
 
 // Makes one move. Returns none if there's nothing to do until a command ends or `wake_time` comes.
@@ -68,7 +73,7 @@ pub fn Run.end_job(edit self, lane: Size, exit: Exit, now: Instant) -> Event {
   if exit is :unknown and @phase is :failing { @phase = :ending(:failed) }
 
   match @phase {
-    :running => @tokens[lane].place += 1
+    :running => @advance(lane, now)
     :recovering => @phase = :ending(:failed)
     :failing | :ending(_) | :over => {}
   }
@@ -138,13 +143,58 @@ fn Run.finish(edit self, verdict: Verdict) -> Event? {
   :finished(Finished { verdict, reason: @reason })
 }
 
+// The token that has waited longest goes first, so that no lane can starve the others.
 fn Run.move_token(edit self, now: Instant) -> Event? {
-  if @jobs.has(main_lane) { return none }
-
-  match @node_at(main_lane) {
-    some(:step(step)) => @launch(main_lane, step, now)
-    none => @finish(:completed)
+  movable =
+    @tokens.filter_map((lane, token) => if @can_move(lane) { (token.since, lane) } else { none })
+  (_, lane) = try movable.min()
+  match @node_at(lane) {
+    some(:step(step)) => @launch(lane, step, now)
+    some(:split(split)) => if @tokens[lane].stage is :split {
+      @converge(lane, split, now)
+    } else {
+      @diverge(lane, split, now)
+    }
+    none => if lane == main_lane { @finish(:completed) } else { @arrive(lane) }
   }
+}
+
+fn Run.can_move(self, lane: Size) -> Bool {
+  if @jobs.has(lane) { return false }
+
+  match @tokens[lane].stage {
+    :ready => true
+    :split =>
+      @node_at(lane) is some(:split(split)) and split.branches.all(branch => @has_arrived(branch))
+    :arrived => false
+  }
+}
+
+fn Run.has_arrived(self, lane: Size) -> Bool {
+  @tokens.get(lane) is some(token) and token.stage is :arrived
+}
+
+fn Run.diverge(edit self, lane: Size, split: Split, now: Instant) -> Event {
+  @tokens[lane].stage = :split
+  for branch in split.branches { @tokens[branch] = Token { place: 0, since: now.elapsed } }
+
+  :split(Site { lane, line: split.line })
+}
+
+fn Run.arrive(edit self, lane: Size) -> Event {
+  @tokens[lane].stage = :arrived
+  :arrived(Site { lane, line: @chart.lanes[lane].line })
+}
+
+fn Run.converge(edit self, lane: Size, split: Split, now: Instant) -> Event {
+  for branch in split.branches { @tokens.swap_remove(branch) }
+
+  @advance(lane, now)
+  :converged(Site { lane, line: split.line })
+}
+
+fn Run.advance(edit self, lane: Size, now: Instant) {
+  @tokens[lane] = Token { place: @tokens[lane].place + 1, since: now.elapsed }
 }
 
 // The node that the lane's token is at, or none at the lane's end.

@@ -96,3 +96,56 @@ test "the failure step doesn't start beside a command that couldn't be killed" {
   _ = play.wait(10s)
   expect play.end("a", :unknown) == "a timed out (couldn't be killed), run failed: a timed out"
 }
+
+const nested_splits = """
+  parallel
+    branch
+      step a
+        run x
+      step b
+        run x
+    branch
+      parallel
+        branch
+          step c
+            run x
+            timeout 10s
+        branch
+          step d
+            run x
+            timeout 10s
+  step last
+    run x
+  failure step undo
+    run x
+  """
+
+test "a convergence waits for every branch" {
+  var play = Play(nested_splits)
+  expect play.moves() == "split at line 1, a started, split at line 8, c started, d started"
+  expect play.end("d") == "d succeeded, branch at line 13 is done"
+  expect play.end("a") == "a succeeded, b started"
+  expect play.end("c")
+    == "c succeeded, branch at line 9 is done, split at line 8 converged, branch at line 7 is done"
+  expect play.end("b")
+    == "b succeeded, branch at line 2 is done, split at line 1 converged, last started"
+}
+
+test "the failure step waits until the siblings at every level have stopped" {
+  var play = Play(nested_splits)
+  _ = play.moves()
+  expect play.wait(10s)
+    == "c reached its timeout, a is being stopped, c is being stopped, d is being stopped"
+  expect play.end("c", :signal(15)) == "c timed out (signal 15)"
+  expect play.end("a") == "a stopped (exit code 0)"
+  expect play.end("d", :signal(9)) == "d stopped (signal 9), undo started"
+  expect play.end("undo") == "undo succeeded, run failed: c timed out"
+}
+
+test "a step that fails stops its siblings too" {
+  var play = Play(nested_splits)
+  _ = play.moves()
+  _ = play.end("d")
+  expect play.end("a", :code(1)) == "a failed (exit code 1), c is being stopped"
+  expect play.end("c", :signal(15)) == "c stopped (signal 15), undo started"
+}

@@ -28,6 +28,9 @@ pub data Ended {
   exit: Exit,
 }
 
+// A part of the chart that has no name, and the lane whose token is there.
+pub data Site { lane: Size, line: Int }
+
 pub type Verdict = completed | failed
 
 pub data Finished { verdict: Verdict, reason: Text? }
@@ -37,6 +40,9 @@ pub type Event =
   | timed_out(Activation)
   | stopping(Activation)
   | ended(Ended)
+  | split(Site)
+  | arrived(Site)  // A branch has reached its convergence.
+  | converged(Site)
   | finished(Finished)
 
 pub Exit is Json

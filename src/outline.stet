@@ -14,6 +14,11 @@ pub fn Line.check_no_children(self) {
   }
 }
 
+// Fails if anything follows this line's keyword.
+pub fn Line.check_no_rest(self) {
+  if not @rest.is_empty() { fail @mistake("nothing can follow `{@keyword}` on its line") }
+}
+
 data FlatLine { number: Int, indent: Size, text: Text }
 
 // Skips blank lines, and comments, which are lines that begin with #.

@@ -1,6 +1,6 @@
 // Turns a chart's text into a Chart, or reports a mistake in it. README.md describes the format.
 import time
-import ./chart { Action, Allowed, Chart, Lane, Node, Step }
+import ./chart { Action, Allowed, Chart, Lane, Node, Split, Step }
 import ./outline { Line, Mistake }
 
 const name_bytes = ascii_set_where(c => c is 'a'..='z' | 'A'..='Z' | '0'..='9' | '_' | '-')
@@ -27,20 +27,41 @@ pub fn parse(text: Str) -> Chart {
 
   if sequence.is_empty() { fail Mistake { line: 1, message: "the chart has no steps" } }
 
-  parser.add_lane(sequence)
+  _ = parser.add_lane(1, sequence)
   Chart { lanes: parser.lanes, failure_step }
 }
 
-fn Parser.add_lane(edit self, lines: [Line]) {
-  var nodes = List<Node>()
+// Returns the new lane's index.
+fn Parser.add_lane(edit self, first_line: Int, lines: [Line]) -> Size {
+  lane = @lanes.size
+  @lanes.push(Lane { line: first_line, nodes: [] })
   for line in lines {
-    match line.keyword {
-      "step" => nodes.push(:step(@read_step(line.rest, line)))
-      else => fail line.mistake("expected `step`")
+    node: Node = match line.keyword {
+      "step" => :step(@read_step(line.rest, line))
+      "parallel" => :split(@read_split(line))
+      else => fail line.mistake("expected `step` or `parallel`")
     }
+
+    @lanes[lane].nodes.push(node)
   }
 
-  @lanes.push(Lane { nodes })
+  lane
+}
+
+fn Parser.read_split(edit self, line: Line) -> Split {
+  line.check_no_rest()
+  if line.children.is_empty() { fail line.mistake("`parallel` needs a `branch`") }
+
+  var branches = List<Size>()
+  for child in line.children {
+    if child.keyword != "branch" { fail child.mistake("expected `branch`") }
+    child.check_no_rest()
+    if child.children.is_empty() { fail child.mistake("this branch is empty") }
+
+    branches.push(@add_lane(child.number, child.children))
+  }
+
+  Split { line: line.number, branches }
 }
 
 fn Parser.read_step(edit self, name: Str, line: Line) -> Step {

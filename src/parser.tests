@@ -14,14 +14,15 @@ test "steps are read with their settings" {
       allow any
     """)
   build = Action { name: "build", command: "make  all # everything", timeout: 90s }
-  expect parsed.lanes == [Lane { nodes: [:step(Step { action: build, allowed: :codes([1, 3]) })] }]
+  expect parsed.lanes
+    == [Lane { line: 1, nodes: [:step(Step { action: build, allowed: :codes([1, 3]) })] }]
   expect parsed.failure_step
     == Step { action: Action { name: "tidy-up", command: "make clean" }, allowed: :every_code }
 }
 
 test mistake_in {
   ""                                       => "1: the chart has no steps"
-  "stop a"                                 => "1: expected `step`"
+  "stop a"                                 => "1: expected `step` or `parallel`"
   "step a"                                 => "1: `a` needs a `run` line"
   "step ../a\n run x"                      => "1: expected one name, made of letters, digits, - and _"
   "step\n run x"                           => "1: expected one name, made of letters, digits, - and _"
@@ -35,4 +36,16 @@ test mistake_in {
   "step a\n run x\n allow 256"             => "3: expected an exit code from 0 to 255"
   "failure a\n run x"                      => "1: expected `failure step NAME`"
   "failure step a\n run x\nfailure step b" => "3: a chart has only one failure step"
+}
+
+test mistake_in {
+  "parallel"          => "1: `parallel` needs a `branch`"
+  "parallel now"      => "1: nothing can follow `parallel` on its line"
+  "parallel\n step a" => "2: expected `branch`"
+  "parallel\n branch" => "2: this branch is empty"
+}
+
+test "a step can't be in two branches" {
+  expect mistake_in("parallel\n branch\n  step a\n   run x\n branch\n  step a\n   run x")
+    == "6: `a` is also declared on line 3"
 }

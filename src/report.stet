@@ -22,6 +22,9 @@ pub fn describe(event: Event) -> Text {
         :stopped => "{name} stopped ({ended.exit})"
       }
     }
+    :split(site) => "split at line {site.line}"
+    :arrived(site) => "branch at line {site.line} is done"
+    :converged(site) => "split at line {site.line} converged"
     :finished(finished) => {
       because = if finished.reason is some(reason) { ": {reason}" } else { "" }
       "run {finished.verdict.name}{because}"

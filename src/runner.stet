@@ -48,7 +48,7 @@ fn Runner.follow_chart(edit self) -> Verdict {
       }
       :stopping(activation) => @commands.stop(activation)
       :finished(finished) => return finished.verdict
-      :timed_out(_) | :ended(_) => {}
+      else => {}  // The rest are only recorded.
     }
   }
 }

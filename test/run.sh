@@ -49,3 +49,19 @@ END
 expect_exit 0 "$PROGRAM" run clean.chart --out cleaned
 expect_text out built
 [ "$(grep -c '"event":"\(started\|ended\)"' cleaned/trace.jsonl)" = 4 ]
+
+# Each branch waits for the other's file, so they can only finish if they run at the same time.
+cat > parallel.chart <<'END'
+parallel
+  branch
+    step left
+      run touch left; until [ -e right ]; do sleep 0.05; done; sleep 0.3; touch slow
+      timeout 30s
+  branch
+    step right
+      run touch right; until [ -e left ]; do sleep 0.05; done
+      timeout 30s
+step after
+  run test -e slow
+END
+expect_exit 0 "$PROGRAM" run parallel.chart --out parallel
