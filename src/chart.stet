@@ -16,13 +16,34 @@ pub fn Step.allows(self, code: Int) -> Bool {
 }
 
 // A parallel split and its convergence. Each branch is a lane of its own.
-pub data Split { line: Int, branches: List<Size> }
+pub data Split {
+  line: Int,
+  branches: List<Size>,
+  steps: List<Text>,  // The names of all the steps inside it, at any depth.
+}
 
-pub type Node = step(Step) | split(Split)
+pub type Fact = exited(step: Text, code: Int) | failed(step: Text)
+pub data Test { fact: Fact, is_negated: Bool = false }
+
+// A branch of a selective split, which begins at `place`. Its condition is that all its tests pass.
+pub data Arm { line: Int, tests: List<Test>, place: Size }
+
+pub data Select { line: Int, arms: List<Arm> }
+
+pub type Node = step(Step) | split(Split) | select(Select) | jump(place: Size)
 
 // A sequence that one token moves along. A *place* in it is the index of a node, or the number of
 // nodes for its end.
 pub data Lane { line: Int, nodes: List<Node> }
+
+// Where a token that's sent to `place` comes to rest. A jump leads either forward or to a step, so
+// this ends.
+pub fn Lane.follow_jumps(self, place: Size) -> Size {
+  var at = place
+  while @nodes.get(at) is some(:jump(target)) { at = target }
+
+  at
+}
 
 // The lane where a run begins.
 pub const main_lane = 0

@@ -1,7 +1,10 @@
 // The rules of a run. This module starts nothing and reads no clock. Its caller says what has
 // happened and when, and carries out the events that `Run.next` returns.
-import ./chart { Action, Chart, Node, Split, Step, main_lane }
-import ./events { Activation, Ended, Event, Exit, Finished, Instant, Outcome, Site, Verdict }
+import ./chart { Action, Chart, Node, Select, Split, Step, main_lane }
+import ./choice { ExitCodes }
+import ./events {
+  Activation, Ended, Event, Exit, Finished, Instant, Outcome, Selected, Site, Verdict,
+}
 
 pub type Phase =
   | running
@@ -12,6 +15,7 @@ pub type Phase =
 
 type Stage =
   | ready    // It's at a node, which may have a job running.
+  | waiting  // It found no branch of its select to take.
   | split    // It waits for the branches of its split.
   | arrived  // It's at the end of its branch.
 
@@ -36,17 +40,20 @@ pub type Run {
   // These two are keyed by lane, so a lane has at most one of each.
   tokens: Map<Size, Token>,
   pub readonly jobs: Map<Size, Job> = Map(),
+  exit_codes: ExitCodes = Map(),
   launch_count: Int = 0,
 }
 
 pub fn Run.new(take chart: Chart) -> Run {
-  Run { chart, tokens: Map.of_pairs([(main_lane, Token { place: 0, since: 0s })]) }
+  var run = Run { chart, tokens: Map() }
+  run.put_token(main_lane, 0, 0s)
+  run
 }
 
 // Makes one move. Returns none if there's nothing to do until a command ends or `wake_time` comes.
 pub fn Run.next(edit self, now: Instant) -> Event? {
   match @phase {
-    :running => @time_out(now) else @move_token(now)
+    :running => @time_out(now) else @move_token(now) else @notice_deadlock()
     :failing => @stop_job() else @start_failure_step(now)
     :recovering => @time_out(now)
     :ending(verdict) => @stop_job() else @finish(verdict)
@@ -73,7 +80,11 @@ pub fn Run.end_job(edit self, lane: Size, exit: Exit, now: Instant) -> Event {
   if exit is :unknown and @phase is :failing { @phase = :ending(:failed) }
 
   match @phase {
-    :running => @advance(lane, now)
+    :running => {
+      :code(code) = exit else panic("any other exit halts the run")
+      @exit_codes[job.activation.name] = code
+      @advance(lane, now)
+    }
     :recovering => @phase = :ending(:failed)
     :failing | :ending(_) | :over => {}
   }
@@ -155,6 +166,8 @@ fn Run.move_token(edit self, now: Instant) -> Event? {
     } else {
       @diverge(lane, split, now)
     }
+    some(:select(select)) => @select(lane, select, now)
+    some(:jump(_)) => panic("a token never rests on a jump")
     none => if lane == main_lane { @finish(:completed) } else { @arrive(lane) }
   }
 }
@@ -164,6 +177,8 @@ fn Run.can_move(self, lane: Size) -> Bool {
 
   match @tokens[lane].stage {
     :ready => true
+    :waiting => @node_at(lane) is some(:select(select))
+      and choice.choose(select.arms, @exit_codes) is not none
     :split =>
       @node_at(lane) is some(:split(split)) and split.branches.all(branch => @has_arrived(branch))
     :arrived => false
@@ -176,7 +191,10 @@ fn Run.has_arrived(self, lane: Size) -> Bool {
 
 fn Run.diverge(edit self, lane: Size, split: Split, now: Instant) -> Event {
   @tokens[lane].stage = :split
-  for branch in split.branches { @tokens[branch] = Token { place: 0, since: now.elapsed } }
+  for branch in split.branches { @put_token(branch, 0, now.elapsed) }
+
+  // In a loop, a branch that waits for its sibling's step mustn't see the last round's result.
+  for step in split.steps { @exit_codes.swap_remove(step) }
 
   :split(Site { lane, line: split.line })
 }
@@ -193,8 +211,31 @@ fn Run.converge(edit self, lane: Size, split: Split, now: Instant) -> Event {
   :converged(Site { lane, line: split.line })
 }
 
+fn Run.select(edit self, lane: Size, select: Select, now: Instant) -> Event {
+  index = choice.choose(select.arms, @exit_codes) else {
+    @tokens[lane].stage = :waiting
+    return :waiting(Site { lane, line: select.line })
+  }
+
+  arm = select.arms[index]
+  @put_token(lane, arm.place, now.elapsed)
+  :selected(Selected { lane, line: select.line, branch: arm.line })
+}
+
+// Call this when no token can move.
+fn Run.notice_deadlock(edit self) -> Event? {
+  if not @jobs.is_empty() { return none }
+
+  @halt("the chart is stuck")
+  :stuck
+}
+
 fn Run.advance(edit self, lane: Size, now: Instant) {
-  @tokens[lane] = Token { place: @tokens[lane].place + 1, since: now.elapsed }
+  @put_token(lane, @tokens[lane].place + 1, now.elapsed)
+}
+
+fn Run.put_token(edit self, lane: Size, place: Size, since: Duration) {
+  @tokens[lane] = Token { place: @chart.lanes[lane].follow_jumps(place), since }
 }
 
 // The node that the lane's token is at, or none at the lane's end.
@@ -202,6 +243,7 @@ fn Run.node_at(self, lane: Size) -> read Node? { @chart.lanes[lane].nodes.get(@t
 
 fn Run.launch(edit self, lane: Size, step: Step, now: Instant) -> Event {
   Action { name, command, timeout } = step.action
+  @exit_codes.swap_remove(name)
   @launch_count += 1
   activation = Activation { number: @launch_count, lane, name, command, start: now.time }
   deadline = timeout.map(limit => now.elapsed + limit)

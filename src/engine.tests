@@ -149,3 +149,69 @@ test "a step that fails stops its siblings too" {
   expect play.end("a", :code(1)) == "a failed (exit code 1), c is being stopped"
   expect play.end("c", :signal(15)) == "c stopped (signal 15), undo started"
 }
+
+const three_ways = """
+  step test
+    run x
+    allow any
+  select
+    when test exited 75
+      goto test
+    when test failed and not test exited 2
+      step repair
+        run x
+    when test failed
+    otherwise
+      step ship
+        run x
+  step last
+    run x
+  """
+
+test "a select takes only the first branch whose condition is true" {
+  (code, expected) = each(
+    (75, "took the branch at line 5, test started"),
+    (1, "took the branch at line 7, repair started"),
+    (2, "took the branch at line 10, last started"),
+    (0, "took the branch at line 11, ship started"),
+  )
+  var play = Play(three_ways)
+  _ = play.moves()
+  expect play.end("test", :code(code)).cut_text(", ").1 == expected
+}
+
+test "after its branch, a token skips the rest of the select" {
+  var play = Play(three_ways)
+  _ = play.moves()
+  _ = play.end("test", :code(1))
+  expect play.end("repair") == "repair succeeded, last started"
+}
+
+test "a branch can wait for a sibling's step, and does so again in each round of a loop" {
+  var play = Play("""
+    step top
+      run x
+    parallel
+      branch
+        select
+          when a succeeded
+      branch
+        step a
+          run x
+    goto top
+    """)
+  _ = play.moves()
+  for _ in 0..2 {
+    expect play.end("top") == "top succeeded, split at line 3, waiting at line 5, a started"
+    expect play.end("a")
+      == "a succeeded, took the branch at line 6, branch at line 4 is done, "
+        + "branch at line 7 is done, split at line 3 converged, top started"
+  }
+}
+
+test "a chart that can never go on fails" {
+  var play = Play("step a\n run x\n allow 1\nselect\n when a failed")
+  _ = play.moves()
+  expect play.end("a")
+    == "a succeeded, waiting at line 4, nothing can happen any more, run failed: the chart is stuck"
+}

@@ -31,6 +31,9 @@ pub data Ended {
 // A part of the chart that has no name, and the lane whose token is there.
 pub data Site { lane: Size, line: Int }
 
+// `branch` is the line of the branch that a selective split took.
+pub data Selected { lane: Size, line: Int, branch: Int }
+
 pub type Verdict = completed | failed
 
 pub data Finished { verdict: Verdict, reason: Text? }
@@ -43,6 +46,9 @@ pub type Event =
   | split(Site)
   | arrived(Site)  // A branch has reached its convergence.
   | converged(Site)
+  | selected(Selected)
+  | waiting(Site)  // No branch of a selective split can be taken yet.
+  | stuck          // Every token is waiting for something that can't happen.
   | finished(Finished)
 
 pub Exit is Json

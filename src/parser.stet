@@ -1,6 +1,6 @@
 // Turns a chart's text into a Chart, or reports a mistake in it. README.md describes the format.
 import time
-import ./chart { Action, Allowed, Chart, Lane, Node, Split, Step }
+import ./chart { Action, Allowed, Arm, Chart, Fact, Lane, Node, Select, Split, Step, Test }
 import ./outline { Line, Mistake }
 
 const name_bytes = ascii_set_where(c => c is 'a'..='z' | 'A'..='Z' | '0'..='9' | '_' | '-')
@@ -9,7 +9,16 @@ type Parser {
   lanes: List<Lane> = [],
   // The line where each name is declared.
   declared: Map<Text, Int> = Map(),
+  // The steps so far, apart from the failure step.
+  steps: List<Text> = [],
+  step_places: Map<Text, Place> = Map(),
+  // These two may name what comes later, so they're resolved at the end.
+  gotos: List<Goto> = [],
+  facts: List<(Int, Fact)> = [],
 }
+
+data Place { lane: Size, index: Size }
+data Goto { line: Int, from: Place, step: Text }
 
 pub fn parse(text: Str) -> Chart {
   var parser = Parser {}, failure_step: Step? = none, sequence = List<Line>()
@@ -25,9 +34,12 @@ pub fn parse(text: Str) -> Chart {
     }
   }
 
-  if sequence.is_empty() { fail Mistake { line: 1, message: "the chart has no steps" } }
-
   _ = parser.add_lane(1, sequence)
+  if parser.steps.is_empty() { fail Mistake { line: 1, message: "the chart has no steps" } }
+
+  parser.link_gotos()
+  for (line, fact) in parser.facts { parser.check_fact(line, fact) }
+
   Chart { lanes: parser.lanes, failure_step }
 }
 
@@ -35,23 +47,126 @@ pub fn parse(text: Str) -> Chart {
 fn Parser.add_lane(edit self, first_line: Int, lines: [Line]) -> Size {
   lane = @lanes.size
   @lanes.push(Lane { line: first_line, nodes: [] })
+  @add_sequence(lane, lines)
+  lane
+}
+
+fn Parser.add_sequence(edit self, lane: Size, lines: [Line]) {
   for line in lines {
-    node: Node = match line.keyword {
-      "step" => :step(@read_step(line.rest, line))
-      "parallel" => :split(@read_split(line))
-      else => fail line.mistake("expected `step` or `parallel`")
+    match line.keyword {
+      "step" => {
+        @step_places[line.rest] = @add_node(lane, :step(@read_step(line.rest, line)))
+        @steps.push(line.rest)
+      }
+      "parallel" => _ = @add_node(lane, :split(@read_split(line)))
+      "select" => @add_select(lane, line)
+      "goto" => {
+        line.check_no_children()
+        @gotos.push(Goto { line: line.number, from: @add_unlinked_jump(lane), step: line.rest })
+      }
+      else => fail line.mistake("expected one of: step, parallel, select, goto")
+    }
+  }
+}
+
+fn Parser.add_node(edit self, lane: Size, take node: Node) -> Place {
+  @lanes[lane].nodes.push(node)
+  Place { lane, index: @lanes[lane].nodes.size - 1 }
+}
+
+// Holds a place for a node that can't be made yet.
+fn Parser.add_unlinked_jump(edit self, lane: Size) -> Place { @add_node(lane, :jump(0)) }
+
+fn Parser.node(self, place: Place) -> edit Node { @lanes[place.lane].nodes[place.index] }
+
+// The arms follow the select in its own lane, and each ends with a jump past the last.
+fn Parser.add_select(edit self, lane: Size, line: Line) {
+  line.check_no_rest()
+  place = @add_unlinked_jump(lane)
+  var arms = List<Arm>(), exits = List<Place>()
+  for child in line.children {
+    if arms.last() is some(last) and last.tests.is_empty() {
+      fail child.mistake("`otherwise` has to be last")
     }
 
-    @lanes[lane].nodes.push(node)
+    tests: List<Test> = match child.keyword {
+      "when" => @read_tests(child.rest, child)
+      "otherwise" => {
+        child.check_no_rest()
+        []
+      }
+      else => fail child.mistake("expected one of: when, otherwise")
+    }
+
+    arms.push(Arm { line: child.number, tests, place: @lanes[lane].nodes.size })
+    @add_sequence(lane, child.children)
+    exits.push(@add_unlinked_jump(lane))
   }
 
-  lane
+  if arms.is_empty() { fail line.mistake("`select` needs a `when`") }
+
+  end = @lanes[lane].nodes.size
+  for exit in exits { @node(exit) = :jump(end) }
+
+  @node(place) = :select(Select { line: line.number, arms })
+}
+
+fn Parser.read_tests(edit self, text: Str, line: Line) -> List<Test> {
+  var tests = List<Test>()
+  words = text.words().list()
+  for phrase in words.split_where(word => word == "and") {
+    is_negated = phrase.first() == "not"
+    fact: Fact = match if is_negated { phrase[1..] } else { phrase } {
+      [step, "succeeded"] => :exited(step, 0)
+      [step, "failed"] => :failed(step)
+      [step, "exited", code] => :exited(step, read_exit_code(code, line))
+      else => fail line.mistake("expected `STEP succeeded`, `STEP failed` or `STEP exited CODE`")
+    }
+
+    @facts.push((line.number, fact))
+    tests.push(Test { fact, is_negated })
+  }
+
+  tests
+}
+
+// A jump into or out of a parallel branch would leave its convergence with too many tokens or too
+// few.
+fn Parser.link_gotos(edit self) {
+  for goto in copy @gotos {
+    target = @find_step(goto.line, goto.step)
+    if target.lane != goto.from.lane {
+      fail Mistake { line: goto.line, message: "`goto` can't enter or leave a parallel branch" }
+    }
+
+    @node(goto.from) = :jump(target.index)
+  }
+}
+
+fn Parser.find_step(self, line: Int, name: Str) -> Place {
+  @step_places.get(name)
+    else fail Mistake { line, message: "there's no ordinary step named `{name}`" }
+}
+
+// An exit code that isn't allowed fails the chart, so a branch that tests for it could never run.
+fn Parser.check_fact(self, line: Int, fact: Fact) {
+  :exited(name, _) | :failed(name) = fact
+  :step(step) = @node(@find_step(line, name)) else panic("a step is at its place")
+  is_possible = match fact {
+    :exited(_, code) => step.allows(code)
+    :failed(_) => step.allowed is not :codes(codes) or codes.any(code => code != 0)
+  }
+
+  if not is_possible {
+    fail Mistake { line, message: "`{name}` needs an `allow` line that lets it end that way" }
+  }
 }
 
 fn Parser.read_split(edit self, line: Line) -> Split {
   line.check_no_rest()
   if line.children.is_empty() { fail line.mistake("`parallel` needs a `branch`") }
 
+  first_step = @steps.size
   var branches = List<Size>()
   for child in line.children {
     if child.keyword != "branch" { fail child.mistake("expected `branch`") }
@@ -61,7 +176,7 @@ fn Parser.read_split(edit self, line: Line) -> Split {
     branches.push(@add_lane(child.number, child.children))
   }
 
-  Split { line: line.number, branches }
+  Split { line: line.number, branches, steps: copy @steps[first_step..] }
 }
 
 fn Parser.read_step(edit self, name: Str, line: Line) -> Step {
@@ -74,6 +189,7 @@ fn Parser.read_action(edit self, name: Str, line: Line) -> Action {
     fail line.mistake("expected one name, made of letters, digits, - and _")
   }
 
+  if name is "and" | "not" { fail line.mistake("`{name}` can't be a name") }
   if @declared.get(name) is some(other) {
     fail line.mistake("`{name}` is also declared on line {other}")
   }

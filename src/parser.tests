@@ -22,7 +22,7 @@ test "steps are read with their settings" {
 
 test mistake_in {
   ""                                       => "1: the chart has no steps"
-  "stop a"                                 => "1: expected `step` or `parallel`"
+  "stop a"                                 => "1: expected one of: step, parallel, select, goto"
   "step a"                                 => "1: `a` needs a `run` line"
   "step ../a\n run x"                      => "1: expected one name, made of letters, digits, - and _"
   "step\n run x"                           => "1: expected one name, made of letters, digits, - and _"
@@ -48,4 +48,26 @@ test mistake_in {
 test "a step can't be in two branches" {
   expect mistake_in("parallel\n branch\n  step a\n   run x\n branch\n  step a\n   run x")
     == "6: `a` is also declared on line 3"
+}
+
+// The text follows two lines, which declare the step a.
+fn mistake_after_a(text: Str) -> Text { mistake_in("step a\n run x\n{text}") }
+
+test mistake_after_a {
+  "select"                                        => "3: `select` needs a `when`"
+  "select\n otherwise\n when a succeeded"         => "5: `otherwise` has to be last"
+  "select\n when b succeeded"                     => "4: there's no ordinary step named `b`"
+  "select\n when a failed"                        => "4: `a` needs an `allow` line that lets it end that way"
+  " allow 1\nselect\n when a exited 2"            => "5: `a` needs an `allow` line that lets it end that way"
+  " allow 1\nselect\n when a exited 1 and not a failed" => "no mistake"
+  "step not\n run x"                              => "3: `not` can't be a name"
+  "goto b\nfailure step b\n run x"                => "3: there's no ordinary step named `b`"
+  "parallel\n branch\n  goto a"                   => "5: `goto` can't enter or leave a parallel branch"
+  "goto b\nparallel\n branch\n  step b\n   run x" => "3: `goto` can't enter or leave a parallel branch"
+}
+
+test "a condition with a part missing is a mistake" {
+  condition =
+    each("", "not", "a succeeded and", "and a succeeded", "a succeeded and and a succeeded")
+  expect mistake_after_a("select\n when {condition}").starts_with("4: expected ")
 }

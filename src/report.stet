@@ -25,6 +25,9 @@ pub fn describe(event: Event) -> Text {
     :split(site) => "split at line {site.line}"
     :arrived(site) => "branch at line {site.line} is done"
     :converged(site) => "split at line {site.line} converged"
+    :selected(selected) => "took the branch at line {selected.branch}"
+    :waiting(site) => "waiting at line {site.line}"
+    :stuck => "nothing can happen any more"
     :finished(finished) => {
       because = if finished.reason is some(reason) { ": {reason}" } else { "" }
       "run {finished.verdict.name}{because}"
