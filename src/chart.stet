@@ -22,13 +22,15 @@ pub data Split {
   steps: List<Text>,  // The names of all the steps inside it, at any depth.
 }
 
-pub type Fact = exited(step: Text, code: Int) | failed(step: Text)
+pub type Fact = holds(condition: Text) | exited(step: Text, code: Int) | failed(step: Text)
 pub data Test { fact: Fact, is_negated: Bool = false }
 
 // A branch of a selective split, which begins at `place`. Its condition is that all its tests pass.
 pub data Arm { line: Int, tests: List<Test>, place: Size }
 
-pub data Select { line: Int, arms: List<Arm> }
+// A selective split. While no arm can be taken, its conditions are read again after each
+// `interval`.
+pub data Select { line: Int, arms: List<Arm>, interval: Duration, timeout: Duration? }
 
 pub type Node = step(Step) | split(Split) | select(Select) | jump(place: Size)
 
@@ -48,4 +50,5 @@ pub fn Lane.follow_jumps(self, place: Size) -> Size {
 // The lane where a run begins.
 pub const main_lane = 0
 
-pub data Chart { lanes: List<Lane>, failure_step: Step? } where lanes.size > main_lane
+pub data Chart { lanes: List<Lane>, conditions: Map<Text, Action>, failure_step: Step? }
+  where lanes.size > main_lane

@@ -1,9 +1,10 @@
 // The rules of a run. This module starts nothing and reads no clock. Its caller says what has
 // happened and when, and carries out the events that `Run.next` returns.
 import ./chart { Action, Chart, Node, Select, Split, Step, main_lane }
-import ./choice { ExitCodes }
+import ./choice { ExitCodes, Readings }
 import ./events {
-  Activation, Ended, Event, Exit, Finished, Instant, Outcome, Selected, Site, Verdict,
+  Activation, Ended, Event, Exit, Finished, Instant, Kind, Outcome, Selected, Site, Verdict,
+  Waiting,
 }
 
 pub type Phase =
@@ -19,13 +20,24 @@ type Stage =
   | split    // It waits for the branches of its split.
   | arrived  // It's at the end of its branch.
 
-// Where a lane has got to, and when it got there.
-data Token { place: Size, since: Duration, stage: Stage = :ready }
+// Where a lane has got to.
+data Token {
+  place: Size,
+  since: Duration,  // When it got there.
+  due: Duration,    // When it could first make its next move.
+  stage: Stage = :ready,
+  // These two are for a select.
+  readings: Readings = Map(),
+  failed_rounds: Int = 0,
+}
+
+// What a command is run for.
+pub type Purpose = step(Step) | condition(Action)
 
 // A command that has been launched, and hasn't yet been seen to end.
 pub data Job {
   activation: Activation,
-  step: Step,
+  purpose: Purpose,
   since: Duration,
   deadline: Duration?,
   has_timed_out: Bool = false,
@@ -53,7 +65,8 @@ pub fn Run.new(take chart: Chart) -> Run {
 // Makes one move. Returns none if there's nothing to do until a command ends or `wake_time` comes.
 pub fn Run.next(edit self, now: Instant) -> Event? {
   match @phase {
-    :running => @time_out(now) else @move_token(now) else @notice_deadlock()
+    :running =>
+      @time_out(now) else @time_out_wait(now) else @move_token(now) else @notice_deadlock()
     :failing => @stop_job() else @start_failure_step(now)
     :recovering => @time_out(now)
     :ending(verdict) => @stop_job() else @finish(verdict)
@@ -65,7 +78,13 @@ pub fn Run.next(edit self, now: Instant) -> Event? {
 pub fn Run.wake_time(self) -> Duration? {
   if @phase is not :running | :recovering { return none }
 
-  @jobs.filter_map((_, job) => job.deadline).min()
+  var times = @jobs.filter_map((_, job) => job.deadline)
+  if @phase is :running {
+    times += @tokens.filter_map((lane, _) => @wait_deadline(lane))
+    times += @tokens.filter_map((lane, token) => if @can_move(lane) { token.due } else { none })
+  }
+
+  times.min()
 }
 
 // Takes note that the lane's command has ended.
@@ -82,8 +101,16 @@ pub fn Run.end_job(edit self, lane: Size, exit: Exit, now: Instant) -> Event {
   match @phase {
     :running => {
       :code(code) = exit else panic("any other exit halts the run")
-      @exit_codes[job.activation.name] = code
-      @advance(lane, now)
+      match job.purpose {
+        :step(step) => {
+          @exit_codes[step.action.name] = code
+          @advance(lane, now)
+        }
+        :condition(condition) => {
+          @tokens[lane].readings[condition.name] = outcome is :met
+          @tokens[lane].due = now.elapsed
+        }
+      }
     }
     :recovering => @phase = :ending(:failed)
     :failing | :ending(_) | :over => {}
@@ -97,10 +124,21 @@ fn Job.outcome(self, exit: Exit) -> Outcome {
   if @has_timed_out { return :timed_out }
   if @is_stopping { return :stopped }
 
-  match exit {
-    :code(0) => :succeeded
-    :code(code) if @step.allows(code) => :allowed
-    :code(_) | :signal(_) | :error(_) | :unknown => :failed
+  :code(code) = exit else return :failed
+  match @purpose {
+    :step(step) => if code == 0 {
+      :succeeded
+    } else if step.allows(code) {
+      :allowed
+    } else {
+      :failed
+    }
+    :condition(_) => match code {
+      0 => :met
+      // The shell couldn't run the command. Taking that for false would pick a later branch.
+      126 | 127 => :failed
+      else => :not_met
+    }
   }
 }
 
@@ -128,6 +166,25 @@ fn Run.time_out(edit self, now: Instant) -> Event? {
   none
 }
 
+fn Run.time_out_wait(edit self, now: Instant) -> Event? {
+  lane = try @tokens.keys()
+    .first_where(lane => @wait_deadline(lane) is some(deadline) and now.elapsed >= deadline)
+  select = @select_at(lane) else panic("only a select has a deadline")
+  site = Site { lane, line: select.line }
+  @halt("the wait at line {site.line} timed out")
+  :wait_timed_out(site)
+}
+
+fn Run.wait_deadline(self, lane: Size) -> Duration? {
+  select = try @select_at(lane)
+  @tokens[lane].since + try select.timeout
+}
+
+fn Run.select_at(self, lane: Size) -> read Select? {
+  :select(select) = try @node_at(lane) else return none
+  select
+}
+
 fn Run.stop_job(edit self) -> Event? {
   for _, edit job in @jobs {
     if not job.is_stopping {
@@ -144,7 +201,7 @@ fn Run.start_failure_step(edit self, now: Instant) -> Event? {
 
   step = @chart.failure_step else panic("only a chart with a failure step can be failing")
   @phase = :recovering
-  @launch(main_lane, step, now)
+  @launch(main_lane, :step(step), now)
 }
 
 fn Run.finish(edit self, verdict: Verdict) -> Event? {
@@ -157,10 +214,12 @@ fn Run.finish(edit self, verdict: Verdict) -> Event? {
 // The token that has waited longest goes first, so that no lane can starve the others.
 fn Run.move_token(edit self, now: Instant) -> Event? {
   movable =
-    @tokens.filter_map((lane, token) => if @can_move(lane) { (token.since, lane) } else { none })
-  (_, lane) = try movable.min()
+    @tokens.filter_map((lane, token) => if @can_move(lane) { (token.due, lane) } else { none })
+  (due, lane) = try movable.min()
+  if due > now.elapsed { return none }
+
   match @node_at(lane) {
-    some(:step(step)) => @launch(lane, step, now)
+    some(:step(step)) => @launch(lane, :step(step), now)
     some(:split(split)) => if @tokens[lane].stage is :split {
       @converge(lane, split, now)
     } else {
@@ -172,13 +231,14 @@ fn Run.move_token(edit self, now: Instant) -> Event? {
   }
 }
 
+// Whether the lane's token can move once it's due.
 fn Run.can_move(self, lane: Size) -> Bool {
   if @jobs.has(lane) { return false }
 
   match @tokens[lane].stage {
     :ready => true
-    :waiting => @node_at(lane) is some(:select(select))
-      and choice.choose(select.arms, @exit_codes) is not none
+    :waiting => @select_at(lane) is some(select)
+      and choice.choose(select.arms, @exit_codes, Map()) is not :no_arm
     :split =>
       @node_at(lane) is some(:split(split)) and split.branches.all(branch => @has_arrived(branch))
     :arrived => false
@@ -212,19 +272,36 @@ fn Run.converge(edit self, lane: Size, split: Split, now: Instant) -> Event {
 }
 
 fn Run.select(edit self, lane: Size, select: Select, now: Instant) -> Event {
-  index = choice.choose(select.arms, @exit_codes) else {
-    @tokens[lane].stage = :waiting
-    return :waiting(Site { lane, line: select.line })
-  }
+  edit token = @tokens[lane]
+  match choice.choose(select.arms, @exit_codes, token.readings) {
+    :arm(index) => {
+      arm = select.arms[index]
+      @put_token(lane, arm.place, now.elapsed)
+      :selected(Selected { lane, line: select.line, branch: arm.line })
+    }
+    :needs(name) => {
+      token.stage = :ready
+      @launch(lane, :condition(@chart.conditions[name]), now)
+    }
+    :no_arm => {
+      // A select that only tests exit codes needs no polling, and moves as soon as it can.
+      token.due = if token.readings.is_empty() {
+        now.elapsed
+      } else {
+        now.elapsed + select.interval
+      }
 
-  arm = select.arms[index]
-  @put_token(lane, arm.place, now.elapsed)
-  :selected(Selected { lane, line: select.line, branch: arm.line })
+      token.stage = :waiting
+      token.readings.clear()
+      token.failed_rounds += 1
+      :waiting(Waiting { lane, line: select.line, round: token.failed_rounds })
+    }
+  }
 }
 
 // Call this when no token can move.
 fn Run.notice_deadlock(edit self) -> Event? {
-  if not @jobs.is_empty() { return none }
+  if not @jobs.is_empty() or @wake_time() is not none { return none }
 
   @halt("the chart is stuck")
   :stuck
@@ -235,18 +312,22 @@ fn Run.advance(edit self, lane: Size, now: Instant) {
 }
 
 fn Run.put_token(edit self, lane: Size, place: Size, since: Duration) {
-  @tokens[lane] = Token { place: @chart.lanes[lane].follow_jumps(place), since }
+  @tokens[lane] = Token { place: @chart.lanes[lane].follow_jumps(place), since, due: since }
 }
 
 // The node that the lane's token is at, or none at the lane's end.
 fn Run.node_at(self, lane: Size) -> read Node? { @chart.lanes[lane].nodes.get(@tokens[lane].place) }
 
-fn Run.launch(edit self, lane: Size, step: Step, now: Instant) -> Event {
-  Action { name, command, timeout } = step.action
+fn Run.launch(edit self, lane: Size, take purpose: Purpose, now: Instant) -> Event {
+  (kind, Action { name, command, timeout }) = match purpose {
+    :step(step) => (Kind.step, step.action)
+    :condition(action) => (Kind.condition, action)
+  }
+
   @exit_codes.swap_remove(name)
   @launch_count += 1
-  activation = Activation { number: @launch_count, lane, name, command, start: now.time }
+  activation = Activation { number: @launch_count, lane, kind, name, command, start: now.time }
   deadline = timeout.map(limit => now.elapsed + limit)
-  @jobs[lane] = Job { activation, step, since: now.elapsed, deadline }
+  @jobs[lane] = Job { activation, purpose, since: now.elapsed, deadline }
   :started(activation)
 }

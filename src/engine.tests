@@ -215,3 +215,61 @@ test "a chart that can never go on fails" {
   expect play.end("a")
     == "a succeeded, waiting at line 4, nothing can happen any more, run failed: the chart is stuck"
 }
+
+const hot_or_cold = """
+  select
+    when hot
+      step cool
+        run x
+    when cold and not hot
+      step heat
+        run x
+    every 3s
+    timeout 1m
+  condition hot
+    run x
+    timeout 10s
+  condition cold
+    run x
+  """
+
+test "a later condition isn't read if an earlier one is true" {
+  var play = Play(hot_or_cold)
+  expect play.moves() == "hot started"
+  expect play.end("hot") == "hot is true, took the branch at line 2, cool started"
+}
+
+test "each round reads each condition once, from the top" {
+  var play = Play(hot_or_cold)
+  _ = play.moves()
+  expect play.end("hot", :code(1)) == "hot is false, cold started"
+  expect play.end("cold", :code(255)) == "cold is false, waiting at line 1"
+  expect play.run.wake_time() == 3s
+  expect play.wait(2s) == "" and play.wait(1s) == "hot started"
+  expect play.end("hot", :code(1)) == "hot is false, cold started"
+  expect play.end("cold") == "cold is true, took the branch at line 5, heat started"
+}
+
+test "a condition that gives no answer isn't taken for false" {
+  exit = each(Exit.code(126), Exit.code(127), Exit.signal(9), Exit.error("no shell"))
+  var play = Play(hot_or_cold)
+  _ = play.moves()
+  expect play.end("hot", exit) == "hot failed ({exit}), run failed: hot failed ({exit})"
+}
+
+test "a condition can time out" {
+  var play = Play(hot_or_cold)
+  _ = play.moves()
+  expect play.wait(10s) == "hot reached its timeout, hot is being stopped"
+}
+
+test "a wait's timeout counts from its first round" {
+  var play = Play(hot_or_cold)
+  _ = play.moves()
+  for name in ["hot", "cold"] { _ = play.end(name, :code(1)) }
+
+  _ = play.wait(3s)
+  _ = play.end("hot", :code(1))
+  expect play.run.wake_time() == 1m
+  expect play.wait(57s) == "the wait at line 1 reached its timeout, cold is being stopped"
+}

@@ -13,12 +13,23 @@ pub type Exit = code(Int) | signal(Int) | error(Text) | unknown
 pub type Outcome =
   | succeeded
   | allowed  // It exited with another code that its step allows.
+  | met      // The condition is true.
+  | not_met
   | failed
   | timed_out  // It was stopped at its own timeout.
   | stopped    // It was stopped for something else's sake.
 
+pub type Kind = step | condition
+
 // One launch of a command. They're numbered from 1.
-pub data Activation { number: Int, lane: Size, name: Text, command: Text, start: Moment }
+pub data Activation {
+  number: Int,
+  lane: Size,
+  kind: Kind,
+  name: Text,
+  command: Text,
+  start: Moment,
+}
 
 pub data Ended {
   activation: Activation,
@@ -34,6 +45,9 @@ pub data Site { lane: Size, line: Int }
 // `branch` is the line of the branch that a selective split took.
 pub data Selected { lane: Size, line: Int, branch: Int }
 
+// A selective split has tried all its branches, for the `round`th time, and can take none.
+pub data Waiting { lane: Size, line: Int, round: Int }
+
 pub type Verdict = completed | failed
 
 pub data Finished { verdict: Verdict, reason: Text? }
@@ -47,8 +61,9 @@ pub type Event =
   | arrived(Site)  // A branch has reached its convergence.
   | converged(Site)
   | selected(Selected)
-  | waiting(Site)  // No branch of a selective split can be taken yet.
-  | stuck          // Every token is waiting for something that can't happen.
+  | waiting(Waiting)
+  | wait_timed_out(Site)
+  | stuck  // Every token is waiting for something that can't happen.
   | finished(Finished)
 
 pub Exit is Json

@@ -147,3 +147,16 @@ test "a full disk doesn't stop the run or lose its trace" {
     expect kept.count(`"outcome":"succeeded"`) == 2 and kept.count(`"verdict":"completed"`) == 1
   })
 }
+
+test "a wait polls its condition quietly, and each poll is in the trace" {
+  with_chart("condition up\n run ping\nwait until up\nstep a\n run x", () => {
+    for command in ["ping", "x"] { given(command, Script {}) }
+    for _ in 0..2 { Exec.register_once("/bin/sh", Script { code: 1 }, ["ping"]) }
+
+    expect story(run_command("run chart --out out").stdout)
+      == "waiting at line 3, took the branch at line 3, a started, a succeeded, run completed"
+    outcomes = trace_lines()
+      .filter_map(line => json.parse(line).at("outcome").as_text().map(text => copy text))
+    expect outcomes == ["not_met", "not_met", "met", "succeeded"]
+  })
+}

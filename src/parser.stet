@@ -5,8 +5,11 @@ import ./outline { Line, Mistake }
 
 const name_bytes = ascii_set_where(c => c is 'a'..='z' | 'A'..='Z' | '0'..='9' | '_' | '-')
 
+const default_interval = 1s
+
 type Parser {
   lanes: List<Lane> = [],
+  conditions: Map<Text, Action> = Map(),
   // The line where each name is declared.
   declared: Map<Text, Int> = Map(),
   // The steps so far, apart from the failure step.
@@ -30,6 +33,10 @@ pub fn parse(text: Str) -> Chart {
           line.rest.words().list() else fail line.mistake("expected `failure step NAME`")
         failure_step = parser.read_step(name, line)
       }
+      "condition" => {
+        check_settings(line.children, ["run", "timeout"])
+        parser.conditions[line.rest] = parser.read_action(line.rest, line)
+      }
       else => sequence.push(line)
     }
   }
@@ -40,7 +47,7 @@ pub fn parse(text: Str) -> Chart {
   parser.link_gotos()
   for (line, fact) in parser.facts { parser.check_fact(line, fact) }
 
-  Chart { lanes: parser.lanes, failure_step }
+  Chart { lanes: parser.lanes, conditions: parser.conditions, failure_step }
 }
 
 // Returns the new lane's index.
@@ -60,11 +67,12 @@ fn Parser.add_sequence(edit self, lane: Size, lines: [Line]) {
       }
       "parallel" => _ = @add_node(lane, :split(@read_split(line)))
       "select" => @add_select(lane, line)
+      "wait" => @add_wait(lane, line)
       "goto" => {
         line.check_no_children()
         @gotos.push(Goto { line: line.number, from: @add_unlinked_jump(lane), step: line.rest })
       }
-      else => fail line.mistake("expected one of: step, parallel, select, goto")
+      else => fail line.mistake("expected one of: step, parallel, select, wait, goto")
     }
   }
 }
@@ -84,7 +92,9 @@ fn Parser.add_select(edit self, lane: Size, line: Line) {
   line.check_no_rest()
   place = @add_unlinked_jump(lane)
   var arms = List<Arm>(), exits = List<Place>()
+  check_settings(line.children.filter(child => is_timing(child)), ["every", "timeout"])
   for child in line.children {
+    if is_timing(child) { continue }
     if arms.last() is some(last) and last.tests.is_empty() {
       fail child.mistake("`otherwise` has to be last")
     }
@@ -95,7 +105,7 @@ fn Parser.add_select(edit self, lane: Size, line: Line) {
         child.check_no_rest()
         []
       }
-      else => fail child.mistake("expected one of: when, otherwise")
+      else => fail child.mistake("expected one of: when, otherwise, every, timeout")
     }
 
     arms.push(Arm { line: child.number, tests, place: @lanes[lane].nodes.size })
@@ -108,7 +118,24 @@ fn Parser.add_select(edit self, lane: Size, line: Line) {
   end = @lanes[lane].nodes.size
   for exit in exits { @node(exit) = :jump(end) }
 
-  @node(place) = :select(Select { line: line.number, arms })
+  @node(place) = :select(read_select(line, arms))
+}
+
+// A wait is a select with one empty arm.
+fn Parser.add_wait(edit self, lane: Size, line: Line) {
+  if line.rest.words().first() != "until" { fail line.mistake("expected `wait until CONDITION`") }
+
+  check_settings(line.children, ["every", "timeout"])
+  tests = @read_tests(line.rest.trim_prefix("until"), line)
+  arm = Arm { line: line.number, tests, place: @lanes[lane].nodes.size + 1 }
+  _ = @add_node(lane, :select(read_select(line, [arm])))
+}
+
+fn is_timing(line: Line) -> Bool { line.keyword is "every" | "timeout" }
+
+fn read_select(line: Line, take arms: List<Arm>) -> Select {
+  interval = read_duration(line, "every") else default_interval
+  Select { line: line.number, arms, interval, timeout: read_duration(line, "timeout") }
 }
 
 fn Parser.read_tests(edit self, text: Str, line: Line) -> List<Test> {
@@ -117,10 +144,13 @@ fn Parser.read_tests(edit self, text: Str, line: Line) -> List<Test> {
   for phrase in words.split_where(word => word == "and") {
     is_negated = phrase.first() == "not"
     fact: Fact = match if is_negated { phrase[1..] } else { phrase } {
+      [condition] => :holds(condition)
       [step, "succeeded"] => :exited(step, 0)
       [step, "failed"] => :failed(step)
       [step, "exited", code] => :exited(step, read_exit_code(code, line))
-      else => fail line.mistake("expected `STEP succeeded`, `STEP failed` or `STEP exited CODE`")
+      else => fail line.mistake(
+        "expected a condition's name, `STEP succeeded`, `STEP failed` or `STEP exited CODE`"
+      )
     }
 
     @facts.push((line.number, fact))
@@ -148,16 +178,20 @@ fn Parser.find_step(self, line: Int, name: Str) -> Place {
     else fail Mistake { line, message: "there's no ordinary step named `{name}`" }
 }
 
-// An exit code that isn't allowed fails the chart, so a branch that tests for it could never run.
 fn Parser.check_fact(self, line: Int, fact: Fact) {
-  :exited(name, _) | :failed(name) = fact
-  :step(step) = @node(@find_step(line, name)) else panic("a step is at its place")
-  is_possible = match fact {
-    :exited(_, code) => step.allows(code)
-    :failed(_) => step.allowed is not :codes(codes) or codes.any(code => code != 0)
+  match fact {
+    :holds(name) => if not @conditions.has(name) {
+      fail Mistake { line, message: "there's no condition named `{name}`" }
+    }
+    :exited(name, code) => @check_allows(line, name, [code])
+    :failed(name) => @check_allows(line, name, List.filled_by(255, index => index + 1))
   }
+}
 
-  if not is_possible {
+// An exit code that isn't allowed fails the chart, so a branch that needs one could never run.
+fn Parser.check_allows(self, line: Int, name: Str, codes: [Int]) {
+  :step(step) = @node(@find_step(line, name)) else panic("a step is at its place")
+  if not codes.any(code => step.allows(code)) {
     fail Mistake { line, message: "`{name}` needs an `allow` line that lets it end that way" }
   }
 }
@@ -180,7 +214,7 @@ fn Parser.read_split(edit self, line: Line) -> Split {
 }
 
 fn Parser.read_step(edit self, name: Str, line: Line) -> Step {
-  check_settings(line, ["run", "timeout", "allow"])
+  check_settings(line.children, ["run", "timeout", "allow"])
   Step { action: @read_action(name, line), allowed: read_allowed(line) }
 }
 
@@ -191,7 +225,9 @@ fn Parser.read_action(edit self, name: Str, line: Line) -> Action {
 
   if name is "and" | "not" { fail line.mistake("`{name}` can't be a name") }
   if @declared.get(name) is some(other) {
-    fail line.mistake("`{name}` is also declared on line {other}")
+    // Conditions and the failure step are read first, wherever they are.
+    message = "`{name}` is also declared on line {min(line.number, other)}"
+    fail Mistake { line: max(line.number, other), message }
   }
 
   @declared[name] = line.number
@@ -199,14 +235,14 @@ fn Parser.read_action(edit self, name: Str, line: Line) -> Action {
   Action { name, command: run.rest, timeout: read_duration(line, "timeout") }
 }
 
-// Checks that each line below `line` gives a value to a different one of `keywords`.
-fn check_settings(line: Line, keywords: [Str]) {
-  for index, child in line.children {
+// Checks that each line gives a value to a different one of `keywords`.
+fn check_settings(children: [Line], keywords: [Str]) {
+  for index, child in children {
     if not keywords.has(child.keyword) {
       fail child.mistake("expected one of: {keywords.join(", ")}")
     }
 
-    if line.children[..index].any(earlier => earlier.keyword == child.keyword) {
+    if children[..index].any(earlier => earlier.keyword == child.keyword) {
       fail child.mistake("`{child.keyword}` is given twice")
     }
 

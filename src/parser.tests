@@ -22,7 +22,7 @@ test "steps are read with their settings" {
 
 test mistake_in {
   ""                                       => "1: the chart has no steps"
-  "stop a"                                 => "1: expected one of: step, parallel, select, goto"
+  "stop a"                                 => "1: expected one of: step, parallel, select, wait, goto"
   "step a"                                 => "1: `a` needs a `run` line"
   "step ../a\n run x"                      => "1: expected one name, made of letters, digits, - and _"
   "step\n run x"                           => "1: expected one name, made of letters, digits, - and _"
@@ -70,4 +70,14 @@ test "a condition with a part missing is a mistake" {
   condition =
     each("", "not", "a succeeded and", "and a succeeded", "a succeeded and and a succeeded")
   expect mistake_after_a("select\n when {condition}").starts_with("4: expected ")
+}
+
+test mistake_after_a {
+  "wait until up\ncondition up\n run x"      => "no mistake"
+  "wait until up"                            => "3: there's no condition named `up`"
+  "wait until a"                             => "3: there's no condition named `a`"
+  "wait for a succeeded"                     => "3: expected `wait until CONDITION`"
+  "condition a\n run x"                      => "3: `a` is also declared on line 1"
+  "condition up\n run x\n allow 1"           => "5: expected one of: run, timeout"
+  "select\n every 1s\n otherwise\n every 2s" => "6: `every` is given twice"
 }

@@ -67,5 +67,5 @@ fn Runner.listen(edit self, limit: Duration) {
 
 fn Runner.record(edit self, event: Event, now: Instant) {
   @journal.add(event, now)
-  screen.print(report.progress_line(event, now))
+  if report.progress_line(event, now) is some(line) { screen.print(line) }
 }
