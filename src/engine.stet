@@ -47,6 +47,7 @@ pub data Job {
 pub type Run {
   chart: Chart,
   pub readonly phase: Phase = :running,
+  pub readonly is_paused: Bool = false,
   // The first thing that went wrong.
   reason: Text? = none,
   // These two are keyed by lane, so a lane has at most one of each.
@@ -65,6 +66,7 @@ pub fn Run.new(take chart: Chart) -> Run {
 // Makes one move. Returns none if there's nothing to do until a command ends or `wake_time` comes.
 pub fn Run.next(edit self, now: Instant) -> Event? {
   match @phase {
+    :running if @is_paused => @time_out(now)
     :running =>
       @time_out(now) else @time_out_wait(now) else @move_token(now) else @notice_deadlock()
     :failing => @stop_job() else @start_failure_step(now)
@@ -79,7 +81,7 @@ pub fn Run.wake_time(self) -> Duration? {
   if @phase is not :running | :recovering { return none }
 
   var times = @jobs.filter_map((_, job) => job.deadline)
-  if @phase is :running {
+  if @phase is :running and not @is_paused {
     times += @tokens.filter_map((lane, _) => @wait_deadline(lane))
     times += @tokens.filter_map((lane, token) => if @can_move(lane) { token.due } else { none })
   }
@@ -118,6 +120,53 @@ pub fn Run.end_job(edit self, lane: Size, exit: Exit, now: Instant) -> Event {
 
   duration = now.elapsed - job.since
   :ended(Ended { activation: job.activation, end: now.time, duration, outcome, exit })
+}
+
+// Holds every token, and the failure step. Commands that are running go on, and so do their
+// timeouts. Like `resume` and `abort`, it returns none if it would change nothing.
+pub fn Run.pause(edit self) -> Event? {
+  if @is_paused { return none }
+
+  @is_paused = true
+  :paused
+}
+
+pub fn Run.resume(edit self, now: Instant) -> Event? {
+  if not @is_paused { return none }
+
+  // What a select has read may be hours old by now, so it starts over.
+  for _, edit token in @tokens {
+    token.since = now.elapsed
+    token.due = now.elapsed
+    token.readings.clear()
+  }
+
+  @is_paused = false
+  :resumed
+}
+
+// Stops everything. The failure step isn't run.
+pub fn Run.abort(edit self) -> Event? {
+  if @phase is :ending(:aborted) | :over { return none }
+
+  @phase = :ending(:aborted)
+  :aborted
+}
+
+// A token that's at a select.
+pub data Wait { line: Int, since: Duration, deadline: Duration? }
+
+pub fn Run.waits(self) -> List<Wait> {
+  if @phase is not :running { return [] }
+
+  @tokens.filter_map((lane, token) => {
+    select = try @select_at(lane)
+    Wait {
+      line: select.line,
+      since: token.since,
+      deadline: if @is_paused { none } else { @wait_deadline(lane) },
+    }
+  })
 }
 
 fn Job.outcome(self, exit: Exit) -> Outcome {
@@ -197,7 +246,7 @@ fn Run.stop_job(edit self) -> Event? {
 }
 
 fn Run.start_failure_step(edit self, now: Instant) -> Event? {
-  if not @jobs.is_empty() { return none }
+  if @is_paused or not @jobs.is_empty() { return none }
 
   step = @chart.failure_step else panic("only a chart with a failure step can be failing")
   @phase = :recovering

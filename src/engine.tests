@@ -273,3 +273,52 @@ test "a wait's timeout counts from its first round" {
   expect play.run.wake_time() == 1m
   expect play.wait(57s) == "the wait at line 1 reached its timeout, cold is being stopped"
 }
+
+test "a pause holds new activations, and lets running steps end" {
+  var play = Play(two_steps)
+  _ = play.moves()
+  expect play.run.pause() == :paused and play.run.pause() is none
+  expect play.end("a") == "a succeeded" and play.wait(1h) == ""
+  expect play.run.resume(play.now()) == :resumed and play.run.resume(play.now()) is none
+  expect play.moves() == "b started"
+}
+
+test "a step still times out in a pause, but the failure step is held" {
+  var play = Play(two_steps)
+  _ = play.moves()
+  _ = play.run.pause()
+  expect play.wait(10s) == "a reached its timeout, a is being stopped"
+  expect play.end("a", :signal(15)) == "a timed out (signal 15)"
+  _ = play.run.resume(play.now())
+  expect play.moves() == "undo started"
+}
+
+test "after a pause, a select reads its conditions again and has its whole timeout" {
+  var play = Play(hot_or_cold)
+  _ = play.moves()
+  _ = play.run.pause()
+  expect play.end("hot") == "hot is true"
+  expect play.run.wake_time() is none and play.wait(1h) == ""
+  _ = play.run.resume(play.now())
+  expect play.moves() == "hot started"
+}
+
+test "an abort stops everything, and doesn't run the failure step" {
+  var play = Play(nested_splits)
+  _ = play.moves()
+  _ = play.end("d")
+  expect play.run.abort() == :aborted and play.run.abort() is none
+  expect play.moves() == "a is being stopped, c is being stopped"
+  _ = play.end("a", :signal(15))
+  expect play.end("c", :signal(15)) == "c stopped (signal 15), run aborted"
+}
+
+test "an abort stops the failure step" {
+  var play = Play(two_steps)
+  _ = play.moves()
+  _ = play.end("a", :code(1))
+  _ = play.run.abort()
+  expect play.moves() == "undo is being stopped"
+  expect play.end("undo", :signal(15))
+    == "undo stopped (signal 15), run aborted: a failed (exit code 1)"
+}

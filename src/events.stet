@@ -48,7 +48,7 @@ pub data Selected { lane: Size, line: Int, branch: Int }
 // A selective split has tried all its branches, for the `round`th time, and can take none.
 pub data Waiting { lane: Size, line: Int, round: Int }
 
-pub type Verdict = completed | failed
+pub type Verdict = completed | failed | aborted
 
 pub data Finished { verdict: Verdict, reason: Text? }
 
@@ -64,6 +64,9 @@ pub type Event =
   | waiting(Waiting)
   | wait_timed_out(Site)
   | stuck  // Every token is waiting for something that can't happen.
+  | paused
+  | resumed
+  | aborted
   | finished(Finished)
 
 pub Exit is Json

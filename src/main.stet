@@ -1,10 +1,14 @@
 // The command line of stepchart.
 import cli
 import io
+import sockets
 import system
+import tasks
+import server/mailbox
 import ./chart { Chart }
 import ./journal { Journal }
 import ./parser
+import ./requests { Requests }
 import ./runner
 import ./screen { Screen }
 
@@ -18,8 +22,10 @@ type Subcommand =
 data RunOptions {
   out: cli.File,      // where to put the trace, and the output of each command
   grace: Grace = 5s,  // how long a command gets between SIGTERM and SIGKILL
+  watch: Interval?,   // print the active steps this often
 }
 
+type Interval = Duration where it > 0s, "has to be above zero"
 type Grace = Duration where it >= 0s, "can't be negative"
 
 Options is cli.Cli { command as "COMMAND" }
@@ -27,6 +33,7 @@ Options is cli.Cli { command as "COMMAND" }
 RunOptions is cli.Cli {
   out as "--out FOLDER"
   grace as "--grace TIME"
+  watch as "--watch TIME"
 }
 
 // Why a subcommand couldn't begin its work.
@@ -34,6 +41,7 @@ data Refusal { message: Text }
 
 const exit_failed: u8 = 1
 const exit_refused: u8 = 2
+const exit_aborted: u8 = 3
 const exit_trace_not_saved: u8 = 4
 
 fn parse_chart(file: cli.File, text: Str) -> Chart {
@@ -48,11 +56,16 @@ fn run_chart(file: cli.File, options: RunOptions) -> u8 {
   folder = options.out.path()
   trace_file = Journal.create(folder, journal.Header { chart_file: file.text(), chart: text })
 
-  summary = with Screen = screen.new() {
-    screen.during(() => runner.run(parsed, trace_file, runner.Options {
-      folder,
-      grace: options.grace,
-    }))
+  summary = with Screen = screen.new(), Requests = mailbox.new() {
+    screen.during(
+      () => sockets.receive_signals(
+        requests.signals,
+        signals => tasks.cancel_when(
+          () => runner.run(parsed, trace_file, runner.Options { folder, grace: options.grace }),
+          () => requests.relay(signals, options.watch),
+        ),
+      )
+    )
   }
 
   if not summary.is_trace_saved { return exit_trace_not_saved }
@@ -60,6 +73,7 @@ fn run_chart(file: cli.File, options: RunOptions) -> u8 {
   match summary.verdict {
     :completed => 0
     :failed => exit_failed
+    :aborted => exit_aborted
   }
 }
 

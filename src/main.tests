@@ -2,6 +2,7 @@
 import exec { Script }
 import json
 import sim
+import unix { SignalKind }
 import server/scenarios {
   CommandResult, read_file, run_command, set_disk_fault, power_loss, start_command, wait,
   write_file,
@@ -158,5 +159,65 @@ test "a wait polls its condition quietly, and each poll is in the trace" {
     outcomes = trace_lines()
       .filter_map(line => json.parse(line).at("outcome").as_text().map(text => copy text))
     expect outcomes == ["not_met", "not_met", "met", "succeeded"]
+  })
+}
+
+test "the operator sees the active steps and their elapsed times" {
+  text = """
+    parallel
+      branch
+        step build
+          run make
+          timeout 1m
+      branch
+        wait until build succeeded
+    """
+  with_chart(text, () => {
+    sim.set_max_delay(0ms)
+    given("make", takes(25s))
+    process = start_command("run chart --out out --watch 20s")
+    wait(3s)
+    process.type_text("\nhelp\n")
+    expect process.wait_for_exit(1m) == 0
+    expect process.stdout().lines()[3..10] == [
+      "    3.0s  status: running",
+      "            step build  running  3.0s  of 60.0s",
+      "            line 7      waiting  3.0s",
+      "type status, pause, resume or abort",
+      "   20.0s  status: running",
+      "            step build  running  20.0s  of 60.0s",
+      "            line 7      waiting  20.0s",
+    ]
+  })
+}
+
+test "the operator pauses and resumes, by typing or by signals" {
+  is_typed = each(true, false)
+  with_chart(build_and_ship, () => {
+    for command in ["make", "upload"] { given(command, takes(10s)) }
+    process = start_command("run chart --out out")
+    wait(1s)
+    if is_typed { process.type_text("pause\n") } else { process.signal(:usr1) }
+    wait(5m)
+    expect Exec.calls.size == 1
+    if is_typed { process.type_text("resume\n") } else { process.signal(:usr2) }
+    expect process.wait_for_exit(1m) == 0
+    expect story(process.stdout())
+      == "build started, paused, so nothing new starts until you resume, build succeeded, "
+        + "resumed, ship started, ship succeeded, run completed"
+  })
+}
+
+test "an abort, typed or signaled, stops the step and finishes the trace" {
+  signal: SignalKind? = each(none, :int, :term, :hup, :quit)
+  with_chart(build_and_ship, () => {
+    given("make", takes(10s))
+    process = start_command("run chart --out out")
+    wait(1s)
+    if signal is some(kind) { process.signal(kind) } else { process.type_text("abort\n") }
+    expect process.wait_for_exit(1s) == 3
+    expect story(process.stdout())
+      == "build started, aborting, build is being stopped, build stopped (signal 15), run aborted"
+    expect trace_lines().count(line => line.contains(`"outcome":"stopped"`)) == 1
   })
 }

@@ -1,4 +1,6 @@
 // What the operator reads.
+import unicode
+import ./engine { Run }
 import ./events { Event, Instant }
 
 fn seconds(duration: Duration) -> Text { "{duration.float_seconds().to_fixed(1)}s" }
@@ -43,9 +45,61 @@ pub fn describe(event: Event) -> Text {
     :waiting(waiting) => "waiting at line {waiting.line}"
     :wait_timed_out(site) => "the wait at line {site.line} reached its timeout"
     :stuck => "nothing can happen any more"
+    :paused => "paused, so nothing new starts until you resume"
+    :resumed => "resumed"
+    :aborted => "aborting"
     :finished(finished) => {
       because = if finished.reason is some(reason) { ": {reason}" } else { "" }
       "run {finished.verdict.name}{because}"
     }
   }
+}
+
+// A heading, and then a row for each running command and each waiting token.
+pub fn status(run: Run, now: Instant) -> Text {
+  var rows = List<List<Text>>()
+  for job in run.jobs.values().sorted_by(job => job.activation.number) {
+    state = if job.is_stopping { "stopping" } else { "running" }
+    rows.push(
+      status_row(
+        "{job.activation.kind.name} {job.activation.name}",
+        state,
+        job.since,
+        job.deadline,
+        now,
+      )
+    )
+  }
+
+  for wait in run.waits() {
+    rows.push(status_row("line {wait.line}", "waiting", wait.since, wait.deadline, now))
+  }
+
+  phase = match run.phase {
+    :running => "running"
+    :failing => "failing, with the failure step still to run"
+    :recovering => "running the failure step"
+    :ending(_) | :over => "ending"
+  }
+
+  var text = "{seconds(now.elapsed).pad_start(8)}  status: {phase}"
+  if run.is_paused { text += " (paused)" }
+  for row in unicode.format_table(rows, [:left, :left, :right]).lines() {
+    text += "\n            {row}"
+  }
+
+  text
+}
+
+fn status_row(
+  what: Str,
+  state: Str,
+  since: Duration,
+  deadline: Duration?,
+  now: Instant,
+) -> List<Text> {
+  var row: List<Text> = [what, state, seconds(now.elapsed - since)]
+  if deadline is some(end) { row.push("of {seconds(end - since)}") }
+
+  row
 }

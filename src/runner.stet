@@ -1,12 +1,14 @@
 // The chart task. It owns the tokens and the processes, tells the engine what happens, and does
 // what the engine says.
 import tasks
+import server/mailbox
 import ./chart { Chart }
 import ./commands { Commands }
 import ./engine { Run }
 import ./events { Event, Instant, Verdict }
 import ./journal { Journal }
 import ./report
+import ./requests { Request, Requests }
 import ./screen
 
 pub data Options { folder: Path, grace: Duration }
@@ -15,7 +17,7 @@ type Runner { run: Run, commands: Commands, journal: Journal, began: MonotonicTi
 
 pub data Summary { verdict: Verdict, is_trace_saved: Bool }
 
-// Runs the chart to its end.
+// Runs the chart to its end, and answers `Requests` meanwhile.
 pub fn run(take chart: Chart, take journal: Journal, options: Options) -> Summary {
   var runner = Runner {
     run: Run.new(chart),
@@ -59,10 +61,26 @@ fn Runner.now(self) -> Instant {
 
 // Waits up to `limit` for something to happen, and passes it on to the engine.
 fn Runner.listen(edit self, limit: Duration) {
-  _ = tasks.race(() => @commands.wait(), () => tasks.sleep(limit))
+  (_, call, _) =
+    tasks.race(() => @commands.wait(), () => mailbox.receive(Requests), () => tasks.sleep(limit))
 
   now = @now()
   while @commands.next_end() is some((lane, exit)) { @record(@run.end_job(lane, exit, now), now) }
+  if call is some((ticket, request)) { Requests.reply(ticket, @answer(request, now)) }
+}
+
+// A request that changes something needs no reply, since its event is printed.
+fn Runner.answer(edit self, request: Request, now: Instant) -> Text? {
+  change = match request {
+    :status => none
+    :pause => @run.pause()
+    :resume => @run.resume(now)
+    :abort => @run.abort()
+  }
+
+  event = change else return report.status(@run, now)
+  @record(event, now)
+  none
 }
 
 fn Runner.record(edit self, event: Event, now: Instant) {
