@@ -6,10 +6,10 @@ import unix { SignalKind }
 import server/mailbox
 import ./screen
 
-pub type Request = status | pause | resume | abort
+pub type Request = status | pause | resume | abort | help
 
-// The reply is a text for the operator.
-pub shared port Requests = mailbox.Mailbox<Request, Text?>
+// The chart task prints the answers itself, so that they're in order with its other lines.
+pub shared port Requests = mailbox.Mailbox<Request, ()>
 
 table request_for(signal: SignalKind) -> Request? {
   :int or :term or :hup or :quit => :abort
@@ -38,12 +38,14 @@ pub fn relay(received: sockets.SignalQueue, watch: Duration?) {
 
 // The end of the input isn't a request, so that a run can be left unattended.
 fn relay_typing() {
+  // A background job that reads its terminal is suspended, and then nothing would time out.
+  while Terminal.is_terminal(:input) and is_in_background() {
+    if tasks.sleep(500ms) is not :woke { return }
+  }
+
   io.each_stdin_line(line => {
     word = line.trim().utf8_lossy()
-    match if word.is_empty() { Request.status } else { Request.from_name(word) } {
-      some(request) => ask(request)
-      none => screen.print("type status, pause, resume or abort")
-    }
+    ask(if word.is_empty() { :status } else { Request.from_name(word) else :help })
 
     // Endless input, as from `yes`, mustn't keep the chart task from its timeouts.
     if tasks.sleep(50ms) is not :woke { fail NoAnswer {} }
@@ -52,8 +54,15 @@ fn relay_typing() {
   }
 }
 
+// Whether the terminal belongs to another process group. Only Linux says.
+fn is_in_background() -> Bool {
+  stat = io.read_text("/proc/self/stat") catch _ { return false }
+  (_, some(fields)) = stat.cut_last(')') else return false
+  [_, _, group, _, _, foreground_group, ..] = fields.words().list() else return false
+  foreground_group != group and foreground_group != "-1"
+}
+
 fn ask(request: Request) {
   // A call only fails once the run is over.
-  reply = mailbox.call(Requests, request) catch _ { return }
-  if reply is some(text) { screen.print(text) }
+  mailbox.call(Requests, request) catch _ {}
 }

@@ -66,21 +66,23 @@ fn Runner.listen(edit self, limit: Duration) {
 
   now = @now()
   while @commands.next_end() is some((lane, exit)) { @record(@run.end_job(lane, exit, now), now) }
-  if call is some((ticket, request)) { Requests.reply(ticket, @answer(request, now)) }
+  if call is some((ticket, request)) {
+    @answer(request, now)
+    Requests.reply(ticket, ())
+  }
 }
 
-// A request that changes something needs no reply, since its event is printed.
-fn Runner.answer(edit self, request: Request, now: Instant) -> Text? {
+// A request that changes nothing is answered with the status.
+fn Runner.answer(edit self, request: Request, now: Instant) {
   change = match request {
+    :help => return screen.print("type status, pause, resume or abort")
     :status => none
     :pause => @run.pause()
     :resume => @run.resume(now)
     :abort => @run.abort()
   }
 
-  event = change else return report.status(@run, now)
-  @record(event, now)
-  none
+  if change is some(event) { @record(event, now) } else { screen.print(report.status(@run, now)) }
 }
 
 fn Runner.record(edit self, event: Event, now: Instant) {
