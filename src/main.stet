@@ -8,6 +8,7 @@ import server/mailbox
 import ./chart { Chart }
 import ./journal { Journal }
 import ./parser
+import ./replay
 import ./requests { Requests }
 import ./runner
 import ./screen { Screen }
@@ -17,7 +18,8 @@ data Options { command: Subcommand }
 
 type Subcommand =
   | run(chart: cli.File, RunOptions)  // run a chart
-  | check(chart: cli.File)            // look for mistakes in a chart, and run nothing
+  | check(chart: cli.File)  // look for mistakes in a chart, and run nothing
+  | replay(trace: cli.File)  // print what happened in a run, and check it against its chart
 
 data RunOptions {
   out: cli.File,      // where to put the trace, and the output of each command
@@ -77,9 +79,18 @@ fn run_chart(file: cli.File, options: RunOptions) -> u8 {
   }
 }
 
+fn replay_trace(file: cli.File) -> u8 {
+  recorded = io.read(file.path())
+  var timeline = "", problem: Text? = none
+  replay.replay(recorded, edit timeline) catch e { problem = "{file}:{e.line}: {e.message}" }
+  io.write_stdout(timeline)
+  if problem is some(message) { complain(exit_failed, message) } else { 0 }
+}
+
 fn perform(command: Subcommand) -> u8 {
   match command {
     :run(file, options) => run_chart(file, options)
+    :replay(file) => replay_trace(file)
     :check(file) => {
       _ = parse_chart(file, io.read_text(file.path()))
       0

@@ -221,3 +221,69 @@ test "an abort, typed or signaled, stops the step and finishes the trace" {
     expect trace_lines().count(line => line.contains(`"outcome":"stopped"`)) == 1
   })
 }
+
+// Leaves a trace of a run that's paused and resumed, and whose step times out.
+fn record_a_run() {
+  given("make", takes(1h))
+  given("tidy", takes(1s))
+  process = start_command("run chart --out out")
+  wait(1s)
+  process.type_text("pause\nresume\n")
+  expect process.wait_for_exit(5m) == 1
+}
+
+test "a replay shows what happened, and launches nothing" {
+  with_chart(build_and_ship, () => {
+    sim.set_max_delay(0ms)
+    record_a_run()
+    replayed = run_command("replay out/trace.jsonl")
+    expect replayed.exit_code == 0 and Exec.calls.size == 2
+    expect replayed.stdout.starts_with("2027-03-01T09:00:00.")
+    expect replayed.stdout.lines().map(line => line[25..]) == [
+      "    0.0s  build started",
+      "    1.0s  paused, so nothing new starts until you resume",
+      "    1.0s  resumed",
+      "   60.0s  build reached its timeout",
+      "   60.0s  build is being stopped",
+      "   60.0s  build timed out (signal 15)",
+      "   60.0s  undo started",
+      "   61.0s  undo succeeded",
+      "   61.0s  run failed: build timed out",
+    ]
+  })
+}
+
+test "a replay notices any line that's missing" {
+  missing = each(0..10)
+  with_chart(build_and_ship, () => {
+    record_a_run()
+    var lines = trace_lines()
+    lines.remove(missing)
+    write_file("edited", "{lines.join("\n")}\n")
+    expect run_command("replay edited").exit_code == 1
+  })
+}
+
+test "a replay says where a trace was changed or cut off" {
+  with_chart(build_and_ship, () => {
+    record_a_run()
+    whole = "{trace_lines().join("\n")}\n"
+    cases = [
+      (
+        whole.replace(`"outcome":"timed_out"`, `"outcome":"succeeded"`),
+        "7: this doesn't follow from the chart and the lines above",
+      ),
+      (
+        whole.cut_text("paused").0 + "pau",
+        "3: the trace stops before the run's end, with no outcome for build",
+      ),
+      (whole + "x", "11: there's more after the run's end"),
+      (copy "", "1: this isn't a trace"),
+    ]
+    for (text, message) in cases {
+      write_file("edited", text)
+      replayed = run_command("replay edited")
+      expect replayed.exit_code == 1 and replayed.stderr == "stepchart: edited:{message}\n"
+    }
+  })
+}

@@ -1,4 +1,6 @@
 // What the operator reads.
+import printf
+import time
 import unicode
 import ./engine { Run }
 import ./events { Event, Instant }
@@ -19,6 +21,12 @@ pub fn progress_line(event: Event, now: Instant) -> Text? {
   if is_routine(event) { return none }
 
   "{seconds(now.elapsed).pad_start(8)}  {describe(event)}"
+}
+
+// The line for an event of a trace, which may have come from anywhere.
+pub fn timeline_line(event: Event, at: Instant) -> Text {
+  description = printf.replace_control_chars(describe(event))
+  "{time.format_ms(at.time)} {seconds(at.elapsed).pad_start(8)}  {description}"
 }
 
 pub fn describe(event: Event) -> Text {

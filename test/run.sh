@@ -37,6 +37,7 @@ expect_exit 1 "$PROGRAM" run timeout.chart --out timeout --grace 200ms
 kill "$(cat server.pid)"
 expect_text out 'hang timed out (signal 9)'
 expect_text out 'undo succeeded'
+expect_exit 0 "$PROGRAM" replay timeout/trace.jsonl
 printf 'said\ncomplained\n' | diff - timeout/hang.log
 
 # A step that cleans the run's folder away doesn't keep the next from running, or lose the trace.
