@@ -3,15 +3,22 @@ import format { Flat }
 import io
 import json { Json }
 import system
+import tasks
 import ./events { Event, Instant }
 
 pub data Header is Json { chart_file: Text, chart: Text }
 pub data Entry is Json { at: Flat<Instant>, event: Flat<Event> }
 
-// Lines are appended as the run goes, so that a runner that's killed leaves what it knew. They're
-// all kept in memory too, since the disk may fill, or a step may clean the folder away.
-pub type Journal { folder: Path, text: Text, written: Size, has_warned: Bool = false }
-  where written <= text.size
+// Lines are written as the run goes, so that a runner that's killed leaves what it knew. They're
+// all kept in memory too, and saved again at the end, since the disk may fill, or a step may clean
+// the folder away.
+pub type Journal {
+  folder: Path,
+  file: io.File,
+  text: Text,
+  written: Size,
+  has_warned: Bool = false,
+} where written <= text.size
 
 fn file_in(folder: Path) -> Path { "{folder}/trace.jsonl" }
 
@@ -20,18 +27,23 @@ pub fn Journal.create(folder: Path, header: Header) -> Journal {
   text = "{json.encode(header)}\n"
   io.make_folders(folder)
   io.save_new(file_in(folder), text)
-  Journal { folder, written: text.size, text }
+  Journal {
+    folder,
+    file: io.open_to_write(file_in(folder), durable: false),
+    written: text.size,
+    text,
+  }
 }
 
 pub fn Journal.add(edit self, event: Event, at: Instant) {
   @text.add("{json.encode(Entry { at: Flat(at), event: Flat(event) })}\n")
 }
 
-// Makes the new lines durable. If it can't, the run goes on, and the next call tries again.
+// Writes the new lines. If it can't, the run goes on, and the next call tries again.
 pub fn Journal.flush(edit self) {
   if @written == @text.size { return }
 
-  io.append_lines(file_in(@folder), @text.bytes[@written..], wait: 0s) catch e {
+  @file.write_at(@written, @text.bytes[@written..]) catch e {
     if not @has_warned {
       Log.line("stepchart: the trace is kept in memory for now: {e}")
     }
@@ -43,16 +55,22 @@ pub fn Journal.flush(edit self) {
   @written = @text.size
 }
 
-// Leaves the whole trace in the file. Failing that, prints it to standard error, and returns false.
+// Syncs the folder's trace every second until it's canceled, so that a power cut loses little. A
+// sync can take seconds on a busy disk, so the chart task mustn't wait for one. A failure can be
+// ignored, as `finish` writes a new file.
+pub fn keep_synced(folder: Path) {
+  while tasks.sleep(1s) is :woke {
+    file = io.open(file_in(folder)) catch _ { continue }
+    _ = Disk.sync_yielding(file.handle, true)
+  }
+}
+
+// Saves the whole trace. Failing that, prints it to standard error, and returns false.
 pub fn Journal.finish(edit self) -> Bool {
   @flush()
-  file = file_in(@folder)
-  is_whole = (io.read(file) == @text.bytes) catch _ { false }
-  if is_whole and @written == @text.size { return true }
-
   {
     io.make_folders(@folder)
-    io.save(file, @text)
+    io.save(file_in(@folder), @text)
   } catch e {
     Log.line("stepchart: the trace can't be saved, so it follows: {e}")
     _ = Stderr.write(@text)

@@ -6,7 +6,7 @@ import system
 import tasks
 import server/mailbox
 import ./chart { Chart }
-import ./journal { Journal }
+import ./journal
 import ./parser
 import ./replay
 import ./requests { Requests }
@@ -56,14 +56,14 @@ fn run_chart(file: cli.File, options: RunOptions) -> u8 {
   text = io.read_text(file.path())
   parsed = parse_chart(file, text)
   folder = options.out.path()
-  trace_file = Journal.create(folder, journal.Header { chart_file: file.text(), chart: text })
+  header = journal.Header { chart_file: file.text(), chart: text }
 
   summary = with Screen = screen.new(), Requests = mailbox.new() {
     screen.during(
       () => sockets.receive_signals(
         requests.signals,
         signals => tasks.cancel_when(
-          () => runner.run(parsed, trace_file, runner.Options { folder, grace: options.grace }),
+          () => runner.run(parsed, header, runner.Options { folder, grace: options.grace }),
           () => requests.relay(signals, options.watch),
         ),
       )
@@ -102,7 +102,7 @@ fn complain(exit_code: u8, message: Str) -> u8 {
   io.report(exit_code, "stepchart: {system.unquoted_line(message)}")
 }
 
-fn main() -> u8 {
+pub fn main() -> u8 {
   options = cli.read<Options>("stepchart") catch e { return cli.report(e) }
   perform(options.command) catch e {
     match e {

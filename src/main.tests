@@ -123,12 +123,13 @@ test "a trace is never overwritten" {
   })
 }
 
-test "a launch is in the trace even if the power fails" {
+test "a launch is in the trace if the runner is killed, or the power fails a second later" {
+  is_killed = each(true, false)
   with_chart(build_and_ship, () => {
     given("make", takes(1h))
-    _ = start_command("run chart --out out")
-    wait(1s)
-    power_loss()
+    process = start_command("run chart --out out")
+    wait(if is_killed { 200ms } else { 1.2s })
+    if is_killed { process.signal(:kill) } else { power_loss() }
     expect trace_lines().size == 2 and trace_lines()[1].contains(`"event":"started"`)
   })
 }
@@ -285,5 +286,14 @@ test "a replay says where a trace was changed or cut off" {
       replayed = run_command("replay edited")
       expect replayed.exit_code == 1 and replayed.stderr == "stepchart: edited:{message}\n"
     }
+  })
+}
+
+test "a slow disk isn't charged to a step's timeout" {
+  with_chart(build_and_ship, () => {
+    given("make", takes(55s))
+    given("upload", takes(1s))
+    set_disk_fault(:slow(6s))
+    expect run_command("run chart --out out").exit_code == 0
   })
 }

@@ -17,20 +17,23 @@ type Runner { run: Run, commands: Commands, journal: Journal, began: MonotonicTi
 
 pub data Summary { verdict: Verdict, is_trace_saved: Bool }
 
-// Runs the chart to its end, and answers `Requests` meanwhile.
-pub fn run(take chart: Chart, take journal: Journal, options: Options) -> Summary {
+// Runs the chart to its end, and answers `Requests` meanwhile. It only fails before anything has
+// been launched.
+pub fn run(take chart: Chart, header: journal.Header, options: Options) -> Summary {
   var runner = Runner {
     run: Run.new(chart),
     commands: Commands.new(options.folder, options.grace),
-    journal,
+    journal: Journal.create(options.folder, header),
     began: Clock.monotonic(),
   }
 
-  verdict = runner.follow_chart()
+  verdict =
+    tasks.cancel_when(() => runner.follow_chart(), () => journal.keep_synced(options.folder))
   Summary { verdict, is_trace_saved: runner.journal.finish() }
 }
 
 fn Runner.follow_chart(edit self) -> Verdict {
+  @listen(0s)  // The operator may have aborted already.
   loop {
     now = @now()
     event = @run.next(now) else {
@@ -42,7 +45,7 @@ fn Runner.follow_chart(edit self) -> Verdict {
     @record(event, now)
     match event {
       :started(activation) => {
-        @journal.flush()  // This comes first, so that no crash can hide a launch.
+        @journal.flush()  // This comes first, so that a kill can't hide a launch.
         @commands.launch(activation)
 
         // A launch takes a while, and what has happened meanwhile may rule out the next one.

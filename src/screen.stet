@@ -14,7 +14,7 @@ pub fn new() -> queue.Queue<Text> { queue.Queue<Text>.new(system.no_limit) }
 pub fn print(take line: Text) { _ = queue.try_put(lines, line) }
 
 // Prints what `work` passes to `print`, and returns once all of that has been written.
-pub fn during<R>(work: fn() -> R) -> R {
+pub fn during<R, E>(work: fn() -> R fails E) -> R fails E {
   (outcome, _) = tasks.all(() => {
     outcome = work()
     queue.close(lines)
