@@ -56,6 +56,22 @@ pub type Run {
   exit_codes: ExitCodes = Map(),
   launch_count: Int = 0,
 }
+  // A run never goes back to its chart after a failure, or to anything after an abort.
+  claim every method {
+    (old @phase is :running or @phase is not :running)
+      and (old @phase is not :ending(_) | :over or @phase is :ending(_) | :over)
+  }
+  // No run ends with a command that has no outcome.
+  claim if @phase is :over { @jobs.is_empty() }
+  // A branch that has arrived is past its last node, and runs nothing.
+  claim every lane, token in @tokens {
+    if token.stage is :arrived {
+      lane != main_lane
+        and lane < @chart.lanes.size
+        and token.place >= @chart.lanes[lane].nodes.size
+        and not @jobs.has(lane)
+    }
+  }
 
 pub fn Run.new(take chart: Chart) -> Run {
   var run = Run { chart, tokens: Map() }
@@ -65,6 +81,58 @@ pub fn Run.new(take chart: Chart) -> Run {
 
 // Makes one move. Returns none if there's nothing to do until a command ends or `wake_time` comes.
 pub fn Run.next(edit self, now: Instant) -> Event? {
+  // A launch is only made in a lane that's running nothing, and never in a pause or after an abort.
+  claim if result is some(:started(activation)) {
+    not (old @jobs).has(activation.lane)
+      and not old @is_paused
+      and old @phase is :running | :failing
+      and @jobs.get(activation.lane)?.activation == activation
+  }
+
+  claim @is_paused == old @is_paused
+
+  // Once the chart has failed, only its failure step starts, once, and when nothing is running.
+  claim if old @phase is not :running and result is some(:started(activation)) {
+    (old @jobs).is_empty()
+      and @phase is :recovering
+      and @chart.failure_step?.action.name == activation.name
+  }
+
+  // A timeout is acted on before any other move.
+  claim if old @phase is :running {
+    every _, job in old @jobs {
+      if job.deadline is some(deadline) and deadline <= now.elapsed {
+        result is some(:timed_out(_)) and @phase is :failing | :ending(:failed)
+      }
+    }
+  }
+
+  // After that, the engine doesn't rest until it has asked every command to stop.
+  claim if old @phase is :failing | :ending(_) and result is none {
+    every _, job in @jobs { job.is_stopping }
+  }
+
+  // A split only converges when each of its branches is past its last node, and runs nothing.
+  claim if result is some(:converged(site)) {
+    (old self).node_at(site.lane) is some(:split(split)) and every branch in split.branches {
+      (old self).node_at(branch) is none and not (old @jobs).has(branch)
+    }
+  }
+
+  // A select sends its token to the arm that `choose` picks.
+  claim if result is some(:selected(selected)) {
+    (old self).node_at(selected.lane) is some(:select(select))
+      and choice.choose(select.arms, old @exit_codes, (old @tokens)[selected.lane].readings)
+        is :arm(index)
+      and selected.branch == select.arms[index].line
+      and @tokens[selected.lane].place
+        == @chart.lanes[selected.lane].follow_jumps(select.arms[index].place)
+  }
+
+  // No move forgets a command, and the run only finishes when there's none.
+  claim every lane, job in old @jobs { @jobs.get(lane)?.activation == job.activation }
+  claim if result is some(:finished(_)) { @phase is :over }
+
   match @phase {
     :running if @is_paused => @time_out(now)
     :running =>
@@ -92,6 +160,16 @@ pub fn Run.wake_time(self) -> Duration? {
 // Takes note that the lane's command has ended.
 pub fn Run.end_job(edit self, lane: Size, exit: Exit, now: Instant) -> Event {
   require @jobs.has(lane)
+  claim result is :ended(ended)
+    and ended.activation == (old @jobs)[lane].activation
+    and ended.exit == exit
+  claim not @jobs.has(lane) and @is_paused == old @is_paused
+  claim every other, job in old @jobs {
+    if other != lane { @jobs.get(other)?.activation == job.activation }
+  }
+
+  // A process that may still be running keeps the failure step, and any other, from starting.
+  claim if exit is :unknown { @phase is :ending(_) }
 
   job = @jobs.swap_remove(lane) else panic("the lane has a job")
   outcome = job.outcome(exit)
@@ -125,6 +203,8 @@ pub fn Run.end_job(edit self, lane: Size, exit: Exit, now: Instant) -> Event {
 // Holds every token, and the failure step. Commands that are running go on, and so do their
 // timeouts. Like `resume` and `abort`, it returns none if it would change nothing.
 pub fn Run.pause(edit self) -> Event? {
+  claim @is_paused
+
   if @is_paused { return none }
 
   @is_paused = true
@@ -147,6 +227,8 @@ pub fn Run.resume(edit self, now: Instant) -> Event? {
 
 // Stops everything. The failure step isn't run.
 pub fn Run.abort(edit self) -> Event? {
+  claim @phase is :ending(:aborted) | :over
+
   if @phase is :ending(:aborted) | :over { return none }
 
   @phase = :ending(:aborted)
@@ -246,6 +328,8 @@ fn Run.stop_job(edit self) -> Event? {
 }
 
 fn Run.start_failure_step(edit self, now: Instant) -> Event? {
+  proved require @phase is :failing
+
   if @is_paused or not @jobs.is_empty() { return none }
 
   step = @chart.failure_step else panic("only a chart with a failure step can be failing")
@@ -262,6 +346,8 @@ fn Run.finish(edit self, verdict: Verdict) -> Event? {
 
 // The token that has waited longest goes first, so that no lane can starve the others.
 fn Run.move_token(edit self, now: Instant) -> Event? {
+  proved require @phase is :running
+
   movable =
     @tokens.filter_map((lane, token) => if @can_move(lane) { (token.due, lane) } else { none })
   (due, lane) = try movable.min()
@@ -309,6 +395,8 @@ fn Run.diverge(edit self, lane: Size, split: Split, now: Instant) -> Event {
 }
 
 fn Run.arrive(edit self, lane: Size) -> Event {
+  proved require lane != main_lane and not @jobs.has(lane) and @node_at(lane) is none
+
   @tokens[lane].stage = :arrived
   :arrived(Site { lane, line: @chart.lanes[lane].line })
 }
@@ -321,6 +409,8 @@ fn Run.converge(edit self, lane: Size, split: Split, now: Instant) -> Event {
 }
 
 fn Run.select(edit self, lane: Size, select: Select, now: Instant) -> Event {
+  proved require @phase is :running and not @has_arrived(lane)
+
   edit token = @tokens[lane]
   match choice.choose(select.arms, @exit_codes, token.readings) {
     :arm(index) => {
@@ -368,6 +458,8 @@ fn Run.put_token(edit self, lane: Size, place: Size, since: Duration) {
 fn Run.node_at(self, lane: Size) -> read Node? { @chart.lanes[lane].nodes.get(@tokens[lane].place) }
 
 fn Run.launch(edit self, lane: Size, take purpose: Purpose, now: Instant) -> Event {
+  proved require @phase is not :over and not @has_arrived(lane)
+
   (kind, Action { name, command, timeout }) = match purpose {
     :step(step) => (Kind.step, step.action)
     :condition(action) => (Kind.condition, action)

@@ -33,6 +33,13 @@ pub fn run(take chart: Chart, header: journal.Header, options: Options) -> Summa
 }
 
 fn Runner.follow_chart(edit self) -> Verdict {
+  // Only what the engine has just asked for is launched, and it's added to the trace first.
+  claim before Commands.launch(_, activation) {
+    last Run.next returned some(:started(asked))
+      and asked == activation
+      and Journal.add(event: :started(activation)) called
+  }
+
   @listen(0s)  // The operator may have aborted already.
   loop {
     now = @now()
