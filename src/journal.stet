@@ -6,8 +6,11 @@ import system
 import tasks
 import ./events { Event, Instant }
 
-pub data Header is Json { chart_file: Text, chart: Text }
-pub data Entry is Json { at: Flat<Instant>, event: Flat<Event> }
+pub data Header { chart_file: Text, chart: Text }
+pub data Entry { at: Flat<Instant>, event: Flat<Event> }
+
+pub Header is Json { is_saved = true }
+pub Entry is Json { is_saved = true }
 
 // Lines are written as the run goes, so that a runner that's killed leaves what it knew. They're
 // all kept in memory too, and saved again at the end, since the disk may fill, or a step may clean
