@@ -66,3 +66,11 @@ step after
   run test -e slow
 END
 expect_exit 0 "$PROGRAM" run parallel.chart --out parallel
+
+# README.md's example, both ways.
+example="$(dirname "$0")/../examples/release.chart"
+expect_exit 0 "$PROGRAM" run "$example" --out release
+expect_text out 'ship-canary succeeded'
+expect_exit 1 env PACK_SECONDS=30 "$PROGRAM" run "$example" --out late
+expect_text out 'roll-back succeeded'
+expect_exit 0 "$PROGRAM" replay late/trace.jsonl
