@@ -7,7 +7,7 @@ SPEC.md is silent on these. Each has the answer that the program uses for now.
 - **Should a pause hold back the failure step?** It does, since that's a new activation too, and someone may have paused in order to work on the plant. Timeouts still stop the running steps.
 - **What does an exit code other than 0 do?** The same as a timeout, unless the step allows that code.
 - **In nested splits, which branches are a step's siblings?** All that are running, at every level, since the chart has only one failure step.
-- **What if a sibling can't be killed?** The failure step isn't started, and the run ends as failed.
+- **What if a sibling can't be killed?** If it isn't seen to end, the failure step isn't started, and the run ends as failed. But a descendant that has become another user, as under sudo, is given up on with a warning after about 10 s, and doesn't hold the failure step back.
 
 ## Rules that must always hold
 1. Nothing after a parallel split starts until every one of its branches has reached the convergence.
@@ -16,3 +16,18 @@ SPEC.md is silent on these. Each has the answer that the program uses for now.
 4. No step is active twice at once.
 5. Every command that was launched is in the trace, with its start, its end and its outcome.
 6. Nothing starts while I have the run paused, or after I've aborted it.
+
+## Other rules
+- A name is made of letters, digits, `-` and `_`, isn't `and` or `not`, and is unique among the steps and conditions.
+- A chart needs no failure step. If the failure step fails or times out, the run just ends.
+- A chart also fails if a wait or a condition times out, or if every token is waiting for something that can no longer happen.
+- A condition that exits with 126 or 127, is killed or can't be started fails the chart. It isn't taken for false, which would pick a later branch.
+- A select reads its conditions one at a time, from the top, and only as far as it needs to. Each round reads them afresh, once a second by default. Each of those commands is in the trace, but isn't printed.
+- `STEP succeeded`, `failed` and `exited` are about the step's latest activation. All are false while it runs, and from the moment that a parallel split around it fires again.
+- Testing for an exit code that the step doesn't allow is a mistake in the chart.
+- A step that the runner has seen end isn't timed out afterward. If several reach their timeouts together, one has `timed_out` and the rest are `stopped`.
+- A pause also holds conditions and the timeouts of waits. On resuming, each select starts over, with its whole timeout.
+- A command runs in the runner's folder, with its variables, and with no input or terminal. One that ends by itself may leave processes running, and nothing stops those later.
+- A command's log is appended to. If it can't be opened, the command still runs, and prints to the runner's output.
+- The run goes on if its input ends, its output is closed or stalls, or its disk fills.
+- The trace is written as the run goes, and saved again whole at the end. If the runner is killed, so are its commands, and the trace has their starts but no outcomes. A power cut may lose its last second.
