@@ -91,7 +91,7 @@ pub fn Run.next(edit self, now: Instant) -> Event? {
 
   claim @is_paused == old @is_paused
 
-  // Once the chart has failed, only its failure step starts, once, and when nothing is running.
+  // Once the chart has failed, only its failure step starts, and only when nothing is running.
   claim if old @phase is not :running and result is some(:started(activation)) {
     (old @jobs).is_empty()
       and @phase is :recovering
