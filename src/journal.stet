@@ -44,6 +44,14 @@ pub fn Journal.add(edit self, event: Event, at: Instant) {
 
 // Writes the new lines. If it can't, the run goes on, and the next call tries again.
 pub fn Journal.flush(edit self) {
+  // Unless the disk refuses it, all that's new is written, right after what was there.
+  claim @text == old @text
+  claim @written == @text.size or io.File.write_at failed _
+  claim if @written != old @written { io.File.write_at returned _ }
+  claim before io.File.write_at(_, at, bytes) {
+    at == old @written and bytes == (old @text).bytes[at..]
+  }
+
   if @written == @text.size { return }
 
   @file.write_at(@written, @text.bytes[@written..]) catch e {

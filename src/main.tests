@@ -297,3 +297,52 @@ test "a slow disk isn't charged to a step's timeout" {
     expect run_command("run chart --out out").exit_code == 0
   })
 }
+
+// Holds the runner in the middle of this step's launch, until the disk is mended.
+fn stall_launch(step: Str) {
+  write_file("out/{step}.log", "")
+  set_disk_fault(:stalled("out/{step}.log"))
+}
+
+// A split of ten steps, whose first runs `first` and the rest `work`.
+fn wide_split() -> Text {
+  branches = List.filled_by(
+    10,
+    index => " branch\n  step s{index}\n   run {if index == 0 { "first" } else { "work" }}\n",
+  )
+  "parallel\n{branches.join("")}"
+}
+
+test "a split launches no more branches once one has failed" {
+  with_chart(wide_split(), () => {
+    given("first", Script { runnable: false })
+    given("work", takes(1h))
+    expect run_command("run chart --out out").exit_code == 1 and Exec.calls.size == 1
+  })
+}
+
+test "a split launches no more branches after a pause or an abort" {
+  signal = each(SignalKind.usr1, SignalKind.term)
+  with_chart(wide_split(), () => {
+    for command in ["first", "work"] { given(command, takes(1h)) }
+    stall_launch("s2")
+    process = start_command("run chart --out out")
+    wait(500ms)
+    process.signal(signal)
+    set_disk_fault(:ok)
+    wait(1m)
+    expect Exec.calls.size == 3
+  })
+}
+
+test "a launch is in the trace if the runner is killed in the middle of it" {
+  with_chart(build_and_ship, () => {
+    given("make", takes(1h))
+    stall_launch("build")
+    process = start_command("run chart --out out")
+    wait(500ms)
+    process.signal(:kill)
+    set_disk_fault(:ok)
+    expect trace_lines().size == 2 and trace_lines()[1].contains(`"event":"started"`)
+  })
+}

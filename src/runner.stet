@@ -40,6 +40,16 @@ fn Runner.follow_chart(edit self) -> Verdict {
       and Journal.add(event: :started(activation)) called
   }
 
+  // The trace is flushed before a launch, so that a kill can't hide one.
+  claim before Commands.launch(_, _) {
+    after Journal.add returned _ { Journal.flush called }
+  }
+
+  // After each launch, the runner looks for exits and requests before it asks for another move.
+  claim before Run.next(_, _) {
+    after Commands.launch returned _ { Commands.wait called and mailbox.receive called }
+  }
+
   @listen(0s)  // The operator may have aborted already.
   loop {
     now = @now()
