@@ -39,6 +39,8 @@ pub fn Journal.create(folder: Path, header: Header) -> Journal {
 }
 
 pub fn Journal.add(edit self, event: Event, at: Instant) {
+  claim @text == old @text + "{json.encode(Entry { at: Flat(at), event: Flat(event) })}\n"
+
   @text.add("{json.encode(Entry { at: Flat(at), event: Flat(event) })}\n")
 }
 
@@ -78,6 +80,12 @@ pub fn keep_synced(folder: Path) {
 
 // Saves the whole trace. Failing that, prints it to standard error, and returns false.
 pub fn Journal.finish(edit self) -> Bool {
+  claim if result {
+    any io.save(_, saved, _) returned _ { saved == (old @text).bytes }
+  }
+
+  claim if not result { Stderr.write(old @text) called }
+
   @flush()
   {
     io.make_folders(@folder)

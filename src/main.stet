@@ -1,17 +1,23 @@
 // The command line of stepchart.
 import cli
+import exec
 import io
 import sockets
 import system
 import tasks
 import server/mailbox
 import ./chart { Chart }
+import ./commands
 import ./journal
 import ./parser
 import ./replay
 import ./requests { Requests }
 import ./runner
 import ./screen { Screen }
+
+// Every command is started by the loop whose claims are in src/runner.stet.
+claim never uses exec.start except [commands.Commands.launch]
+claim never uses commands.Commands.launch except [runner.Runner.follow_chart]
 
 // Runs the commands of a sequential step chart.
 data Options { command: Subcommand }

@@ -20,6 +20,9 @@ pub data Summary { verdict: Verdict, is_trace_saved: Bool }
 // Runs the chart to its end, and answers `Requests` meanwhile. It only fails before anything has
 // been launched.
 pub fn run(take chart: Chart, header: journal.Header, options: Options) -> Summary {
+  // The trace is saved after its last event.
+  claim after Journal.add returned _ { Journal.finish called }
+
   var runner = Runner {
     run: Run.new(chart),
     commands: Commands.new(options.folder, options.grace),
@@ -50,8 +53,22 @@ fn Runner.follow_chart(edit self) -> Verdict {
     after Commands.launch returned _ { Commands.wait called and mailbox.receive called }
   }
 
+  // Each command that the engine asks for is launched, or stopped, and each move is in the trace.
+  claim after Run.next returned some(:started(activation)) { Commands.launch(_, activation) called }
+  claim after Run.next returned some(:stopping(activation)) { Commands.stop(_, activation) called }
+  claim after Run.next returned some(event) { Journal.add(_, event) called }
+
+  // Each end that's seen goes to the engine, and the outcome that it gives goes in the trace.
+  claim is_every_end_traced()
+
+  // The engine is told of no other end, and the run goes on until it says that it has finished.
+  claim before Run.end_job(_, lane, exit, _) { last Commands.next_end returned some((lane, exit)) }
+  claim last Run.next returned some(:finished(finished)) and finished.verdict == result
+
   @listen(0s)  // The operator may have aborted already.
   loop {
+    invariant is_every_end_traced()
+
     now = @now()
     event = @run.next(now) else {
       @journal.flush()
@@ -75,17 +92,29 @@ fn Runner.follow_chart(edit self) -> Verdict {
   }
 }
 
+spec fn is_every_end_traced() -> Bool {
+  after Commands.next_end returned some((lane, exit)) { Run.end_job(_, lane, exit) called }
+    and after Run.end_job returned event { Journal.add(_, event) called }
+}
+
 fn Runner.now(self) -> Instant {
   Instant { time: Clock.now(), elapsed: Clock.monotonic() - @began }
 }
 
 // Waits up to `limit` for something to happen, and passes it on to the engine.
 fn Runner.listen(edit self, limit: Duration) {
+  claim is_every_end_traced() and last Commands.next_end returned none
+
   (_, call, _) =
     tasks.race(() => @commands.wait(), () => mailbox.receive(Requests), () => tasks.sleep(limit))
 
   now = @now()
-  while @commands.next_end() is some((lane, exit)) { @record(@run.end_job(lane, exit, now), now) }
+  while @commands.next_end() is some((lane, exit)) {
+    invariant is_every_end_traced()
+
+    @record(@run.end_job(lane, exit, now), now)
+  }
+
   if call is some((ticket, request)) {
     @answer(request, now)
     Requests.reply(ticket, ())
