@@ -51,6 +51,15 @@ pub fn Commands.next_end(edit self) -> (Size, Exit)? {
 }
 
 fn exit_of(ended: exec.RunResult) -> Exit {
+  // Any answer but `unknown` lets the failure step start, so it has to be what was really seen.
+  claim match result {
+    :code(code) => ended.status == :exited(code) or ended.stop_result == :exited(code)
+    :signal(signal) => ended.status == :killed(signal) or ended.stop_result == :killed(signal)
+    :error(_) => ended.status is :not_runnable | :failed(_)
+    :unknown => ended.status is not :exited(_) | :killed(_) | :not_runnable | :failed(_)
+      and ended.stop_result is not some(:exited(_) | :killed(_))
+  }
+
   match ended.status {
     :exited(code) => :code(code)
     :killed(signal) => :signal(signal)

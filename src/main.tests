@@ -346,3 +346,31 @@ test "a launch is in the trace if the runner is killed in the middle of it" {
     expect trace_lines().size == 2 and trace_lines()[1].contains(`"event":"started"`)
   })
 }
+
+test "the failure step doesn't start beside a sibling that was never seen to end" {
+  text = """
+    parallel
+      branch
+        step stuck
+          run hang
+      branch
+        step build
+          run make
+    failure step undo
+      run tidy
+    """
+  with_chart(text, () => {
+    given("hang", takes(1h))
+    given("make", takes(10s, code: 1))
+    given("tidy", takes(1s))
+
+    // SIGTERM, SIGCONT and SIGKILL have no effect.
+    for _ in 0..3 { Exec.signal.answer_next(:done) }
+
+    ran = run_command("run chart --out out")
+    expect ran.exit_code == 1 and Exec.calls.size == 2
+    expect story(ran.stdout)
+      .ends_with("stuck stopped (couldn't be killed), run failed: build failed (exit code 1)")
+    expect run_command("replay out/trace.jsonl").exit_code == 0
+  })
+}

@@ -104,6 +104,9 @@ fn Runner.now(self) -> Instant {
 // Waits up to `limit` for something to happen, and passes it on to the engine.
 fn Runner.listen(edit self, limit: Duration) {
   claim is_every_end_traced() and last Commands.next_end returned none
+  claim after mailbox.receive<Request, ()> returned some((_, request)) {
+    Runner.answer(_, request) called
+  }
 
   (_, call, _) =
     tasks.race(() => @commands.wait(), () => mailbox.receive(Requests), () => tasks.sleep(limit))
@@ -123,6 +126,10 @@ fn Runner.listen(edit self, limit: Duration) {
 
 // A request that changes nothing is answered with the status.
 fn Runner.answer(edit self, request: Request, now: Instant) {
+  // A pause or an abort always takes hold, and only `resume` ends a pause.
+  claim @run.is_paused == (request is :pause or (old @run.is_paused and request is not :resume))
+  claim if request is :abort { @run.phase is :ending(:aborted) | :over }
+
   change = match request {
     :help => return screen.print("type status, pause, resume or abort")
     :status => none
