@@ -50,5 +50,33 @@ pub fn Lane.follow_jumps(self, place: Size) -> Size {
 // The lane where a run begins.
 pub const main_lane = 0
 
-pub data Chart { lanes: List<Lane>, conditions: Map<Text, Action>, failure_step: Step? }
-  where lanes.size > main_lane
+pub type Chart {
+  pub readonly lanes: List<Lane>,
+  pub readonly conditions: Map<Text, Action>,
+  pub readonly failure_step: Step?,
+} where lanes.size > main_lane
+  claim is_each_step_in_one_lane(@lanes)
+
+pub fn Chart.new(
+  take lanes: List<Lane>,
+  take conditions: Map<Text, Action>,
+  take failure_step: Step?,
+) -> Chart {
+  proved require is_each_step_in_one_lane(lanes)
+
+  Chart { lanes, conditions, failure_step }
+}
+
+pub spec fn has_step(lane: Lane, name: Str) -> Bool {
+  any node in lane.nodes { node is :step(step) and step.action.name == name }
+}
+
+pub spec fn is_each_step_in_one_lane(lanes: [Lane]) -> Bool {
+  every index, lane in lanes {
+    every node in lane.nodes {
+      every other_index, other in lanes {
+        if node is :step(step) and has_step(other, step.action.name) { other_index == index }
+      }
+    }
+  }
+}

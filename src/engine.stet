@@ -1,6 +1,6 @@
 // The rules of a run. This module starts nothing and reads no clock. Its caller says what has
 // happened and when, and carries out the events that `Run.next` returns.
-import ./chart { Action, Chart, Node, Select, Split, Step, main_lane }
+import ./chart { Action, Chart, Node, Select, Split, Step, has_step, main_lane }
 import ./choice { ExitCodes, Readings }
 import ./events {
   Activation, Ended, Event, Exit, Finished, Instant, Kind, Outcome, Selected, Site, Verdict,
@@ -63,6 +63,20 @@ pub type Run {
   }
   // No run ends with a command that has no outcome.
   claim if @phase is :over { @jobs.is_empty() }
+  // No step is active twice, whether in one lane or in two.
+  claim every lane, job in @jobs {
+    every other_lane, other in @jobs {
+      if job.activation.kind is :step and other.activation.kind is :step {
+        job.activation.name != other.activation.name or lane == other_lane
+      }
+    }
+  }
+  // That's because a lane only runs its own steps, until the chart fails.
+  claim every lane, job in @jobs {
+    if @phase is :running and job.activation.kind is :step {
+      lane < @chart.lanes.size and has_step(@chart.lanes[lane], job.activation.name)
+    }
+  }
   // A branch that has arrived is past its last node, and runs nothing.
   claim every lane, token in @tokens {
     if token.stage is :arrived {
@@ -459,6 +473,13 @@ fn Run.node_at(self, lane: Size) -> read Node? { @chart.lanes[lane].nodes.get(@t
 
 fn Run.launch(edit self, lane: Size, take purpose: Purpose, now: Instant) -> Event {
   proved require @phase is not :over and not @has_arrived(lane)
+  proved require if purpose is :step(step) {
+    if @phase is :running {
+      lane < @chart.lanes.size and has_step(@chart.lanes[lane], step.action.name)
+    } else {
+      @jobs.is_empty()
+    }
+  }
 
   (kind, Action { name, command, timeout }) = match purpose {
     :step(step) => (Kind.step, step.action)

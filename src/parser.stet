@@ -19,6 +19,13 @@ type Parser {
   gotos: List<Goto> = [],
   facts: List<(Int, Fact)> = [],
 }
+  // A name has one place, and is never declared again. So no step is in two lanes.
+  claim every lane in 0..@lanes.size {
+    every index, node in @lanes[lane].nodes {
+      if node is :step(step) { @step_places.get(step.action.name) == Place { lane, index } }
+    }
+  }
+  claim every name, _ in @step_places { @declared.has(name) }
 
 data Place { lane: Size, index: Size }
 data Goto { line: Int, from: Place, step: Text }
@@ -47,7 +54,7 @@ pub fn parse(text: Str) -> Chart {
   parser.link_gotos()
   for (line, fact) in parser.facts { parser.check_fact(line, fact) }
 
-  Chart { lanes: parser.lanes, conditions: parser.conditions, failure_step }
+  Chart(parser.lanes, parser.conditions, failure_step)
 }
 
 // Returns the new lane's index.
@@ -61,10 +68,7 @@ fn Parser.add_lane(edit self, first_line: Int, lines: [Line]) -> Size {
 fn Parser.add_sequence(edit self, lane: Size, lines: [Line]) {
   for line in lines {
     match line.keyword {
-      "step" => {
-        @step_places[line.rest] = @add_node(lane, :step(@read_step(line.rest, line)))
-        @steps.push(line.rest)
-      }
+      "step" => @add_step(lane, line)
       "parallel" => _ = @add_node(lane, :split(@read_split(line)))
       "select" => @add_select(lane, line)
       "wait" => @add_wait(lane, line)
@@ -77,7 +81,16 @@ fn Parser.add_sequence(edit self, lane: Size, lines: [Line]) {
   }
 }
 
+fn Parser.add_step(edit self, lane: Size, line: Line) {
+  step = @read_step(line.rest, line)
+  @step_places[line.rest] = Place { lane, index: @lanes[lane].nodes.size }
+  @lanes[lane].nodes.push(:step(step))
+  @steps.push(line.rest)
+}
+
 fn Parser.add_node(edit self, lane: Size, take node: Node) -> Place {
+  proved require node is not :step(_)
+
   @lanes[lane].nodes.push(node)
   Place { lane, index: @lanes[lane].nodes.size - 1 }
 }
@@ -85,7 +98,14 @@ fn Parser.add_node(edit self, lane: Size, take node: Node) -> Place {
 // Holds a place for a node that can't be made yet.
 fn Parser.add_unlinked_jump(edit self, lane: Size) -> Place { @add_node(lane, :jump(0)) }
 
-fn Parser.node(self, place: Place) -> edit Node { @lanes[place.lane].nodes[place.index] }
+fn Parser.node(self, place: Place) -> read Node { @lanes[place.lane].nodes[place.index] }
+
+// Puts a node in the place that `add_unlinked_jump` has held.
+fn Parser.link(edit self, place: Place, take node: Node) {
+  proved require node is :jump(_) | :select(_)
+
+  @lanes[place.lane].nodes[place.index] = node
+}
 
 // The arms follow the select in its own lane, and each ends with a jump past the last.
 fn Parser.add_select(edit self, lane: Size, line: Line) {
@@ -116,9 +136,9 @@ fn Parser.add_select(edit self, lane: Size, line: Line) {
   if arms.is_empty() { fail line.mistake("`select` needs a `when`") }
 
   end = @lanes[lane].nodes.size
-  for exit in exits { @node(exit) = :jump(end) }
+  for exit in exits { @link(exit, :jump(end)) }
 
-  @node(place) = :select(read_select(line, arms))
+  @link(place, :select(read_select(line, arms)))
 }
 
 // A wait is a select with one empty arm.
@@ -169,7 +189,7 @@ fn Parser.link_gotos(edit self) {
       fail Mistake { line: goto.line, message: "`goto` can't enter or leave a parallel branch" }
     }
 
-    @node(goto.from) = :jump(target.index)
+    @link(goto.from, :jump(target.index))
   }
 }
 
