@@ -77,6 +77,14 @@ pub type Run {
       lane < @chart.lanes.size and has_step(@chart.lanes[lane], job.activation.name)
     }
   }
+  // While a step runs, it has no exit code, so no test can see how its last activation ended.
+  claim every _, job in @jobs {
+    if job.purpose is :step(step) {
+      job.activation.kind is :step
+        and job.activation.name == step.action.name
+        and not @exit_codes.has(step.action.name)
+    }
+  }
   // A branch that has arrived is past its last node, and runs nothing.
   claim every lane, token in @tokens {
     if token.stage is :arrived {
@@ -399,6 +407,13 @@ fn Run.has_arrived(self, lane: Size) -> Bool {
 }
 
 fn Run.diverge(edit self, lane: Size, split: Split, now: Instant) -> Event {
+  // Each branch starts afresh, so nothing that it did in a loop's last round counts in this one.
+  claim every branch in split.branches {
+    @tokens.get(branch) is some(token) and token.stage is :ready
+  }
+
+  claim every step in split.steps { not @exit_codes.has(step) }
+
   @tokens[lane].stage = :split
   for branch in split.branches { @put_token(branch, 0, now.elapsed) }
 

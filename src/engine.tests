@@ -209,6 +209,25 @@ test "a branch can wait for a sibling's step, and does so again in each round of
   }
 }
 
+test "a step that runs again has neither succeeded nor failed" {
+  (condition, code) = each(("a succeeded", 0), ("a failed", 1), ("a exited 1", 1))
+  var play = Play("""
+    parallel
+      branch
+        step a
+          run x
+          allow 1
+        goto a
+      branch
+        step b
+          run x
+        wait until {condition}
+    """)
+  _ = play.moves()
+  expect play.end("a", :code(code)).ends_with(", a started")
+  expect play.end("b") == "b succeeded, waiting at line 10"
+}
+
 test "a chart that can never go on fails" {
   var play = Play("step a\n run x\n allow 1\nselect\n when a failed")
   _ = play.moves()
