@@ -56,13 +56,15 @@ pub type Chart {
   pub readonly failure_step: Step?,
 } where lanes.size > main_lane
   claim is_each_step_in_one_lane(@lanes)
+  // No branch is left out of its split, so none is skipped, or converged without.
+  claim are_branches_from(main_lane + 1, @lanes)
 
 pub fn Chart.new(
   take lanes: List<Lane>,
   take conditions: Map<Text, Action>,
   take failure_step: Step?,
 ) -> Chart {
-  proved require is_each_step_in_one_lane(lanes)
+  proved require is_each_step_in_one_lane(lanes) and are_branches_from(main_lane + 1, lanes)
 
   Chart { lanes, conditions, failure_step }
 }
@@ -77,6 +79,19 @@ pub spec fn is_each_step_in_one_lane(lanes: [Lane]) -> Bool {
       every other_index, other in lanes {
         if node is :step(step) and has_step(other, step.action.name) { other_index == index }
       }
+    }
+  }
+}
+
+// Whether each lane from `first` on is listed by a split.
+pub spec fn are_branches_from(first: Int, lanes: [Lane]) -> Bool {
+  every branch in first..lanes.size { is_branch(branch, lanes) }
+}
+
+pub spec fn is_branch(branch: Int, lanes: [Lane]) -> Bool {
+  any lane in lanes {
+    any node in lane.nodes {
+      node is :split(split) and any listed in split.branches { listed == branch }
     }
   }
 }

@@ -375,6 +375,9 @@ fn Run.move_token(edit self, now: Instant) -> Event? {
   (due, lane) = try movable.min()
   if due > now.elapsed { return none }
 
+  // This step spares the proofs of `next` a long search.
+  prove @tokens.has(lane) and @can_move(lane)
+
   match @node_at(lane) {
     some(:step(step)) => @launch(lane, :step(step), now)
     some(:split(split)) => if @tokens[lane].stage is :split {

@@ -1,6 +1,9 @@
 // Turns a chart's text into a Chart, or reports a mistake in it. README.md describes the format.
 import time
-import ./chart { Action, Allowed, Arm, Chart, Fact, Lane, Node, Select, Split, Step, Test }
+import ./chart {
+  Action, Allowed, Arm, Chart, Fact, Lane, Node, Select, Split, Step, Test, are_branches_from,
+  is_branch,
+}
 import ./outline { Line, Mistake }
 
 const name_bytes = ascii_set_where(c => c is 'a'..='z' | 'A'..='Z' | '0'..='9' | '_' | '-')
@@ -57,8 +60,32 @@ pub fn parse(text: Str) -> Chart {
   Chart(parser.lanes, parser.conditions, failure_step)
 }
 
+// Whether all the lanes of `before` are still there, with all their splits.
+spec fn keeps_splits(before: [Lane], after: [Lane]) -> Bool {
+  before.size <= after.size and every index, lane in before {
+    after[index].line == lane.line
+      and lane.nodes.size <= after[index].nodes.size
+      and every place, node in lane.nodes {
+        if node is :split(_) { after[index].nodes[place] == node }
+      }
+  }
+}
+
+// The same, and that a split lists each lane that has been added.
+spec fn adds_branches(before: [Lane], after: [Lane]) -> Bool {
+  keeps_splits(before, after) and are_branches_from(before.size, after)
+}
+
 // Returns the new lane's index.
 fn Parser.add_lane(edit self, first_line: Int, lines: [Line]) -> Size {
+  claim if succeeds {
+    result == old @lanes.size
+      and result < @lanes.size
+      and @lanes[result].line == first_line
+      and keeps_splits(old @lanes, @lanes)
+      and are_branches_from(result + 1, @lanes)
+  }
+
   lane = @lanes.size
   @lanes.push(Lane { line: first_line, nodes: [] })
   @add_sequence(lane, lines)
@@ -66,7 +93,11 @@ fn Parser.add_lane(edit self, first_line: Int, lines: [Line]) -> Size {
 }
 
 fn Parser.add_sequence(edit self, lane: Size, lines: [Line]) {
+  claim if succeeds { adds_branches(old @lanes, @lanes) }
+
   for line in lines {
+    invariant adds_branches(old @lanes, @lanes)
+
     match line.keyword {
       "step" => @add_step(lane, line)
       "parallel" => _ = @add_node(lane, :split(@read_split(line)))
@@ -102,18 +133,24 @@ fn Parser.node(self, place: Place) -> read Node { @lanes[place.lane].nodes[place
 
 // Puts a node in the place that `add_unlinked_jump` has held.
 fn Parser.link(edit self, place: Place, take node: Node) {
+  require @node(place) is :jump(_)
   proved require node is :jump(_) | :select(_)
+  claim keeps_splits(old @lanes, @lanes) and @lanes.size == old @lanes.size
 
   @lanes[place.lane].nodes[place.index] = node
 }
 
 // The arms follow the select in its own lane, and each ends with a jump past the last.
 fn Parser.add_select(edit self, lane: Size, line: Line) {
+  claim if succeeds { adds_branches(old @lanes, @lanes) }
+
   line.check_no_rest()
   place = @add_unlinked_jump(lane)
   var arms = List<Arm>(), exits = List<Place>()
   check_settings(line.children.filter(child => is_timing(child)), ["every", "timeout"])
   for child in line.children {
+    invariant adds_branches(old @lanes, @lanes)
+
     if is_timing(child) { continue }
     if arms.last() is some(last) and last.tests.is_empty() {
       fail child.mistake("`otherwise` has to be last")
@@ -136,7 +173,11 @@ fn Parser.add_select(edit self, lane: Size, line: Line) {
   if arms.is_empty() { fail line.mistake("`select` needs a `when`") }
 
   end = @lanes[lane].nodes.size
-  for exit in exits { @link(exit, :jump(end)) }
+  for exit in exits {
+    invariant adds_branches(old @lanes, @lanes)
+
+    @link(exit, :jump(end))
+  }
 
   @link(place, :select(read_select(line, arms)))
 }
@@ -183,7 +224,11 @@ fn Parser.read_tests(edit self, text: Str, line: Line) -> List<Test> {
 // A jump into or out of a parallel branch would leave its convergence with too many tokens or too
 // few.
 fn Parser.link_gotos(edit self) {
+  claim keeps_splits(old @lanes, @lanes) and @lanes.size == old @lanes.size
+
   for goto in copy @gotos {
+    invariant keeps_splits(old @lanes, @lanes) and @lanes.size == old @lanes.size
+
     target = @find_step(goto.line, goto.step)
     if target.lane != goto.from.lane {
       fail Mistake { line: goto.line, message: "`goto` can't enter or leave a parallel branch" }
@@ -217,12 +262,31 @@ fn Parser.check_allows(self, line: Int, name: Str, codes: [Int]) {
 }
 
 fn Parser.read_split(edit self, line: Line) -> Split {
+  // Each `branch` line gets a new lane, and the split lists them all, in order.
+  claim if succeeds { result.branches.size == line.children.size }
+  claim if succeeds {
+    are_lanes_for(line.children, result.branches, old @lanes.size, @lanes)
+  }
+
+  claim if succeeds { keeps_splits(old @lanes, @lanes) }
+  claim if succeeds {
+    every lane in old @lanes.size..@lanes.size {
+      result.branches.has(lane) or is_branch(lane, @lanes)
+    }
+  }
+
   line.check_no_rest()
   if line.children.is_empty() { fail line.mistake("`parallel` needs a `branch`") }
 
   first_step = @steps.size
   var branches = List<Size>()
-  for child in line.children {
+  for index, child in line.children {
+    invariant branches.size == index and keeps_splits(old @lanes, @lanes)
+    invariant are_lanes_for(line.children, branches, old @lanes.size, @lanes)
+    invariant every lane in old @lanes.size..@lanes.size {
+      branches.has(lane) or is_branch(lane, @lanes)
+    }
+
     if child.keyword != "branch" { fail child.mistake("expected `branch`") }
     child.check_no_rest()
     if child.children.is_empty() { fail child.mistake("this branch is empty") }
@@ -231,6 +295,15 @@ fn Parser.read_split(edit self, line: Line) -> Split {
   }
 
   Split { line: line.number, branches, steps: copy @steps[first_step..] }
+}
+
+// Whether `branches` are different lanes, from `first` on, that begin at these lines.
+spec fn are_lanes_for(lines: [Line], branches: [Size], first: Int, lanes: [Lane]) -> Bool {
+  branches.size <= lines.size and every index, branch in branches {
+    first <= branch < lanes.size
+      and lanes[branch].line == lines[index].number
+      and every earlier in 0..index { branches[earlier] < branch }
+  }
 }
 
 fn Parser.read_step(edit self, name: Str, line: Line) -> Step {
