@@ -7,7 +7,9 @@ import tasks
 import ./events { Event, Instant }
 
 pub data Header { chart_file: Text, chart: Text }
-pub data Entry { at: Flat<Instant>, event: Flat<Event> }
+
+// `sequence` counts the events from 1. The first builds didn't write it.
+pub data Entry { at: Flat<Instant>, event: Flat<Event>, sequence: Int? = none }
 
 pub Header is Json { is_saved = true }
 pub Entry is Json { is_saved = true }
@@ -20,6 +22,7 @@ pub type Journal {
   file: io.File,
   text: Text,
   written: Size,
+  event_count: Int = 0,
   has_warned: Bool = false,
 } where written <= text.size
 
@@ -38,10 +41,16 @@ pub fn Journal.create(folder: Path, header: Header) -> Journal {
   }
 }
 
-pub fn Journal.add(edit self, event: Event, at: Instant) {
-  claim @text == old @text + "{json.encode(Entry { at: Flat(at), event: Flat(event) })}\n"
+pub fn entry_line(event: Event, at: Instant, sequence: Int) -> Text {
+  "{json.encode(Entry { at: Flat(at), event: Flat(event), sequence })}\n"
+}
 
-  @text.add("{json.encode(Entry { at: Flat(at), event: Flat(event) })}\n")
+pub fn Journal.add(edit self, event: Event, at: Instant) {
+  claim @event_count == old @event_count + 1
+  claim @text == old @text + entry_line(event, at, @event_count)
+
+  @event_count += 1
+  @text.add(entry_line(event, at, @event_count))
 }
 
 // Writes the new lines. If it can't, the run goes on, and the next call tries again.

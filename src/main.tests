@@ -256,9 +256,18 @@ test "a replay shows what happened, and launches nothing" {
 
 test "a replay notices any line that's missing" {
   missing = each(0..10)
+  is_numbered = each(true, false)  // Without the numbers, it has only the chart to go by.
   with_chart(build_and_ship, () => {
     record_a_run()
     var lines = trace_lines()
+    if not is_numbered {
+      for index, edit line in lines { line = line.replace(",\"sequence\":{index}", "") }
+      expect not lines.any(line => line.contains("sequence"))
+    }
+
+    write_file("edited", "{lines.join("\n")}\n")
+    expect run_command("replay edited").exit_code == 0
+
     lines.remove(missing)
     write_file("edited", "{lines.join("\n")}\n")
     expect run_command("replay edited").exit_code == 1

@@ -22,8 +22,20 @@ pub fn replay(recorded: [u8], edit timeline: Text) {
   var previous: Entry? = none
   for index in 1..lines.size - 1 {
     entry = json.decode<Entry>(lines[index]) catch e { fail unreadable(index + 1, e) }
+
+    // The chart alone can't show that a move is missing from just before a timeout, since a runner
+    // that stalled would have skipped it too.
+    if entry.sequence is some(sequence) and sequence != index {
+      fail Mistake { line: index + 1, message: "a line is missing, repeated or out of order here" }
+    }
+
+    // The date may be set back, but the elapsed time can't be.
+    if entry.at.value.elapsed < (previous?.at.value.elapsed else 0s) {
+      fail Mistake { line: index + 1, message: "the elapsed time runs backward here" }
+    }
+
     event = entry.event.value
-    if skips_a_move(edit run, previous, event) or repeat(edit run, event, entry.at.value) != event {
+    if skips_a_move(edit run, previous, entry) or repeat(edit run, event, entry.at.value) != event {
       message = "this doesn't follow from the chart and the lines above"
       fail Mistake { line: index + 1, message }
     }
@@ -49,11 +61,13 @@ fn unreadable(line: Int, error: json.Error) -> Mistake {
 
 fn is_input(event: Event) -> Bool { event is :ended(_) | :paused | :resumed | :aborted }
 
-// The runner only listens for inputs after a launch, or when the engine has no move to make.
-fn skips_a_move(edit run: Run, previous: Entry?, event: Event) -> Bool {
+// The runner only listens for inputs after a launch, or when the engine has no move to make. All
+// that it hears in one turn has the same time.
+fn skips_a_move(edit run: Run, previous: Entry?, entry: Entry) -> Bool {
   last = previous else return false
-  was_moving = not is_input(last.event.value) and last.event.value is not :started(_)
-  was_moving and is_input(event) and run.next(last.at.value) is not none
+  could_hear =
+    last.event.value is :started(_) or (is_input(last.event.value) and last.at == entry.at)
+  is_input(entry.event.value) and not could_hear and run.next(last.at.value) is not none
 }
 
 // Returns what the engine does in the place of a recorded event.

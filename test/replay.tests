@@ -1,0 +1,92 @@
+// Replays traces that have been tampered with.
+import json
+import /src/engine { Run }
+import /src/events { Instant }
+import /src/journal { Header }
+import /src/parser
+import /src/replay
+
+fn problem_in(lines: [Text]) -> Text {
+  var timeline = ""
+  replay.replay(lines.join(""), edit timeline) catch e { return "{e.line}: {e.message}" }
+  "none"
+}
+
+// Plays the runner's part by hand, and keeps the lines of the trace.
+type Recorder { run: Run, lines: List<Text> }
+
+fn Recorder.new(chart: Str) -> Recorder {
+  header = Header { chart_file: "chart", chart }
+  Recorder { run: Run.new(parser.parse(chart)), lines: ["{json.encode(header)}\n"] }
+}
+
+fn at(elapsed: Duration) -> Instant { Instant { time: Moment.epoch() + elapsed, elapsed } }
+
+fn Recorder.make_moves(edit self, now: Instant) {
+  while @run.next(now) is some(event) { @lines.push(journal.entry_line(event, now, @lines.size)) }
+}
+
+fn Recorder.end(edit self, lane: Size, now: Instant) {
+  @lines.push(journal.entry_line(@run.end_job(lane, :code(0), now), now, @lines.size))
+}
+
+const two_branches = "parallel\n branch\n  step a\n   run x\n branch\n  step b\n   run x"
+
+test "two ends can't be swapped" {
+  var recorder = Recorder(two_branches)
+  recorder.make_moves(at(0s))
+  _ = recorder.run.abort()
+  recorder.lines.push(journal.entry_line(:aborted, at(1s), 4))
+  recorder.make_moves(at(1s))
+  recorder.end(1, at(2s))
+  recorder.end(2, at(each(2s, 3s)))
+  recorder.make_moves(at(3s))
+  expect problem_in(recorder.lines) == "none"
+
+  recorder.lines.swap(7, 8)
+  expect problem_in(recorder.lines) == "8: a line is missing, repeated or out of order here"
+}
+
+test "a move can't be removed from just before a timeout" {
+  var recorder = Recorder("step a\n run x\n allow 1\nwait until a failed\n timeout 5s")
+  recorder.make_moves(at(0s))
+  recorder.end(0, at(1s))
+  recorder.make_moves(at(1s))
+  recorder.make_moves(at(6s))
+  expect problem_in(recorder.lines) == "none"
+
+  expect recorder.lines.remove(3).contains(`"event":"waiting"`)
+  expect problem_in(recorder.lines) == "4: a line is missing, repeated or out of order here"
+}
+
+test "the date may be set back in a run, but the elapsed time can't be" {
+  (end, problem) = each(
+    (Instant { time: Moment.epoch(), elapsed: 3s }, "none"),
+    (at(1s), "3: the elapsed time runs backward here"),
+  )
+  var recorder = Recorder("step a\n run x")
+  recorder.make_moves(at(2s))
+  recorder.end(0, end)
+  recorder.make_moves(at(3s))
+  expect problem_in(recorder.lines) == problem
+}
+
+test "a move that one end allows can't be put off until after a later end" {
+  (end, problem) =
+    each((1s, "none"), (2s, "6: this doesn't follow from the chart and the lines above"))
+  var recorder = Recorder(two_branches)
+  recorder.make_moves(at(0s))
+  recorder.end(1, at(1s))
+  recorder.end(2, at(end))
+  recorder.make_moves(at(2s))
+  expect problem_in(recorder.lines) == problem
+}
+
+// A real run's trace, from a build that didn't number the events.
+const unnumbered: [u8] = embed "traces/unnumbered.jsonl"
+
+test "a trace from an earlier build still replays" {
+  var timeline = ""
+  replay.replay(unnumbered, edit timeline)
+  expect timeline.lines().size == 13 and timeline.ends_with("run failed: c timed out\n")
+}
