@@ -1,9 +1,12 @@
 // Runs the engine on generated charts, with random exits, delays and requests, and has a referee
 // judge each of its moves.
+import json
 import random { Rng }
 import /src/engine { Run }
 import /src/events { Event, Exit, Instant, Outcome, Verdict }
+import /src/journal { Header }
 import /src/parser
+import /src/replay
 import ./referee { Process, Referee }
 import ./sketch
 
@@ -111,6 +114,17 @@ fn Game.choose_exit(edit self, process: Process) -> Exit {
 // To see a failing case's chart, run `stet eval test/sketch.tests 'draw(SEED).text()'`.
 test "the engine makes the moves that are due, and no others" (seed: u64) {
   for offset in 0..10 { _ = play(seed +% u64(offset)) }
+}
+
+test "the trace of any run replays" (seed: u64) {
+  var trace_text =
+    "{json.encode(Header { chart_file: "chart", chart: sketch.draw(seed).text() })}\n"
+  played = play(seed)
+  for index, (now, event) in played { trace_text += journal.entry_line(event, now, index + 1) }
+
+  var timeline = ""
+  replay.replay(trace_text, edit timeline)
+  expect timeline.lines().size == played.size
 }
 
 // What's notable about an event, given those before it.
