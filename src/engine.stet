@@ -61,6 +61,8 @@ pub type Run {
     (old @phase is :running or @phase is not :running)
       and (old @phase is not :ending(_) | :over or @phase is :ending(_) | :over)
   }
+  // The failure step runs at most once.
+  claim every method { old @phase is not :recovering or @phase is not :failing }
   // No run ends with a command that has no outcome.
   claim if @phase is :over { @jobs.is_empty() }
   // No step is active twice, whether in one lane or in two.
@@ -134,6 +136,13 @@ pub fn Run.next(edit self, now: Instant) -> Event? {
     every _, job in @jobs { job.is_stopping }
   }
 
+  // A command only counts as asked once a move has said to stop it.
+  claim every lane, job in @jobs {
+    if job.is_stopping {
+      (old @jobs).get(lane)?.is_stopping == true or result == :stopping(job.activation)
+    }
+  }
+
   // A split only converges when each of its branches is past its last node, and runs nothing.
   claim if result is some(:converged(site)) {
     (old self).node_at(site.lane) is some(:split(split)) and every branch in split.branches {
@@ -151,8 +160,14 @@ pub fn Run.next(edit self, now: Instant) -> Event? {
         == @chart.lanes[selected.lane].follow_jumps(select.arms[index].place)
   }
 
-  // No move forgets a command, and the run only finishes when there's none.
-  claim every lane, job in old @jobs { @jobs.get(lane)?.activation == job.activation }
+  // No move forgets a command or puts off its deadline, and the run only finishes when there's
+  // none.
+  claim every lane, job in old @jobs {
+    @jobs.get(lane) is some(kept)
+      and kept.activation == job.activation
+      and kept.deadline == job.deadline
+  }
+
   claim if result is some(:finished(_)) { @phase is :over }
 
   match @phase {
@@ -186,9 +201,7 @@ pub fn Run.end_job(edit self, lane: Size, exit: Exit, now: Instant) -> Event {
     and ended.activation == (old @jobs)[lane].activation
     and ended.exit == exit
   claim not @jobs.has(lane) and @is_paused == old @is_paused
-  claim every other, job in old @jobs {
-    if other != lane { @jobs.get(other)?.activation == job.activation }
-  }
+  claim every other: Size { other == lane or @jobs.get(other) == (old @jobs).get(other) }
 
   // A process that may still be running keeps the failure step, and any other, from starting.
   claim if exit is :unknown { @phase is :ending(_) }
@@ -225,7 +238,7 @@ pub fn Run.end_job(edit self, lane: Size, exit: Exit, now: Instant) -> Event {
 // Holds every token, and the failure step. Commands that are running go on, and so do their
 // timeouts. Like `resume` and `abort`, it returns none if it would change nothing.
 pub fn Run.pause(edit self) -> Event? {
-  claim @is_paused
+  claim @is_paused and identical(@jobs, old @jobs)
 
   if @is_paused { return none }
 
@@ -234,6 +247,8 @@ pub fn Run.pause(edit self) -> Event? {
 }
 
 pub fn Run.resume(edit self, now: Instant) -> Event? {
+  claim not @is_paused and identical(@jobs, old @jobs)
+
   if not @is_paused { return none }
 
   // What a select has read may be hours old by now, so it starts over.
@@ -249,7 +264,7 @@ pub fn Run.resume(edit self, now: Instant) -> Event? {
 
 // Stops everything. The failure step isn't run.
 pub fn Run.abort(edit self) -> Event? {
-  claim @phase is :ending(:aborted) | :over
+  claim @phase is :ending(:aborted) | :over and identical(@jobs, old @jobs)
 
   if @phase is :ending(:aborted) | :over { return none }
 
