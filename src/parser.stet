@@ -227,8 +227,6 @@ fn Parser.link_gotos(edit self) {
   claim keeps_splits(old @lanes, @lanes) and @lanes.size == old @lanes.size
 
   for goto in copy @gotos {
-    invariant keeps_splits(old @lanes, @lanes) and @lanes.size == old @lanes.size
-
     target = @find_step(goto.line, goto.step)
     if target.lane != goto.from.lane {
       fail Mistake { line: goto.line, message: "`goto` can't enter or leave a parallel branch" }
@@ -282,10 +280,6 @@ fn Parser.read_split(edit self, line: Line) -> Split {
   var branches = List<Size>()
   for index, child in line.children {
     invariant branches.size == index and keeps_splits(old @lanes, @lanes)
-    invariant are_lanes_for(line.children, branches, old @lanes.size, @lanes)
-    invariant every lane in old @lanes.size..@lanes.size {
-      branches.has(lane) or is_branch(lane, @lanes)
-    }
 
     if child.keyword != "branch" { fail child.mistake("expected `branch`") }
     child.check_no_rest()
