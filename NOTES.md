@@ -26,7 +26,8 @@ SPEC.md is silent on these. Each has the answer that the program uses for now.
 - `STEP succeeded`, `failed` and `exited` are about the step's latest activation. All are false while it runs, and from the moment that a parallel split around it fires again.
 - Testing for an exit code that the step doesn't allow is a mistake in the chart.
 - A step that the runner has seen end isn't timed out afterward. If several reach their timeouts together, one has `timed_out` and the rest are `stopped`.
-- A pause also holds conditions and the timeouts of waits. On resuming, each select starts over, with its whole timeout.
+- A pause also holds conditions and the timeouts of waits. On resuming, each select starts over, with its whole timeout. If one of its conditions is still running then, that answer counts in the new round.
+- A pause or an abort counts from when the runner receives it, which is when it enters the trace. A launch that's under way is completed first. The runner takes one request after each launch, so one that's queued behind another may let one more command start.
 - A command runs in the runner's folder, with its variables, and with no input or terminal. One that ends by itself may leave processes running, and nothing stops those later.
 - A command's log is appended to. If it can't be opened, the command still runs, and prints to the runner's output.
 - The run goes on if its input ends, its output is closed or stalls, or its disk fills.

@@ -44,22 +44,35 @@ A TEST is a condition's name, `STEP succeeded`, `STEP failed` or `STEP exited CO
 `--watch 5s` prints the status regularly. A command is stopped, with all that it started, by SIGTERM, and by SIGKILL after `--grace`, which is 5s by default.
 
 ## The trace
-Its first line is JSON that holds the chart, and each later line is an event. An `ended` event has one activation's name, command, start, end, outcome and exit status. The outcomes are `succeeded`, `allowed`, `failed`, `timed_out` and `stopped`, and for a condition, `met` and `not_met`.
+Its first line is JSON that holds the chart, and each later line is an event, with a `sequence` number that counts from 1. An `ended` event has one activation's name, command, start, end, outcome and exit status. The outcomes are `succeeded`, `allowed`, `failed`, `timed_out` and `stopped`, and for a condition, `met` and `not_met`.
 
-`replay` launches nothing. It prints the events, and checks that the chart would make exactly those moves, given the recorded exits and requests. It isn't a signature, so it can't notice an edit that describes another possible run.
+`replay` launches nothing. It prints the events, and checks that none is missing or out of order, that the elapsed time never runs backward, and that the chart would make each move, given the recorded exits, requests and times. It isn't a signature, so it can't notice an edit that describes another possible run. One such edit is to remove the moves just before a timeout and renumber the rest, since a runner that stalled would have skipped them too. Traces from before events were numbered still replay, and there the removal alone goes unnoticed.
 
 ## What's proved
-These are about the engine (src/engine.stet and src/choice.stet), which decides each move, given the exits and the times that it's told of.
-- A convergence only fires when each branch of its split is past its last step and is running nothing.
-- The branch that a select takes is the first whose test is true, going by the exit codes and the conditions' answers that it holds.
-- Once a running step is past its deadline, the chart fails before it makes any other move, and every running command is asked to stop. After that only the failure step can start, and only when no command is left.
-- A branch never launches a command while its last one is still running.
+Of every chart that the parser accepts (src/parser.stet and src/chart.stet):
+- No step is in two branches.
+- A split lists one new branch for each `branch` line below it, and there's no branch that no split lists.
+
+Of the engine (src/engine.stet and src/choice.stet), which decides each move, given the exits and the times that it's told of:
+- A convergence only fires when each branch of its split is past its last step and is running nothing. When a split fires again, its branches have to arrive again.
+- The branch that a select takes is the first whose test is true, going by the exit codes and the conditions' answers that it holds. It holds no exit code for a step that's running.
+- Once a running step is past its deadline, the chart fails before it makes any other move, and every running command is asked to stop. After that only the failure step can start, at most once, and only when no command is left. It can't start after a command whose end wasn't seen.
+- No step is active twice at once, in one branch or in two, and a branch never launches a command while its last one is still running.
 - No command is forgotten before its end is reported, and the run doesn't finish while one is left.
 - Nothing is launched in a pause or after an abort.
 
-The runner is proved to launch only what the engine has just asked for, and to add it to the trace in memory first.
+Of the runner (src/runner.stet, src/commands.stet and src/journal.stet), which carries the moves out:
+- It launches only what the engine has just asked for, and no other code starts a program. The start is written to the trace file first, unless the disk refuses it.
+- After each launch, it looks for exits and a request before it makes another move. A pause or an abort that it receives takes hold, and only a resume ends a pause.
+- It only reports an exit code or a signal that the process was seen to end with.
+- By the end of a run, every end that it saw has gone to the engine, and every outcome and move that the engine gave is in the trace. The whole trace is then saved, or else printed to standard error.
+
+The proofs stop at the calls that start, stop and watch processes, and that write files. They don't say that a run ends, or that the runner never panics.
+
+## What's checked as it runs
+The runner checks at each launch that the branch has no process, and the engine checks that each end is of a command that it has launched. The parser checks that linking a jump or a select replaces no step or split. Each panics if it's wrong.
 
 ## What's only tested
-- Reading a chart. That includes putting each step in just one branch, which is the other half of "no step is active twice". The runner also checks, at each launch, that the branch has no process.
-- That tokens move when they should and at no other time, that deadlines are set rightly, and that a select's answers are fresh. test/model.tests compares the steps' start times with a plain model's, on generated charts.
-- Starting and killing real processes, the operator's controls, writing the trace and replaying it. src/runner.tests simulates whole runs with faults, and the scripts in test/ use real processes, signals and a terminal.
+- The rest of reading a chart, such as which lines belong to which branch, and where a goto or the end of a select's branch leads.
+- That tokens move when they should and at no other time, which includes that nothing but its convergence takes a token past a split. Also that deadlines and wake-up times are set rightly, that each outcome is the right one, and that a select's answers are fresh. On generated charts, test/model.tests compares the steps' start times with a plain model's, and test/runs.tests has test/referee.tests judge every move, among gotos, waits, failures, changing conditions, pauses and aborts.
+- Starting and killing real processes, getting the operator's keys and signals to the runner, the trace's JSON, and `replay`. src/runner.tests simulates whole runs with faults, and the scripts in test/ use real processes, signals and a terminal.
