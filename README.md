@@ -54,7 +54,7 @@ Of every chart that the parser accepts (src/parser.stet and src/chart.stet):
 - A split lists one new branch for each `branch` line below it, and there's no branch that no split lists.
 
 Of the engine (src/engine.stet and src/choice.stet), which decides each move, given the exits and the times that it's told of:
-- A convergence only fires when each branch of its split is past its last step and is running nothing. When a split fires again, its branches have to arrive again.
+- A convergence only fires when each branch of its split is past its last step and is running nothing. A split starts each of its branches from the top, in every round of a loop.
 - The branch that a select takes is the first whose test is true, going by the exit codes and the conditions' answers that it holds. It holds no exit code for a step that's running.
 - Once a running step is past its deadline, the chart fails before it makes any other move, and every running command is asked to stop. After that only the failure step can start, at most once, and only when no command is left. It can't start after a command whose end wasn't seen.
 - No step is active twice at once, in one branch or in two, and a branch never launches a command while its last one is still running.

@@ -46,6 +46,8 @@ pub fn Commands.wait(edit self) { @processes.wait() }
 
 // Returns the lane and the exit of a command that `wait` has seen end.
 pub fn Commands.next_end(edit self) -> (Size, Exit)? {
+  claim if result is some((_, exit)) { last exit_of returned exit_seen and exit_seen == exit }
+
   :exited(lane, ended) = try @processes.next() else panic("a command has no pipes")
   (lane, exit_of(ended))
 }

@@ -427,7 +427,9 @@ fn Run.has_arrived(self, lane: Size) -> Bool {
 fn Run.diverge(edit self, lane: Size, split: Split, now: Instant) -> Event {
   // Each branch starts afresh, so nothing that it did in a loop's last round counts in this one.
   claim every branch in split.branches {
-    @tokens.get(branch) is some(token) and token.stage is :ready
+    @tokens.get(branch) is some(token)
+      and token.stage is :ready
+      and token.place == @chart.lanes[branch].follow_jumps(0)
   }
 
   claim every step in split.steps { not @exit_codes.has(step) }

@@ -53,6 +53,9 @@ fn Runner.follow_chart(edit self) -> Verdict {
     after Commands.launch returned _ { Commands.wait called and mailbox.receive called }
   }
 
+  // Only the operator ends a pause.
+  claim never uses Run.resume except [Runner.answer]
+
   // Each command that the engine asks for is launched, or stopped, and each move is in the trace.
   claim after Run.next returned some(:started(activation)) { Commands.launch(_, activation) called }
   claim after Run.next returned some(:stopping(activation)) { Commands.stop(_, activation) called }
