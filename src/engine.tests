@@ -276,6 +276,13 @@ test "a condition that gives no answer isn't taken for false" {
   expect play.end("hot", exit) == "hot failed ({exit}), run failed: hot failed ({exit})"
 }
 
+test "a condition isn't taken for false when the shell reports that it was killed" {
+  var play = Play(hot_or_cold)
+  _ = play.moves()
+  expect play.end("hot", :code(137))
+    == "hot failed (exit code 137), run failed: hot failed (exit code 137)"
+}
+
 test "a condition can time out" {
   var play = Play(hot_or_cold)
   _ = play.moves()
