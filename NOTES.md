@@ -21,7 +21,7 @@ SPEC.md is silent on these. Each has the answer that the program uses for now.
 - A name is made of letters, digits, `-` and `_`, isn't `and` or `not`, and is unique among the steps and conditions.
 - A chart needs no failure step. If the failure step fails or times out, the run just ends.
 - A chart also fails if a wait or a condition times out, or if every token is waiting for something that can no longer happen.
-- A condition that exits with 126 or 127, is killed or can't be started fails the chart. It isn't taken for false, which would pick a later branch.
+- A condition that exits with 126 or 127, is killed or can't be started fails the chart. It isn't taken for false, which would pick a later branch. Codes 129 to 192 count as killed, since that's how a shell reports it.
 - A select reads its conditions one at a time, from the top, and only as far as it needs to. Each round reads them afresh, once a second by default. Each of those commands is in the trace, but isn't printed.
 - `STEP succeeded`, `failed` and `exited` are about the step's latest activation. All are false while it runs, and from the moment that a parallel split around it fires again.
 - Testing for an exit code that the step doesn't allow is a mistake in the chart.

@@ -44,7 +44,7 @@ A TEST is a condition's name, `STEP succeeded`, `STEP failed` or `STEP exited CO
 `--watch 5s` prints the status regularly. A command is stopped, with all that it started, by SIGTERM, and by SIGKILL after `--grace`, which is 5s by default.
 
 ## The trace
-Its first line is JSON that holds the chart, and each later line is an event, with a `sequence` number that counts from 1. An `ended` event has one activation's name, command, start, end, outcome and exit status. The outcomes are `succeeded`, `allowed`, `failed`, `timed_out` and `stopped`, and for a condition, `met` and `not_met`.
+Its first line is JSON that holds the chart and says which version of the rules the run followed, and each later line is an event, with a `sequence` number that counts from 1. An `ended` event has one activation's name, command, start, end, outcome and exit status. The outcomes are `succeeded`, `allowed`, `failed`, `timed_out` and `stopped`, and for a condition, `met` and `not_met`.
 
 `replay` launches nothing. It prints the events, and checks that none is missing or out of order, that the elapsed time never runs backward, and that the chart would make each move, given the recorded exits, requests and times. It isn't a signature, so it can't notice an edit that describes another possible run. One such edit is to remove the moves just before a timeout and renumber the rest, since a runner that stalled would have skipped them too. Traces from before events were numbered still replay, and there the removal alone goes unnoticed.
 

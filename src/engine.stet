@@ -3,8 +3,8 @@
 import ./chart { Action, Chart, Node, Select, Split, Step, has_step, main_lane }
 import ./choice { ExitCodes, Readings }
 import ./events {
-  Activation, Ended, Event, Exit, Finished, Instant, Kind, Outcome, Selected, Site, Verdict,
-  Waiting,
+  Activation, Ended, Event, Exit, Finished, Instant, Kind, Outcome, Rules, Selected, Site, Verdict,
+  Waiting, latest_rules,
 }
 
 pub type Phase =
@@ -46,6 +46,7 @@ pub data Job {
 
 pub type Run {
   chart: Chart,
+  rules: Rules,
   pub readonly phase: Phase = :running,
   pub readonly is_paused: Bool = false,
   // The first thing that went wrong.
@@ -97,8 +98,8 @@ pub type Run {
     }
   }
 
-pub fn Run.new(take chart: Chart) -> Run {
-  var run = Run { chart, tokens: Map() }
+pub fn Run.new(take chart: Chart, rules: Rules = latest_rules) -> Run {
+  var run = Run { chart, rules, tokens: Map() }
   run.put_token(main_lane, 0, 0s)
   run
 }
@@ -207,7 +208,7 @@ pub fn Run.end_job(edit self, lane: Size, exit: Exit, now: Instant) -> Event {
   claim if exit is :unknown { @phase is :ending(_) }
 
   job = @jobs.swap_remove(lane) else panic("the lane has a job")
-  outcome = job.outcome(exit)
+  outcome = job.outcome(exit, @rules)
   if outcome is :failed { @halt("{job.activation.name} failed ({exit})") }
 
   // The failure step mustn't start beside a process that may still be running.
@@ -288,7 +289,7 @@ pub fn Run.waits(self) -> List<Wait> {
   })
 }
 
-fn Job.outcome(self, exit: Exit) -> Outcome {
+fn Job.outcome(self, exit: Exit, rules: Rules) -> Outcome {
   if @has_timed_out { return :timed_out }
   if @is_stopping { return :stopped }
 
@@ -303,8 +304,10 @@ fn Job.outcome(self, exit: Exit) -> Outcome {
     }
     :condition(_) => match code {
       0 => :met
-      // The shell couldn't run the command. Taking that for false would pick a later branch.
+      // The shell couldn't run the program, or saw it killed and added 128 to the signal's number.
+      // Taking either for false would pick a later branch.
       126 | 127 => :failed
+      129..=192 if rules is not :first => :failed
       else => :not_met
     }
   }

@@ -21,6 +21,13 @@ pub type Outcome =
 
 pub type Kind = step | condition
 
+// The rules that a run follows. A new run has the latest, and a replay has those of its trace.
+pub type Rules =
+  | first  // A condition could answer though it was killed.
+  | second
+
+pub const latest_rules = Rules.second
+
 // One launch of a command. They're numbered from 1.
 pub data Activation {
   number: Int,
@@ -70,6 +77,7 @@ pub type Event =
   | finished(Finished)
 
 pub Exit is Json
+pub Rules is Json
 pub Event is Json { tag = :member("event") }
 
 Exit is Shown {

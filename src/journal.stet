@@ -4,9 +4,10 @@ import io
 import json { Json }
 import system
 import tasks
-import ./events { Event, Instant }
+import ./events { Event, Instant, Rules }
 
-pub data Header { chart_file: Text, chart: Text }
+// The first builds didn't write `rules`.
+pub data Header { chart_file: Text, chart: Text, rules: Rules = :first }
 
 // `sequence` counts the events from 1. The first builds didn't write it.
 pub data Entry { at: Flat<Instant>, event: Flat<Event>, sequence: Int? = none }

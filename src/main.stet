@@ -8,6 +8,7 @@ import tasks
 import server/mailbox
 import ./chart { Chart }
 import ./commands
+import ./events
 import ./journal
 import ./parser
 import ./replay
@@ -62,7 +63,7 @@ fn run_chart(file: cli.File, options: RunOptions) -> u8 {
   text = io.read_text(file.path())
   parsed = parse_chart(file, text)
   folder = options.out.path()
-  header = journal.Header { chart_file: file.text(), chart: text }
+  header = journal.Header { chart_file: file.text(), chart: text, rules: events.latest_rules }
 
   summary = with Screen = screen.new(), Requests = mailbox.new() {
     screen.during(

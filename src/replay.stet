@@ -15,10 +15,11 @@ pub fn replay(recorded: [u8], edit timeline: Text) {
   lines = recorded.split('\n').list()
   [first, ..] = lines[..lines.size - 1] else fail Mistake { line: 1, message: "this isn't a trace" }
   header = json.decode<Header>(first) catch e { fail unreadable(1, e) }
-  var run = Run.new(parser.parse(header.chart) catch e {
+  chart = parser.parse(header.chart) catch e {
     fail Mistake { line: 1, message: "the chart has a mistake on its line {e.line}: {e.message}" }
-  })
+  }
 
+  var run = Run.new(chart, header.rules)
   var previous: Entry? = none
   for index in 1..lines.size - 1 {
     entry = json.decode<Entry>(lines[index]) catch e { fail unreadable(index + 1, e) }

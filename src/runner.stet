@@ -24,7 +24,7 @@ pub fn run(take chart: Chart, header: journal.Header, options: Options) -> Summa
   claim after Journal.add returned _ { Journal.finish called }
 
   var runner = Runner {
-    run: Run.new(chart),
+    run: Run.new(chart, header.rules),
     commands: Commands.new(options.folder, options.grace),
     journal: Journal.create(options.folder, header),
     began: Clock.monotonic(),

@@ -1,7 +1,7 @@
 // Replays traces that have been tampered with.
 import json
 import /src/engine { Run }
-import /src/events { Instant }
+import /src/events { Instant, latest_rules }
 import /src/journal { Header }
 import /src/parser
 import /src/replay
@@ -16,7 +16,7 @@ fn problem_in(lines: [Text]) -> Text {
 type Recorder { run: Run, lines: List<Text> }
 
 fn Recorder.new(chart: Str) -> Recorder {
-  header = Header { chart_file: "chart", chart }
+  header = Header { chart_file: "chart", chart, rules: latest_rules }
   Recorder { run: Run.new(parser.parse(chart)), lines: ["{json.encode(header)}\n"] }
 }
 
@@ -89,4 +89,14 @@ test "a trace from an earlier build still replays" {
   var timeline = ""
   replay.replay(unnumbered, edit timeline)
   expect timeline.lines().size == 13 and timeline.ends_with("run failed: c timed out\n")
+}
+
+// A real run's trace, from a build that took a killed condition for false.
+const killed_condition: [u8] = embed "traces/killed-condition.jsonl"
+
+test "a trace is judged by the rules that its run followed" {
+  text = killed_condition.utf8_lossy()
+  expect problem_in([text]) == "none"
+  expect problem_in([text.replace(`{"chart_file"`, `{"rules":"second","chart_file"`)])
+    == "3: this doesn't follow from the chart and the lines above"
 }

@@ -3,7 +3,7 @@
 import json
 import random { Rng }
 import /src/engine { Run }
-import /src/events { Event, Exit, Instant, Outcome, Verdict }
+import /src/events { Event, Exit, Instant, Outcome, Verdict, latest_rules }
 import /src/journal { Header }
 import /src/parser
 import /src/replay
@@ -117,8 +117,8 @@ test "the engine makes the moves that are due, and no others" (seed: u64) {
 }
 
 test "the trace of any run replays" (seed: u64) {
-  var trace_text =
-    "{json.encode(Header { chart_file: "chart", chart: sketch.draw(seed).text() })}\n"
+  header = Header { chart_file: "chart", chart: sketch.draw(seed).text(), rules: latest_rules }
+  var trace_text = "{json.encode(header)}\n"
   played = play(seed)
   for index, (now, event) in played { trace_text += journal.entry_line(event, now, index + 1) }
 

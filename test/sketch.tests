@@ -14,7 +14,7 @@ pub data Select { line: Int, arms: List<Arm>, interval: Duration, timeout: Durat
 // `allowed` lists the exit codes that let the chart go on, out of those in `exit_codes`.
 pub data Command { name: Text, timeout: Duration?, allowed: List<Int> = [0] }
 
-pub const exit_codes: List<Int> = [0, 1, 2, 127]
+pub const exit_codes: List<Int> = [0, 1, 2, 127, 137]
 
 // The branches are numbered from 1, in the order that they're written.
 pub data Branch { number: Size, first: Point }
