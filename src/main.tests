@@ -4,8 +4,8 @@ import json
 import sim
 import unix { SignalKind }
 import server/scenarios {
-  CommandResult, read_file, run_command, set_disk_fault, power_loss, start_command, wait,
-  write_file,
+  CommandResult, HostProcess, read_file, run_command, set_disk_fault, power_loss, start_command,
+  wait, write_file,
 }
 
 with scenarios
@@ -341,6 +341,25 @@ test "a split launches no more branches after a pause or an abort" {
     set_disk_fault(:ok)
     wait(1m)
     expect Exec.calls.size == 3
+  })
+}
+
+// Runs a wide split, and returns how many branches it launches if `operator` acts while the third
+// is being launched.
+fn launches_after(operator: fn(HostProcess)) -> Int {
+  for command in ["first", "work"] { given(command, takes(1h)) }
+  stall_launch("s2")
+  process = start_command("run chart --out out")
+  wait(500ms)
+  operator(process)
+  set_disk_fault(:ok)
+  wait(1m)
+  Exec.calls.size
+}
+
+test "an abort that's typed after another request lets nothing more start" {
+  with_chart(wide_split(), () => {
+    expect launches_after(process => process.type_text("status\nabort\n")) == 3
   })
 }
 
