@@ -7,6 +7,7 @@ import server/scenarios {
   CommandResult, HostProcess, read_file, run_command, set_disk_fault, power_loss, start_command,
   wait, write_file,
 }
+import ./requests { Request }
 
 with scenarios
 
@@ -360,6 +361,18 @@ fn launches_after(operator: fn(HostProcess)) -> Int {
 test "an abort that's typed after another request lets nothing more start" {
   with_chart(wide_split(), () => {
     expect launches_after(process => process.type_text("status\nabort\n")) == 3
+  })
+}
+
+type FewRequests = List<Request> where it.size <= 30
+
+test "all that's typed during a launch counts before the next one" (typed: FewRequests) {
+  is_held = typed.has(:abort) or typed.last_where(request => request is :pause | :resume) == :pause
+  with_chart(wide_split(), () => {
+    launches =
+      launches_after(process => for request in typed { process.type_text("{request.name}\n") })
+
+    expect launches == if is_held { 3 } else { 10 }
   })
 }
 
