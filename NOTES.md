@@ -27,7 +27,8 @@ SPEC.md is silent on these. Each has the answer that the program uses for now.
 - Testing for an exit code that the step doesn't allow is a mistake in the chart.
 - A step that the runner has seen end isn't timed out afterward. If several reach their timeouts together, one has `timed_out` and the rest are `stopped`.
 - A pause also holds conditions and the timeouts of waits. On resuming, each select starts over, with its whole timeout. If one of its conditions is still running then, that answer counts in the new round.
-- A pause or an abort counts from when the runner receives it, which is when it enters the trace. A launch that's under way is completed first. The runner takes one request after each launch, so one that's queued behind another may let one more command start.
+- A pause or an abort counts from when the runner receives it, which is when it enters the trace. A launch that's under way is completed first. All the requests that have come by then count before the next launch.
+- Input is read at up to 100 lines a second, so an `abort` that's typed after a flood of lines waits for them. A signal doesn't.
 - A command runs in the runner's folder, with its variables, and with no input or terminal. One that ends by itself may leave processes running, and nothing stops those later.
 - A command's log is appended to. If it can't be opened, the command still runs, and prints to the runner's output.
 - The run goes on if its input ends, its output is closed or stalls, or its disk fills.

@@ -63,7 +63,7 @@ Of the engine (src/engine.stet and src/choice.stet), which decides each move, gi
 
 Of the runner (src/runner.stet, src/commands.stet and src/journal.stet), which carries the moves out:
 - It launches only what the engine has just asked for, and no other code starts a program. The start is written to the trace file first, unless the disk refuses it.
-- After each launch, it looks for exits and a request before it makes another move. A pause or an abort that it receives takes hold, and only a resume ends a pause.
+- After each launch, it looks for exits, and takes every request that's waiting, before it makes another move. A pause or an abort that it receives takes hold, and only a resume ends a pause.
 - It only reports an exit code or a signal that the process was seen to end with.
 - By the end of a run, every end that it saw has gone to the engine, and every outcome and move that the engine gave is in the trace. The whole trace is then saved, or else printed to standard error.
 

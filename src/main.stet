@@ -5,7 +5,6 @@ import io
 import sockets
 import system
 import tasks
-import server/mailbox
 import ./chart { Chart }
 import ./commands
 import ./events
@@ -65,7 +64,7 @@ fn run_chart(file: cli.File, options: RunOptions) -> u8 {
   folder = options.out.path()
   header = journal.Header { chart_file: file.text(), chart: text, rules: events.latest_rules }
 
-  summary = with Screen = screen.new(), Requests = mailbox.new() {
+  summary = with Screen = screen.new(), Requests = requests.new() {
     screen.during(
       () => sockets.receive_signals(
         requests.signals,

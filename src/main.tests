@@ -376,6 +376,18 @@ test "all that's typed during a launch counts before the next one" (typed: FewRe
   })
 }
 
+test "a flood of input is read at 100 lines a second, and a signal goes past it" {
+  with_chart(build_and_ship, () => {
+    sim.set_max_delay(0ms)
+    given("make", takes(1h))
+    process = start_command("run chart --out out")
+    process.type_text("y\n".repeat(1000))
+    wait(2.5s)
+    process.signal(:term)
+    expect process.wait_for_exit(100ms) == 3 and process.stdout().count("type status") == 300
+  })
+}
+
 test "a launch is in the trace if the runner is killed in the middle of it" {
   with_chart(build_and_ship, () => {
     given("make", takes(1h))

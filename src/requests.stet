@@ -1,15 +1,32 @@
 // What an operator can ask of the chart task, and the tasks that ask on the operator's behalf.
 import io
+import queue
 import sockets
+import system
 import tasks
 import unix { SignalKind }
-import server/mailbox
 import ./screen
 
 pub type Request = status | pause | resume | abort | help
 
-// The chart task prints the answers itself, so that they're in order with its other lines.
-pub shared port Requests = mailbox.Mailbox<Request, ()>
+// Nobody waits for an answer, since an abort would have to wait behind it. The chart task prints
+// the answers itself, so that they're in order with its other lines.
+pub shared port Requests = queue.Queue<Request> { handle }
+
+fn inbox(take call: queue.Request<Request>) -> queue.Response<Request> { Requests.handle(call) }
+
+pub fn new() -> queue.Queue<Request> { queue.Queue<Request>.new(system.no_limit) }
+
+fn ask(request: Request) { _ = queue.try_put(inbox, request) }
+
+// Waits until there's a request. Canceling it loses nothing.
+pub fn wait() { _ = queue.wait_for_item(inbox) }
+
+// Takes the oldest request, if there's one.
+pub fn next() -> Request? {
+  :ok(request) = queue.try_pop(inbox) else return none
+  request
+}
 
 table request_for(signal: SignalKind) -> Request? {
   :int or :term or :hup or :quit => :abort
@@ -36,6 +53,10 @@ pub fn relay(received: sockets.SignalQueue, watch: Duration?) {
   )
 }
 
+// This is more than a key repeats. Endless input, as from `yes`, mustn't keep the chart task from
+// its timeouts.
+const max_lines_per_second = 100
+
 // The end of the input isn't a request, so that a run can be left unattended.
 fn relay_typing() {
   // A background job that reads its terminal is suspended, and then nothing would time out.
@@ -43,12 +64,18 @@ fn relay_typing() {
     if tasks.sleep(500ms) is not :woke { return }
   }
 
+  var line_count = 0, counted_since = Clock.monotonic()
   io.each_stdin_line(line => {
     word = line.trim().utf8_lossy()
     ask(if word.is_empty() { :status } else { Request.from_name(word) else :help })
 
-    // Endless input, as from `yes`, mustn't keep the chart task from its timeouts.
-    if tasks.sleep(50ms) is not :woke { fail NoAnswer {} }
+    line_count += 1
+    if line_count == max_lines_per_second {
+      if tasks.sleep(counted_since + 1s - Clock.monotonic()) is not :woke { fail NoAnswer {} }
+
+      line_count = 0
+      counted_since = Clock.monotonic()
+    }
   }) catch e {
     if not tasks.is_canceled() { screen.print("typed requests can't be read: {e}") }
   }
@@ -60,9 +87,4 @@ fn is_in_background() -> Bool {
   (_, some(fields)) = stat.cut_last(')') else return false
   [_, _, group, _, _, foreground_group, ..] = fields.words().list() else return false
   foreground_group != group and foreground_group != "-1"
-}
-
-fn ask(request: Request) {
-  // A call only fails once the run is over.
-  mailbox.call(Requests, request) catch _ {}
 }

@@ -1,14 +1,13 @@
 // The chart task. It owns the tokens and the processes, tells the engine what happens, and does
 // what the engine says.
 import tasks
-import server/mailbox
 import ./chart { Chart }
 import ./commands { Commands }
 import ./engine { Run }
 import ./events { Event, Instant, Verdict }
 import ./journal { Journal }
 import ./report
-import ./requests { Request, Requests }
+import ./requests { Request }
 import ./screen
 
 pub data Options { folder: Path, grace: Duration }
@@ -17,7 +16,7 @@ type Runner { run: Run, commands: Commands, journal: Journal, began: MonotonicTi
 
 pub data Summary { verdict: Verdict, is_trace_saved: Bool }
 
-// Runs the chart to its end, and answers `Requests` meanwhile. It only fails before anything has
+// Runs the chart to its end, and answers requests meanwhile. It only fails before anything has
 // been launched.
 pub fn run(take chart: Chart, header: journal.Header, options: Options) -> Summary {
   // The trace is saved after its last event.
@@ -50,8 +49,11 @@ fn Runner.follow_chart(edit self) -> Verdict {
 
   // After each launch, the runner looks for exits and requests before it asks for another move.
   claim before Run.next(_, _) {
-    after Commands.launch returned _ { Commands.wait called and mailbox.receive called }
+    after Commands.launch returned _ { Commands.wait called and requests.next called }
   }
+
+  // It makes no move until it has taken every request that's waiting.
+  claim before Run.next(_, _) { last requests.next returned none }
 
   // Only the operator ends a pause.
   claim never uses Run.resume except [Runner.answer]
@@ -70,7 +72,7 @@ fn Runner.follow_chart(edit self) -> Verdict {
 
   @listen(0s)  // The operator may have aborted already.
   loop {
-    invariant is_every_end_traced()
+    invariant is_every_end_traced() and last requests.next returned none
 
     now = @now()
     event = @run.next(now) else {
@@ -100,6 +102,10 @@ spec fn is_every_end_traced() -> Bool {
     and after Run.end_job returned event { Journal.add(_, event) called }
 }
 
+spec fn is_every_request_answered() -> Bool {
+  after requests.next returned some(request) { Runner.answer(_, request) called }
+}
+
 fn Runner.now(self) -> Instant {
   Instant { time: Clock.now(), elapsed: Clock.monotonic() - @began }
 }
@@ -107,12 +113,9 @@ fn Runner.now(self) -> Instant {
 // Waits up to `limit` for something to happen, and passes it on to the engine.
 fn Runner.listen(edit self, limit: Duration) {
   claim is_every_end_traced() and last Commands.next_end returned none
-  claim after mailbox.receive<Request, ()> returned some((_, request)) {
-    Runner.answer(_, request) called
-  }
+  claim is_every_request_answered() and last requests.next returned none
 
-  (_, call, _) =
-    tasks.race(() => @commands.wait(), () => mailbox.receive(Requests), () => tasks.sleep(limit))
+  _ = tasks.race(() => @commands.wait(), requests.wait, () => tasks.sleep(limit))
 
   now = @now()
   while @commands.next_end() is some((lane, exit)) {
@@ -121,9 +124,10 @@ fn Runner.listen(edit self, limit: Duration) {
     @record(@run.end_job(lane, exit, now), now)
   }
 
-  if call is some((ticket, request)) {
+  while requests.next() is some(request) {
+    invariant is_every_request_answered()
+
     @answer(request, now)
-    Requests.reply(ticket, ())
   }
 }
 

@@ -79,6 +79,11 @@ fn Game.listen(edit self, end_rate: F64) {
     @record(ended)
   }
 
+  @hear_request(now)
+  while @rng.chance(0.1) { @hear_request(now) }
+}
+
+fn Game.hear_request(edit self, now: Instant) {
   request: Event = match @rng.below(400) {
     _ if @events.size >= max_events => :aborted
     0 => :aborted
