@@ -95,7 +95,34 @@ def typing_at_the_shell_does_not_suspend_a_background_run():
         end_shell(pid, terminal)
 
 
+# Sends signals that are all pending at once, as they are when a script sends them in a row. Returns
+# whether that leaves the run paused.
+def is_paused_after(name, was_paused, signals):
+    arguments = command(name, "step long\n run sleep 60")
+    with subprocess.Popen(arguments, stdin=subprocess.DEVNULL, stdout=subprocess.DEVNULL) as run:
+        try:
+            wait_for(name, "started")
+            if was_paused:
+                run.send_signal(signal.SIGUSR1)
+                wait_for(name, "paused")
+
+            run.send_signal(signal.SIGSTOP)
+            os.waitpid(run.pid, os.WUNTRACED)
+            for number in [*signals, signal.SIGTERM, signal.SIGCONT]:
+                run.send_signal(number)
+            assert run.wait(30) == 3
+        finally:
+            run.kill()
+    kinds = [event["event"] for event in events(name)]
+    return kinds.count("paused") > kinds.count("resumed")
+
+
+def a_pause_right_after_a_resume_holds():
+    assert is_paused_after("nudge", True, [signal.SIGUSR2, signal.SIGUSR1])
+
+
 abort_reaches_a_busy_loop()
 stalled_reader_and_endless_input_delay_no_timeout()
 keys_pause_resume_and_abort()
 typing_at_the_shell_does_not_suspend_a_background_run()
+a_pause_right_after_a_resume_holds()
