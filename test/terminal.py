@@ -1,5 +1,6 @@
 #!/usr/bin/env python3
 # Runs the built program, $PROGRAM, with real signals, pipes and a terminal.
+import itertools
 import json
 import os
 import pty
@@ -121,8 +122,16 @@ def a_pause_right_after_a_resume_holds():
     assert is_paused_after("nudge", True, [signal.SIGUSR2, signal.SIGUSR1])
 
 
+def no_burst_of_signals_loses_a_pause():
+    for was_paused, length in itertools.product([False, True], [1, 2, 3]):
+        for burst in itertools.product([signal.SIGUSR1, signal.SIGUSR2], repeat=length):
+            name = "-".join([str(was_paused)] + [number.name for number in burst])
+            assert is_paused_after(name, was_paused, burst) == (signal.SIGUSR1 in burst), name
+
+
 abort_reaches_a_busy_loop()
 stalled_reader_and_endless_input_delay_no_timeout()
 keys_pause_resume_and_abort()
 typing_at_the_shell_does_not_suspend_a_background_run()
+no_burst_of_signals_loses_a_pause()
 a_pause_right_after_a_resume_holds()
