@@ -8,6 +8,7 @@ SPEC.md is silent on these. Each has the answer that the program uses for now.
 - **What does an exit code other than 0 do?** The same as a timeout, unless the step allows that code.
 - **In nested splits, which branches are a step's siblings?** All that are running, at every level, since the chart has only one failure step.
 - **What if a sibling can't be killed?** If it isn't seen to end, the failure step isn't started, and the run ends as failed. But a descendant that has become another user, as under sudo, is given up on with a warning after about 10 s, and doesn't hold the failure step back.
+- **Which wins if a pause signal and a resume signal arrive together?** The pause, since Linux doesn't say which was sent last. So a script that sends them in a row leaves the run paused, in either order. Typed requests keep their order.
 
 ## Rules that must always hold
 1. Nothing after a parallel split starts until every one of its branches has reached the convergence.

@@ -44,13 +44,23 @@ pub const signals: List<SignalKind> =
 pub fn relay(received: sockets.SignalQueue, watch: Duration?) {
   _ = tasks.all(
     relay_typing,
-    () => while received.next() is some(signal) {
-      ask(request_for(signal) else panic("only these signals are caught"))
-    },
+    () => relay_signals(received),
     () => if watch is some(interval) {
       while tasks.sleep(interval) is :woke { ask(:status) }
     },
   )
+}
+
+// Signals that are pending together arrive by their numbers, and not in the order that they were
+// sent in. Any of them may have been the last, so a resume mustn't undo the others.
+fn relay_signals(received: sockets.SignalQueue) {
+  while received.next() is some(first) {
+    var burst: List<SignalKind> = [first]
+    while received.next(wait: 0s) is some(signal) { burst.push(signal) }
+
+    asked = burst.map(signal => request_for(signal) else panic("only these signals are caught"))
+    for request in asked.sorted_by(request => request is not :resume) { ask(request) }
+  }
 }
 
 // This is more than a key repeats. Endless input, as from `yes`, mustn't keep the chart task from
