@@ -329,6 +329,15 @@ test "after a pause, a select reads its conditions again and has its whole timeo
   expect play.moves() == "hot started"
 }
 
+test "a condition that was running all through a pause is read again" {
+  var play = Play(hot_or_cold)
+  _ = play.moves()
+  _ = play.run.pause()
+  _ = play.run.resume(play.now())
+  expect play.end("hot") == "hot is true, hot started"
+  expect play.end("hot") == "hot is true, took the branch at line 2, cool started"
+}
+
 test "an abort stops everything, and doesn't run the failure step" {
   var play = Play(nested_splits)
   _ = play.moves()
