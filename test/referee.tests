@@ -32,6 +32,7 @@ pub type Referee {
   pub readonly processes: Map<Size, Process> = Map(),
   codes: Map<Text, Int> = Map(),
   launches: Int = 0,
+  launches_before_resume: Int = 0,
   is_paused: Bool = false,
   // It's set once the chart has been given up on.
   verdict: Verdict? = none,
@@ -226,6 +227,7 @@ pub fn Referee.note(edit self, event: Event, now: Duration) {
     :paused => @is_paused = true
     :resumed => {
       @is_paused = false
+      @launches_before_resume = @launches
       for _, edit token in @tokens {
         token.since = now
         token.answers.clear()
@@ -260,7 +262,7 @@ fn Referee.note_start(edit self, activation: Activation, now: Duration) {
 }
 
 fn Referee.note_end(edit self, ended: Ended, now: Duration) {
-  Activation { lane, name, .. } = ended.activation
+  Activation { number, lane, name, .. } = ended.activation
   @processes.swap_remove(lane)
   @is_failure_step_running = false
   if ended.outcome is :failed { @give_up("{name} failed ({ended.exit})") }
@@ -270,7 +272,8 @@ fn Referee.note_end(edit self, ended: Ended, now: Duration) {
   if @part_at(lane) is :step(_, after) and ended.exit is :code(code) {
     @codes[name] = code
     @send(lane, after, now)
-  } else {
+  } else if number > @launches_before_resume {
+    // The plant may have been changed in the pause, so only a later look at it counts.
     @tokens[lane].answers[name] = ended.outcome is :met
   }
 }
