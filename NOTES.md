@@ -27,7 +27,7 @@ SPEC.md is silent on these. Each has the answer that the program uses for now.
 - `STEP succeeded`, `failed` and `exited` are about the step's latest activation. All are false while it runs, and from the moment that a parallel split around it fires again.
 - Testing for an exit code that the step doesn't allow is a mistake in the chart.
 - A step that the runner has seen end isn't timed out afterward. If several reach their timeouts together, one has `timed_out` and the rest are `stopped`.
-- A pause also holds conditions and the timeouts of waits. On resuming, each select starts over, with its whole timeout. If one of its conditions is still running then, that answer counts in the new round.
+- A pause also holds conditions and the timeouts of waits. On resuming, each select starts over, with its whole timeout. If one of its conditions is still running then, the select waits for it to end, and doesn't use its answer.
 - A pause or an abort counts from when the runner receives it, which is when it enters the trace. A launch that's under way is completed first. All the requests that have come by then count before the next launch.
 - Input is read at up to 100 lines a second, so an `abort` that's typed after a flood of lines waits for them. A signal doesn't.
 - A command runs in the runner's folder, with its variables, and with no input or terminal. One that ends by itself may leave processes running, and nothing stops those later.

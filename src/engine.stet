@@ -26,8 +26,9 @@ data Token {
   since: Duration,  // When it got there.
   due: Duration,    // When it could first make its next move.
   stage: Stage = :ready,
-  // These two are for a select.
+  // The rest are for a select.
   readings: Readings = Map(),
+  is_reading_stale: Bool = false,  // Its condition has been running since before a pause.
   failed_rounds: Int = 0,
 }
 
@@ -223,8 +224,11 @@ pub fn Run.end_job(edit self, lane: Size, exit: Exit, now: Instant) -> Event {
           @advance(lane, now)
         }
         :condition(condition) => {
-          @tokens[lane].readings[condition.name] = outcome is :met
-          @tokens[lane].due = now.elapsed
+          edit token = @tokens[lane]
+          if not token.is_reading_stale { token.readings[condition.name] = outcome is :met }
+
+          token.is_reading_stale = false
+          token.due = now.elapsed
         }
       }
     }
@@ -253,10 +257,11 @@ pub fn Run.resume(edit self, now: Instant) -> Event? {
   if not @is_paused { return none }
 
   // What a select has read may be hours old by now, so it starts over.
-  for _, edit token in @tokens {
+  for lane, edit token in @tokens {
     token.since = now.elapsed
     token.due = now.elapsed
     token.readings.clear()
+    token.is_reading_stale = @jobs.has(lane) and @rules is not :first
   }
 
   @is_paused = false

@@ -23,7 +23,7 @@ pub type Kind = step | condition
 
 // The rules that a run follows. A new run has the latest, and a replay has those of its trace.
 pub type Rules =
-  | first  // A condition could answer though it was killed.
+  | first  // A condition could answer though it was killed, or was launched before a pause.
   | second
 
 pub const latest_rules = Rules.second

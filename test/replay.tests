@@ -91,12 +91,14 @@ test "a trace from an earlier build still replays" {
   expect timeline.lines().size == 13 and timeline.ends_with("run failed: c timed out\n")
 }
 
-// A real run's trace, from a build that took a killed condition for false.
+// Real runs' traces, from a build that followed the first rules.
 const killed_condition: [u8] = embed "traces/killed-condition.jsonl"
+const answer_across_pause: [u8] = embed "traces/answer-across-pause.jsonl"
 
 test "a trace is judged by the rules that its run followed" {
-  text = killed_condition.utf8_lossy()
+  (recorded, line) = each((killed_condition, 3), (answer_across_pause, 6))
+  text = recorded.utf8_lossy()
   expect problem_in([text]) == "none"
   expect problem_in([text.replace(`{"chart_file"`, `{"rules":"second","chart_file"`)])
-    == "3: this doesn't follow from the chart and the lines above"
+    == "{line}: this doesn't follow from the chart and the lines above"
 }
