@@ -1,5 +1,6 @@
 #!/usr/bin/env python3
 # Runs the built program, $PROGRAM, with real signals, pipes and a terminal.
+import fcntl
 import itertools
 import json
 import os
@@ -70,6 +71,23 @@ def stalled_reader_and_endless_input_delay_no_timeout():
                 yes.kill()
 
 
+def a_warning_that_nobody_reads_delays_no_timeout():
+    reader, writer = os.pipe()
+    filler = b"\n" * fcntl.fcntl(writer, fcntl.F_GETPIPE_SZ)
+    os.write(writer, filler)
+    Path("warn/long.log").mkdir(parents=True)
+    arguments = command("warn", "step long\n run sleep 60\n timeout 1s")
+    with subprocess.Popen(arguments, stdin=subprocess.DEVNULL, stdout=writer, stderr=writer) as run:
+        os.close(writer)
+        try:
+            wait_for("warn", "finished")
+            with open(reader) as output:
+                assert "stepchart: the output of long isn't being logged" in output.read()
+            assert run.wait(30) == 1
+        finally:
+            run.kill()
+
+
 def keys_pause_resume_and_abort():
     pid, terminal = start_shell()
     try:
@@ -131,6 +149,7 @@ def no_burst_of_signals_loses_a_pause():
 
 abort_reaches_a_busy_loop()
 stalled_reader_and_endless_input_delay_no_timeout()
+a_warning_that_nobody_reads_delays_no_timeout()
 keys_pause_resume_and_abort()
 typing_at_the_shell_does_not_suspend_a_background_run()
 no_burst_of_signals_loses_a_pause()
