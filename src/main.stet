@@ -19,6 +19,10 @@ import ./screen { Screen }
 claim never uses exec.start except [commands.Commands.launch]
 claim never uses commands.Commands.launch except [runner.Runner.follow_chart]
 
+// A write that blocks would hold up every timeout, so there's none while a run is under way.
+claim never uses Log except [cli.report, complain, journal.Journal.create, journal.Journal.finish]
+claim never uses Stdout except [cli.read, cli.report, io.write_stdout]
+
 // Runs the commands of a sequential step chart.
 data Options { command: Subcommand }
 
