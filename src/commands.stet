@@ -2,7 +2,9 @@
 import children
 import exec
 import io
+import net
 import ./events { Activation, Exit }
+import ./screen
 
 pub type Commands { processes: children.Children<Size>, log_folder: Path, grace: Duration }
 
@@ -32,7 +34,7 @@ pub fn Commands.launch(edit self, activation: Activation) {
 fn Commands.open_log(self, name: Str) -> exec.Stdio {
   log: Path = "{@log_folder}/{name}.log"
   _ = io.open_to_write(log, durable: false) catch e {
-    Log.line("stepchart: the output of {name} isn't being logged: {e}")
+    screen.warn("the output of {name} isn't being logged: {e}")
     return :inherit
   }
 
@@ -73,4 +75,11 @@ fn exit_of(ended: exec.RunResult) -> Exit {
       some(:gone | :timed_out) | none => :unknown
     }
   }
+}
+
+// The runner's standard error, in a form that can be written without blocking. It's here because no
+// other module may use `Exec`.
+pub fn error_stream() -> net.ConnId? {
+  :ok(stream) = Exec.standard_stream(:error) else return none
+  stream
 }

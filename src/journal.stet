@@ -5,6 +5,7 @@ import json { Json }
 import system
 import tasks
 import ./events { Event, Instant, Rules }
+import ./screen
 
 // The first builds didn't write `rules`.
 pub data Header { chart_file: Text, chart: Text, rules: Rules = :first }
@@ -67,9 +68,7 @@ pub fn Journal.flush(edit self) {
   if @written == @text.size { return }
 
   @file.write_at(@written, @text.bytes[@written..]) catch e {
-    if not @has_warned {
-      Log.line("stepchart: the trace is kept in memory for now: {e}")
-    }
+    if not @has_warned { screen.warn("the trace is kept in memory for now: {e}") }
 
     @has_warned = true
     return

@@ -13,14 +13,21 @@ import ./parser
 import ./replay
 import ./requests { Requests }
 import ./runner
-import ./screen { Screen }
+import ./screen { Screen, Warnings }
 
 // Every command is started by the loop whose claims are in src/runner.stet.
 claim never uses exec.start except [commands.Commands.launch]
 claim never uses commands.Commands.launch except [runner.Runner.follow_chart]
 
 // A write that blocks would hold up every timeout, so there's none while a run is under way.
-claim never uses Log except [cli.report, complain, journal.Journal.create, journal.Journal.finish]
+claim never uses Log except [
+  cli.report,
+  complain,
+  journal.Journal.create,
+  journal.Journal.finish,
+  screen.print_late_warnings,
+]
+
 claim never uses Stdout except [cli.read, cli.report, io.write_stdout]
 
 // Runs the commands of a sequential step chart.
@@ -68,15 +75,16 @@ fn run_chart(file: cli.File, options: RunOptions) -> u8 {
   folder = options.out.path()
   header = journal.Header { chart_file: file.text(), chart: text, rules: events.latest_rules }
 
-  summary = with Screen = screen.new(), Requests = requests.new() {
+  summary = with Screen = screen.new(), Warnings = screen.new(), Requests = requests.new() {
     screen.during(
+      commands.error_stream(),
       () => sockets.receive_signals(
         requests.signals,
         signals => tasks.cancel_when(
           () => runner.run(parsed, header, runner.Options { folder, grace: options.grace }),
           () => requests.relay(signals, options.watch),
         ),
-      )
+      ),
     )
   }
 

@@ -91,6 +91,7 @@ test "the run goes on if its reader goes away" {
     process = start_command("run chart --out out")
     process.close_output()
     expect process.wait_for_exit(1m) == 0 and Exec.calls.last()?.last() == "upload"
+    expect process.stderr().starts_with("stepchart: nothing more will be printed: ")
   })
 }
 
