@@ -8,6 +8,10 @@ import ./screen
 
 pub type Commands { processes: children.Children<Size>, log_folder: Path, grace: Duration }
 
+// After a SIGTERM, this is how long a tree waits for the descendants of a shell that has exited.
+// Then it kills them, or with `ends_group`, sends them another SIGTERM and waits on.
+const tree_patience = 60s
+
 // `grace` is the time between SIGTERM and SIGKILL.
 pub fn Commands.new(log_folder: Path, grace: Duration) -> Commands {
   Commands { processes: children.Children<Size>.new(max_queued_bytes: 0), log_folder, grace }
@@ -21,6 +25,7 @@ pub fn Commands.launch(edit self, activation: Activation) {
     // A command that's stopped has only ended once all of its descendants have. But one that ends
     // by itself may leave a server running.
     group: :tree_until_exit,
+    ends_group: if @grace > tree_patience { :after(@grace) } else { :at_once },
   }
 
   started = exec.start(exec.any_program("/bin/sh", ["-c", "--", activation.command]), options)
