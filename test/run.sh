@@ -51,6 +51,13 @@ expect_exit 0 "$PROGRAM" run clean.chart --out cleaned
 expect_text out built
 [ "$(grep -c '"event":"\(started\|ended\)"' cleaned/trace.jsonl)" = 4 ]
 
+# If another run has taken the folder over meanwhile, neither trace is lost.
+printf 'step other\n run true\n' > other.chart
+printf 'step clean\n run rm -r taken; "$PROGRAM" run other.chart --out taken\n' > first.chart
+expect_exit 4 "$PROGRAM" run first.chart --out taken
+expect_text taken/trace.jsonl '"name":"other"'
+expect_text err '"name":"clean"'
+
 # Each branch waits for the other's file, so they can only finish if they run at the same time.
 cat > parallel.chart <<'END'
 parallel
