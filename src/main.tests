@@ -4,8 +4,8 @@ import json
 import sim
 import unix { SignalKind }
 import server/scenarios {
-  CommandResult, HostProcess, read_file, run_command, set_disk_fault, power_loss, start_command,
-  wait, write_file,
+  CommandResult, HostProcess, main_host, read_file, run_command, set_disk_fault, power_loss,
+  start_command, wait, write_file,
 }
 import ./requests { Request }
 
@@ -122,6 +122,26 @@ test "a trace is never overwritten" {
     expect run_command("run chart --out out")
       == CommandResult { exit_code: 2, stderr: "stepchart: out/trace.jsonl: it already exists\n" }
     expect trace_lines() == ["last week's"] and Exec.calls.is_empty()
+  })
+}
+
+test "whatever takes a trace's place in a run, neither it nor the trace is lost" {
+  // The new file has this much of the trace so far, and then some text of its own.
+  kept_lines = each(0..=2)
+  own_text = each("", "x", "another run's line\n")
+  with_chart(build_and_ship, () => {
+    for command in ["make", "upload"] { given(command, takes(10s)) }
+    process = start_command("run chart --out out")
+    wait(5s)
+    other = trace_lines()[..kept_lines].map(line => "{line}\n").join("") + own_text
+    _ = main_host().edit_disk(disk => disk.files.swap_remove("out/trace.jsonl"))
+    write_file("out/trace.jsonl", other)
+
+    expect process.wait_for_exit(1m) == if own_text.is_empty() { 0 } else { 4 }
+    saved = read_file("out/trace.jsonl") else ""
+    expect saved.starts_with(other)
+    whole = if own_text.is_empty() { saved } else { process.stderr() }
+    expect whole.count(`"outcome":"succeeded"`) == 2 and whole.count(`"verdict":"completed"`) == 1
   })
 }
 
