@@ -34,4 +34,4 @@ SPEC.md is silent on these. Each has the answer that the program uses for now.
 - If `--grace` is over a minute, what's left of a command whose shell has ended gets a second SIGTERM after 60 s.
 - A command's log is appended to. If it can't be opened, the command still runs, and prints to the runner's output.
 - The run goes on if its input ends, its output is closed or stalls, or its disk fills.
-- The trace is written as the run goes, and saved again whole at the end. If the runner is killed, so are its commands, and the trace has their starts but no outcomes. A power cut may lose its last second.
+- The trace is written as the run goes, and saved again whole at the end. If something else is in its file by then, such as another run's trace, that's left alone, and the run exits with 4. If the runner is killed, so are its commands, and the trace has their starts but no outcomes. A power cut may lose its last second.

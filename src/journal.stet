@@ -98,6 +98,11 @@ pub fn Journal.finish(edit self) -> Bool {
   @flush()
   {
     io.make_folders(@folder)
+
+    // If the folder was cleaned away, another run may have put its own trace there since.
+    found: List<u8> = io.read(file_in(@folder)) catch io.Error { reason: :missing, .. } { [] }
+    if not @text.bytes.starts_with(found) { fail io.error(file_in(@folder), :exists) }
+
     io.save(file_in(@folder), @text)
   } catch e {
     Log.line("stepchart: the trace can't be saved, so it follows: {e}")
