@@ -65,7 +65,7 @@ Of the runner (src/runner.stet, src/commands.stet and src/journal.stet), which c
 - It launches only what the engine has just asked for, and no other code starts a program. The start is written to the trace file first, unless the disk refuses it.
 - After each launch, it looks for exits, and takes every request that's waiting, before it makes another move. A pause or an abort that it receives takes hold, and only a resume ends a pause.
 - It only reports an exit code or a signal that the process was seen to end with.
-- By the end of a run, every end that it saw has gone to the engine, and every outcome and move that the engine gave is in the trace. The whole trace is then saved, or else printed to standard error.
+- By the end of a run, every end that it saw has gone to the engine, and every outcome, move, pause, resume and abort that the engine gave is in the trace. The whole trace is then saved, or else printed to standard error.
 
 The proofs stop at the calls that start, stop and watch processes, and that write files. They don't say that a run ends, or that the runner never panics.
 

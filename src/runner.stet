@@ -137,6 +137,11 @@ fn Runner.answer(edit self, request: Request, now: Instant) {
   claim @run.is_paused == (request is :pause or (old @run.is_paused and request is not :resume))
   claim if request is :abort { @run.phase is :ending(:aborted) | :over }
 
+  // Each one that changes the run is in the trace.
+  claim after Run.pause returned some(event) { Journal.add(_, event) called }
+  claim after Run.resume returned some(event) { Journal.add(_, event) called }
+  claim after Run.abort returned some(event) { Journal.add(_, event) called }
+
   change = match request {
     :help => return screen.print("type status, pause, resume or abort")
     :status => none
