@@ -283,6 +283,13 @@ test "a condition isn't taken for false when the shell reports that it was kille
     == "hot failed (exit code 137), run failed: hot failed (exit code 137)"
 }
 
+test "a condition that breaks isn't taken for false" {
+  var play = Play(hot_or_cold)
+  _ = play.moves()
+  expect play.end("hot", :code(2))
+    == "hot failed (exit code 2), run failed: hot failed (exit code 2)"
+}
+
 test "a condition can time out" {
   var play = Play(hot_or_cold)
   _ = play.moves()

@@ -74,6 +74,25 @@ step after
 END
 expect_exit 0 "$PROGRAM" run parallel.chart --out parallel
 
+# With no file named temp, nobody knows the temperature, so neither branch is taken.
+cat > oven.chart <<'END'
+select
+  when hot
+    step cool
+      run touch cooled
+  otherwise
+    step heat
+      run touch heated
+condition hot
+  run [ "$(cat temp)" -gt 80 ]
+failure step drain
+  run touch drained
+END
+expect_exit 1 "$PROGRAM" run oven.chart --out oven
+expect_text out 'hot failed (exit code 2)'
+expect_exit 0 sh -c 'test -e drained && test ! -e cooled && test ! -e heated'
+expect_exit 0 "$PROGRAM" replay oven/trace.jsonl
+
 # README.md's example, both ways.
 example="$(dirname "$0")/../examples/release.chart"
 expect_exit 0 "$PROGRAM" run "$example" --out release
