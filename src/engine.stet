@@ -152,9 +152,10 @@ pub fn Run.next(edit self, now: Instant) -> Event? {
     }
   }
 
-  // A select sends its token to the arm that `choose` picks.
+  // A select sends its token to the arm that `choose` picks, and only if the chart hasn't failed.
   claim if result is some(:selected(selected)) {
-    (old self).node_at(selected.lane) is some(:select(select))
+    old @phase is :running
+      and (old self).node_at(selected.lane) is some(:select(select))
       and choice.choose(select.arms, old @exit_codes, (old @tokens)[selected.lane].readings)
         is :arm(index)
       and selected.branch == select.arms[index].line
@@ -207,6 +208,11 @@ pub fn Run.end_job(edit self, lane: Size, exit: Exit, now: Instant) -> Event {
 
   // A process that may still be running keeps the failure step, and any other, from starting.
   claim if exit is :unknown { @phase is :ending(_) }
+
+  // The chart only goes on after a condition that has given an answer.
+  claim if (old @jobs)[lane].purpose is :condition(_) and @rules == latest_rules {
+    @phase is not :running or exit is :code(0 | 1)
+  }
 
   job = @jobs.swap_remove(lane) else panic("the lane has a job")
   outcome = job.outcome(exit, @rules)
