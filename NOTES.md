@@ -10,7 +10,6 @@ SPEC.md is silent on these. Each has the answer that the program uses for now.
 - **What if a sibling can't be killed?** If it isn't seen to end, the failure step isn't started, and the run ends as failed. But a descendant that has become another user, as under sudo, is given up on with a warning after about 10 s, and doesn't hold the failure step back.
 - **Should a failure stop what earlier steps left running?** It doesn't, since a step may start a server on purpose. So after `run pump &`, the pump is still running when the failure step starts.
 - **What if the helper process that watches a command, stet-exec, gets a SIGKILL?** That looks just like the command getting one, so the failure step starts, though the command's descendants may live on. The alternative is to skip the failure step after every SIGKILL that the runner didn't send.
-- **Is a condition that exits with 2 false?** It is, so a typo such as `[ 90 -gt 80` picks a later branch, and only the condition's log shows why. The alternative is that only 1 means false, which would fail a chart that polls with curl or ssh.
 - **Does `allow any` cover a program that's killed?** It does when the shell outlives the program and exits with a code such as 137, which is the usual case. With `run exec PROGRAM`, the step fails.
 - **Should a trace be signed?** It isn't, so someone who can edit one can make it describe another possible run.
 - **Which wins if a pause signal and a resume signal arrive together?** The pause, since Linux doesn't say which was sent last. So a script that sends them in a row leaves the run paused, in either order. Typed requests keep their order.
@@ -27,7 +26,7 @@ SPEC.md is silent on these. Each has the answer that the program uses for now.
 - A name is made of letters, digits, `-` and `_`, isn't `and` or `not`, and is unique among the steps and conditions.
 - A chart needs no failure step. If the failure step fails or times out, the run just ends.
 - A chart also fails if a wait or a condition times out, or if every token is waiting for something that can no longer happen.
-- A condition that exits with 126 or 127, is killed or can't be started fails the chart. It isn't taken for false, which would pick a later branch. Codes 129 to 192 count as killed, since that's how a shell reports it.
+- A condition that's killed or can't be started fails the chart, as one that exits with a wrong code does.
 - A select reads its conditions one at a time, from the top, and only as far as it needs to. Each round reads them afresh, once a second by default. Each of those commands is in the trace, but isn't printed.
 - `STEP succeeded`, `failed` and `exited` are about the step's latest activation. All are false while it runs, and from the moment that a parallel split around it fires again.
 - Testing for an exit code that the step doesn't allow is a mistake in the chart.

@@ -28,7 +28,7 @@ Lines run from top to bottom, and indentation shows what belongs to what. A line
 | `select` | `when TEST` lines and optionally a last `otherwise`, each with a sequence below it. Optionally `every 1s` and `timeout 5m` | Takes the first branch whose test is true, and waits if there's none |
 | `wait until TEST` | Optionally `every 1s` and `timeout 5m` | Waits for the test to be true |
 | `goto STEP` | | Jumps back or ahead to a step, but not into or out of a parallel branch |
-| `condition NAME` | `run COMMAND`, and optionally `timeout 5s` | Declares a condition, which is true when its command exits with 0 |
+| `condition NAME` | `run COMMAND`, and optionally `timeout 5s` | Declares a condition, which is true when its command exits with 0, and false on 1. Any other code fails the chart |
 | `failure step NAME` | As for a step | Declares the step that runs if the chart fails |
 
 A TEST is a condition's name, `STEP succeeded`, `STEP failed` or `STEP exited CODE`. Put `not` before any of them, and join several with `and`. The last two lines in the table aren't indented, and may come anywhere.

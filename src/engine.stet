@@ -313,14 +313,23 @@ fn Job.outcome(self, exit: Exit, rules: Rules) -> Outcome {
     } else {
       :failed
     }
-    :condition(_) => match code {
-      0 => :met
-      // The shell couldn't run the program, or saw it killed and added 128 to the signal's number.
-      // Taking either for false would pick a later branch.
-      126 | 127 => :failed
-      129..=192 if rules is not :first => :failed
-      else => :not_met
+    :condition(_) => if code == 0 {
+      :met
+    } else if means_false(code, rules) {
+      :not_met
+    } else {
+      :failed
     }
+  }
+}
+
+// Whether a condition's exit code, which isn't 0, is an answer. Taking a condition that broke for
+// false would pick a later branch.
+fn means_false(code: Int, rules: Rules) -> Bool {
+  match rules {
+    :first => code is not 126 | 127
+    :second => code is not 126 | 127 | 129..=192
+    :third => code == 1
   }
 }
 

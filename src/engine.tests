@@ -262,7 +262,7 @@ test "each round reads each condition once, from the top" {
   var play = Play(hot_or_cold)
   _ = play.moves()
   expect play.end("hot", :code(1)) == "hot is false, cold started"
-  expect play.end("cold", :code(255)) == "cold is false, waiting at line 1"
+  expect play.end("cold", :code(1)) == "cold is false, waiting at line 1"
   expect play.run.wake_time() == 3s
   expect play.wait(2s) == "" and play.wait(1s) == "hot started"
   expect play.end("hot", :code(1)) == "hot is false, cold started"

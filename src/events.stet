@@ -23,10 +23,11 @@ pub type Kind = step | condition
 
 // The rules that a run follows. A new run has the latest, and a replay has those of its trace.
 pub type Rules =
-  | first  // A condition could answer though it was killed, or was launched before a pause.
-  | second
+  | first   // A condition could answer though it was killed, or was launched before a pause.
+  | second  // A condition was false on any exit code but 0, 126, 127 and 129 to 192.
+  | third
 
-pub const latest_rules = Rules.second
+pub const latest_rules = Rules.third
 
 // One launch of a command. They're numbered from 1.
 pub data Activation {

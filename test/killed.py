@@ -41,5 +41,6 @@ for command in COMMANDS:
         assert got == (1, ["undo"]), f"`{command}`, killed by signal {int(number)}: {got}"
 
     assert run(command, "exit 0") == (0, ["cool"])
-    for code in [1, 2, 125, 128, 193, 255]:
-        assert run(command, f"exit {code}") == (0, ["heat"]), f"`{command}`, exit code {code}"
+    assert run(command, "exit 1") == (0, ["heat"])
+    for code in [2, 125, 128, 193, 255]:
+        assert run(command, f"exit {code}") == (1, ["undo"]), f"`{command}`, exit code {code}"

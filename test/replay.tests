@@ -102,3 +102,24 @@ test "a trace is judged by the rules that its run followed" {
   expect problem_in([text.replace(`{"chart_file"`, `{"rules":"second","chart_file"`)])
     == "{line}: this doesn't follow from the chart and the lines above"
 }
+
+// A trace of the second rules, whose condition exits with 2.
+const broken_condition: [u8] = embed "traces/broken-condition.jsonl"
+
+test "a condition that broke is still false in an earlier trace, and not in a new one" {
+  var timeline = ""
+  replay.replay(broken_condition, edit timeline)
+  expect timeline.lines() == [
+    "2027-01-07T12:00:00.000Z     0.0s  hot started",
+    "2027-01-07T12:00:00.200Z     0.2s  hot is false",
+    "2027-01-07T12:00:00.200Z     0.2s  took the branch at line 5",
+    "2027-01-07T12:00:00.200Z     0.2s  heat started",
+    "2027-01-07T12:00:00.500Z     0.5s  heat succeeded",
+    "2027-01-07T12:00:00.500Z     0.5s  run completed",
+  ]
+
+  text = broken_condition.utf8_lossy()
+  expect problem_in([text.replace(`,"rules":"second"`, "")]) == "none"
+  expect problem_in([text.replace(`"second"`, `"third"`)])
+    == "3: this doesn't follow from the chart and the lines above"
+}
