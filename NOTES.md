@@ -21,12 +21,13 @@ SPEC.md is silent on these. Each has the answer that the program uses for now.
 4. No step is active twice at once.
 5. Every command that was launched is in the trace, with its start, its end and its outcome.
 6. Nothing starts while I have the run paused, or after I've aborted it.
+7. A select never passes over a branch because its condition broke, unless the chart allows that exit code.
 
 ## Other rules
 - A name is made of letters, digits, `-` and `_`, isn't `and` or `not`, and is unique among the steps and conditions.
 - A chart needs no failure step. If the failure step fails or times out, the run just ends.
 - A chart also fails if a wait or a condition times out, or if every token is waiting for something that can no longer happen.
-- A condition that's killed or can't be started fails the chart, as one that exits with a wrong code does.
+- A condition that's killed or can't be started fails the chart, whatever it allows.
 - A select reads its conditions one at a time, from the top, and only as far as it needs to. Each round reads them afresh, once a second by default. Each of those commands is in the trace, but isn't printed.
 - `STEP succeeded`, `failed` and `exited` are about the step's latest activation. All are false while it runs, and from the moment that a parallel split around it fires again.
 - Testing for an exit code that the step doesn't allow is a mistake in the chart.

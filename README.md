@@ -28,10 +28,26 @@ Lines run from top to bottom, and indentation shows what belongs to what. A line
 | `select` | `when TEST` lines and optionally a last `otherwise`, each with a sequence below it. Optionally `every 1s` and `timeout 5m` | Takes the first branch whose test is true, and waits if there's none |
 | `wait until TEST` | Optionally `every 1s` and `timeout 5m` | Waits for the test to be true |
 | `goto STEP` | | Jumps back or ahead to a step, but not into or out of a parallel branch |
-| `condition NAME` | `run COMMAND`, and optionally `timeout 5s` | Declares a condition, which is true when its command exits with 0, and false on 1. Any other code fails the chart |
+| `condition NAME` | `run COMMAND`, and optionally `timeout 5s` and `allow 7 22` or `allow any` | Declares a condition, which is true when its command exits with 0, and false on 1. Any other code fails the chart, unless it's allowed |
 | `failure step NAME` | As for a step | Declares the step that runs if the chart fails |
 
 A TEST is a condition's name, `STEP succeeded`, `STEP failed` or `STEP exited CODE`. Put `not` before any of them, and join several with `and`. The last two lines in the table aren't indented, and may come anywhere.
+
+### A condition's exit code
+| Code | Meaning |
+|-|-|
+| 0 | True, whatever is allowed |
+| 1 | False, whatever is allowed |
+| 126, 127, or 129 to 192 | The chart fails, since that's how a shell says that a program couldn't be run or was killed. Listing one after `allow` is a mistake in the chart |
+| Any other | False if `allow` lists it, or with `allow any`. Otherwise the chart fails |
+
+When a condition fails the chart, its outcome is `failed`, no branch is taken, all that's running is stopped, and the failure step runs. It's the same under `not` and in `wait until`. But a command that exits with 1 when it breaks, as `cat temp | grep -q hot` does with no such file, still counts as false.
+
+**A chart that polls with curl or ssh now needs an `allow` line,** since they say "not yet" by other codes. Without one, the first poll that's refused fails the chart. For ssh, write `allow 255`, and for curl, something like this:
+
+    condition up
+      run curl -fsS http://localhost:8080/health
+      allow 7 22
 
 ## While it runs
 | To | Type this and Enter | Or send |
@@ -56,6 +72,7 @@ Of every chart that the parser accepts (src/parser.stet and src/chart.stet):
 Of the engine (src/engine.stet and src/choice.stet), which decides each move, given the exits and the times that it's told of:
 - A convergence only fires when each branch of its split is past its last step and is running nothing. A split starts each of its branches from the top, in every round of a loop.
 - The branch that a select takes is the first whose test is true, going by the exit codes and the conditions' answers that it holds. It holds no exit code for a step that's running.
+- In a new run, a condition that ends with anything but 0, 1 or a code that it may allow and does fails the chart, and no branch is taken after that. One that ends with such a code doesn't fail it, and its outcome is `met` on 0 and `not_met` otherwise.
 - Once a running step is past its deadline, the chart fails before it makes any other move, and every running command is asked to stop. After that only the failure step can start, at most once, and only when no command is left. It can't start after a command whose end wasn't seen.
 - No step is active twice at once, in one branch or in two, and a branch never launches a command while its last one is still running.
 - No command is forgotten before its end is reported, and the run doesn't finish while one is left.
@@ -73,6 +90,6 @@ The proofs stop at the calls that start, stop and watch processes, and that writ
 The runner checks at each launch that the branch has no process, and the engine checks that each end is of a command that it has launched. The parser checks that linking a jump or a select replaces no step or split. Each panics if it's wrong.
 
 ## What's only tested
-- The rest of reading a chart, such as which lines belong to which branch, and where a goto or the end of a select's branch leads.
-- That tokens move when they should and at no other time, which includes that nothing but its convergence takes a token past a split. Also that deadlines and wake-up times are set rightly, that each outcome is the right one, and that a select's answers are fresh. On generated charts, test/model.tests compares the steps' start times with a plain model's, and test/runs.tests has test/referee.tests judge every move, among gotos, waits, failures, changing conditions, pauses and aborts.
+- The rest of reading a chart, such as which lines belong to which branch, which codes an `allow` line lists, and where a goto or the end of a select's branch leads.
+- That tokens move when they should and at no other time, which includes that nothing but its convergence takes a token past a split. Also that deadlines and wake-up times are set rightly, that each other outcome is the right one, and that the answers that a select holds are its conditions' outcomes, and fresh. On generated charts, test/model.tests compares the steps' start times with a plain model's, and test/runs.tests has test/referee.tests judge every move, among gotos, waits, failures, changing conditions, pauses and aborts.
 - Starting and killing real processes, getting the operator's keys and signals to the runner, the trace's JSON, and `replay`. src/runner.tests simulates whole runs with faults, and the scripts in test/ use real processes, signals and a terminal.

@@ -6,14 +6,23 @@ pub data Action { name: Text, command: Text, timeout: Duration? = none }
 // The exit codes besides 0 that let the chart go on.
 pub type Allowed = codes(List<Int>) | every_code
 
-pub data Step { action: Action, allowed: Allowed = :codes([]) }
-
-pub fn Step.allows(self, code: Int) -> Bool {
-  match @allowed {
-    :codes(codes) => code == 0 or codes.has(code)
+pub fn Allowed.has(self, code: Int) -> Bool {
+  match self {
+    :codes(codes) => codes.has(code)
     :every_code => true
   }
 }
+
+pub data Step { action: Action, allowed: Allowed = :codes([]) }
+
+pub fn Step.allows(self, code: Int) -> Bool { code == 0 or @allowed.has(code) }
+
+// It's true on exit code 0, and false on 1 and on the codes that it allows.
+pub data Condition { action: Action, allowed: Allowed = :codes([]) }
+
+// The shell couldn't run the program, or saw it killed and added 128 to the signal's number. So a
+// condition can't allow such a code.
+pub fn is_shell_failure(code: Int) -> Bool { code is 126 | 127 | 129..=192 }
 
 // A parallel split and its convergence. Each branch is a lane of its own.
 pub data Split {
@@ -52,7 +61,7 @@ pub const main_lane = 0
 
 pub type Chart {
   pub readonly lanes: List<Lane>,
-  pub readonly conditions: Map<Text, Action>,
+  pub readonly conditions: Map<Text, Condition>,
   pub readonly failure_step: Step?,
 } where lanes.size > main_lane
   claim is_each_step_in_one_lane(@lanes)
@@ -61,7 +70,7 @@ pub type Chart {
 
 pub fn Chart.new(
   take lanes: List<Lane>,
-  take conditions: Map<Text, Action>,
+  take conditions: Map<Text, Condition>,
   take failure_step: Step?,
 ) -> Chart {
   proved require is_each_step_in_one_lane(lanes) and are_branches_from(main_lane + 1, lanes)

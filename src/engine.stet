@@ -1,6 +1,8 @@
 // The rules of a run. This module starts nothing and reads no clock. Its caller says what has
 // happened and when, and carries out the events that `Run.next` returns.
-import ./chart { Action, Chart, Node, Select, Split, Step, has_step, main_lane }
+import ./chart {
+  Action, Chart, Condition, Node, Select, Split, Step, has_step, is_shell_failure, main_lane,
+}
 import ./choice { ExitCodes, Readings }
 import ./events {
   Activation, Ended, Event, Exit, Finished, Instant, Kind, Outcome, Rules, Selected, Site, Verdict,
@@ -33,7 +35,7 @@ data Token {
 }
 
 // What a command is run for.
-pub type Purpose = step(Step) | condition(Action)
+pub type Purpose = step(Step) | condition(Condition)
 
 // A command that has been launched, and hasn't yet been seen to end.
 pub data Job {
@@ -44,6 +46,8 @@ pub data Job {
   has_timed_out: Bool = false,
   is_stopping: Bool = false,
 }
+
+spec fn Job.is_cut_short(self) -> Bool { @has_timed_out or @is_stopping }
 
 pub type Run {
   chart: Chart,
@@ -87,6 +91,15 @@ pub type Run {
       job.activation.kind is :step
         and job.activation.name == step.action.name
         and not @exit_codes.has(step.action.name)
+    }
+  }
+  // No command is cut short while the chart goes on, so none that was can give an answer.
+  claim every _, job in @jobs { @phase is not :running or not job.is_cut_short() }
+  // A condition is judged by the `allow` line that the chart gives it.
+  claim every _, job in @jobs {
+    if job.purpose is :condition(condition) {
+      job.activation.name == condition.action.name
+        and any _, declared in @chart.conditions { declared == condition }
     }
   }
   // A branch that has arrived is past its last node, and runs nothing.
@@ -210,8 +223,17 @@ pub fn Run.end_job(edit self, lane: Size, exit: Exit, now: Instant) -> Event {
   claim if exit is :unknown { @phase is :ending(_) }
 
   // The chart only goes on after a condition that has given an answer.
-  claim if (old @jobs)[lane].purpose is :condition(_) and @rules == latest_rules {
-    @phase is not :running or exit is :code(0 | 1)
+  claim if (old @jobs)[lane].purpose is :condition(condition) and @rules == latest_rules {
+    @phase is not :running or is_answer(exit, condition)
+  }
+
+  // An answer never fails the chart, and is true on 0 and false otherwise.
+  claim if (old @jobs)[lane].purpose is :condition(condition) and @rules == latest_rules {
+    if old @phase is :running and is_answer(exit, condition) {
+      @phase is :running
+        and result is :ended(ended)
+        and ended.outcome == if exit is :code(0) { :met } else { :not_met }
+    }
   }
 
   job = @jobs.swap_remove(lane) else panic("the lane has a job")
@@ -231,7 +253,7 @@ pub fn Run.end_job(edit self, lane: Size, exit: Exit, now: Instant) -> Event {
         }
         :condition(condition) => {
           edit token = @tokens[lane]
-          if not token.is_reading_stale { token.readings[condition.name] = outcome is :met }
+          if not token.is_reading_stale { token.readings[condition.action.name] = outcome is :met }
 
           token.is_reading_stale = false
           token.due = now.elapsed
@@ -244,6 +266,17 @@ pub fn Run.end_job(edit self, lane: Size, exit: Exit, now: Instant) -> Event {
 
   duration = now.elapsed - job.since
   :ended(Ended { activation: job.activation, end: now.time, duration, outcome, exit })
+}
+
+// Whether a condition that ends like this has said true or false, in README.md's words.
+spec fn is_answer(exit: Exit, condition: Condition) -> Bool {
+  match (exit, condition.allowed) {
+    (:code(0 | 1), _) => true
+    (:code(126 | 127 | 129..=192), _) => false
+    (:code(_), :every_code) => true
+    (:code(code), :codes(listed)) => listed.has(code)
+    else => false
+  }
 }
 
 // Holds every token, and the failure step. Commands that are running go on, and so do their
@@ -313,9 +346,9 @@ fn Job.outcome(self, exit: Exit, rules: Rules) -> Outcome {
     } else {
       :failed
     }
-    :condition(_) => if code == 0 {
+    :condition(condition) => if code == 0 {
       :met
-    } else if means_false(code, rules) {
+    } else if means_false(code, condition, rules) {
       :not_met
     } else {
       :failed
@@ -325,11 +358,11 @@ fn Job.outcome(self, exit: Exit, rules: Rules) -> Outcome {
 
 // Whether a condition's exit code, which isn't 0, is an answer. Taking a condition that broke for
 // false would pick a later branch.
-fn means_false(code: Int, rules: Rules) -> Bool {
+fn means_false(code: Int, condition: Condition, rules: Rules) -> Bool {
   match rules {
     :first => code is not 126 | 127
-    :second => code is not 126 | 127 | 129..=192
-    :third => code == 1
+    :second => not is_shell_failure(code)
+    :third => code == 1 or (condition.allowed.has(code) and not is_shell_failure(code))
   }
 }
 
@@ -345,11 +378,11 @@ fn Run.halt(edit self, take reason: Text) {
 }
 
 fn Run.time_out(edit self, now: Instant) -> Event? {
-  for _, edit job in @jobs {
+  for lane, job in @jobs {
     if job.deadline is some(deadline) and now.elapsed >= deadline {
-      job.has_timed_out = true
       activation = job.activation
       @halt("{activation.name} timed out")
+      @jobs[lane].has_timed_out = true
       return :timed_out(activation)
     }
   }
@@ -377,6 +410,8 @@ fn Run.select_at(self, lane: Size) -> read Select? {
 }
 
 fn Run.stop_job(edit self) -> Event? {
+  proved require @phase is not :running
+
   for _, edit job in @jobs {
     if not job.is_stopping {
       job.is_stopping = true
@@ -539,9 +574,13 @@ fn Run.launch(edit self, lane: Size, take purpose: Purpose, now: Instant) -> Eve
     }
   }
 
+  proved require if purpose is :condition(condition) {
+    any _, declared in @chart.conditions { declared == condition }
+  }
+
   (kind, Action { name, command, timeout }) = match purpose {
     :step(step) => (Kind.step, step.action)
-    :condition(action) => (Kind.condition, action)
+    :condition(condition) => (Kind.condition, condition.action)
   }
 
   @exit_codes.swap_remove(name)

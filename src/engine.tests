@@ -290,6 +290,33 @@ test "a condition that breaks isn't taken for false" {
     == "hot failed (exit code 2), run failed: hot failed (exit code 2)"
 }
 
+// What follows when the condition of a wait, which has this setting, exits with this code.
+fn after_answer(test: Str, setting: Str, code: Int) -> Text {
+  var play = Play("wait until {test}\nstep go\n run x\ncondition up\n run x\n {setting}")
+  _ = play.moves()
+  play.end("up", :code(code))
+}
+
+test "a condition is false on 1 and the codes that it allows, and fails on the rest" {
+  code = each(0..=255)
+  (setting, is_allowed) = each(
+    ("", false),
+    ("allow 0", false),
+    ("allow 7 22", code == 7 or code == 22),
+    ("allow any", code < 126 or code == 128 or code > 192),
+  )
+  taken = "took the branch at line 1, go started"
+  failed = "up failed (exit code {code})"
+  expect (after_answer("up", setting, code), after_answer("not up", setting, code))
+    == if code == 0 {
+      ("up is true, {taken}", "up is true, waiting at line 1")
+    } else if code == 1 or is_allowed {
+      ("up is false, waiting at line 1", "up is false, {taken}")
+    } else {
+      ("{failed}, run failed: {failed}", "{failed}, run failed: {failed}")
+    }
+}
+
 test "a condition can time out" {
   var play = Play(hot_or_cold)
   _ = play.moves()

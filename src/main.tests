@@ -29,6 +29,26 @@ test "check says where a mistake is" {
   })
 }
 
+test "check refuses a condition that allows 127, at its allow line" {
+  text = """
+    wait until up
+    step go
+      run true
+    condition up
+      allow 7
+      run true
+    condition ready
+      run true
+      allow 7 127
+    wait until ready
+    """
+  message = "chart:9: 127 can't mean false, as the program couldn't be run or was killed"
+  with_chart(text, () => {
+    expect run_command("check chart")
+      == CommandResult { exit_code: 2, stderr: "stepchart: {message}\n" }
+  })
+}
+
 // Says what the command with this text does.
 fn given(command: Str, script: Script) { Exec.register("/bin/sh", script, [command]) }
 
@@ -172,6 +192,10 @@ test "a full disk doesn't stop the run or lose its trace" {
   })
 }
 
+fn outcomes() -> List<Text> {
+  trace_lines().filter_map(line => json.parse(line).at("outcome").as_text().map(text => copy text))
+}
+
 test "a wait polls its condition quietly, and each poll is in the trace" {
   with_chart("condition up\n run ping\nwait until up\nstep a\n run x", () => {
     for command in ["ping", "x"] { given(command, Script {}) }
@@ -179,9 +203,47 @@ test "a wait polls its condition quietly, and each poll is in the trace" {
 
     expect story(run_command("run chart --out out").stdout)
       == "waiting at line 3, took the branch at line 3, a started, a succeeded, run completed"
-    outcomes = trace_lines()
-      .filter_map(line => json.parse(line).at("outcome").as_text().map(text => copy text))
-    expect outcomes == ["not_met", "not_met", "met", "succeeded"]
+    expect outcomes() == ["not_met", "not_met", "met", "succeeded"]
+  })
+}
+
+test "a wait polls on through the codes that its condition allows, and its trace replays" {
+  with_chart("condition up\n run curl\n allow 7 22\nwait until up\nstep a\n run x", () => {
+    for command in ["curl", "x"] { given(command, Script {}) }
+    for code in [7, 1, 22] { Exec.register_once("/bin/sh", Script { code }, ["curl"]) }
+
+    expect run_command("run chart --out out").exit_code == 0
+    expect outcomes() == ["not_met", "not_met", "not_met", "met", "succeeded"]
+    expect run_command("replay out/trace.jsonl").exit_code == 0
+  })
+}
+
+test "a condition that breaks stops all that's running, and then the failure step runs" {
+  text = """
+    parallel
+      branch
+        step build
+          run make
+      branch
+        wait until not busy
+        step ship
+          run upload
+    condition busy
+      run probe
+      allow 7
+    failure step undo
+      run tidy
+    """
+  with_chart(text, () => {
+    given("make", takes(1h))
+    given("probe", takes(1s, code: 3))
+    given("tidy", takes(1s))
+    ran = run_command("run chart --out out")
+    expect ran.exit_code == 1 and outcomes() == ["failed", "stopped", "succeeded"]
+    expect story(ran.stdout)
+      == "split at line 1, build started, busy failed (exit code 3), build is being stopped, "
+        + "build stopped (signal 15), undo started, undo succeeded, "
+        + "run failed: busy failed (exit code 3)"
   })
 }
 

@@ -1,8 +1,8 @@
 // Turns a chart's text into a Chart, or reports a mistake in it. README.md describes the format.
 import time
 import ./chart {
-  Action, Allowed, Arm, Chart, Fact, Lane, Node, Select, Split, Step, Test, are_branches_from,
-  is_branch,
+  Action, Allowed, Arm, Chart, Condition, Fact, Lane, Node, Select, Split, Step, Test,
+  are_branches_from, is_branch, is_shell_failure,
 }
 import ./outline { Line, Mistake }
 
@@ -12,7 +12,7 @@ const default_interval = 1s
 
 type Parser {
   lanes: List<Lane> = [],
-  conditions: Map<Text, Action> = Map(),
+  conditions: Map<Text, Condition> = Map(),
   // The line where each name is declared.
   declared: Map<Text, Int> = Map(),
   // The steps so far, apart from the failure step.
@@ -43,10 +43,7 @@ pub fn parse(text: Str) -> Chart {
           line.rest.words().list() else fail line.mistake("expected `failure step NAME`")
         failure_step = parser.read_step(name, line)
       }
-      "condition" => {
-        check_settings(line.children, ["run", "timeout"])
-        parser.conditions[line.rest] = parser.read_action(line.rest, line)
-      }
+      "condition" => parser.conditions[line.rest] = parser.read_condition(line)
       else => sequence.push(line)
     }
   }
@@ -303,6 +300,16 @@ spec fn are_lanes_for(lines: [Line], branches: [Size], first: Int, lanes: [Lane]
 fn Parser.read_step(edit self, name: Str, line: Line) -> Step {
   check_settings(line.children, ["run", "timeout", "allow"])
   Step { action: @read_action(name, line), allowed: read_allowed(line) }
+}
+
+fn Parser.read_condition(edit self, line: Line) -> Condition {
+  Step { action, allowed } = @read_step(line.rest, line)
+  if allowed is :codes(codes) and codes.first_where(is_shell_failure) is some(code) {
+    given = setting(line, "allow") else panic("only that line lists codes")
+    fail given.mistake("{code} can't mean false, as the program couldn't be run or was killed")
+  }
+
+  Condition { action, allowed }
 }
 
 fn Parser.read_action(edit self, name: Str, line: Line) -> Action {

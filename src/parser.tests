@@ -78,6 +78,18 @@ test mistake_after_a {
   "wait until a"                             => "3: there's no condition named `a`"
   "wait for a succeeded"                     => "3: expected `wait until CONDITION`"
   "condition a\n run x"                      => "3: `a` is also declared on line 1"
-  "condition up\n run x\n allow 1"           => "5: expected one of: run, timeout"
+  "condition up\n run x\n every 1s"          => "5: expected one of: run, timeout, allow"
+  "condition up\n run x\n allow 256"         => "5: expected an exit code from 0 to 255"
   "select\n every 1s\n otherwise\n every 2s" => "6: `every` is given twice"
+}
+
+test "a condition can't allow a code that the shell uses for a failure, though a step can" {
+  code = each(0..=255)
+  expect mistake_after_a(" allow 7 {code}") == "no mistake"
+  expect mistake_after_a("condition up\n allow 7 {code}\n run x")
+    == if code == 126 or code == 127 or 129 <= code <= 192 {
+      "4: {code} can't mean false, as the program couldn't be run or was killed"
+    } else {
+      "no mistake"
+    }
 }

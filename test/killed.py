@@ -1,6 +1,6 @@
 #!/usr/bin/env python3
-# However a condition's program is run, and whichever signal kills it, no branch is taken. If it
-# gives an answer, one is.
+# However a condition's program is run, and whichever signal kills it, no branch is taken, even with
+# `allow any`. If it gives an answer, one is.
 import os
 import resource
 import signal
@@ -18,14 +18,14 @@ COMMANDS = ["sh sensor", "exec sh sensor", "true | sh sensor", "sh sensor && tru
 
 
 # Returns the runner's exit code, and the steps that ran.
-def run(command, sensor):
+def run(command, sensor, setting=""):
     with tempfile.TemporaryDirectory(dir=".") as name:
         folder = Path(name)
         (folder / "sensor").write_text(sensor)
         (folder / "chart").write_text(
             "select\n when hot\n  step cool\n   run touch cool.ran\n"
             " otherwise\n  step heat\n   run touch heat.ran\n"
-            f"condition hot\n run {command}\n"
+            f"condition hot\n run {command}\n {setting}\n"
             "failure step undo\n run touch undo.ran\n"
         )
         options = dict(cwd=folder, stdin=subprocess.DEVNULL, stdout=subprocess.DEVNULL, timeout=30)
@@ -37,10 +37,12 @@ def run(command, sensor):
 resource.setrlimit(resource.RLIMIT_CORE, (0, 0))
 for command in COMMANDS:
     for number in signal.valid_signals() - HARMLESS:
-        got = run(command, f"kill -{int(number)} $$")
-        assert got == (1, ["undo"]), f"`{command}`, killed by signal {int(number)}: {got}"
+        for setting in ["", "allow any"]:
+            got = run(command, f"kill -{int(number)} $$", setting)
+            assert got == (1, ["undo"]), f"`{command}` {setting}, signal {int(number)}: {got}"
 
     assert run(command, "exit 0") == (0, ["cool"])
     assert run(command, "exit 1") == (0, ["heat"])
     for code in [2, 125, 128, 193, 255]:
         assert run(command, f"exit {code}") == (1, ["undo"]), f"`{command}`, exit code {code}"
+        assert run(command, f"exit {code}", "allow any") == (0, ["heat"]), f"`{command}`, {code}"

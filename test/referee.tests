@@ -170,7 +170,7 @@ pub fn Referee.end_of(self, lane: Size, exit: Exit, now: Instant) -> Event {
     (:step, :code(0)) => :succeeded
     (:step, :code(code)) if process.command.allowed.has(code) => :allowed
     (:condition, :code(0)) => :met
-    (:condition, :code(1)) => :not_met
+    (:condition, :code(code)) if process.command.allowed.has(code) => :not_met
     else => :failed
   }
 

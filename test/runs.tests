@@ -107,7 +107,7 @@ fn Game.choose_exit(edit self, process: Process) -> Exit {
     [:signal(15), :signal(15), :signal(9), :code(0), :code(1), :unknown]
   } else if @rng.chance(@mishap_rate) {
     sketch.exit_codes.map(code => Exit.code(code)) + [:signal(11), :error("no shell"), :unknown]
-  } else if process.activation.kind is :condition {
+  } else if process.activation.kind is :condition and @rng.chance(0.5) {
     [:code(0), :code(1)]
   } else {
     process.command.allowed.map(code => Exit.code(code))

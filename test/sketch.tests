@@ -14,7 +14,7 @@ pub data Select { line: Int, arms: List<Arm>, interval: Duration, timeout: Durat
 // `allowed` lists the exit codes that let the chart go on, out of those in `exit_codes`.
 pub data Command { name: Text, timeout: Duration?, allowed: List<Int> = [0] }
 
-pub const exit_codes: List<Int> = [0, 1, 2, 127, 137]
+pub const exit_codes: List<Int> = [0, 1, 2, 127, 137, 255]
 
 // The branches are numbered from 1, in the order that they're written.
 pub data Branch { number: Size, first: Point }
@@ -58,9 +58,7 @@ pub fn draw(seed: u64) -> Sketch { draw_with(seed, draw_with(seed, []).steps).sk
 
 fn draw_with(seed: u64, known_steps: [PlacedStep]) -> Pen {
   var pen = Pen { shape: random.new(seed), details: random.new(~seed), known_steps }
-  for name in ["hot", "cold"] {
-    pen.sketch.conditions[name] = pen.write_command("condition", name, 0)
-  }
+  for name in ["hot", "cold"] { pen.sketch.conditions[name] = pen.write_condition(name) }
 
   if pen.shape.chance(0.8) {
     pen.sketch.failure_step = pen.write_command("failure step", "undo", 0)
@@ -117,6 +115,24 @@ fn Pen.write_command(edit self, keyword: Str, name: Str, depth: Int) -> Command 
   _ = @write(depth, "{keyword} {name}")
   _ = @write(depth + 1, "run {name}")
   Command { name, timeout: @write_time("timeout", depth + 1, 0.2, longest_time) }
+}
+
+fn Pen.write_condition(edit self, name: Str) -> Command {
+  var command = @write_command("condition", name, 0)
+  command.allowed = [0, 1]
+  match @shape.below(3) {
+    0 => {
+      _ = @write(1, "allow any")
+      command.allowed += [2, 255]
+    }
+    1 => {
+      _ = @write(1, "allow 2")
+      command.allowed += [2]
+    }
+    else => {}
+  }
+
+  command
 }
 
 fn Pen.write_step(edit self, point: Point, after: Point, branch: Size, depth: Int) -> Part {
