@@ -1,10 +1,10 @@
 #!/bin/sh
-# A program gets all of a grace period of over a minute, though its shell ends at the SIGTERM.
-# This takes 65 s. Run it in an empty folder, with the built program's path in $PROGRAM.
+# A cleanup of over a minute gets its time, though the shell that ran it ends at the SIGTERM.
+# This takes 72 s. Run it in an empty folder, with the built program's path in $PROGRAM.
 set -eu
 
 cat > cool-down <<'END'
-trap 'trap "" TERM; sleep 63; touch cooled; exit' TERM
+trap 'sleep 70 && touch cooled; exit' TERM
 sleep 300 & wait
 END
 cat > grace.chart <<'END'
@@ -15,4 +15,4 @@ failure step undo
   run test -e cooled
 END
 "$PROGRAM" run grace.chart --out grace --grace 2m > out < /dev/null || true
-grep -q 'undo succeeded' out || { cat out; exit 1; }
+grep -q ' 72\..s  undo succeeded' out || { cat out; exit 1; }
