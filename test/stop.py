@@ -1,0 +1,112 @@
+#!/usr/bin/env python3
+# However a `run` line starts a script, stopping it sends the script one SIGTERM, lets it finish its
+# cleanup, and runs no more of the line. The failure step comes after that.
+# The argument is how many seconds a cleanup takes. slow/grace.sh passes over a minute.
+import json
+import os
+import subprocess
+import sys
+import tempfile
+from concurrent.futures import ThreadPoolExecutor
+from pathlib import Path
+
+PROGRAM = os.environ["PROGRAM"]
+CLEANUP = int(sys.argv[1]) if sys.argv[1:] else 1
+
+WORK = "sh -c 'touch ready; exec sleep 300'"
+TRAP = f"trap 'echo term >> log; sleep {CLEANUP} && echo cooled >> log; exit 0' TERM"
+SCRIPTS = {
+    "cool-down": f"{TRAP}\n{WORK} & wait",
+    "foreground": f"{TRAP}\n{WORK}",
+    "outer": "sh cool-down\necho next >> log",
+    "stubborn": f"trap '' TERM\necho $$ > pid\n{WORK}",
+    "next": "echo next >> log",
+}
+
+# The shell ends at the SIGTERM in these.
+PLAIN_LINES = [
+    "sh cool-down",
+    "sh cool-down; true",
+    "sh cool-down; sh next",
+    "sh cool-down && sh next",
+    "sh cool-down || sh next",
+    "sh foreground; sh next",
+    "sh cool-down & wait; sh next",
+    "sh cool-down & sleep 300; sh next",
+    "sh cool-down | cat; sh next",
+    "(sh cool-down; sh next); sh next",
+    'sh next "$(sh cool-down)"',
+    "while true; do sh cool-down; sh next; done",
+    "set -e; sh outer; sh next",
+    "exec sh outer",
+    "kill -STOP $$ & sh cool-down; sh next",
+]
+
+# In these, what the shell has become takes the SIGTERM itself, and then exits with 0.
+HANDLING_LINES = [
+    "exec sh cool-down",
+    "exec sh foreground",
+    ". ./cool-down; sh next",
+    "trap 'wait; exit 0' TERM; sh cool-down & wait; sh next",
+    "exec python3 sigwait.py",
+]
+
+# While it's in sigwait, /proc doesn't show that a program handles SIGTERM.
+SIGWAIT = """
+import signal, subprocess
+child = subprocess.Popen(["sh", "-c", "sleep 0.5; exec sh cool-down"])
+signal.pthread_sigmask(signal.SIG_BLOCK, [signal.SIGTERM])
+signal.sigwait([signal.SIGTERM])
+child.wait()
+"""
+
+
+# Stops the line once it's at work. Returns the log, the line's exit, and how long it took to stop.
+def stop(line, grace):
+    with tempfile.TemporaryDirectory(dir=".") as name:
+        folder = Path(name)
+        for file, text in {**SCRIPTS, "sigwait.py": SIGWAIT}.items():
+            (folder / file).write_text(f"{text}\n")
+        (folder / "chart").write_text(
+            f"parallel\n branch\n  step heat\n   run {line}\n"
+            " branch\n  step break\n   run until [ -e ready ]; do sleep 0.05; done; false\n"
+            "failure step undo\n"
+            ' run [ -e pid ] && kill -0 "$(cat pid)" && echo alive >> log; echo undo >> log\n'
+        )
+        ran = subprocess.run(
+            [PROGRAM, "run", "chart", "--out", "out", "--grace", grace],
+            cwd=folder, stdin=subprocess.DEVNULL, stdout=subprocess.DEVNULL, timeout=200,
+        )
+        assert ran.returncode == 1, line
+        events = map(json.loads, (folder / "out/trace.jsonl").read_text().splitlines()[1:])
+        stopping, ended = [
+            event for event in events
+            if event["event"] == "stopping" or event.get("outcome") == "stopped"
+        ]
+        log = (folder / "log").read_text().split()
+        return log, ended["exit"], ended["elapsed"] - stopping["elapsed"]
+
+
+def cleans_up(line, grace, expected_exit):
+    log, exit, seconds = stop(line, grace)
+    assert (log, exit) == (["term", "cooled", "undo"], expected_exit), f"`{line}`: {log}, {exit}"
+    assert CLEANUP <= seconds < CLEANUP + 20, f"`{line}` took {seconds} s"
+
+
+def is_killed(line, expected_exit):
+    log, exit, seconds = stop(line, f"{CLEANUP}s")
+    assert (log, exit) == (["undo"], expected_exit), f"`{line}`: {log}, {exit}"
+    assert CLEANUP <= seconds < CLEANUP + 20, f"`{line}` took {seconds} s"
+
+
+with ThreadPoolExecutor(100) as pool:
+    checks = [
+        pool.submit(is_killed, "sh stubborn; sh next", {"signal": 15}),
+        pool.submit(is_killed, "exec sh stubborn", {"signal": 9}),
+    ]
+    for grace in [grace for grace in [50, 120] if grace > CLEANUP]:
+        for lines, exit in [(PLAIN_LINES, {"signal": 15}), (HANDLING_LINES, {"code": 0})]:
+            checks += [pool.submit(cleans_up, line, f"{grace}s", exit) for line in lines]
+
+problems = [repr(check.exception()) for check in checks if check.exception()]
+assert not problems, "\n".join(problems)
