@@ -22,6 +22,7 @@ SPEC.md is silent on these. Each has the answer that the program uses for now.
 5. Every command that was launched is in the trace, with its start, its end and its outcome.
 6. Nothing starts while I have the run paused, or after I've aborted it.
 7. A select never passes over a branch because its condition broke, unless the chart allows that exit code.
+8. The failure step starts only when every command that was being stopped has ended.
 
 ## Other rules
 - A name is made of letters, digits, `-` and `_`, isn't `and` or `not`, and is unique among the steps and conditions.
@@ -36,7 +37,6 @@ SPEC.md is silent on these. Each has the answer that the program uses for now.
 - A pause or an abort counts from when the runner receives it, which is when it enters the trace. A launch that's under way is completed first. All the requests that have come by then count before the next launch.
 - Input is read at up to 100 lines a second, so an `abort` that's typed after a flood of lines waits for them. A signal doesn't.
 - A command runs in the runner's folder, with its variables, and with no input or terminal. One that ends by itself may leave processes running, and nothing stops those later.
-- If `--grace` is over a minute, what's left of a command whose shell has ended gets a second SIGTERM after 60 s.
 - A command's log is appended to. If it can't be opened, the command still runs, and prints to the runner's output.
 - The run goes on if its input ends, its output is closed or stalls, or its disk fills.
 - The trace is written as the run goes, and saved again whole at the end. If something else is in its file by then, such as another run's trace, that's left alone, and the run exits with 4. If the runner is killed, so are its commands, and the trace has their starts but no outcomes. A power cut may lose its last second.

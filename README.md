@@ -57,7 +57,19 @@ When a condition fails the chart, its outcome is `failed`, no branch is taken, a
 | Go on | `resume` | SIGUSR2 |
 | Stop everything, with no failure step | `abort` | Ctrl-C, SIGTERM, SIGHUP or SIGQUIT |
 
-`--watch 5s` prints the status regularly. A command is stopped, with all that it started, by SIGTERM, and by SIGKILL after `--grace`, which is 5s by default.
+`--watch 5s` prints the status regularly.
+
+## Stopping a command
+A command is stopped, with all that it started, by one SIGTERM. A cleanup then has all of `--grace`, which is 5s by default, and whatever is left after that gets SIGKILL. The `run` line doesn't go on to its next command, unless it traps or ignores SIGTERM itself.
+
+Two forms of line can't give a cleanup over a minute. If the line's own process ends and leaves a cleanup running, that gets a second SIGTERM, 60 s after the first or when that process ends, whichever is later.
+
+| Form | Such as | Write in its place |
+|-|-|-|
+| The line, or the program that it runs by `exec`, has a trap or a handler for SIGTERM that doesn't wait | `trap 'exit' TERM; sh cool-down & wait` | `trap 'wait; exit' TERM; sh cool-down & wait`, or leave out the `exec` |
+| The line runs a program other than `sh` by `exec`, and that leaves the cleanup to its child | `exec ./calls-cool-down` | `./calls-cool-down; exit` |
+
+Where /bin/sh is bash, it runs a line's last command by `exec` without being asked, which `; exit` prevents, and a trap on EXIT counts as one for SIGTERM. The runner needs /proc to tell the forms apart, and treats a line like these two if it can't within a second.
 
 ## The trace
 Its first line is JSON that holds the chart and says which version of the rules the run followed, and each later line is an event, with a `sequence` number that counts from 1. An `ended` event has one activation's name, command, start, end, outcome and exit status. The outcomes are `succeeded`, `allowed`, `failed`, `timed_out` and `stopped`, and for a condition, `met` and `not_met`.

@@ -5,12 +5,15 @@ import io
 import net
 import ./events { Activation, Exit }
 import ./screen
+import ./shell
 
 pub type Commands { processes: children.Children<Size>, log_folder: Path, grace: Duration }
 
-// After a SIGTERM, this is how long a tree waits for the descendants of a shell that has exited.
-// Then it kills them, or with `ends_group`, sends them another SIGTERM and waits on.
+// After a SIGTERM to its group, this is how long a tree waits for the descendants of a shell that
+// has exited. Then it kills them, or with `ends_group`, sends them another SIGTERM and waits on.
 const tree_patience = 60s
+
+fn Commands.has_long_grace(self) -> Bool { @grace > tree_patience }
 
 // `grace` is the time between SIGTERM and SIGKILL.
 pub fn Commands.new(log_folder: Path, grace: Duration) -> Commands {
@@ -25,11 +28,13 @@ pub fn Commands.launch(edit self, activation: Activation) {
     // A command that's stopped has only ended once all of its descendants have. But one that ends
     // by itself may leave a server running.
     group: :tree_until_exit,
-    ends_group: if @grace > tree_patience { :after(@grace) } else { :at_once },
+    ends_group: if @has_long_grace() { :after(@grace) } else { :at_once },
   }
 
+  // With a long grace, `stop` has sent the SIGTERM already, and this only times the SIGKILL.
+  stop = exec.StopOptions { signal: if @has_long_grace() { :cont } else { :term }, grace: @grace }
   started = exec.start(exec.any_program("/bin/sh", ["-c", "--", activation.command]), options)
-  if not @processes.add(activation.lane, started, stop: exec.StopOptions { grace: @grace }) {
+  if not @processes.add(activation.lane, started, stop: stop) {
     panic("a lane runs one command at a time")
   }
 }
@@ -46,7 +51,17 @@ fn Commands.open_log(self, name: Str) -> exec.Stdio {
   :file(log, :append)
 }
 
-pub fn Commands.stop(edit self, activation: Activation) { @processes.stop(activation.lane) }
+pub fn Commands.stop(edit self, activation: Activation) {
+  if @has_long_grace() and @processes.child(activation.lane) is some(child) {
+    // If SIGTERM kills the shell alone, its tree sends all the rest their only one, and gives them
+    // the whole grace. But a process that handles it would seem to end by itself, and would leave
+    // its descendants running, so then the group has to get it.
+    _ = Exec.signal(child, :stop, group: false)
+    _ = Exec.signal(child, :term, group: not shell.would_die_of_sigterm(Exec.pid(child)))
+  }
+
+  @processes.stop(activation.lane)
+}
 
 // Waits until a command has ended. Canceling it loses nothing.
 pub fn Commands.wait(edit self) { @processes.wait() }

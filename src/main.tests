@@ -85,13 +85,14 @@ test "a run prints its progress, and keeps each step's output" {
 }
 
 test "a step that ignores SIGTERM is killed after the grace period" {
+  (grace, end) = each(("20s", " 80.0s"), ("2m", "180.0s"))
   with_chart(build_and_ship, () => {
     sim.set_max_delay(0ms)
     given("make", Script { steps: [:sleep(1h)], ignores_signals: true })
     given("tidy", takes(1s))
-    ran = run_command("run chart --out out --grace 20s")
+    ran = run_command("run chart --out out --grace {grace}")
     expect ran.exit_code == 1
-    expect ran.stdout.contains("80.0s  build timed out (signal 9)\n   80.0s  undo started\n")
+    expect ran.stdout.contains("{end}  build timed out (signal 9)\n  {end}  undo started\n")
   })
 }
 
