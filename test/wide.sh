@@ -47,3 +47,23 @@ cut_short() {
 
 cut_short failed 'exit 1' 1
 cut_short aborted 'kill -TERM $RUNNER; exec sleep 20' 3
+
+# No line goes on to its next command, though the one before it dies of the SIGTERM at once.
+# `timeout` has a process group of its own, so it isn't signaled together with the shell.
+goes_no_further() {
+  name=$1 grace=$2 line=$3
+  : > ready
+  {
+    echo parallel
+    for i in $(seq 200); do printf ' branch\n  step s%s\n   run %s\n' "$i" "$line"; done
+    printf ' branch\n  step break\n   run %s\n' \
+      'until [ "$(wc -l < ready)" -eq 200 ]; do sleep 0.1; done; false'
+  } > "$name.chart"
+
+  "$PROGRAM" run "$name.chart" --out "$name" --grace "$grace" > out < /dev/null || true
+  grep -q 'run failed: break failed' out
+  [ ! -e went-on ] || { echo "$name: $(wc -l < went-on) of 200 lines went on"; exit 1; }
+}
+
+echo 'echo >> ready; exec sleep 100' > work
+goes_no_further short 5s 'timeout 100 sh work; echo >> went-on'
