@@ -21,6 +21,13 @@ SCRIPTS = {
     "outer": "sh cool-down\necho next >> log",
     "stubborn": f"trap '' TERM\necho $$ > pid\n{WORK}",
     "next": "echo next >> log",
+    # It waits for the first of many processes that have left its group, and that get their signals
+    # one by one. So the others give it time to go on, if it's able to.
+    "scatter": (
+        "setsid sleep 300 & first=$!\n"
+        "for i in $(seq 200); do setsid sleep 300 & done\n"
+        "sleep 0.5; touch ready; wait $first; echo next >> log"
+    ),
 }
 
 # The shell ends at the SIGTERM in these.
@@ -50,6 +57,8 @@ HANDLING_LINES = [
     "trap 'wait; exit 0' TERM; sh cool-down & wait; sh next",
     "exec python3 sigwait.py",
 ]
+
+SCATTERING_LINES = [". ./scatter", "(. ./scatter); true", "sh scatter | cat", "exec bash scatter"]
 
 # While it's in sigwait, /proc doesn't show that a program handles SIGTERM.
 SIGWAIT = """
@@ -93,6 +102,11 @@ def cleans_up(line, grace, expected_exit):
     assert CLEANUP <= seconds < CLEANUP + 20, f"`{line}` took {seconds} s"
 
 
+def goes_no_further(line, grace):
+    log, exit, _ = stop(line, grace)
+    assert (log, exit) == (["undo"], {"signal": 15}), f"`{line}`, {grace}: {log}, {exit}"
+
+
 def is_killed(line, expected_exit):
     log, exit, seconds = stop(line, f"{CLEANUP}s")
     assert (log, exit) == (["undo"], expected_exit), f"`{line}`: {log}, {exit}"
@@ -107,6 +121,7 @@ with ThreadPoolExecutor(100) as pool:
     for grace in [grace for grace in [50, 120] if grace > CLEANUP]:
         for lines, exit in [(PLAIN_LINES, {"signal": 15}), (HANDLING_LINES, {"code": 0})]:
             checks += [pool.submit(cleans_up, line, f"{grace}s", exit) for line in lines]
+        checks += [pool.submit(goes_no_further, line, f"{grace}s") for line in SCATTERING_LINES]
 
 problems = [repr(check.exception()) for check in checks if check.exception()]
 assert not problems, "\n".join(problems)
