@@ -37,6 +37,7 @@ SPEC.md is silent on these. Each has the answer that the program uses for now.
 - A pause or an abort counts from when the runner receives it, which is when it enters the trace. A launch that's under way is completed first. All the requests that have come by then count before the next launch.
 - Input is read at up to 100 lines a second, so an `abort` that's typed after a flood of lines waits for them. A signal doesn't.
 - A command runs in the runner's folder, with its variables, and with no input or terminal. One that ends by itself may leave processes running, and nothing stops those later.
+- A command that's being stopped is held by SIGSTOP for a moment, and gets SIGCONT after its SIGTERM. With a `--grace` of over a minute, that moment is 0.2 s. A shell that doesn't halt, as in a disk call, gets its SIGTERM after a second, and requests wait meanwhile.
 - A command's log is appended to. If it can't be opened, the command still runs, and prints to the runner's output.
 - The run goes on if its input ends, its output is closed or stalls, or its disk fills.
 - The trace is written as the run goes, and saved again whole at the end. If something else is in its file by then, such as another run's trace, that's left alone, and the run exits with 4. If the runner is killed, so are its commands, and the trace has their starts but no outcomes. A power cut may lose its last second.

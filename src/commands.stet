@@ -3,15 +3,27 @@ import children
 import exec
 import io
 import net
+import tasks
 import ./events { Activation, Exit }
 import ./screen
 import ./shell
 
-pub type Commands { processes: children.Children<Size>, log_folder: Path, grace: Duration }
+pub type Commands {
+  processes: children.Children<Size>,
+  log_folder: Path,
+  grace: Duration,
+  stopped: List<Size> = [],  // The lanes that have had their SIGSTOP, and not yet their SIGTERM.
+}
 
 // After a SIGTERM to its group, this is how long a tree waits for the descendants of a shell that
 // has exited. Then it kills them, or with `ends_group`, sends them another SIGTERM and waits on.
 const tree_patience = 60s
+
+// A process usually halts within a millisecond, but one that's stuck in a disk call may never.
+const max_time_to_halt = 1s
+
+// A tree doesn't say when it has signaled what a killed shell left. It usually takes a millisecond.
+const time_for_tree_to_signal = 200ms
 
 fn Commands.has_long_grace(self) -> Bool { @grace > tree_patience }
 
@@ -31,7 +43,7 @@ pub fn Commands.launch(edit self, activation: Activation) {
     ends_group: if @has_long_grace() { :after(@grace) } else { :at_once },
   }
 
-  // With a long grace, `stop` has sent the SIGTERM already, and this only times the SIGKILL.
+  // With a long grace, the SIGTERM has been sent before this takes over.
   stop = exec.StopOptions { signal: if @has_long_grace() { :cont } else { :term }, grace: @grace }
   started = exec.start(exec.any_program("/bin/sh", ["-c", "--", activation.command]), options)
   if not @processes.add(activation.lane, started, stop: stop) {
@@ -51,16 +63,50 @@ fn Commands.open_log(self, name: Str) -> exec.Stdio {
   :file(log, :append)
 }
 
+// Halts the command's shell at once. `terminate_stopped` has to follow.
 pub fn Commands.stop(edit self, activation: Activation) {
-  if @has_long_grace() and @processes.child(activation.lane) is some(child) {
-    // If SIGTERM kills the shell alone, its tree sends all the rest their only one, and gives them
-    // the whole grace. But a process that handles it would seem to end by itself, and would leave
-    // its descendants running, so then the group has to get it.
-    _ = Exec.signal(child, :stop, group: false)
-    _ = Exec.signal(child, :term, group: not shell.would_die_of_sigterm(Exec.pid(child)))
-  }
+  child = @processes.child(activation.lane) else return
+  _ = Exec.signal(child, :stop, group: false)
+  @stopped.push(activation.lane)
+}
 
-  @processes.stop(activation.lane)
+// Sends SIGTERM to each command that `stop` was called for, as soon as its shell has halted.
+pub fn Commands.terminate_stopped(edit self) {
+  claim @stopped.is_empty()
+
+  deadline = Clock.monotonic() + max_time_to_halt
+  while not @stopped.is_empty() {
+    is_late = tasks.sleep(1ms) is not :woke or Clock.monotonic() >= deadline
+    for lane in replace(edit @stopped, []) {
+      child = @processes.child(lane) else panic("only `wait` removes a child")
+      state = shell.state_of(Exec.pid(child))
+      if state is :running and not is_late {
+        @stopped.push(lane)
+      } else {
+        @terminate(lane, child, state)
+      }
+    }
+  }
+}
+
+fn Commands.terminate(edit self, lane: Size, child: exec.ChildId, state: shell.State) {
+  // A tree signals the processes that have left its group first, so a script could see its child
+  // die and go on to its next command. The SIGCONT that ends this hold comes with the library's
+  // stop, and wouldn't reach what a shell that ended by itself had left.
+  if state is :halted(_) { _ = Exec.signal(child, :stop, group: true) }
+
+  if @has_long_grace() and state is :halted(true) {
+    // If the shell alone is killed, its tree sends all the rest their only SIGTERM, and gives them
+    // the whole grace. A process that handled the signal would seem to end by itself, and they'd be
+    // left running.
+    _ = Exec.signal(child, :term, group: false)
+    _ = Exec.signal(child, :cont, group: false)
+    @processes.set_time_limit(lane, time_for_tree_to_signal)
+  } else {
+    if @has_long_grace() { _ = Exec.signal(child, :term, group: true) }
+
+    @processes.stop(lane)
+  }
 }
 
 // Waits until a command has ended. Canceling it loses nothing.

@@ -96,6 +96,40 @@ test "a step that ignores SIGTERM is killed after the grace period" {
   })
 }
 
+const first_fake_pid = 4000001
+
+// Sets what /proc says of the first command's shell.
+fn describe_shell(state: Str, caught_signals: Str) {
+  write_file(
+    "/proc/{first_fake_pid}/status",
+    "Name:\tsh\nState:\t{state}\nSigIgn:\t0\nSigCgt:\t{caught_signals}\n",
+  )
+}
+
+test "a shell gets SIGTERM alone only if it has halted with no trap" {
+  // The library sends these, and the last once the command has ended.
+  library_stop = "cont to all, cont to all, kill to all"
+  (state, caught_signals, expected) = each(
+    ("T (stopped)", "0", "stop, stop to all, term, cont"),
+    ("T (stopped)", "4000", "stop, stop to all, term to all, {library_stop}"),
+    ("D (disk sleep)", "0", "stop, term to all, {library_stop}"),
+  )
+  with_chart("step a\n run x\n timeout 1m", () => {
+    sim.set_max_delay(0ms)
+    given("x", takes(1h))
+    process = start_command("run chart --out out --grace 2m")
+    wait(1s)
+    describe_shell("R (running)", "0")
+    wait(59.5s)
+    describe_shell(state, caught_signals)
+    expect process.wait_for_exit(1s) == 1
+    sent = Exec.signal.calls.map(
+      call => "{call.args.kind.name}{if call.args.group { " to all" } else { "" }}"
+    )
+    expect sent.join(", ") == expected
+  })
+}
+
 test "a command that can't be started fails its step" {
   with_chart(build_and_ship, () => {
     given("make", Script { runnable: false })
@@ -501,8 +535,8 @@ test "the failure step doesn't start beside a sibling that was never seen to end
     given("make", takes(10s, code: 1))
     given("tidy", takes(1s))
 
-    // SIGTERM, SIGCONT and SIGKILL have no effect.
-    for _ in 0..3 { Exec.signal.answer_next(:done) }
+    // SIGSTOP, SIGTERM, SIGCONT and SIGKILL have no effect.
+    for _ in 0..4 { Exec.signal.answer_next(:done) }
 
     ran = run_command("run chart --out out")
     expect ran.exit_code == 1 and Exec.calls.size == 2

@@ -63,6 +63,9 @@ fn Runner.follow_chart(edit self) -> Verdict {
   claim after Run.next returned some(:stopping(activation)) { Commands.stop(_, activation) called }
   claim after Run.next returned some(event) { Journal.add(_, event) called }
 
+  // Those that are being stopped get their SIGTERM as soon as the engine rests.
+  claim after Run.next returned none { Commands.terminate_stopped called }
+
   // Each end that's seen goes to the engine, and the outcome that it gives goes in the trace.
   claim is_every_end_traced()
 
@@ -76,6 +79,7 @@ fn Runner.follow_chart(edit self) -> Verdict {
 
     now = @now()
     event = @run.next(now) else {
+      @commands.terminate_stopped()
       @journal.flush()
       @listen(@run.wake_time().map(time => time - @now().elapsed) else forever)
       continue

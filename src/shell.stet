@@ -1,26 +1,26 @@
-// Asks Linux what has become of a command's shell.
+// Asks Linux what has become of a command's shell, which has been sent SIGSTOP.
 import io
-import tasks
 
-// A process usually stops within a millisecond, but one that's stuck in a disk call may never.
-const max_time_to_stop = 1s
+// Until it has halted, it could still set a trap, `exec` a program or exit.
+pub type State =
+  | running
+  | halted(dies_of_sigterm: Bool)  // That's only true of what's still a shell, with no trap for it.
+  | unseen                         // It has ended, or /proc can't be read.
 
-// Whether the process is still a shell, and has set no trap for SIGTERM. Send it SIGSTOP first.
-// This waits for that to take hold, since a shell that's running could set a trap or `exec` a
-// program just after the look. It returns false if it can't tell.
-pub fn would_die_of_sigterm(pid: Int) -> Bool {
-  deadline = Clock.monotonic() + max_time_to_stop
-  loop {
-    status = io.read_text("/proc/{pid}/status") catch _ { return false }
-
-    // Another program may take the signal by sigwait, which doesn't show here.
-    if field(status, "Name") != "sh" { return false }
-    if field(status, "State") is some("T (stopped)" | "t (tracing stop)") {
-      return lacks_sigterm(field(status, "SigCgt")) and lacks_sigterm(field(status, "SigIgn"))
-    }
-
-    if Clock.monotonic() >= deadline or tasks.sleep(1ms) is not :woke { return false }
+pub fn state_of(pid: Int) -> State {
+  status = io.read_text("/proc/{pid}/status") catch _ { return :unseen }
+  match field(status, "State") {
+    some("T (stopped)" | "t (tracing stop)") => :halted(dies_of_sigterm(status))
+    some("Z (zombie)") => :unseen
+    else => :running
   }
+}
+
+// Any program but the shell may take the signal by sigwait, which doesn't show here.
+fn dies_of_sigterm(status: Str) -> Bool {
+  field(status, "Name") == "sh"
+    and lacks_sigterm(field(status, "SigCgt"))
+    and lacks_sigterm(field(status, "SigIgn"))
 }
 
 fn field(status: Str, name: Str) -> Str? {

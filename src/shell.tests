@@ -11,29 +11,20 @@ fn describe(name: Str, state: Str, caught: Int = 0x10002, ignored: Int = 0) {
 test "a shell dies of SIGTERM unless it traps or ignores that very signal" {
   signal = each(1..=32)
   describe("sh", "T (stopped)", caught: 1 << (signal - 1))
-  expect would_die_of_sigterm(7) == (signal != 15)
+  expect state_of(7) == :halted(signal != 15)
   describe("sh", "T (stopped)", ignored: 1 << (signal - 1))
-  expect would_die_of_sigterm(7) == (signal != 15)
+  expect state_of(7) == :halted(signal != 15)
 }
 
-test "what counts is what the shell has become by the time that it stops" {
-  (name, caught, dies) = each(("sh", 0, true), ("sh", 0x4000, false), ("tini", 0, false))
-  describe("sh", "R (running)")
-  (answer, _) = tasks.all(
-    () => would_die_of_sigterm(7),
-    () => {
-      _ = tasks.sleep(20ms)
-      describe(name, "T (stopped)", caught)
-    },
-  )
-
-  expect answer == dies
+test "another program isn't counted on to die of SIGTERM" {
+  describe("tini", "T (stopped)", caught: 0)
+  expect state_of(7) == :halted(false)
 }
 
-test "a process that's gone, or that doesn't stop, isn't taken for a plain shell" {
-  expect not would_die_of_sigterm(7)
-
-  describe("sh", "D (disk sleep)")
-  began = Clock.monotonic()
-  expect not would_die_of_sigterm(7) and Clock.monotonic() - began < 2s
+test "nothing is concluded of a shell that hasn't halted" {
+  expect state_of(7) == :unseen
+  describe("sh", "Z (zombie)")
+  expect state_of(7) == :unseen
+  describe("sh", each("R (running)", "S (sleeping)", "D (disk sleep)"))
+  expect state_of(7) == :running
 }

@@ -40,6 +40,7 @@ PLAIN_LINES = [
     "sh foreground; sh next",
     "sh cool-down & wait; sh next",
     "sh cool-down & sleep 300; sh next",
+    "sh cool-down & while true; do /bin/true; done",
     "sh cool-down | cat; sh next",
     "(sh cool-down; sh next); sh next",
     'sh next "$(sh cool-down)"',
