@@ -1,18 +1,7 @@
 # Notes
 
 ## Open questions
-SPEC.md is silent on these. Each has the answer that the program uses for now.
-
-- **Should an abort run the failure step?** It doesn't. An operator who aborts wants nothing more to start.
-- **Should a pause hold back the failure step?** It does, since that's a new activation too, and someone may have paused in order to work on the plant. Timeouts still stop the running steps.
-- **What does an exit code other than 0 do?** The same as a timeout, unless the step allows that code.
-- **In nested splits, which branches are a step's siblings?** All that are running, at every level, since the chart has only one failure step.
-- **What if a sibling can't be killed?** If it isn't seen to end, the failure step isn't started, and the run ends as failed. But a descendant that has become another user, as under sudo, is given up on with a warning after about 10 s, and doesn't hold the failure step back.
-- **Should a failure stop what earlier steps left running?** It doesn't, since a step may start a server on purpose. So after `run pump &`, the pump is still running when the failure step starts.
-- **What if the helper process that watches a command, stet-exec, gets a SIGKILL?** That looks just like the command getting one, so the failure step starts, though the command's descendants may live on. The alternative is to skip the failure step after every SIGKILL that the runner didn't send.
-- **Does `allow any` cover a program that's killed?** It does when the shell outlives the program and exits with a code such as 137, which is the usual case. With `run exec PROGRAM`, the step fails.
-- **Should a trace be signed?** It isn't, so someone who can edit one can make it describe another possible run.
-- **Which wins if a pause signal and a resume signal arrive together?** The pause, since Linux doesn't say which was sent last. So a script that sends them in a row leaves the run paused, in either order. Typed requests keep their order.
+None.
 
 ## Rules that must always hold
 1. Nothing after a parallel split starts until every one of its branches has reached the convergence.
@@ -25,6 +14,19 @@ SPEC.md is silent on these. Each has the answer that the program uses for now.
 8. The failure step starts only when every command that was being stopped has ended.
 
 ## Other rules
+SPEC.md is silent on these ten, and the owner has settled them:
+- An abort doesn't run the failure step. An operator who aborts wants nothing more to start.
+- A pause holds back the failure step, since someone may have paused in order to work on the plant. Timeouts still stop the running steps.
+- A step's exit code other than 0 does the same as a timeout, unless the step allows that code.
+- In nested splits, a step's siblings are all the branches that are running, at every level.
+- If a sibling isn't seen to end, the failure step isn't started, and the run ends as failed. But a descendant that has become another user doesn't hold the failure step back.
+- A failure doesn't stop what earlier steps left running, since a step may start a server on purpose.
+- If the helper process that watches a command gets a SIGKILL, that counts as the command getting one, and the failure step starts.
+- A step's `allow any` covers a program that's killed, when the shell outlives it and exits with a code such as 137. With `run exec PROGRAM`, the step fails.
+- A trace isn't signed.
+- If a pause signal and a resume signal arrive together, the pause wins, since Linux doesn't say which was sent last. So a script that sends them in a row leaves the run paused, in either order. Typed requests keep their order.
+
+And the rest:
 - A name is made of letters, digits, `-` and `_`, isn't `and` or `not`, and is unique among the steps and conditions.
 - A chart needs no failure step. If the failure step fails or times out, the run just ends.
 - A chart also fails if a wait or a condition times out, or if every token is waiting for something that can no longer happen.

@@ -69,7 +69,18 @@ Two forms of line can't give a cleanup over a minute. If the line's own process 
 | The line, or the program that it runs by `exec`, has a trap or a handler for SIGTERM that doesn't wait | `trap 'exit' TERM; sh cool-down & wait` | `trap 'wait; exit' TERM; sh cool-down & wait`, or leave out the `exec` |
 | The line runs a program other than `sh` by `exec`, and that leaves the cleanup to its child | `exec ./calls-cool-down` | `./calls-cool-down; exit` |
 
-Where /bin/sh is bash, it runs a line's last command by `exec` without being asked, which `; exit` prevents, and a trap on EXIT counts as one for SIGTERM. The runner needs /proc to tell the forms apart, and treats a line like these two if it can't within a second.
+Some versions of /bin/sh, such as bash, run a line's last command by `exec` without being asked, which `; exit` prevents. In bash, a trap on EXIT counts as one for SIGTERM. The runner needs /proc to tell the forms apart, and treats a line like these two if it can't within a second.
+
+With any grace, a program that passes signals on, such as `timeout`, sends its child a SIGTERM of its own. In place of `run timeout 10m sh cool-down`, give the step a `timeout` line.
+
+### What can still be running when the failure step starts
+Every command that was being stopped has ended by then. But the failure step may have to deal with these:
+- **What a finished step left behind.** After `run pump &`, the pump runs on. That includes a command that ends by itself just as it's about to be stopped, whose outcome is `stopped`.
+- **The processes of a command whose helper was killed.** A process named stet-exec watches each command. If it gets SIGKILL, the command counts as killed, but all that it started may live on.
+- **Those of another user,** as under sudo, which the runner may not signal. They're given up on about 10 s after the SIGKILL, with a warning.
+
+## How many commands can run at once
+The limit on open files bounds that, since the runner keeps about three open for each. With `ulimit -n` at 1,024, it's about 336. A command that's launched beyond that can't be run, which fails the chart, so raise the limit before you run a wider split.
 
 ## The trace
 Its first line is JSON that holds the chart and says which version of the rules the run followed, and each later line is an event, with a `sequence` number that counts from 1. An `ended` event has one activation's name, command, start, end, outcome and exit status. The outcomes are `succeeded`, `allowed`, `failed`, `timed_out` and `stopped`, and for a condition, `met` and `not_met`.
@@ -84,7 +95,7 @@ Of every chart that the parser accepts (src/parser.stet and src/chart.stet):
 Of the engine (src/engine.stet and src/choice.stet), which decides each move, given the exits and the times that it's told of:
 - A convergence only fires when each branch of its split is past its last step and is running nothing. A split starts each of its branches from the top, in every round of a loop.
 - The branch that a select takes is the first whose test is true, going by the exit codes and the conditions' answers that it holds. It holds no exit code for a step that's running.
-- In a new run, a condition that ends with anything but 0, 1 or a code that it may allow and does fails the chart, and no branch is taken after that. One that ends with such a code doesn't fail it, and its outcome is `met` on 0 and `not_met` otherwise.
+- In a new run, the chart only goes on after a condition that exits with 0, 1 or a code that it allows, and never after 126, 127 or 129 to 192. No branch is taken once the chart has failed. While the chart is running, a condition that exits with one of its codes doesn't fail it, and is `met` on 0 and `not_met` otherwise.
 - Once a running step is past its deadline, the chart fails before it makes any other move, and every running command is asked to stop. After that only the failure step can start, at most once, and only when no command is left. It can't start after a command whose end wasn't seen.
 - No step is active twice at once, in one branch or in two, and a branch never launches a command while its last one is still running.
 - No command is forgotten before its end is reported, and the run doesn't finish while one is left.
@@ -104,4 +115,4 @@ The runner checks at each launch that the branch has no process, and the engine 
 ## What's only tested
 - The rest of reading a chart, such as which lines belong to which branch, which codes an `allow` line lists, and where a goto or the end of a select's branch leads.
 - That tokens move when they should and at no other time, which includes that nothing but its convergence takes a token past a split. Also that deadlines and wake-up times are set rightly, that each other outcome is the right one, and that the answers that a select holds are its conditions' outcomes, and fresh. On generated charts, test/model.tests compares the steps' start times with a plain model's, and test/runs.tests has test/referee.tests judge every move, among gotos, waits, failures, changing conditions, pauses and aborts.
-- Starting and killing real processes, getting the operator's keys and signals to the runner, the trace's JSON, and `replay`. src/runner.tests simulates whole runs with faults, and the scripts in test/ use real processes, signals and a terminal.
+- Starting and killing real processes, which includes that a stopped command's descendants have all ended when its end is reported, that a cleanup gets one SIGTERM and its time, and that a stopped line goes no further. Also getting the operator's keys and signals to the runner, the trace's JSON, and `replay`. src/runner.tests simulates whole runs with faults, and the scripts in test/ use real processes, signals and a terminal. Only slow/grace.sh, which is run by hand, tries a cleanup of over a minute.
