@@ -47,7 +47,7 @@ PLAIN_LINES = [
     "while true; do sh cool-down; sh next; done",
     "set -e; sh outer; sh next",
     "exec sh outer",
-    "kill -STOP $$ & sh cool-down; sh next",
+    "sh cool-down & kill -STOP $$; sh next",
 ]
 
 # In these, what the shell has become takes the SIGTERM itself, and then exits with 0.
