@@ -1,17 +1,20 @@
 # Notes
 
 ## Open questions
-None.
+1. Should `continue` need `--force` whenever the trace has no end? A power cut may lose a trace's last second, and a full disk more, so a step can have run though its start isn't there. For now `continue` goes by the trace, as the ticket says, and would start that step without `--force`.
+2. May `--redo` go back to a step that I marked `--done`, and that the runner never launched? For now it's refused, since that step hasn't started.
 
 ## Rules that must always hold
 1. Nothing after a parallel split starts until every one of its branches has reached the convergence.
 2. A selective split takes exactly one branch: the first one, in the chart's order, whose condition is true.
 3. After a timeout, everything that was running has stopped before the failure step starts.
-4. No step is active twice at once.
+4. No step is active twice at once, however many runners are started on one folder.
 5. Every command that was launched is in the trace, with its start, its end and its outcome.
-6. Nothing starts while I have the run paused, or after I've aborted it.
+6. Nothing starts while I have the run paused, or after I've aborted it, until I continue it.
 7. A select never passes over a branch because its condition broke, unless the chart allows that exit code.
 8. The failure step starts only when every command that was being stopped has ended.
+9. Continuing never runs a finished step again, unless a goto or my `--redo` goes back to it or above it.
+10. Continuing never passes over an unfinished step or parallel branch, unless my `--done` or `--redo` says so.
 
 ## Other rules
 SPEC.md is silent on these ten, and the owner has settled them:
@@ -42,4 +45,15 @@ And the rest:
 - A command that's being stopped is held by SIGSTOP for a moment, and gets SIGCONT after its SIGTERM. With a `--grace` of over a minute, that moment is 0.2 s. A shell that doesn't halt, as in a disk call, gets its SIGTERM after a second, and requests wait meanwhile.
 - A command's log is appended to. If it can't be opened, the command still runs, and prints to the runner's output.
 - The run goes on if its input ends, its output is closed or stalls, or its disk fills.
-- The trace is written as the run goes, and saved again whole at the end. If something else is in its file by then, such as another run's trace, that's left alone, and the run exits with 4. If the runner is killed, so are its commands, and the trace has their starts but no outcomes. A power cut may lose its last second.
+- The trace is written as the run goes, and saved again whole at the end. If something else is in its file by then, such as another run's trace, that's left alone, and the run exits with 4. If the runner is killed, so are its commands, and the trace has their starts but no outcomes until it's continued. A power cut may lose its last second.
+
+On continuing:
+- A token stands where `--plan` shows it with no `--done` or `--redo`, and `--done` takes just those steps. That includes the step after a split whose branches have all finished. Until that split has converged, `--redo` can still go back into one of its branches.
+- The step that `--redo` names has no exit code from then until it ends again, so a branch that waits for it can't see its last one. Other steps keep theirs, as after a goto.
+- `--done` doesn't take the place of `--force`. A condition that has no outcome or couldn't be killed doesn't call for `--force`.
+- A failure step that was due but hadn't started is dropped.
+- A change to a line's indentation is a difference, but space at its end isn't. If CHART stops short, the refusal names the line after its last. Any change to the text, even to a comment, is recorded as a changed chart.
+- `--grace` and `--watch` aren't carried over from the last run.
+- `--plan` makes every refusal but the one for `--force`. It prints nothing if all that's left is to record the run's completion.
+- A `lost` command has the exit `unknown`, and its end is the time of the continuation. The elapsed time leaves out the time between runners.
+- A runner locks its folder with flock until it has saved its trace, and `--plan` does while it reads. Earlier builds didn't, so a run also counts as going while any program has its trace open for writing.
