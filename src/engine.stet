@@ -1,5 +1,7 @@
 // The rules of a run. This module starts nothing and reads no clock. Its caller says what has
 // happened and when, and carries out the events that `Run.next` returns.
+part continuing
+
 import ./chart {
   Action, Chart, Condition, Node, Select, Split, Step, has_step, is_shell_failure, main_lane,
 }
@@ -43,6 +45,7 @@ pub data Job {
   purpose: Purpose,
   since: Duration,
   deadline: Duration?,
+  is_failure_step: Bool,  // It runs in the main lane, but has nothing to do with that lane's token.
   has_timed_out: Bool = false,
   is_stopping: Bool = false,
 }
@@ -243,26 +246,24 @@ pub fn Run.end_job(edit self, lane: Size, exit: Exit, now: Instant) -> Event {
   // The failure step mustn't start beside a process that may still be running.
   if exit is :unknown and @phase is :failing { @phase = :ending(:failed) }
 
-  match @phase {
-    :running => {
-      :code(code) = exit else panic("any other exit halts the run")
-      match job.purpose {
-        :step(step) => {
-          @exit_codes[step.action.name] = code
-          @advance(lane, now)
-        }
-        :condition(condition) => {
-          edit token = @tokens[lane]
-          if not token.is_reading_stale { token.readings[condition.action.name] = outcome is :met }
-
-          token.is_reading_stale = false
-          token.due = now.elapsed
-        }
-      }
+  match job.purpose {
+    // A step is finished even if the chart has failed meanwhile, so a continuation goes on after
+    // it.
+    :step(step) => if outcome is :succeeded | :allowed and not job.is_failure_step {
+      :code(code) = exit else panic("only an exit code finishes a step")
+      @exit_codes[step.action.name] = code
+      @advance(lane, now)
     }
-    :recovering => @phase = :ending(:failed)
-    :failing | :ending(_) | :over => {}
+    :condition(condition) => if @phase is :running {
+      edit token = @tokens[lane]
+      if not token.is_reading_stale { token.readings[condition.action.name] = outcome is :met }
+
+      token.is_reading_stale = false
+      token.due = now.elapsed
+    }
   }
+
+  if @phase is :recovering { @phase = :ending(:failed) }
 
   duration = now.elapsed - job.since
   :ended(Ended { activation: job.activation, end: now.time, duration, outcome, exit })
@@ -587,6 +588,7 @@ fn Run.launch(edit self, lane: Size, take purpose: Purpose, now: Instant) -> Eve
   @launch_count += 1
   activation = Activation { number: @launch_count, lane, kind, name, command, start: now.time }
   deadline = timeout.map(limit => now.elapsed + limit)
-  @jobs[lane] = Job { activation, purpose, since: now.elapsed, deadline }
+  is_failure_step = @phase is :recovering
+  @jobs[lane] = Job { activation, purpose, since: now.elapsed, deadline, is_failure_step }
   :started(activation)
 }

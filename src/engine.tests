@@ -391,3 +391,115 @@ test "an abort stops the failure step" {
   expect play.end("undo", :signal(15))
     == "undo stopped (signal 15), run aborted: a failed (exit code 1)"
 }
+
+// Continues a run that has stopped, and makes its first moves.
+fn Play.go_on(edit self) -> Text {
+  @run = @run.continued(@run.chart, latest_rules, @now())
+  @moves()
+}
+
+// Ends a command, before the engine has had the chance to move.
+fn Play.end_at_once(edit self, name: Str, exit: Exit) {
+  job = @run.jobs.values().first_where(job => job.activation.name == name) else panic("it runs")
+  _ = @run.end_job(job.activation.lane, exit, @now())
+}
+
+test "a continuation starts an unfinished step again, with its whole timeout" {
+  var play = Play(two_steps)
+  _ = play.moves()
+  _ = play.wait(each(9s, 10s))
+  _ = play.end("a", :code(1))
+  _ = play.end("undo")
+  expect play.go_on() == "a started"
+  expect play.run.jobs[0].activation.number == 3
+  expect play.wait(10s - 1us) == ""
+  expect play.end("a") == "a succeeded, b started"
+
+  // The failure step runs again, and the reason is the new one.
+  expect play.end("b", :code(2)) == "b failed (exit code 2), undo started"
+  expect play.end("undo") == "undo succeeded, run failed: b failed (exit code 2)"
+  expect play.go_on() == "b started"
+}
+
+test "a failure step that ends just after an abort doesn't finish the step that failed" {
+  var play = Play(two_steps)
+  _ = play.moves()
+  _ = play.end("a", :code(1))
+  _ = play.run.abort()
+  expect play.end("undo") == "undo succeeded, run aborted: a failed (exit code 1)"
+  expect play.go_on() == "a started"
+}
+
+const three_at_once = """
+  step fill
+    run x
+  parallel
+    branch
+      step heat
+        run x
+        allow 3
+      step hold
+        run x
+    branch
+      step dose
+        run x
+      wait until heat exited 3
+    branch
+      step vent
+        run x
+  step empty
+    run x
+  """
+
+// Dose fails, heat ends just after that, and vent is stopped.
+fn failed_plant() -> Play {
+  var play = Play(three_at_once)
+  _ = play.moves()
+  _ = play.end("fill")
+  play.end_at_once("dose", :code(1))
+  expect play.end("heat", :code(3)) == "heat ended (exit code 3), vent is being stopped"
+  expect play.end("vent") == "vent stopped (exit code 0), run failed: dose failed (exit code 1)"
+  play
+}
+
+test "a step that ends just after the failure is finished, and its exit code counts" {
+  var play = failed_plant()
+  expect play.go_on() == "hold started, dose started, vent started"
+  expect play.end("dose") == "dose succeeded, took the branch at line 13, branch at line 10 is done"
+}
+
+test "a branch that has arrived isn't run again, and a continuation isn't paused" {
+  var play = failed_plant()
+  _ = play.go_on()
+  _ = play.end("hold")
+  _ = play.end("dose")
+  _ = play.run.pause()
+  _ = play.end("vent", :code(1))
+  expect play.go_on() == "vent started"
+  expect play.end("vent")
+    == "vent succeeded, branch at line 14 is done, split at line 3 converged, empty started"
+}
+
+test "a select keeps a branch that it took, and otherwise starts over" {
+  var play = Play("""
+    select
+      timeout 10s
+      when hot and wet
+        step cool
+          run x
+    condition hot
+      run x
+    condition wet
+      run x
+    """)
+  _ = play.moves()
+  _ = play.end("hot")
+  _ = play.wait(10s)
+  _ = play.end("wet")
+  expect play.go_on() == "hot started"
+  expect play.run.wake_time() == 20s
+  _ = play.end("hot")
+  _ = play.end("wet")
+  _ = play.end("cool", :code(1))
+  expect play.go_on() == "cool started"
+}
