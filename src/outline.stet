@@ -19,11 +19,20 @@ pub fn Line.check_no_rest(self) {
   if not @rest.is_empty() { fail @mistake("nothing can follow `{@keyword}` on its line") }
 }
 
-data FlatLine { number: Int, indent: Size, text: Text }
+pub data FlatLine { number: Int, indent: Size, text: Text }
 
-// Skips blank lines, and comments, which are lines that begin with #.
+pub fn FlatLine.keyword(self) -> Str { @text.words().first() else panic("a line isn't blank") }
+
 pub fn parse(text: Str) -> List<Line> {
   var lines = Deque<FlatLine>()
+  for line in flat_lines(text) { lines.push_back(line) }
+
+  take_block(edit lines, 0)
+}
+
+// Skips blank lines, and comments, which are lines that begin with #.
+pub fn flat_lines(text: Str) -> List<FlatLine> {
+  var lines = List<FlatLine>()
   for index, line in text.trim_prefix("\u{feff}").lines() {
     number = index + 1
     content = line.trim_start()
@@ -38,10 +47,10 @@ pub fn parse(text: Str) -> List<Line> {
       fail Mistake { line: number, message: "a line can't have a NUL byte" }
     }
 
-    lines.push_back(FlatLine { number, indent, text: content.trim_end() })
+    lines.push(FlatLine { number, indent, text: content.trim_end() })
   }
 
-  take_block(edit lines, 0)
+  lines
 }
 
 // Removes the lines from the front that are indented by at least `indent`.
@@ -60,7 +69,7 @@ fn take_block(edit lines: Deque<FlatLine>, indent: Size) -> List<Line> {
       []
     }
 
-    keyword = line.text.words().first() else panic("blank lines were skipped")
+    keyword = line.keyword()
     rest = line.text.trim_prefix(keyword).trim_start()
     block.push(Line { number: line.number, keyword, rest, children })
   }
