@@ -2,6 +2,15 @@
 // so a continuation is a new Run, whose tokens begin where the last one's stood.
 part of engine
 
+// Gives up on a command whose runner is gone.
+pub fn Run.lose_job(edit self, lane: Size, now: Instant) -> Event {
+  require @jobs.has(lane)
+
+  job = @jobs.swap_remove(lane) else panic("the lane has a job")
+  @phase = :ending(:failed)
+  job.ended(:lost, :unknown, now)
+}
+
 // `chart` has to have the same nodes in the same places, though their settings may differ.
 pub fn Run.continued(self, take chart: Chart, rules: Rules, now: Instant) -> Run {
   require @jobs.is_empty()

@@ -265,8 +265,12 @@ pub fn Run.end_job(edit self, lane: Size, exit: Exit, now: Instant) -> Event {
 
   if @phase is :recovering { @phase = :ending(:failed) }
 
-  duration = now.elapsed - job.since
-  :ended(Ended { activation: job.activation, end: now.time, duration, outcome, exit })
+  job.ended(outcome, exit, now)
+}
+
+fn Job.ended(self, outcome: Outcome, exit: Exit, now: Instant) -> Event {
+  duration = now.elapsed - @since
+  :ended(Ended { activation: @activation, end: now.time, duration, outcome, exit })
 }
 
 // Whether a condition that ends like this has said true or false, in README.md's words.

@@ -2,11 +2,12 @@
 import json { Json }
 import time
 
-// `elapsed` counts from the start of the run. Timeouts use it, since the date may be changed.
+// `elapsed` counts from the start of the run, and stands still until a run that has stopped is
+// continued. Timeouts use it, since the date may be changed.
 pub data Instant is Json { time: Moment, elapsed: time.Seconds }
 
-// How a process ended. `error` means that it couldn't be run, and `unknown` that it was killed but
-// wasn't seen to end.
+// How a process ended. `error` means that it couldn't be run, and `unknown` that it wasn't seen to
+// end, though it was killed or its runner is gone.
 pub type Exit = code(Int) | signal(Int) | error(Text) | unknown
 
 // What a command's end means for the chart.
@@ -18,6 +19,7 @@ pub type Outcome =
   | failed
   | timed_out  // It was stopped at its own timeout.
   | stopped    // It was stopped for something else's sake.
+  | lost       // Its runner went without recording one, so a continuation gave it this.
 
 pub type Kind = step | condition
 
@@ -60,6 +62,17 @@ pub type Verdict = completed | failed | aborted
 
 pub data Finished { verdict: Verdict, reason: Text? }
 
+// A run is taken up again, with this chart and these options.
+pub data Continued {
+  chart_file: Text,
+  chart: Text,
+  is_chart_changed: Bool,
+  rules: Rules,
+  force: Bool,
+  grace: time.Seconds,
+  watch: time.Seconds?,
+}
+
 pub type Event =
   | started(Activation)
   | timed_out(Activation)
@@ -76,6 +89,7 @@ pub type Event =
   | resumed
   | aborted
   | finished(Finished)
+  | continued(Continued)
 
 pub Exit is Json
 pub Rules is Json

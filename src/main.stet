@@ -10,6 +10,7 @@ import ./commands
 import ./events
 import ./journal
 import ./parser
+import ./refusal { Refusal }
 import ./replay
 import ./requests { Requests }
 import ./runner
@@ -54,9 +55,6 @@ RunOptions is cli.Cli {
   grace as "--grace TIME"
   watch as "--watch TIME"
 }
-
-// Why a subcommand couldn't begin its work.
-data Refusal { message: Text }
 
 const exit_failed: u8 = 1
 const exit_refused: u8 = 2
@@ -124,7 +122,7 @@ pub fn main() -> u8 {
   options = cli.read<Options>("stepchart") catch e { return cli.report(e) }
   perform(options.command) catch e {
     match e {
-      Refusal(refusal) => complain(exit_refused, refusal.message)
+      Refusal(refused) => complain(exit_refused, refused.message)
       io.Error(error) => complain(exit_refused, error.unquoted())
     }
   }

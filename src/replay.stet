@@ -3,6 +3,7 @@
 import json
 import ./engine { Run }
 import ./events { Event, Instant }
+import ./history { History }
 import ./journal { Entry, Header }
 import ./outline { Mistake }
 import ./parser
@@ -11,6 +12,22 @@ import ./report
 // Adds a line to `timeline` for each event. Fails at the first line that doesn't replay, or at the
 // end if the run isn't over.
 pub fn replay(recorded: [u8], edit timeline: Text) {
+  past = read(recorded, (event, at) => timeline.add("{report.timeline_line(event, at)}\n"))
+  next_line = past.event_count + 2
+  if past.run.phase is not :over {
+    names = past.run.jobs.values().map(job => job.activation.name).sorted()
+    detail = if names.is_empty() { "" } else { ", with no outcome for {names.join(", ")}" }
+    fail Mistake { line: next_line, message: "the trace stops before the run's end{detail}" }
+  }
+
+  if not recorded.ends_with("\n") {
+    fail Mistake { line: next_line, message: "there's more after the run's end" }
+  }
+}
+
+// Replays a trace as far as it goes, and shows each event. Fails at the first line that doesn't
+// replay.
+pub fn read(recorded: [u8], show: fn(Event, Instant)) -> History {
   // A last line with no line break was torn by a crash.
   lines = recorded.split('\n').list()
   [first, ..] = lines[..lines.size - 1] else fail Mistake { line: 1, message: "this isn't a trace" }
@@ -19,7 +36,7 @@ pub fn replay(recorded: [u8], edit timeline: Text) {
     fail Mistake { line: 1, message: "the chart has a mistake on its line {e.line}: {e.message}" }
   }
 
-  var run = Run.new(chart, header.rules)
+  var past = History(Run.new(chart, header.rules), header.chart)
   var previous: Entry? = none
   for index in 1..lines.size - 1 {
     entry = json.decode<Entry>(lines[index]) catch e { fail unreadable(index + 1, e) }
@@ -31,29 +48,22 @@ pub fn replay(recorded: [u8], edit timeline: Text) {
     }
 
     // The date may be set back, but the elapsed time can't be.
-    if entry.at.value.elapsed < (previous?.at.value.elapsed else 0s) {
+    if entry.at.value.elapsed < past.elapsed {
       fail Mistake { line: index + 1, message: "the elapsed time runs backward here" }
     }
 
-    event = entry.event.value
-    if skips_a_move(edit run, previous, entry) or repeat(edit run, event, entry.at.value) != event {
+    (event, at) = (entry.event.value, entry.at.value)
+    if not may_follow(edit past.run, previous, entry) or repeat(edit past, event, at) != event {
       message = "this doesn't follow from the chart and the lines above"
       fail Mistake { line: index + 1, message }
     }
 
-    timeline.add("{report.timeline_line(event, entry.at.value)}\n")
+    past.note(event, at)
+    show(event, at)
     previous = entry
   }
 
-  if run.phase is not :over {
-    names = run.jobs.values().map(job => job.activation.name).sorted()
-    detail = if names.is_empty() { "" } else { ", with no outcome for {names.join(", ")}" }
-    fail Mistake { line: lines.size, message: "the trace stops before the run's end{detail}" }
-  }
-
-  if not lines[lines.size - 1].is_empty() {
-    fail Mistake { line: lines.size, message: "there's more after the run's end" }
-  }
+  past
 }
 
 fn unreadable(line: Int, error: json.Error) -> Mistake {
@@ -62,23 +72,40 @@ fn unreadable(line: Int, error: json.Error) -> Mistake {
 
 fn is_input(event: Event) -> Bool { event is :ended(_) | :paused | :resumed | :aborted }
 
-// The runner only listens for inputs after a launch, or when the engine has no move to make. All
-// that it hears in one turn has the same time.
-fn skips_a_move(edit run: Run, previous: Entry?, entry: Entry) -> Bool {
-  last = previous else return false
-  could_hear =
-    last.event.value is :started(_) or (is_input(last.event.value) and last.at == entry.at)
+fn is_loss(event: Event) -> Bool { event is :ended(ended) and ended.outcome is :lost }
+
+fn may_follow(edit run: Run, previous: Entry?, entry: Entry) -> Bool {
+  last = previous else return true
+
+  // A runner may be killed at any point, and only a continuation finds its commands lost.
+  if is_loss(entry.event.value) or entry.event.value is :continued(_) { return true }
+
+  not is_loss(last.event.value) and not skips_a_move(edit run, last, entry)
+}
+
+// The runner only listens for inputs as it begins, after a launch, or when the engine has no move
+// to make. All that it hears in one turn has the same time.
+fn skips_a_move(edit run: Run, last: Entry, entry: Entry) -> Bool {
+  could_hear = last.event.value is :started(_) | :continued(_)
+    or (is_input(last.event.value) and last.at == entry.at)
   is_input(entry.event.value) and not could_hear and run.next(last.at.value) is not none
 }
 
 // Returns what the engine does in the place of a recorded event.
-fn repeat(edit run: Run, event: Event, at: Instant) -> Event? {
+fn repeat(edit past: History, event: Event, at: Instant) -> Event? {
+  if event is :continued(continued) {
+    return past.take_up(continued, at) catch _ { none }
+  }
+
+  edit run = past.run
   if run.phase is :over { return none }
 
   match event {
     :ended(ended) => {
       lane = ended.activation.lane
-      if run.jobs.has(lane) { run.end_job(lane, ended.exit, at) } else { none }
+      if not run.jobs.has(lane) { return none }
+
+      if is_loss(event) { run.lose_job(lane, at) } else { run.end_job(lane, ended.exit, at) }
     }
     :paused => run.pause()
     :resumed => run.resume(at)

@@ -3,7 +3,7 @@ import printf
 import time
 import unicode
 import ./engine { Run }
-import ./events { Event, Instant }
+import ./events { Continued, Event, Instant }
 
 fn seconds(duration: Duration) -> Text { "{duration.float_seconds().to_fixed(1)}s" }
 
@@ -44,6 +44,7 @@ pub fn describe(event: Event) -> Text {
         :failed => "{name} failed ({ended.exit})"
         :timed_out => "{name} timed out ({ended.exit})"
         :stopped => "{name} stopped ({ended.exit})"
+        :lost => "{name} lost (its runner recorded no outcome)"
       }
     }
     :split(site) => "split at line {site.line}"
@@ -60,7 +61,16 @@ pub fn describe(event: Event) -> Text {
       because = if finished.reason is some(reason) { ": {reason}" } else { "" }
       "run {finished.verdict.name}{because}"
     }
+    :continued(continued) => describe_continuation(continued)
   }
+}
+
+fn describe_continuation(continued: Continued) -> Text {
+  chart = if continued.is_chart_changed { "a changed chart" } else { "the same chart" }
+  var text = "run continued with {chart} ({continued.chart_file})"
+  if continued.force { text += ", by force" }
+
+  text
 }
 
 // A heading, and then a row for each running command and each waiting token.

@@ -239,7 +239,7 @@ pub fn Referee.note(edit self, event: Event, now: Duration) {
       @is_failure_step_owed = false
       @is_failure_step_running = false
     }
-    :finished(_) => {}
+    :finished(_) | :continued(_) => {}
   }
 }
 

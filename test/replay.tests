@@ -1,7 +1,7 @@
 // Replays traces that have been tampered with.
 import json
 import /src/engine { Run }
-import /src/events { Instant, latest_rules }
+import /src/events { Continued, Event, Instant, latest_rules }
 import /src/journal { Header }
 import /src/parser
 import /src/replay
@@ -122,4 +122,95 @@ test "a condition that broke is still false in an earlier trace, and not in a ne
   expect problem_in([text.replace(`,"rules":"second"`, "")]) == "none"
   expect problem_in([text.replace(`"second"`, `"third"`)])
     == "3: this doesn't follow from the chart and the lines above"
+}
+
+fn Recorder.add(edit self, event: Event, now: Instant) {
+  @lines.push(journal.entry_line(event, now, @lines.size))
+}
+
+// Records a continuation, whether or not it's allowed.
+fn Recorder.go_on(edit self, chart: Str, is_chart_changed: Bool, force: Bool, now: Instant) {
+  @run = @run.continued(parser.parse(chart), latest_rules, now)
+  rules = latest_rules
+  continued = Continued {
+    chart_file: "new",
+    chart,
+    is_chart_changed,
+    rules,
+    force,
+    grace: 5s,
+    watch: none,
+  }
+
+  @add(:continued(continued), now)
+}
+
+// The runner is killed once a has ended, and b is then found lost.
+fn killed_run() -> Recorder {
+  var recorder = Recorder(two_branches)
+  recorder.make_moves(at(0s))
+  recorder.end(1, at(1s))
+  recorder.add(recorder.run.lose_job(2, at(1s)), at(1s))
+  recorder
+}
+
+fn continued_run(chart: Str, is_chart_changed: Bool, force: Bool) -> List<Text> {
+  var recorder = killed_run()
+  recorder.go_on(chart, is_chart_changed, force, at(1s))
+  recorder.make_moves(at(1s))
+  recorder.end(2, at(2s))
+  recorder.make_moves(at(2s))
+  recorder.lines
+}
+
+const unexplained = "this doesn't follow from the chart and the lines above"
+
+test "a replay shows a continuation, and goes on with its chart" {
+  var timeline = ""
+  lines = continued_run("# Mended\n{two_branches}", is_chart_changed: true, force: true)
+  replay.replay(lines.join(""), edit timeline)
+  expect timeline.lines()[4..].map(line => line[25..]) == [
+    "    1.0s  b lost (its runner recorded no outcome)",
+    "    1.0s  run continued with a changed chart (new), by force",
+    "    1.0s  branch at line 3 is done",
+    "    1.0s  b started",
+    "    2.0s  b succeeded",
+    "    2.0s  branch at line 6 is done",
+    "    2.0s  split at line 2 converged",
+    "    2.0s  run completed",
+  ]
+}
+
+test "a continuation only replays if it was allowed, and says truly whether the chart changed" {
+  expect problem_in(continued_run(two_branches, is_chart_changed: false, force: true)) == "none"
+
+  (chart, is_chart_changed, force) = each(
+    (copy two_branches, false, false),
+    (copy two_branches, true, true),
+    (two_branches.replace("run x", "run y"), false, true),
+    (two_branches.replace("step a", "step c"), true, true),
+  )
+  expect problem_in(continued_run(chart, is_chart_changed, force)) == "7: {unexplained}"
+}
+
+test "a continuation can't leave a command without an outcome, or follow a completed run" {
+  lines = continued_run(two_branches, is_chart_changed: false, force: true)
+  continued = json.decode<journal.Entry>(lines[6]).event.value
+  expect problem_in(lines[..5] + [journal.entry_line(continued, at(2s), 5)]) == "6: {unexplained}"
+  expect problem_in(lines + [journal.entry_line(continued, at(2s), 13)]) == "14: {unexplained}"
+}
+
+test "only a continuation comes after a lost command" {
+  var recorder = killed_run()
+  expect problem_in(recorder.lines) == "7: the trace stops before the run's end"
+  recorder.make_moves(at(1s))
+  expect problem_in(recorder.lines) == "7: {unexplained}"
+}
+
+test "a request may come before a continuation's first move" {
+  var recorder = killed_run()
+  recorder.go_on(two_branches, is_chart_changed: false, force: true, at(1s))
+  recorder.add(recorder.run.abort() else panic("it's running"), at(2s))
+  recorder.make_moves(at(2s))
+  expect problem_in(recorder.lines) == "none"
 }

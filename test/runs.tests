@@ -175,7 +175,9 @@ test "3,000 fixed runs are judged too, and they reach every kind of event many t
     "convergence in a loop",
     "nested convergence",
   ]
-  wanted += Outcome.all.map(outcome => "outcome {outcome.name}")
+  wanted += Outcome.all
+    .filter(outcome => outcome is not :lost)
+    .map(outcome => "outcome {outcome.name}")
   wanted += Verdict.all.map(verdict => "verdict {verdict.name}")
   expect wanted.filter(feature => (counts.get(feature) else 0) < 10) == []
 }

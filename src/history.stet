@@ -1,0 +1,72 @@
+// What a run's events add up to, and whether it may be continued. `continue` and `replay` both go
+// by this, so a trace only replays if each of its continuations was allowed.
+import ./engine { Run }
+import ./events { Continued, Event, Instant }
+import ./mending
+import ./refusal { Refusal }
+
+pub type History {
+  pub run: Run,
+  pub readonly chart: Text,  // The one that was last used.
+  pub readonly event_count: Int = 0,
+  pub readonly elapsed: Duration = 0s,
+  is_completed: Bool = false,
+  // The steps that call for --force, each with its reason.
+  hazards: Map<Text, Text> = Map(),
+}
+
+pub fn History.new(take run: Run, take chart: Text) -> History { History { run, chart } }
+
+// Call this for each event, once `run` has made it.
+pub fn History.note(edit self, event: Event, at: Instant) {
+  @event_count += 1
+  @elapsed = at.elapsed
+  match event {
+    :started(activation) if @run.phase is :recovering =>
+      @hazards[activation.name] = "the failure step `{activation.name}` has started"
+    :ended(ended) if ended.activation.kind is :step and ended.exit is :unknown => {
+      name = ended.activation.name
+      trouble = if ended.outcome is :lost { "has no outcome" } else { "couldn't be killed" }
+      @hazards[name] = "`{name}` {trouble}"
+    }
+    :finished(finished) => @is_completed = finished.verdict is :completed
+    :continued(_) => @hazards.clear()
+    else => {}
+  }
+}
+
+// Gives an outcome to each command that has none, and returns those events.
+pub fn History.lose_jobs(edit self, now: Instant) -> List<Event> {
+  var losses = List<Event>()
+  for job in @run.jobs.values().sorted_by(job => job.activation.number) {
+    loss = @run.lose_job(job.activation.lane, now)
+    @note(loss, now)
+    losses.push(loss)
+  }
+
+  losses
+}
+
+// Says why --force is needed, if it is. A command with no outcome counts once it has been lost.
+pub fn History.need_for_force(self) -> Text? {
+  if @hazards.is_empty() { return none }
+
+  "--force is needed, since {@hazards.values().join(", and ")}"
+}
+
+// Puts a continuation in the place of `run`, and returns its event. It fails with a Mistake if the
+// chart is at fault.
+pub fn History.take_up(edit self, asked: Continued, now: Instant) -> Event {
+  if @is_completed { fail Refusal { message: "the run has completed" } }
+  if not @run.jobs.is_empty() {
+    fail Refusal { message: "a command still needs its outcome" }
+  }
+
+  run = @run.continued(mending.parse(asked.chart, last_used: @chart), asked.rules, now)
+  if not asked.force and @need_for_force() is some(message) { fail Refusal { message } }
+
+  is_chart_changed = asked.chart != @chart
+  @run = run
+  @chart = asked.chart
+  :continued(Continued { ..asked, is_chart_changed })
+}
