@@ -54,9 +54,8 @@ pub fn History.need_for_force(self) -> Text? {
   "--force is needed, since {@hazards.values().join(", and ")}"
 }
 
-// Puts a continuation in the place of `run`, and returns its event. It fails with a Mistake if the
-// chart is at fault.
-pub fn History.take_up(edit self, asked: Continued, now: Instant) -> Event {
+// Puts a continuation in the place of `run`. It fails with a Mistake if the chart is at fault.
+pub fn History.take_up(edit self, asked: Continued, now: Instant) {
   if @is_completed { fail Refusal { message: "the run has completed" } }
   if not @run.jobs.is_empty() {
     fail Refusal { message: "a command still needs its outcome" }
@@ -65,8 +64,6 @@ pub fn History.take_up(edit self, asked: Continued, now: Instant) -> Event {
   run = @run.continued(mending.parse(asked.chart, last_used: @chart), asked.rules, now)
   if not asked.force and @need_for_force() is some(message) { fail Refusal { message } }
 
-  is_chart_changed = asked.chart != @chart
   @run = run
   @chart = asked.chart
-  :continued(Continued { ..asked, is_chart_changed })
 }

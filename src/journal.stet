@@ -5,6 +5,7 @@ import json { Json }
 import system
 import tasks
 import ./events { Event, Instant, Rules }
+import ./refusal { Refusal }
 import ./screen
 
 // The first builds didn't write `rules`.
@@ -21,6 +22,8 @@ pub Entry is Json { is_saved = true }
 // the folder away.
 pub type Journal {
   folder: Path,
+  // Only a runner that has a journal launches anything, so a folder has one at most.
+  lock: io.Lock,
   file: io.File,
   text: Text,
   written: Size,
@@ -28,18 +31,67 @@ pub type Journal {
   has_warned: Bool = false,
 } where written <= text.size
 
-fn file_in(folder: Path) -> Path { "{folder}/trace.jsonl" }
+pub fn file_in(folder: Path) -> Path { "{folder}/trace.jsonl" }
+
+// The lock is on the folder, since saving the trace puts a new file in its place.
+fn lock_folder(folder: Path, wait: Duration) -> io.Lock {
+  io.lock("{folder}/", wait) catch io.Error { reason: :busy, .. } { fail still_going(folder) }
+}
+
+fn still_going(folder: Path) -> Refusal {
+  Refusal { message: "{folder.display()}: its run is still going" }
+}
 
 // Fails if the folder already has a trace.
 pub fn Journal.create(folder: Path, header: Header) -> Journal {
   text = "{json.encode(header)}\n"
   io.make_folders(folder)
+  if io.exists(file_in(folder)) { fail io.error(file_in(folder), :exists) }
+
+  // A `continue` may hold the lock for a moment, until it finds that there's no trace.
+  lock = lock_folder(folder, wait: 1s)
   io.save_new(file_in(folder), text)
   Journal {
     folder,
+    lock,
     file: io.open_to_write(file_in(folder), durable: false),
     written: text.size,
     text,
+  }
+}
+
+// A trace whose runner has gone. No other can start on its folder until this is dropped.
+pub type Trace { folder: Path, lock: io.Lock, pub readonly recorded: List<u8> }
+
+// This doesn't wait for the lock, or two commands that were given at once could run in turn.
+pub fn Trace.open(folder: Path) -> Trace {
+  lock = lock_folder(folder, wait: 0s)
+
+  // A runner of an earlier build takes no lock.
+  if io.is_open_for_writing(file_in(folder)) == true { fail still_going(folder) }
+
+  Trace { folder, lock, recorded: io.read(file_in(folder)) }
+}
+
+// Drops a torn last line, and adds the events that begin a continuation. They're saved all or none.
+pub fn Journal.reopen(take trace: Trace, events: [Event], at: Instant) -> Journal {
+  Trace { folder, lock, recorded } = take trace
+  (lines, _) = recorded.cut_last('\n')
+  var text = "{lines.utf8() else fail io.error(file_in(folder), :not_utf8)}\n"
+  var event_count = text.count("\n") - 1
+  for event in events {
+    event_count += 1
+    text.add(entry_line(event, at, event_count))
+  }
+
+  io.save(file_in(folder), text)
+  Journal {
+    folder,
+    lock,
+    file: io.open_to_write(file_in(folder), durable: false),
+    written: text.size,
+    text,
+    event_count,
   }
 }
 

@@ -7,8 +7,10 @@ import system
 import tasks
 import ./chart { Chart }
 import ./commands
-import ./events
+import ./events { Continued, Event, Instant }
+import ./history { History }
 import ./journal
+import ./outline { Mistake }
 import ./parser
 import ./refusal { Refusal }
 import ./replay
@@ -26,6 +28,7 @@ claim never uses Log except [
   complain,
   journal.Journal.create,
   journal.Journal.finish,
+  journal.Trace.open,
   screen.print_late_warnings,
 ]
 
@@ -36,6 +39,7 @@ data Options { command: Subcommand }
 
 type Subcommand =
   | run(chart: cli.File, RunOptions)  // run a chart
+  | continue(chart: cli.File, ContinueOptions)  // take up a run from where it stopped
   | check(chart: cli.File)  // look for mistakes in a chart, and run nothing
   | replay(trace: cli.File)  // print what happened in a run, and check it against its chart
 
@@ -43,6 +47,11 @@ data RunOptions {
   out: cli.File,      // where to put the trace, and the output of each command
   grace: Grace = 5s,  // how long a command gets between SIGTERM and SIGKILL
   watch: Interval?,   // print the active steps this often
+}
+
+data ContinueOptions {
+  run: RunOptions,
+  force: Bool,  // go on though the failure step has started, or a step's end wasn't seen
 }
 
 type Interval = Duration where it > 0s, "has to be above zero"
@@ -61,25 +70,66 @@ const exit_refused: u8 = 2
 const exit_aborted: u8 = 3
 const exit_trace_not_saved: u8 = 4
 
+fn refusal_for(file: Str, mistake: Mistake) -> Refusal {
+  Refusal { message: "{file}:{mistake.line}: {mistake.message}" }
+}
+
 fn parse_chart(file: cli.File, text: Str) -> Chart {
-  parser.parse(text) catch mistake {
-    fail Refusal { message: "{file}:{mistake.line}: {mistake.message}" }
-  }
+  parser.parse(text) catch mistake { fail refusal_for(file.text(), mistake) }
 }
 
 fn run_chart(file: cli.File, options: RunOptions) -> u8 {
   text = io.read_text(file.path())
-  parsed = parse_chart(file, text)
-  folder = options.out.path()
   header = journal.Header { chart_file: file.text(), chart: text, rules: events.latest_rules }
+  operate(:fresh(parse_chart(file, text), header), options)
+}
 
+fn continue_run(file: cli.File, options: ContinueOptions) -> u8 {
+  folder = options.run.out.path()
+  found = journal.Trace.open(folder)
+  var past = read_history(folder, found.recorded)
+  now = Instant { time: Clock.now(), elapsed: past.elapsed }
+  var opening = past.lose_jobs(now)
+  opening.push(take_up(edit past, file, options, now))
+  operate(:continued(take past.run, found, opening, now), options.run)
+}
+
+fn read_history(folder: Path, recorded: [u8]) -> History {
+  replay.read(recorded, (_, _) => {}) catch mistake {
+    fail refusal_for(journal.file_in(folder).display(), mistake)
+  }
+}
+
+fn take_up(edit past: History, file: cli.File, options: ContinueOptions, now: Instant) -> Event {
+  text = io.read_text(file.path())
+  continued = Continued {
+    chart_file: file.text(),
+    chart: text,
+    is_chart_changed: text != past.chart,
+    rules: events.latest_rules,
+    force: options.force,
+    grace: options.run.grace,
+    watch: options.run.watch,
+  }
+
+  past.take_up(continued, now) catch Mistake(mistake) { fail refusal_for(file.text(), mistake) }
+  :continued(continued)
+}
+
+// Runs the chart under the operator's control, and returns the exit code.
+fn operate(take beginning: runner.Beginning, options: RunOptions) -> u8 {
+  folder = options.out.path()
+  var unused: runner.Beginning? = beginning  // A closure can only take what's in an optional.
   summary = with Screen = screen.new(), Warnings = screen.new(), Requests = requests.new() {
     screen.during(
       commands.error_stream(),
       () => sockets.receive_signals(
         requests.signals,
         signals => tasks.cancel_when(
-          () => runner.run(parsed, header, runner.Options { folder, grace: options.grace }),
+          () => runner.run(unused.take() else panic("this is called once"), runner.Options {
+            folder,
+            grace: options.grace,
+          }),
           () => requests.relay(signals, options.watch),
         ),
       ),
@@ -106,6 +156,7 @@ fn replay_trace(file: cli.File) -> u8 {
 fn perform(command: Subcommand) -> u8 {
   match command {
     :run(file, options) => run_chart(file, options)
+    :continue(file, options) => continue_run(file, options)
     :replay(file) => replay_trace(file)
     :check(file) => {
       _ = parse_chart(file, io.read_text(file.path()))

@@ -2,7 +2,7 @@
 // checks that each of the engine's moves is the one that was recorded.
 import json
 import ./engine { Run }
-import ./events { Event, Instant }
+import ./events { Continued, Event, Instant }
 import ./history { History }
 import ./journal { Entry, Header }
 import ./outline { Mistake }
@@ -94,7 +94,9 @@ fn skips_a_move(edit run: Run, last: Entry, entry: Entry) -> Bool {
 // Returns what the engine does in the place of a recorded event.
 fn repeat(edit past: History, event: Event, at: Instant) -> Event? {
   if event is :continued(continued) {
-    return past.take_up(continued, at) catch _ { none }
+    is_chart_changed = continued.chart != past.chart
+    past.take_up(continued, at) catch _ { return none }
+    return :continued(Continued { ..continued, is_chart_changed })
   }
 
   edit run = past.run

@@ -12,26 +12,51 @@ import ./screen
 
 pub data Options { folder: Path, grace: Duration }
 
-type Runner { run: Run, commands: Commands, journal: Journal, began: MonotonicTime }
+pub type Beginning =
+  | fresh(Chart, journal.Header)
+  | continued(Run, journal.Trace, events: List<Event>, at: Instant)
+
+type Runner {
+  run: Run,
+  commands: Commands,
+  journal: Journal,
+  began: MonotonicTime,
+  elapsed_before: Duration,  // Under earlier runners.
+}
 
 pub data Summary { verdict: Verdict, is_trace_saved: Bool }
 
 // Runs the chart to its end, and answers requests meanwhile. It only fails before anything has
 // been launched.
-pub fn run(take chart: Chart, header: journal.Header, options: Options) -> Summary {
+pub fn run(take beginning: Beginning, options: Options) -> Summary {
   // The trace is saved after its last event.
   claim after Journal.add returned _ { Journal.finish called }
 
-  var runner = Runner {
-    run: Run.new(chart, header.rules),
-    commands: Commands.new(options.folder, options.grace),
-    journal: Journal.create(options.folder, header),
-    began: Clock.monotonic(),
-  }
-
+  var runner = Runner.new(beginning, options)
   verdict =
     tasks.cancel_when(() => runner.follow_chart(), () => journal.keep_synced(options.folder))
   Summary { verdict, is_trace_saved: runner.journal.finish() }
+}
+
+fn Runner.new(take beginning: Beginning, options: Options) -> Runner {
+  (run, opened, elapsed_before) = match take beginning {
+    :fresh(chart, header) =>
+      (Run.new(chart, header.rules), Journal.create(options.folder, header), 0s)
+    :continued(run, trace, events, at) => {
+      reopened = Journal.reopen(trace, events, at)
+      for event in events { show(event, at) }
+
+      (run, reopened, at.elapsed)
+    }
+  }
+
+  Runner {
+    run,
+    commands: Commands.new(options.folder, options.grace),
+    journal: opened,
+    began: Clock.monotonic(),
+    elapsed_before,
+  }
 }
 
 fn Runner.follow_chart(edit self) -> Verdict {
@@ -111,7 +136,7 @@ spec fn is_every_request_answered() -> Bool {
 }
 
 fn Runner.now(self) -> Instant {
-  Instant { time: Clock.now(), elapsed: Clock.monotonic() - @began }
+  Instant { time: Clock.now(), elapsed: @elapsed_before + (Clock.monotonic() - @began) }
 }
 
 // Waits up to `limit` for something to happen, and passes it on to the engine.
@@ -159,5 +184,9 @@ fn Runner.answer(edit self, request: Request, now: Instant) {
 
 fn Runner.record(edit self, event: Event, now: Instant) {
   @journal.add(event, now)
+  show(event, now)
+}
+
+fn show(event: Event, now: Instant) {
   if report.progress_line(event, now) is some(line) { screen.print(line) }
 }

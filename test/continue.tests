@@ -1,0 +1,236 @@
+// These tests continue runs through the real main, on a simulated machine.
+import exec { Script }
+import json
+import sim
+import server/scenarios {
+  CommandResult, main_host, read_file, run_command, set_disk_fault, start_command, wait, write_file,
+}
+import /src/main
+
+with scenarios
+
+// Runs a scene on a machine that has this text in a file named chart.
+fn with_chart(text: Str, scene: fn()) {
+  scenarios.run(main.main, autostart: false, files: [("chart", text)], () => {
+    sim.set_max_delay(0ms)
+    given("ok", 1s)
+    given("bad", 1s, code: 1)
+    given("hang", 1h)
+    scene()
+  })
+}
+
+// Says what the command with this text does.
+fn given(command: Str, time: Duration, code: Int = 0) {
+  Exec.register("/bin/sh", Script { steps: [:stdout("{command}\n"), :sleep(time)], code }, [
+    command,
+  ])
+}
+
+// The progress lines, without their times.
+fn story(output: Str) -> Text { output.lines().map(line => line[10..]).join(", ") }
+
+fn saved_trace() -> Text { read_file("out/trace.jsonl") else "" }
+
+// The fake disk also lists files that have lost their names, under keys that begin with a NUL.
+fn files() -> Map<Text, List<u8>> {
+  var named = main_host().edit_disk(disk => copy disk.files)
+  named.retain((path, _) => not path.starts_with("\u{0}"))
+  named
+}
+
+// Runs a command that has to launch nothing and change nothing.
+fn look(command: Str) -> CommandResult {
+  (files_before, launches) = (files(), Exec.calls.size)
+  ran = run_command(command)
+  expect files() == files_before and Exec.calls.size == launches
+  ran
+}
+
+// Why `continue` refuses these arguments.
+fn refusal(arguments: Str) -> Text {
+  ran = look("continue {arguments}")
+  expect ran.exit_code == 2 and ran.stdout == ""
+  ran.stderr.trim_prefix("stepchart: ").trim_end()
+}
+
+fn kill_after(time: Duration, command: Str) {
+  process = start_command(command)
+  wait(time)
+  process.signal(:kill)
+  _ = process.wait_for_exit(1s)
+}
+
+const release = """
+  step migrate
+    run ok
+  step pack
+    run bad
+  step ship
+    run ok
+  """
+
+const paged_release = "{release}\nfailure step page\n  run ok"
+
+test "a failed run goes on from the step that failed, in the same trace and logs" {
+  with_chart(release, () => {
+    expect run_command("run chart --out out").exit_code == 1
+    earlier = saved_trace()
+    write_file("mended", release.replace("bad", "ok"))
+    wait(1h)
+    progress = [
+      "    2.0s  run continued with a changed chart (mended)\n",
+      "    2.0s  pack started\n",
+      "    3.0s  pack succeeded\n",
+      "    3.0s  ship started\n",
+      "    4.0s  ship succeeded\n",
+      "    4.0s  run completed\n",
+    ]
+    expect run_command("continue mended --out out --grace 7s")
+      == CommandResult { stdout: progress.join("") }
+    expect read_file("out/pack.log") == "bad\nok\n" and read_file("out/migrate.log") == "ok\n"
+
+    added = (saved_trace().strip_prefix(earlier) else "").lines().map(line => json.parse(line))
+    expect added.map(line => line.at("sequence").int()) == [6, 7, 8, 9, 10, 11]
+    expect added[0].at("chart").text() == read_file("mended")
+    expect added[0].at("grace").decode<F64>() == 7.0 and added[1].at("number").int() == 3
+    expect run_command("replay out/trace.jsonl").exit_code == 0
+    expect refusal("mended --out out --force") == "the run has completed"
+  })
+}
+
+test "--force is needed each time that the failure step has started" {
+  with_chart(paged_release, () => {
+    needed = "--force is needed, since the failure step `page` has started"
+    _ = run_command("run chart --out out")
+    expect refusal("chart --out out") == needed
+
+    ran = run_command("continue chart --out out --force")
+    expect ran.exit_code == 1
+    expect story(ran.stdout)
+      == "run continued with the same chart (chart), by force, pack started, "
+        + "pack failed (exit code 1), page started, page succeeded, "
+        + "run failed: pack failed (exit code 1)"
+    expect refusal("chart --out out") == needed
+
+    // An abort doesn't run the failure step.
+    process = start_command("continue chart --out out --force")
+    wait(500ms)
+    process.type_text("abort\n")
+    expect process.wait_for_exit(1s) == 3
+    expect run_command("continue chart --out out").exit_code == 1
+    expect run_command("replay out/trace.jsonl").exit_code == 0
+  })
+}
+
+test "a step whose runner was killed is lost, and only starts again by force" {
+  torn = each("", `{"event":"ended","ti`)
+  with_chart(release, () => {
+    kill_after(500ms, "run chart --out out")
+    earlier = saved_trace()
+    write_file("out/trace.jsonl", earlier + torn)
+    expect refusal("chart --out out") == "--force is needed, since `migrate` has no outcome"
+    expect story(run_command("continue chart --out out --force").stdout).starts_with(
+      "migrate lost (its runner recorded no outcome), "
+        + "run continued with the same chart (chart), by force, migrate started, "
+    )
+
+    lost = json.parse((saved_trace().strip_prefix(earlier) else "").lines()[0])
+    expect lost.at("outcome").text() == "lost" and lost.at("activation").at("number").int() == 1
+    expect run_command("replay out/trace.jsonl").exit_code == 0
+  })
+}
+
+test "a condition whose runner was killed is lost too, but needs no force" {
+  with_chart("wait until up\nstep a\n run ok\ncondition up\n run ok", () => {
+    kill_after(500ms, "run chart --out out")
+    expect run_command("continue chart --out out").exit_code == 0
+    expect saved_trace().count(`"outcome":"lost"`) == 1
+  })
+}
+
+test "a step that couldn't be killed only starts again by force" {
+  with_chart("step stuck\n run hang\n timeout 1s", () => {
+    for _ in 0..4 { Exec.signal.answer_next(:done) }
+
+    expect run_command("run chart --out out").exit_code == 1
+    expect refusal("chart --out out") == "--force is needed, since `stuck` couldn't be killed"
+    expect run_command("continue chart --out out --force").exit_code == 1 and Exec.calls.size == 2
+  })
+}
+
+test "a trace that's missing or doesn't replay is refused" {
+  with_chart(release, () => {
+    expect refusal("chart --out out") == "out/: no such file or folder"
+    write_file("out/other", "")
+    expect refusal("chart --out out") == "out/trace.jsonl: no such file or folder"
+
+    _ = run_command("run chart --out out")
+    write_file("out/trace.jsonl", saved_trace().replace(`"code":1`, `"code":0`))
+    expect refusal("chart --out out --force")
+      == "out/trace.jsonl:5: this doesn't follow from the chart and the lines above"
+    write_file("out/trace.jsonl", "")
+    expect refusal("chart --out out --force") == "out/trace.jsonl:1: this isn't a trace"
+  })
+}
+
+test "a run that's still going is refused, paused or not" {
+  (typed, is_continued) = (each("", "pause\n"), each(false, true))
+  with_chart(release.replace("bad", "hang"), () => {
+    if is_continued { kill_after(2s, "run chart --out out") }
+
+    process = start_command(
+      if is_continued { "continue chart --out out --force" } else { "run chart --out out" }
+    )
+    wait(500ms)
+    process.type_text(typed)
+    wait(5s)
+    expect refusal("chart --out out --force") == "out: its run is still going"
+    expect look("run chart --out out").stderr == "stepchart: out/trace.jsonl: it already exists\n"
+
+    _ = main_host().edit_disk(disk => disk.files.swap_remove("out/trace.jsonl"))
+    expect look("run chart --out out").stderr == "stepchart: out: its run is still going\n"
+  })
+}
+
+test "a continuation that can't be recorded is refused" {
+  with_chart(release, () => {
+    _ = run_command("run chart --out out")
+    set_disk_fault(:full)
+    expect refusal("chart --out out").starts_with("out/trace.jsonl: ")
+  })
+}
+
+// Traces from earlier builds.
+const unnumbered: [u8] = embed "traces/unnumbered.jsonl"
+const broken_condition: [u8] = embed "traces/broken-condition.jsonl"
+
+// Leaves the first lines of a trace in the folder, and its chart in the file named chart.
+fn restore(recorded: [u8], line_count: Size) {
+  lines = recorded.utf8_lossy().lines().map(line => "{line}\n")
+  write_file("out/trace.jsonl", lines[..line_count].join(""))
+  write_file("chart", json.parse(lines[0]).at("chart").text())
+}
+
+test "a trace with no numbers can be continued from any line" {
+  line_count = each(1..=14)
+  with_chart("", () => {
+    restore(unnumbered, line_count)
+    earlier = saved_trace()
+    Exec.register("/bin/sh", Script {})
+    expect run_command("continue chart --out out --force").exit_code == 0
+    expect saved_trace().starts_with(earlier)
+    expect run_command("replay out/trace.jsonl").exit_code == 0
+  })
+}
+
+test "an older run keeps the branch that it took, and otherwise goes on under today's rules" {
+  (line_count, ending) = each((3, "run failed: hot failed (exit code 2)"), (4, "run completed"))
+  with_chart("", () => {
+    restore(broken_condition, line_count)
+    Exec.register("/bin/sh", Script { code: 2 })
+    given("true", 1s)
+    expect story(run_command("continue chart --out out").stdout).ends_with(ending)
+    expect run_command("replay out/trace.jsonl").exit_code == 0
+  })
+}
