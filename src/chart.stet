@@ -13,7 +13,7 @@ pub fn Allowed.has(self, code: Int) -> Bool {
   }
 }
 
-pub data Step { action: Action, allowed: Allowed = :codes([]) }
+pub data Step { line: Int, action: Action, allowed: Allowed = :codes([]) }
 
 pub fn Step.allows(self, code: Int) -> Bool { code == 0 or @allowed.has(code) }
 
@@ -56,6 +56,9 @@ pub fn Lane.follow_jumps(self, place: Size) -> Size {
   at
 }
 
+// Where a node is in the chart.
+pub data Place { lane: Size, index: Size }
+
 // The lane where a run begins.
 pub const main_lane = 0
 
@@ -77,6 +80,8 @@ pub fn Chart.new(
 
   Chart { lanes, conditions, failure_step }
 }
+
+pub fn Chart.node(self, place: Place) -> read Node { @lanes[place.lane].nodes[place.index] }
 
 pub spec fn has_step(lane: Lane, name: Str) -> Bool {
   any node in lane.nodes { node is :step(step) and step.action.name == name }

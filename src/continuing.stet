@@ -24,3 +24,35 @@ pub fn Run.continued(self, take chart: Chart, rules: Rules, now: Instant) -> Run
 
   Run { chart, rules, tokens, exit_codes: @exit_codes, launch_count: @launch_count }
 }
+
+// The line at which each token would go on, in the chart's order.
+pub fn Run.lines_ahead(self) -> List<Int> {
+  @places_ahead(main_lane).map(place => match @chart.node(place) {
+    :step(step) => step.line
+    :split(split) => split.line
+    :select(select) => select.line
+    :jump(_) => panic("a token never rests on a jump")
+  })
+}
+
+// Where the lane's token, or those that it waits for, would go on. There are none once the lane has
+// nothing left to do.
+fn Run.places_ahead(self, lane: Size) -> List<Place> {
+  var index = @tokens[lane].place
+  if @fired_split(lane) is some(split) {
+    inside = split.branches.flat_map(branch => @places_ahead(branch))
+    if not inside.is_empty() { return inside }
+
+    index = @chart.lanes[lane].follow_jumps(index + 1)
+  }
+
+  if index < @chart.lanes[lane].nodes.size { [Place { lane, index }] } else { [] }
+}
+
+// The split whose branches the lane's token waits for.
+fn Run.fired_split(self, lane: Size) -> read Split? {
+  if @tokens[lane].stage is not :split { return none }
+
+  some(:split(split)) = @node_at(lane) else panic("such a token is at its split")
+  split
+}

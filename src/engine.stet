@@ -3,7 +3,7 @@
 part continuing
 
 import ./chart {
-  Action, Chart, Condition, Node, Select, Split, Step, has_step, is_shell_failure, main_lane,
+  Action, Chart, Condition, Node, Place, Select, Split, Step, has_step, is_shell_failure, main_lane,
 }
 import ./choice { ExitCodes, Readings }
 import ./events {

@@ -34,8 +34,10 @@ pub type Journal {
 pub fn file_in(folder: Path) -> Path { "{folder}/trace.jsonl" }
 
 // The lock is on the folder, since saving the trace puts a new file in its place.
-fn lock_folder(folder: Path, wait: Duration) -> io.Lock {
-  io.lock("{folder}/", wait) catch io.Error { reason: :busy, .. } { fail still_going(folder) }
+fn lock_folder(folder: Path, wait: Duration, shared: Bool = false) -> io.Lock {
+  io.lock("{folder}/", wait, shared) catch io.Error { reason: :busy, .. } {
+    fail still_going(folder)
+  }
 }
 
 fn still_going(folder: Path) -> Refusal {
@@ -66,11 +68,20 @@ pub type Trace { folder: Path, lock: io.Lock, pub readonly recorded: List<u8> }
 // This doesn't wait for the lock, or two commands that were given at once could run in turn.
 pub fn Trace.open(folder: Path) -> Trace {
   lock = lock_folder(folder, wait: 0s)
+  Trace { folder, lock, recorded: read_locked(folder) }
+}
 
+// Reads a trace whose runner has gone, and holds nothing afterward.
+pub fn peek(folder: Path) -> List<u8> {
+  _lock = lock_folder(folder, wait: 0s, shared: true)
+  read_locked(folder)
+}
+
+fn read_locked(folder: Path) -> List<u8> {
   // A runner of an earlier build takes no lock.
   if io.is_open_for_writing(file_in(folder)) == true { fail still_going(folder) }
 
-  Trace { folder, lock, recorded: io.read(file_in(folder)) }
+  io.read(file_in(folder))
 }
 
 // Drops a torn last line, and adds the events that begin a continuation. They're saved all or none.

@@ -14,6 +14,7 @@ import ./outline { Mistake }
 import ./parser
 import ./refusal { Refusal }
 import ./replay
+import ./report
 import ./requests { Requests }
 import ./runner
 import ./screen { Screen, Warnings }
@@ -29,6 +30,7 @@ claim never uses Log except [
   journal.Journal.create,
   journal.Journal.finish,
   journal.Trace.open,
+  journal.peek,
   screen.print_late_warnings,
 ]
 
@@ -52,6 +54,7 @@ data RunOptions {
 data ContinueOptions {
   run: RunOptions,
   force: Bool,  // go on though the failure step has started, or a step's end wasn't seen
+  plan: Bool,   // only print where the run would go on
 }
 
 type Interval = Duration where it > 0s, "has to be above zero"
@@ -94,6 +97,17 @@ fn continue_run(file: cli.File, options: ContinueOptions) -> u8 {
   operate(:continued(take past.run, found, opening, now), options.run)
 }
 
+fn print_plan(file: cli.File, options: ContinueOptions) -> u8 {
+  folder = options.run.out.path()
+  var past = read_history(folder, journal.peek(folder))
+  now = Instant { time: Clock.now(), elapsed: past.elapsed }
+  _ = past.lose_jobs(now)
+  warning = past.need_for_force()
+  _ = take_up(edit past, file, options, now)
+  io.write_stdout(report.plan(past.run, past.chart))
+  if warning is some(message) { complain(0, message) } else { 0 }
+}
+
 fn read_history(folder: Path, recorded: [u8]) -> History {
   replay.read(recorded, (_, _) => {}) catch mistake {
     fail refusal_for(journal.file_in(folder).display(), mistake)
@@ -107,7 +121,7 @@ fn take_up(edit past: History, file: cli.File, options: ContinueOptions, now: In
     chart: text,
     is_chart_changed: text != past.chart,
     rules: events.latest_rules,
-    force: options.force,
+    force: options.force or options.plan,
     grace: options.run.grace,
     watch: options.run.watch,
   }
@@ -156,6 +170,7 @@ fn replay_trace(file: cli.File) -> u8 {
 fn perform(command: Subcommand) -> u8 {
   match command {
     :run(file, options) => run_chart(file, options)
+    :continue(file, options) if options.plan => print_plan(file, options)
     :continue(file, options) => continue_run(file, options)
     :replay(file) => replay_trace(file)
     :check(file) => {

@@ -1,7 +1,7 @@
 // Turns a chart's text into a Chart, or reports a mistake in it. README.md describes the format.
 import time
 import ./chart {
-  Action, Allowed, Arm, Chart, Condition, Fact, Lane, Node, Select, Split, Step, Test,
+  Action, Allowed, Arm, Chart, Condition, Fact, Lane, Node, Place, Select, Split, Step, Test,
   are_branches_from, is_branch, is_shell_failure,
 }
 import ./outline { Line, Mistake }
@@ -30,7 +30,6 @@ type Parser {
   }
   claim every name, _ in @step_places { @declared.has(name) }
 
-data Place { lane: Size, index: Size }
 data Goto { line: Int, from: Place, step: Text }
 
 pub fn parse(text: Str) -> Chart {
@@ -299,11 +298,11 @@ spec fn are_lanes_for(lines: [Line], branches: [Size], first: Int, lanes: [Lane]
 
 fn Parser.read_step(edit self, name: Str, line: Line) -> Step {
   check_settings(line.children, ["run", "timeout", "allow"])
-  Step { action: @read_action(name, line), allowed: read_allowed(line) }
+  Step { line: line.number, action: @read_action(name, line), allowed: read_allowed(line) }
 }
 
 fn Parser.read_condition(edit self, line: Line) -> Condition {
-  Step { action, allowed } = @read_step(line.rest, line)
+  Step { action, allowed, .. } = @read_step(line.rest, line)
   if allowed is :codes(codes) and codes.first_where(is_shell_failure) is some(code) {
     given = setting(line, "allow") else panic("only that line lists codes")
     fail given.mistake("{code} can't mean false, as the program couldn't be run or was killed")

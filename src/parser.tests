@@ -15,9 +15,12 @@ test "steps are read with their settings" {
     """)
   build = Action { name: "build", command: "make  all # everything", timeout: 90s }
   expect parsed.lanes
-    == [Lane { line: 1, nodes: [:step(Step { action: build, allowed: :codes([1, 3]) })] }]
-  expect parsed.failure_step
-    == Step { action: Action { name: "tidy-up", command: "make clean" }, allowed: :every_code }
+    == [Lane { line: 1, nodes: [:step(Step { line: 1, action: build, allowed: :codes([1, 3]) })] }]
+  expect parsed.failure_step == Step {
+    line: 5,
+    action: Action { name: "tidy-up", command: "make clean" },
+    allowed: :every_code,
+  }
 }
 
 test mistake_in {

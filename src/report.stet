@@ -121,3 +121,9 @@ fn status_row(
 
   row
 }
+
+// A line for each place where a token would go on. `chart` is the text of the run's chart.
+pub fn plan(run: Run, chart: Str) -> Text {
+  lines = chart.trim_prefix("\u{feff}").lines()
+  run.lines_ahead().map(number => "line {number}: {lines[number - 1].trim()}\n").join("")
+}

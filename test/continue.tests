@@ -96,6 +96,7 @@ test "a failed run goes on from the step that failed, in the same trace and logs
     expect added[0].at("grace").decode<F64>() == 7.0 and added[1].at("number").int() == 3
     expect run_command("replay out/trace.jsonl").exit_code == 0
     expect refusal("mended --out out --force") == "the run has completed"
+    expect refusal("mended --out out --plan") == "the run has completed"
   })
 }
 
@@ -186,6 +187,7 @@ test "a run that's still going is refused, paused or not" {
     process.type_text(typed)
     wait(5s)
     expect refusal("chart --out out --force") == "out: its run is still going"
+    expect refusal("chart --out out --plan") == "out: its run is still going"
     expect look("run chart --out out").stderr == "stepchart: out/trace.jsonl: it already exists\n"
 
     _ = main_host().edit_disk(disk => disk.files.swap_remove("out/trace.jsonl"))
@@ -232,5 +234,93 @@ test "an older run keeps the branch that it took, and otherwise goes on under to
     given("true", 1s)
     expect story(run_command("continue chart --out out").stdout).ends_with(ending)
     expect run_command("replay out/trace.jsonl").exit_code == 0
+  })
+}
+
+const canary_release = """
+  step migrate
+    run ok
+  parallel
+    branch
+      step test
+        run three
+        allow 3
+    branch
+      step pack
+        run hang
+        timeout 5s
+  select
+    when test exited 3
+      step canary
+        run ok
+    otherwise
+      step ship
+        run bad
+  failure step page
+    run ok
+  """
+
+test "a release is planned and continued with a mended chart, but not with another" {
+  with_chart(canary_release, () => {
+    given("three", 1s, code: 3)
+    mended = canary_release.replace("hang\n      timeout 5s", "ok")
+    write_file("fixed.chart", "# Packing no longer hangs.\n\n{mended}")
+    write_file("other.chart", canary_release.replace("exited 3", "failed"))
+    expect run_command("run chart --out out").exit_code == 1
+
+    expect look("continue fixed.chart --out out --plan") == CommandResult {
+      stdout: "line 11: step pack\n",
+      stderr: "stepchart: --force is needed, since the failure step `page` has started\n",
+    }
+
+    expect refusal("other.chart --out out --force").starts_with("other.chart:13: ")
+    expect refusal("other.chart --out out --plan").starts_with("other.chart:13: ")
+    expect story(run_command("continue fixed.chart --out out --force").stdout)
+      == "run continued with a changed chart (fixed.chart), by force, pack started, "
+        + "pack succeeded, branch at line 10 is done, split at line 5 converged, "
+        + "took the branch at line 14, canary started, canary succeeded, run completed"
+  })
+}
+
+const nested = """
+  \u{feff}step first
+    run ok
+  parallel
+    branch
+      parallel
+        branch
+          step inner
+            run ok
+    branch
+      wait until inner succeeded
+  goto last
+  step skipped
+    run ok
+  step last
+    run ok
+  """
+
+test "a plan says where each token would go on, wherever the trace stops" {
+  with_chart(nested, () => {
+    expect run_command("run chart --out out").exit_code == 0
+    whole = saved_trace()
+    var plans = List<Text>()
+    for line_count in 1..whole.lines().size {
+      restore(whole, line_count)
+      planned = look("continue chart --out out --plan")
+      expect planned.exit_code == 0
+      plans.push(planned.stdout)
+    }
+
+    plans.dedup()
+    expect plans == [
+      "line 1: step first\n",
+      "line 3: parallel\n",
+      "line 5: parallel\nline 10: wait until inner succeeded\n",
+      "line 7: step inner\nline 10: wait until inner succeeded\n",
+      "line 10: wait until inner succeeded\n",
+      "line 14: step last\n",
+      "",
+    ]
   })
 }
