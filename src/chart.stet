@@ -83,6 +83,17 @@ pub fn Chart.new(
 
 pub fn Chart.node(self, place: Place) -> read Node { @lanes[place.lane].nodes[place.index] }
 
+// Finds any step but the failure step.
+pub fn Chart.find_step(self, name: Str) -> Place? {
+  for lane in 0..@lanes.size {
+    for index, node in @lanes[lane].nodes {
+      if node is :step(step) and step.action.name == name { return Place { lane, index } }
+    }
+  }
+
+  none
+}
+
 pub spec fn has_step(lane: Lane, name: Str) -> Bool {
   any node in lane.nodes { node is :step(step) and step.action.name == name }
 }

@@ -25,6 +25,73 @@ pub fn Run.continued(self, take chart: Chart, rules: Rules, now: Instant) -> Run
   Run { chart, rules, tokens, exit_codes: @exit_codes, launch_count: @launch_count }
 }
 
+// A step that the operator has done by hand, or else wants to be run again.
+data Mark { step: Text, place: Place, is_done: Bool }
+
+fn Mark.option(self) -> Text { "{if @is_done { "--done" } else { "--redo" }} {@step}" }
+
+// Moves the tokens as --done and --redo say. Each is judged by where the tokens stood before any.
+pub fn Run.follow_marks(edit self, done: [Text], redo: [Text], now: Instant) {
+  require @jobs.is_empty()
+
+  ahead = @places_ahead(main_lane)
+  marks = done.map(step => @mark_done(step, ahead)) + redo.map(step => @mark_redo(step))
+  @check_apart(marks)
+  for mark in marks { @follow_mark(mark, now) }
+}
+
+fn Run.mark_done(self, step: Str, ahead: [Place]) -> Mark {
+  if @chart.find_step(step) is some(place) and ahead.has(place) {
+    return Mark { step, place, is_done: true }
+  }
+
+  fail Refusal { message: "--done {step}: no token stands at that step" }
+}
+
+fn Run.mark_redo(self, step: Str) -> Mark {
+  if @chart.find_step(step) is some(place)
+      and @tokens.get(place.lane) is some(token)
+      and place.index <= token.place {
+    return Mark { step, place, is_done: false }
+  }
+
+  fail Refusal { message: "--redo {step}: that step isn't at or above a token in its own branch" }
+}
+
+// Fails if two marks would move or drop the same token.
+fn Run.check_apart(self, marks: [Mark]) {
+  var touched_by = Map<Size, Text>()
+  for mark in marks {
+    for lane in @lanes_below(mark.place.lane) + [mark.place.lane] {
+      if touched_by.get(lane) is some(other) {
+        fail Refusal { message: "{other} and {mark.option()} would move or drop the same token" }
+      }
+
+      touched_by[lane] = mark.option()
+    }
+  }
+}
+
+fn Run.follow_mark(edit self, mark: Mark, now: Instant) {
+  Place { lane, index } = mark.place
+  for dropped in @lanes_below(lane) { @tokens.swap_remove(dropped) }
+
+  if mark.is_done {
+    @exit_codes[mark.step] = 0
+    @put_token(lane, index + 1, now.elapsed)
+  } else {
+    // Its launch would do this, but another branch may move first, and mustn't see its last result.
+    @exit_codes.swap_remove(mark.step)
+    @put_token(lane, index, now.elapsed)
+  }
+}
+
+// The branches that the lane's token waits for, at any depth.
+fn Run.lanes_below(self, lane: Size) -> List<Size> {
+  split = @fired_split(lane) else return []
+  split.branches + split.branches.flat_map(branch => @lanes_below(branch))
+}
+
 // The line at which each token would go on, in the chart's order.
 pub fn Run.lines_ahead(self) -> List<Int> {
   @places_ahead(main_lane).map(place => match @chart.node(place) {

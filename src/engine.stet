@@ -10,6 +10,7 @@ import ./events {
   Activation, Ended, Event, Exit, Finished, Instant, Kind, Outcome, Rules, Selected, Site, Verdict,
   Waiting, latest_rules,
 }
+import ./refusal { Refusal }
 
 pub type Phase =
   | running

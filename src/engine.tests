@@ -393,8 +393,9 @@ test "an abort stops the failure step" {
 }
 
 // Continues a run that has stopped, and makes its first moves.
-fn Play.go_on(edit self) -> Text {
+fn Play.go_on(edit self, done: [Text] = [], redo: [Text] = []) -> Text {
   @run = @run.continued(@run.chart, latest_rules, @now())
+  @run.follow_marks(done, redo, @now())
   @moves()
 }
 
@@ -502,4 +503,41 @@ test "a select keeps a branch that it took, and otherwise starts over" {
   _ = play.end("wet")
   _ = play.end("cool", :code(1))
   expect play.go_on() == "cool started"
+}
+
+test "a step that's marked done has succeeded" {
+  var play = Play("step a\n run x\nwait until a succeeded")
+  _ = play.moves()
+  _ = play.end("a", :code(1))
+  expect play.go_on(done: ["a"]) == "took the branch at line 3, run completed"
+}
+
+test "a branch that waits for a redone step doesn't see its last result" {
+  var play = Play("""
+    parallel
+      branch
+        step dose
+          run x
+        wait until heat succeeded
+      branch
+        step heat
+          run x
+    """)
+  _ = play.moves()
+  _ = play.end("heat")
+  _ = play.end("dose", :code(1))
+  expect play.go_on(done: ["dose"], redo: ["heat"]) == "waiting at line 5, heat started"
+}
+
+test "the step after a split can be marked done once every branch has finished" {
+  var play = Play("parallel\n branch\n  step a\n   run x\nstep b\n run x\nstep c\n run x")
+  _ = play.moves()
+  _ = play.run.abort()
+  if each(true, false) {
+    expect play.end("a") == "a succeeded, run aborted"
+    expect play.go_on(done: ["b"]) == "c started"
+  } else {
+    _ = play.end("a", :code(1))
+    expect play.go_on(done: ["b"]) fails Refusal { .. }
+  }
 }

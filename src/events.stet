@@ -68,6 +68,8 @@ pub data Continued {
   chart: Text,
   is_chart_changed: Bool,
   rules: Rules,
+  done: List<Text>,
+  redo: List<Text>,
   force: Bool,
   grace: time.Seconds,
   watch: time.Seconds?,

@@ -11,6 +11,7 @@ pub type History {
   pub readonly event_count: Int = 0,
   pub readonly elapsed: Duration = 0s,
   is_completed: Bool = false,
+  started: Set<Text> = Set(),
   // The steps that call for --force, each with its reason.
   hazards: Map<Text, Text> = Map(),
 }
@@ -22,8 +23,11 @@ pub fn History.note(edit self, event: Event, at: Instant) {
   @event_count += 1
   @elapsed = at.elapsed
   match event {
-    :started(activation) if @run.phase is :recovering =>
+    :started(activation) => if @run.phase is :recovering {
       @hazards[activation.name] = "the failure step `{activation.name}` has started"
+    } else {
+      @started.add(activation.name)
+    }
     :ended(ended) if ended.activation.kind is :step and ended.exit is :unknown => {
       name = ended.activation.name
       trouble = if ended.outcome is :lost { "has no outcome" } else { "couldn't be killed" }
@@ -61,7 +65,12 @@ pub fn History.take_up(edit self, asked: Continued, now: Instant) {
     fail Refusal { message: "a command still needs its outcome" }
   }
 
-  run = @run.continued(mending.parse(asked.chart, last_used: @chart), asked.rules, now)
+  var run = @run.continued(mending.parse(asked.chart, last_used: @chart), asked.rules, now)
+  run.follow_marks(asked.done, asked.redo, now)
+  if asked.redo.first_where(step => not @started.has(step)) is some(step) {
+    fail Refusal { message: "--redo {step}: that step has never started" }
+  }
+
   if not asked.force and @need_for_force() is some(message) { fail Refusal { message } }
 
   @run = run

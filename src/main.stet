@@ -53,8 +53,10 @@ data RunOptions {
 
 data ContinueOptions {
   run: RunOptions,
-  force: Bool,  // go on though the failure step has started, or a step's end wasn't seen
-  plan: Bool,   // only print where the run would go on
+  done: List<Text>,  // a step that a token stands at, and that you've done by hand
+  redo: List<Text>,  // a step that has started before, to move its token back to
+  force: Bool,       // go on though the failure step has started, or a step's end wasn't seen
+  plan: Bool,        // only print where the run would go on
 }
 
 type Interval = Duration where it > 0s, "has to be above zero"
@@ -67,6 +69,8 @@ RunOptions is cli.Cli {
   grace as "--grace TIME"
   watch as "--watch TIME"
 }
+
+ContinueOptions is cli.Cli { done as "--done STEP", redo as "--redo STEP" }
 
 const exit_failed: u8 = 1
 const exit_refused: u8 = 2
@@ -121,6 +125,8 @@ fn take_up(edit past: History, file: cli.File, options: ContinueOptions, now: In
     chart: text,
     is_chart_changed: text != past.chart,
     rules: events.latest_rules,
+    done: options.done,
+    redo: options.redo,
     force: options.force or options.plan,
     grace: options.run.grace,
     watch: options.run.watch,

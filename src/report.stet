@@ -68,6 +68,8 @@ pub fn describe(event: Event) -> Text {
 fn describe_continuation(continued: Continued) -> Text {
   chart = if continued.is_chart_changed { "a changed chart" } else { "the same chart" }
   var text = "run continued with {chart} ({continued.chart_file})"
+  for step in continued.done { text += ", {step} marked done" }
+  for step in continued.redo { text += ", {step} to be redone" }
   if continued.force { text += ", by force" }
 
   text

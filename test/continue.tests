@@ -273,6 +273,8 @@ test "a release is planned and continued with a mended chart, but not with anoth
       stderr: "stepchart: --force is needed, since the failure step `page` has started\n",
     }
 
+    expect look("continue fixed.chart --out out --plan --redo migrate").stdout
+      == "line 3: step migrate\n"
     expect refusal("other.chart --out out --force").starts_with("other.chart:13: ")
     expect refusal("other.chart --out out --plan").starts_with("other.chart:13: ")
     expect story(run_command("continue fixed.chart --out out --force").stdout)
@@ -322,5 +324,119 @@ test "a plan says where each token would go on, wherever the trace stops" {
       "line 14: step last\n",
       "",
     ]
+  })
+}
+
+const plant = """
+  step fill
+    run ok
+  parallel
+    branch
+      step heat
+        run ok
+      step hold
+        run ok
+    branch
+      step dose
+        run bad
+      wait until heat succeeded
+    branch
+      step vent
+        run slow
+      step seal
+        run ok
+  step empty
+    run ok
+  """
+
+// Dose fails as heat ends, and the trace is torn while vent is being stopped.
+fn with_torn_plant(scene: fn()) {
+  with_chart(plant, () => {
+    given("slow", 1m)
+    expect run_command("run chart --out out").exit_code == 1
+    (kept, _) = saved_trace().cut_text(`"event":"stopping"`)
+    write_file("out/trace.jsonl", kept)
+    scene()
+  })
+}
+
+// What `--plan` prints with these options, on one line, or else why they're refused.
+fn plan(options: Str) -> Text {
+  ran = look("continue chart --out out --plan {options}")
+  if ran.exit_code == 0 {
+    ran.stdout.lines().join(", ")
+  } else {
+    refusal("chart --out out {options}")
+  }
+}
+
+test "a step that was done by hand isn't launched, and a replay shows that" {
+  with_torn_plant(() => {
+    needed = "--force is needed, since `vent` has no outcome"
+    expect look("continue chart --out out --plan --done dose") == CommandResult {
+      stdout: "line 7: step hold\nline 12: wait until heat succeeded\nline 14: step vent\n",
+      stderr: "stepchart: {needed}\n",
+    }
+
+    expect refusal("chart --out out --done dose") == needed
+    expect refusal("chart --out out --done vent") == needed
+
+    ran = run_command("continue chart --out out --done dose --force")
+    expect ran.exit_code == 0
+    started = ran.stdout.lines().filter_map(line => line[10..].strip_suffix(" started"))
+    expect started == ["hold", "vent", "seal", "empty"]
+    replayed = run_command("replay out/trace.jsonl")
+    expect replayed.exit_code == 0
+    expect replayed.stdout.contains("the same chart (chart), dose marked done, by force\n")
+  })
+}
+
+test "--done and --redo each take one token, as it stood" {
+  no_token = "no token stands at that step"
+  not_above = "that step isn't at or above a token in its own branch"
+  clash = "would move or drop the same token"
+  with_torn_plant(() => {
+    expect plan("--done hold --done vent --redo dose") == "line 10: step dose, line 16: step seal"
+    expect plan("--redo heat --redo vent")
+      == "line 5: step heat, line 10: step dose, line 14: step vent"
+    expect plan("--redo fill") == "line 1: step fill"
+
+    for step in ["heat", "seal", "empty", "nothing"] {
+      expect plan("--done {step}") == "--done {step}: {no_token}"
+    }
+
+    expect plan("--done vent --done seal") == "--done seal: {no_token}"
+    expect plan("--redo empty") == "--redo empty: {not_above}"
+    expect plan("--redo hold") == "--redo hold: that step has never started"
+    expect plan("--done dose --done dose") == "--done dose and --done dose {clash}"
+    expect plan("--redo heat --done hold") == "--done hold and --redo heat {clash}"
+    expect plan("--redo fill --done dose") == "--done dose and --redo fill {clash}"
+    expect plan("--redo fill --redo heat") == "--redo fill and --redo heat {clash}"
+  })
+}
+
+test "--redo drops a split, which starts afresh when it fires again" {
+  with_torn_plant(() => {
+    write_file("chart", plant.replace("bad", "ok"))
+    ran = run_command("continue chart --out out --redo fill --force")
+    started = ran.stdout.lines().filter_map(line => line[10..].strip_suffix(" started"))
+    expect started == ["fill", "heat", "dose", "vent", "hold", "seal", "empty"]
+    replayed = run_command("replay out/trace.jsonl")
+    expect replayed.exit_code == 0 and replayed.stdout.contains(", fill to be redone, ")
+  })
+}
+
+test "a finished split can be gone back into until it has converged" {
+  with_chart(nested, () => {
+    _ = run_command("run chart --out out")
+    whole = saved_trace()
+    write_file("out/trace.jsonl", whole.cut_text(`"event":"converged"`).0)
+    expect plan("--redo inner") == "line 7: step inner"  // The wait has taken its branch.
+
+    write_file("out/trace.jsonl", whole.cut_text(`"number":3`).0)
+    expect plan("--redo inner")
+      == "--redo inner: that step isn't at or above a token in its own branch"
+    expect plan("--redo skipped") == "--redo skipped: that step has never started"
+    expect plan("--done last") == ""
   })
 }

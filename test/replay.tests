@@ -131,12 +131,13 @@ fn Recorder.add(edit self, event: Event, now: Instant) {
 // Records a continuation, whether or not it's allowed.
 fn Recorder.go_on(edit self, chart: Str, is_chart_changed: Bool, force: Bool, now: Instant) {
   @run = @run.continued(parser.parse(chart), latest_rules, now)
-  rules = latest_rules
   continued = Continued {
     chart_file: "new",
     chart,
     is_chart_changed,
-    rules,
+    rules: latest_rules,
+    done: [],
+    redo: [],
     force,
     grace: 5s,
     watch: none,
