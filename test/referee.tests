@@ -1,10 +1,10 @@
 // The rules of a run, as SPEC.md, README.md and NOTES.md give them, over a sketch. They don't say
 // which of several branches moves first, so a referee lists all the moves that are due.
 import /src/events {
-  Activation, Ended, Event, Exit, Finished, Instant, Kind, Outcome, Selected, Site, Verdict,
-  Waiting,
+  Activation, Continued, Ended, Event, Exit, Finished, Instant, Kind, Outcome, Selected, Site,
+  Verdict, Waiting,
 }
-import ./sketch { Arm, Command, Part, Point, Select, Sketch }
+import ./sketch { Arm, Command, Part, PlacedStep, Point, Select, Sketch }
 
 data Token {
   point: Point,
@@ -26,7 +26,7 @@ pub data Process {
 }
 
 pub type Referee {
-  sketch: Sketch,
+  pub readonly sketch: Sketch,
   // These two are keyed by the number of a branch, which is 0 outside any split.
   tokens: Map<Size, Token> = Map(),
   pub readonly processes: Map<Size, Process> = Map(),
@@ -39,6 +39,8 @@ pub type Referee {
   reason: Text? = none,
   is_failure_step_owed: Bool = false,
   is_failure_step_running: Bool = false,
+  started: Set<Text> = Set(),
+  pub readonly calls_for_force: Set<Text> = Set(),
 }
 
 pub fn Referee.new(take sketch: Sketch) -> Referee {
@@ -48,10 +50,14 @@ pub fn Referee.new(take sketch: Sketch) -> Referee {
 }
 
 fn Referee.send(edit self, branch: Size, to: Point, since: Duration) {
-  var point = to
+  @tokens[branch] = Token { point: @past_skips(to), since }
+}
+
+fn Referee.past_skips(self, from: Point) -> Point {
+  var point = from
   while @sketch.parts[point] is :skip(next) { point = next }
 
-  @tokens[branch] = Token { point, since }
+  point
 }
 
 fn Referee.part_at(self, branch: Size) -> Part { @sketch.parts[@tokens[branch].point] }
@@ -239,7 +245,8 @@ pub fn Referee.note(edit self, event: Event, now: Duration) {
       @is_failure_step_owed = false
       @is_failure_step_running = false
     }
-    :finished(_) | :continued(_) => {}
+    :finished(_) => {}
+    :continued(continued) => @note_continuation(continued, now)
   }
 }
 
@@ -248,9 +255,11 @@ fn Referee.note_start(edit self, activation: Activation, now: Duration) {
   command = if @verdict is not none {
     @is_failure_step_owed = false
     @is_failure_step_running = true
+    @calls_for_force.add(activation.name)
     @sketch.failure_step else panic("only a failure step is due")
   } else if @part_at(lane) is :step(step, _) {
     @codes.swap_remove(step.name)
+    @started.add(step.name)
     step
   } else {
     @tokens[lane].next_round = none
@@ -262,18 +271,106 @@ fn Referee.note_start(edit self, activation: Activation, now: Duration) {
 }
 
 fn Referee.note_end(edit self, ended: Ended, now: Duration) {
-  Activation { number, lane, name, .. } = ended.activation
+  Activation { number, lane, kind, name, .. } = ended.activation
   @processes.swap_remove(lane)
   @is_failure_step_running = false
   if ended.outcome is :failed { @give_up("{name} failed ({ended.exit})") }
   if ended.exit is :unknown { @is_failure_step_owed = false }
-  if @verdict is not none { return }
+  if ended.exit is :unknown and kind is :step { @calls_for_force.add(name) }
 
-  if @part_at(lane) is :step(_, after) and ended.exit is :code(code) {
-    @codes[name] = code
-    @send(lane, after, now)
-  } else if number > @launches_before_resume {
+  if @part_at(lane) is :step(step, after) {
+    if step.name == name and ended.outcome is :succeeded | :allowed and ended.exit is :code(code) {
+      @codes[name] = code
+      @send(lane, after, now)
+    }
+  } else if @verdict is none and number > @launches_before_resume {
     // The plant may have been changed in the pause, so only a later look at it counts.
     @tokens[lane].answers[name] = ended.outcome is :met
+  }
+}
+
+// The rest is about continuing.
+
+fn Referee.line_of(self, point: Point) -> Int? {
+  match @sketch.parts[point] {
+    :step(command, _) => command.line
+    :split(split) => split.line
+    :select(select) => select.line
+    :skip(_) | :branch_end(_) | :chart_end => none
+  }
+}
+
+// The branches whose tokens this one waits for, at any depth.
+fn Referee.awaited(self, branch: Size) -> List<Size> {
+  :split(split) = @part_at(branch) else return []
+  if not @tokens[branch].is_split { return [] }
+
+  split.branches.flat_map(inner => @awaited(inner.number) + [inner.number])
+}
+
+// The line at which this token itself would go on.
+fn Referee.next_line(self, branch: Size) -> Int? {
+  token = @tokens[branch]
+  if not token.is_split { return @line_of(token.point) }
+
+  :split(split) = @part_at(branch) else panic("it has split")
+  if @awaited(branch).any(inner => @next_line(inner) is not none) { return none }
+
+  @line_of(@past_skips(split.after))
+}
+
+pub fn Referee.plan(self) -> List<Int> {
+  @tokens.filter_map((branch, _) => @next_line(branch)).sorted()
+}
+
+fn Referee.step_named(self, name: Str) -> PlacedStep? {
+  try @sketch.steps.first_where(step => step.command.name == name)
+}
+
+pub fn Referee.may_mark_done(self, name: Str) -> Bool {
+  @step_named(name) is some(step) and @plan().has(step.command.line)
+}
+
+pub fn Referee.may_redo(self, name: Str) -> Bool {
+  step = @step_named(name) else return false
+  token = @tokens.get(step.branch) else return false
+  @started.has(name) and step.command.line <= (@line_of(token.point) else Int.max_value())
+}
+
+pub fn Referee.allows(self, asked: Continued) -> Bool {
+  if not asked.force and not @calls_for_force.is_empty() { return false }
+  if not asked.done.all(name => @may_mark_done(name)) { return false }
+  if not asked.redo.all(name => @may_redo(name)) { return false }
+
+  branches = (asked.done + asked.redo).filter_map(name => @step_named(name)?.branch)
+  dropped = branches.flat_map(branch => @awaited(branch))
+  Set.of(branches).size == branches.size and not branches.any(branch => dropped.has(branch))
+}
+
+fn Referee.note_continuation(edit self, continued: Continued, now: Duration) {
+  for _, edit token in @tokens {
+    Token { point, is_split, has_arrived, .. } = copy token
+    token = Token { point, since: now, is_split, has_arrived }
+  }
+
+  for name in continued.done + continued.redo {
+    step = @step_named(name) else panic("it was allowed")
+    for branch in @awaited(step.branch) { @tokens.swap_remove(branch) }
+
+    if continued.done.has(name) and @sketch.parts[step.point] is :step(_, after) {
+      @codes[name] = 0
+      @send(step.branch, after, now)
+    } else {
+      @codes.swap_remove(name)
+      @send(step.branch, step.point, now)
+    }
+  }
+
+  self = Referee {
+    sketch: @sketch,
+    tokens: @tokens,
+    codes: @codes,
+    launches: @launches,
+    started: @started,
   }
 }

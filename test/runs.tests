@@ -3,7 +3,8 @@
 import json
 import random { Rng }
 import /src/engine { Run }
-import /src/events { Event, Exit, Instant, Outcome, Verdict, latest_rules }
+import /src/events { Continued, Event, Exit, Instant, Outcome, Verdict, latest_rules }
+import /src/history { History }
 import /src/journal { Header }
 import /src/parser
 import /src/replay
@@ -19,41 +20,52 @@ type Game {
   rng: Rng,
   // The chance that a command ends badly. In many runs it's 0, so that they go deep.
   mishap_rate: F64,
+  end_rate: F64,
+  abort_after: Int = max_events,
   elapsed: Duration = 0s,
   events: List<(Instant, Event)> = [],
 }
 
 fn at(elapsed: Duration) -> Instant { Instant { time: Moment.epoch() + elapsed, elapsed } }
 
-// Like the runner, it hears of exits and requests after a launch, or when the engine rests.
-fn play(seed: u64) -> List<(Instant, Event)> {
+fn Game.new(seed: u64) -> Game {
   drawn = sketch.draw(seed)
   var rng = random.new(seed +% 1)
   mishap_rate = rng.choice([0.0, 0.0, 0.03, 0.2]) else panic("there are choices")
   end_rate = if rng.chance(0.3) { 0.1 } else { 0.5 }
-  var game = Game {
+  Game {
     run: Run.new(parser.parse(drawn.text())),
     referee: Referee(drawn),
     rng,
     mishap_rate,
+    end_rate,
   }
+}
 
+fn play(seed: u64) -> List<(Instant, Event)> {
+  var game = Game(seed)
+  game.play_on()
+  game.events
+}
+
+// Like the runner, it hears of exits and requests after a launch, or when the engine rests.
+fn Game.play_on(edit self) {
   loop {
-    if game.rng.chance(0.02) { game.elapsed += 2s }  // The runner stalls.
+    if @rng.chance(0.02) { @elapsed += 2s }  // The runner stalls.
 
-    due = game.referee.due_moves(at(game.elapsed))
-    event = game.run.next(at(game.elapsed)) else {
+    due = @referee.due_moves(at(@elapsed))
+    event = @run.next(at(@elapsed)) else {
       expect due == []
-      game.check_wake_time()
-      game.elapsed += game.rng.below(2) * 1s
-      game.listen(end_rate)
+      @check_wake_time()
+      @elapsed += @rng.below(2) * 1s
+      @listen(@end_rate)
       continue
     }
 
     expect due.has(event)
-    game.record(event)
-    if event is :finished(_) { return game.events }
-    if event is :started(_) { game.listen(end_rate: 0.1) }
+    @record(event)
+    if event is :finished(_) { return }
+    if event is :started(_) { @listen(end_rate: 0.1) }
   }
 }
 
@@ -85,7 +97,7 @@ fn Game.listen(edit self, end_rate: F64) {
 
 fn Game.hear_request(edit self, now: Instant) {
   request: Event = match @rng.below(400) {
-    _ if @events.size >= max_events => :aborted
+    _ if @events.size >= @abort_after => :aborted
     0 => :aborted
     1..=15 => :paused
     16..=100 => :resumed
@@ -121,15 +133,24 @@ test "the engine makes the moves that are due, and no others" (seed: u64) {
   for offset in 0..10 { _ = play(seed +% u64(offset)) }
 }
 
-test "the trace of any run replays" (seed: u64) {
-  header = Header { chart_file: "chart", chart: sketch.draw(seed).text(), rules: latest_rules }
-  var trace_text = "{json.encode(header)}\n"
-  played = play(seed)
-  for index, (now, event) in played { trace_text += journal.entry_line(event, now, index + 1) }
+fn Game.trace_text(self) -> Text {
+  header = Header { chart_file: "chart", chart: @referee.sketch.text(), rules: latest_rules }
+  var text = "{json.encode(header)}\n"
+  for index, (now, event) in @events { text += journal.entry_line(event, now, index + 1) }
 
+  text
+}
+
+fn Game.check_replay(self) {
   var timeline = ""
-  replay.replay(trace_text, edit timeline)
-  expect timeline.lines().size == played.size
+  replay.replay(@trace_text(), edit timeline)
+  expect timeline.lines().size == @events.size
+}
+
+test "the trace of any run replays" (seed: u64) {
+  var game = Game(seed)
+  game.play_on()
+  game.check_replay()
 }
 
 // What's notable about an event, given those before it.
@@ -175,9 +196,137 @@ test "3,000 fixed runs are judged too, and they reach every kind of event many t
     "convergence in a loop",
     "nested convergence",
   ]
+
+  // Only a continuation loses a command.
   wanted += Outcome.all
     .filter(outcome => outcome is not :lost)
     .map(outcome => "outcome {outcome.name}")
   wanted += Verdict.all.map(verdict => "verdict {verdict.name}")
+  expect wanted.filter(feature => (counts.get(feature) else 0) < 10) == []
+}
+
+// Plays a run that's continued up to three times. Its runner is often killed at a random event.
+fn play_continued(seed: u64) -> Game {
+  var game = Game(seed)
+  game.play_on()
+  for _ in 0..3 {
+    if game.rng.chance(0.5) { game.forget_after(game.rng.below(game.events.size + 1)) }
+    if game.events.last() is some((_, :finished(finished))) and finished.verdict is :completed {
+      break
+    }
+
+    game.take_up()
+    game.abort_after = game.events.size + 40
+    game.listen(end_rate: 0.0)
+    game.play_on()
+  }
+
+  game
+}
+
+fn Game.forget_after(edit self, event_count: Size) {
+  @events.truncate(event_count)
+  @referee = Referee(@referee.sketch)
+  for (now, event) in @events { @referee.note(event, now.elapsed) }
+}
+
+// Continues from the trace, as the command does, with the first random options that are allowed.
+fn Game.take_up(edit self) {
+  var past = replay.read(@trace_text(), (_, _) => {})
+  @elapsed = @events.last()?.0.elapsed else 0s
+  expect past.elapsed == @elapsed
+  for loss in past.lose_jobs(at(@elapsed)) { @record(loss) }
+
+  expect @referee.processes.is_empty()
+  expect past.run.lines_ahead() == @referee.plan()
+  named = (past.need_for_force() else "").split('`').list()
+  expect @referee.calls_for_force.all(step => named.has(step))
+  expect named.size == 2 * @referee.calls_for_force.size + 1
+
+  loop {
+    asked = @choose_options()
+    is_allowed = is_taken_up(edit past, asked, at(@elapsed))
+    expect is_allowed == @referee.allows(asked)
+    if is_allowed {
+      @run = past.run
+      @record(:continued(asked))
+      expect @run.lines_ahead() == @referee.plan()
+      return
+    }
+  }
+}
+
+fn is_taken_up(edit past: History, asked: Continued, now: Instant) -> Bool {
+  past.take_up(asked, now) catch _ { return false }
+  true
+}
+
+fn Game.choose_options(edit self) -> Continued {
+  names = @referee.sketch.steps.map(step => step.command.name) + ["undo", "hot"]
+  Continued {
+    chart_file: "chart",
+    chart: @referee.sketch.text(),
+    is_chart_changed: false,
+    rules: latest_rules,
+    done: @choose_steps(names, names.filter(name => @referee.may_mark_done(name))),
+    redo: @choose_steps(names, names.filter(name => @referee.may_redo(name))),
+    force: @rng.chance(0.7),
+    grace: 5s,
+    watch: none,
+  }
+}
+
+fn Game.choose_steps(edit self, names: [Text], likely: [Text]) -> List<Text> {
+  rate = @rng.choice([0.0, 0.3, 0.9]) else panic("there are choices")
+  var chosen = List<Text>()
+  for name in likely + names.filter(_ => @rng.chance(0.02)) {
+    if @rng.chance(rate) { chosen.push(name) }
+  }
+
+  chosen
+}
+
+test "a run that's continued makes the moves that are due, and its trace replays" (seed: u64) {
+  play_continued(seed).check_replay()
+}
+
+// Without a goto or a --redo, a chart passes each step once, however often it's continued.
+fn check_no_step_is_repeated(game: Game) {
+  if game.referee.sketch.text().contains("goto") { return }
+
+  var finished = Set<Text>()
+  for (_, event) in game.events {
+    match event {
+      :continued(continued) if not continued.redo.is_empty() => finished.clear()
+      :continued(continued) => finished.extend(continued.done)
+      :ended(ended) if ended.outcome is :succeeded | :allowed => finished.add(ended.activation.name)
+      :started(activation) => expect activation.name == "undo" or not finished.has(activation.name)
+      else => {}
+    }
+  }
+}
+
+fn continuation_features(event: Event) -> List<Text> {
+  match event {
+    :ended(ended) if ended.outcome is :lost => ["lost {ended.activation.kind.name}"]
+    :continued(continued) => [
+      "{min(continued.done.size, 2)} done",
+      "{min(continued.redo.size, 2)} redone",
+    ]
+    else => []
+  }
+}
+
+test "1,500 fixed runs are continued, with every kind of option, and repeat no finished step" {
+  var counts = Map<Text, Int>()
+  for seed in 0..1500 {
+    game = play_continued(u64(seed))
+    check_no_step_is_repeated(game)
+    for (_, event) in game.events {
+      for feature in continuation_features(event) { counts.increment(feature) }
+    }
+  }
+
+  wanted: List<Text> = ["lost step", "lost condition", "1 done", "2 done", "1 redone", "2 redone"]
   expect wanted.filter(feature => (counts.get(feature) else 0) < 10) == []
 }

@@ -12,7 +12,7 @@ pub data Arm { line: Int, tests: List<Test>, first: Point }
 pub data Select { line: Int, arms: List<Arm>, interval: Duration, timeout: Duration? }
 
 // `allowed` lists the exit codes that let the chart go on, out of those in `exit_codes`.
-pub data Command { name: Text, timeout: Duration?, allowed: List<Int> = [0] }
+pub data Command { line: Int, name: Text, timeout: Duration?, allowed: List<Int> = [0] }
 
 pub const exit_codes: List<Int> = [0, 1, 2, 127, 137, 255]
 
@@ -29,9 +29,12 @@ pub type Part =
   | branch_end(line: Int)
   | chart_end
 
+pub data PlacedStep { command: Command, branch: Size, point: Point }
+
 pub data Sketch {
   lines: List<Text> = [],
   parts: List<Part> = [],  // The chart begins at the first.
+  steps: List<PlacedStep> = [],
   conditions: Map<Text, Command> = Map(),
   failure_step: Command? = none,
 }
@@ -40,8 +43,6 @@ pub fn Sketch.text(self) -> Text { @lines.join("\n") }
 
 // No time in a sketch is longer than this, and each is a whole number of seconds.
 pub const longest_time = 12s
-
-data PlacedStep { command: Command, branch: Size, point: Point }
 
 // A chart is drawn twice from the same seed, so that a goto or a test can name a later step.
 // `shape` makes the same choices both times, and `details` those that depend on `known_steps`.
@@ -54,7 +55,10 @@ type Pen {
   sketch: Sketch = Sketch {},
 }
 
-pub fn draw(seed: u64) -> Sketch { draw_with(seed, draw_with(seed, []).steps).sketch }
+pub fn draw(seed: u64) -> Sketch {
+  pen = draw_with(seed, draw_with(seed, []).steps)
+  Sketch { ..pen.sketch, steps: pen.steps }
+}
 
 fn draw_with(seed: u64, known_steps: [PlacedStep]) -> Pen {
   var pen = Pen { shape: random.new(seed), details: random.new(~seed), known_steps }
@@ -112,9 +116,9 @@ fn Pen.write_time(edit self, keyword: Str, depth: Int, chance: F64, most: Durati
 }
 
 fn Pen.write_command(edit self, keyword: Str, name: Str, depth: Int) -> Command {
-  _ = @write(depth, "{keyword} {name}")
+  line = @write(depth, "{keyword} {name}")
   _ = @write(depth + 1, "run {name}")
-  Command { name, timeout: @write_time("timeout", depth + 1, 0.2, longest_time) }
+  Command { line, name, timeout: @write_time("timeout", depth + 1, 0.2, longest_time) }
 }
 
 fn Pen.write_condition(edit self, name: Str) -> Command {
