@@ -84,11 +84,18 @@ fn read_locked(folder: Path) -> List<u8> {
   io.read(file_in(folder))
 }
 
+// Leaves out a last line that's torn. A kill can cut it short, and a power cut can put zeros in it.
+pub fn whole_lines(recorded: [u8]) -> [u8] {
+  body = recorded.strip_suffix("\n") else recorded
+  last_start = if body.find_last('\n') is some(at) { at + 1 } else { 0 }
+  is_torn = not recorded.ends_with("\n") or recorded[last_start..].has(0)
+  if is_torn { recorded[..last_start] } else { recorded }
+}
+
 // Drops a torn last line, and adds the events that begin a continuation. They're saved all or none.
 pub fn Journal.reopen(take trace: Trace, events: [Event], at: Instant) -> Journal {
   Trace { folder, lock, recorded } = take trace
-  (lines, _) = recorded.cut_last('\n')
-  var text = "{lines.utf8() else fail io.error(file_in(folder), :not_utf8)}\n"
+  var text: Text = whole_lines(recorded).utf8() else fail io.error(file_in(folder), :not_utf8)
   var event_count = text.count("\n") - 1
   for event in events {
     event_count += 1

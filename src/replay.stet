@@ -20,7 +20,7 @@ pub fn replay(recorded: [u8], edit timeline: Text) {
     fail Mistake { line: next_line, message: "the trace stops before the run's end{detail}" }
   }
 
-  if not recorded.ends_with("\n") {
+  if journal.whole_lines(recorded).size < recorded.size {
     fail Mistake { line: next_line, message: "there's more after the run's end" }
   }
 }
@@ -28,8 +28,7 @@ pub fn replay(recorded: [u8], edit timeline: Text) {
 // Replays a trace as far as it goes, and shows each event. Fails at the first line that doesn't
 // replay.
 pub fn read(recorded: [u8], show: fn(Event, Instant)) -> History {
-  // A last line with no line break was torn by a crash.
-  lines = recorded.split('\n').list()
+  lines = journal.whole_lines(recorded).split('\n').list()
   [first, ..] = lines[..lines.size - 1] else fail Mistake { line: 1, message: "this isn't a trace" }
   header = json.decode<Header>(first) catch e { fail unreadable(1, e) }
   chart = parser.parse(header.chart) catch e {

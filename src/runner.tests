@@ -163,3 +163,76 @@ test "operators who act at the same time never make a step of a loop active twic
     _ = tasks.all(() => process.type_text("pause\nabort\n"), () => process.signal(:term))
   })
 }
+
+const release = """
+  step migrate
+    run migrate 1s 0s
+  step pack
+    run pack 20s 2s
+    timeout 10m
+  step ship
+    run ship 1s 0s
+    timeout 10m
+  """
+
+// Leaves a run that's packing, or else was aborted or killed while it was.
+fn start_release(signal: unix.SignalKind?) -> HostProcess {
+  first = start_command("run chart --out out")
+  wait(10s)
+  if signal is some(kind) {
+    first.signal(kind)
+    _ = first.wait_for_exit(1m)
+  }
+
+  first
+}
+
+test "of the runners that are started on a folder at once, only one launches anything" {
+  (signal, has_faults) = (each(none, some(unix.SignalKind.term), some(:kill)), each(false, true))
+  kinds: List<sim.FaultKind> = if has_faults { sim.FaultKind.all } else { [] }
+  commands = [
+    "continue chart --out out --force",
+    "continue chart --out out --force",
+    "run chart --out out",
+  ]
+  scenarios.run(
+    main.main,
+    autostart: false,
+    files: [("chart", release)],
+    other_programs: _ => fake_shell(),
+    () => {
+      sim.set_max_delay(100ms)
+      first = start_release(signal)
+      exit_codes = always(is_no_step_active_twice, () => simulate(only: kinds, () => {
+        processes = commands.map(command => start_command(command)) + [first]
+        processes.map(process => process.wait_for_exit(1h) else panic("it ends"))
+      }))
+
+      expect Census.started("migrate").calls.size == 1
+      if not has_faults {
+        expect exit_codes.count(code => code == 0) == 1 and exit_codes.count(code => code == 2) >= 2
+        expect Census.started("pack").calls.size == if signal is none { 1 } else { 2 }
+        check_trace()
+      }
+    },
+  )
+}
+
+test "whatever fails in a continuation, the trace keeps its lines and can be continued" {
+  scenarios.run(
+    main.main,
+    autostart: false,
+    files: [("chart", release)],
+    other_programs: _ => fake_shell(),
+    () => {
+      _ = start_release(:term)
+      earlier = read_file("out/trace.jsonl") else panic("the run has left a trace")
+      _ = simulate(() => start_command("continue chart --out out").wait_for_exit(1h))
+      last = start_command("continue chart --out out --force")
+      expect last.wait_for_exit(1h) == 0 or last.stderr() == "stepchart: the run has completed\n"
+      expect (read_file("out/trace.jsonl") else "").starts_with(earlier)
+      expect run_command("replay out/trace.jsonl").exit_code == 0
+      expect Census.started("migrate").calls.size == 1 and Census.finished("ship") called
+    },
+  )
+}

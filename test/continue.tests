@@ -125,7 +125,7 @@ test "--force is needed each time that the failure step has started" {
 }
 
 test "a step whose runner was killed is lost, and only starts again by force" {
-  torn = each("", `{"event":"ended","ti`)
+  torn = each("", `{"event":"ended","ti`, "\u{0}\u{0}", "\u{0}\u{0}:0}}\n")
   with_chart(release, () => {
     kill_after(500ms, "run chart --out out")
     earlier = saved_trace()
@@ -167,9 +167,14 @@ test "a trace that's missing or doesn't replay is refused" {
     expect refusal("chart --out out") == "out/trace.jsonl: no such file or folder"
 
     _ = run_command("run chart --out out")
-    write_file("out/trace.jsonl", saved_trace().replace(`"code":1`, `"code":0`))
+    whole = saved_trace()
+    write_file("out/trace.jsonl", whole.replace(`"code":1`, `"code":0`))
     expect refusal("chart --out out --force")
       == "out/trace.jsonl:5: this doesn't follow from the chart and the lines above"
+
+    // Only the last line may be torn.
+    write_file("out/trace.jsonl", whole.replace("failed", "\u{0}"))
+    expect refusal("chart --out out --force").starts_with("out/trace.jsonl:5: this isn't a line")
     write_file("out/trace.jsonl", "")
     expect refusal("chart --out out --force") == "out/trace.jsonl:1: this isn't a trace"
   })
