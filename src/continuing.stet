@@ -5,6 +5,10 @@ part of engine
 // Gives up on a command whose runner is gone.
 pub fn Run.lose_job(edit self, lane: Size, now: Instant) -> Event {
   require @jobs.has(lane)
+  claim result is :ended(ended)
+    and ended.activation == (old @jobs)[lane].activation
+    and ended.outcome is :lost
+  claim identical(@tokens, old @tokens)
 
   job = @jobs.swap_remove(lane) else panic("the lane has a job")
   @phase = :ending(:failed)
@@ -14,6 +18,15 @@ pub fn Run.lose_job(edit self, lane: Size, now: Instant) -> Event {
 // `chart` has to have the same nodes in the same places, though their settings may differ.
 pub fn Run.continued(self, take chart: Chart, rules: Rules, now: Instant) -> Run {
   require @jobs.is_empty()
+  require chart.lanes.size == @chart.lanes.size
+  require every index, lane in chart.lanes { lane.nodes.size == @chart.lanes[index].nodes.size }
+
+  // No token is added, lost or moved. A split that has fired doesn't fire again, and a branch that
+  // hasn't arrived is still waited for.
+  claim every lane: Size { result.tokens.has(lane) == @tokens.has(lane) }
+  claim every lane, token in result.tokens { goes_on_from(token, @tokens[lane]) }
+  claim identical(result.exit_codes, @exit_codes)
+  claim result.phase is :running and not result.is_paused
 
   var tokens = Map<Size, Token>()
   for lane, token in @tokens {
@@ -25,6 +38,13 @@ pub fn Run.continued(self, take chart: Chart, rules: Rules, now: Instant) -> Run
   Run { chart, rules, tokens, exit_codes: @exit_codes, launch_count: @launch_count }
 }
 
+spec fn goes_on_from(token: Token, earlier: Token) -> Bool {
+  token.place == earlier.place
+    and (token.stage is :split) == (earlier.stage is :split)
+    and (token.stage is :arrived) == (earlier.stage is :arrived)
+    and token.readings.is_empty()
+}
+
 // A step that the operator has done by hand, or else wants to be run again.
 data Mark { step: Text, place: Place, is_done: Bool }
 
@@ -34,10 +54,52 @@ fn Mark.option(self) -> Text { "{if @is_done { "--done" } else { "--redo" }} {@s
 pub fn Run.follow_marks(edit self, done: [Text], redo: [Text], now: Instant) {
   require @jobs.is_empty()
 
-  ahead = @places_ahead(main_lane)
-  marks = done.map(step => @mark_done(step, ahead)) + redo.map(step => @mark_redo(step))
+  claim every lane, token in @tokens { (old self).may_send(lane, token.place, done, redo) }
+  claim if done.is_empty() and redo.is_empty() { identical(self, old self) }
+
+  marks = @read_marks(done, redo)
   @check_apart(marks)
-  for mark in marks { @follow_mark(mark, now) }
+  for index, mark in marks {
+    invariant @jobs.is_empty() and identical(@chart, old @chart)
+    invariant every lane, token in @tokens { (old self).may_send(lane, token.place, done, redo) }
+    invariant index > 0 or identical(self, old self)
+
+    @follow_mark(mark, now)
+  }
+}
+
+// A token stays where it is, unless it's sent just past a step that's done, or back to one that's
+// redone.
+spec fn Run.may_send(self, lane: Size, to: Size, done: [Text], redo: [Text]) -> Bool {
+  @tokens.get(lane)?.place == to or any mark: Mark {
+    @is_asked_for(mark, done, redo)
+      and mark.place.lane == lane
+      and to == @chart.lanes[lane].follow_jumps(mark.place.index + if mark.is_done { 1 } else { 0 })
+  }
+}
+
+spec fn Run.is_asked_for(self, mark: Mark, done: [Text], redo: [Text]) -> Bool {
+  @chart.find_step(mark.step) == mark.place
+    and if mark.is_done {
+      done.has(mark.step)
+    } else {
+      redo.has(mark.step)
+        and @tokens.get(mark.place.lane) is some(token)
+        and mark.place.index <= token.place
+    }
+}
+
+fn Run.read_marks(self, done: [Text], redo: [Text]) -> List<Mark> {
+  claim if succeeds {
+    every mark in result { @is_asked_for(mark, done, redo) }
+  }
+
+  ahead = @places_ahead(main_lane)
+  var marks = List<Mark>()
+  for step in done { marks.push(@mark_done(step, ahead)) }
+  for step in redo { marks.push(@mark_redo(step)) }
+
+  marks
 }
 
 fn Run.mark_done(self, step: Str, ahead: [Place]) -> Mark {
@@ -73,6 +135,8 @@ fn Run.check_apart(self, marks: [Mark]) {
 }
 
 fn Run.follow_mark(edit self, mark: Mark, now: Instant) {
+  proved require @jobs.is_empty()
+
   Place { lane, index } = mark.place
   for dropped in @lanes_below(lane) { @tokens.swap_remove(dropped) }
 

@@ -190,6 +190,16 @@ pub fn Run.next(edit self, now: Instant) -> Event? {
 
   claim if result is some(:finished(_)) { @phase is :over }
 
+  // Once the chart has been given up on, its tokens stay where they stood, for a continuation.
+  claim if old @phase is not :running { identical(@tokens, old @tokens) }
+
+  // Until then, a step only starts where its lane's token stands.
+  claim if old @phase is :running and result is some(:started(activation)) {
+    activation.kind is :condition
+      or ((old self).node_at(activation.lane) is some(:step(step))
+        and step.action.name == activation.name)
+  }
+
   match @phase {
     :running if @is_paused => @time_out(now)
     :running =>
@@ -238,6 +248,21 @@ pub fn Run.end_job(edit self, lane: Size, exit: Exit, now: Instant) -> Event {
         and result is :ended(ended)
         and ended.outcome == if exit is :code(0) { :met } else { :not_met }
     }
+  }
+
+  // A finished step's token goes past it, even after a failure. No other end moves a token.
+  claim if result is :ended(ended) {
+    if ended.outcome is :succeeded | :allowed and not (old @jobs)[lane].is_failure_step {
+      @tokens[lane].place == @chart.lanes[lane].follow_jumps((old @tokens)[lane].place + 1)
+        and exit is :code(code)
+        and @exit_codes.get(ended.activation.name) == code
+    } else {
+      @tokens.get(lane)?.place == (old @tokens).get(lane)?.place
+    }
+  }
+
+  claim every other: Size {
+    other == lane or @tokens.get(other)?.place == (old @tokens).get(other)?.place
   }
 
   job = @jobs.swap_remove(lane) else panic("the lane has a job")

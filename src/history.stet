@@ -60,6 +60,8 @@ pub fn History.need_for_force(self) -> Text? {
 
 // Puts a continuation in the place of `run`. It fails with a Mistake if the chart is at fault.
 pub fn History.take_up(edit self, asked: Continued, now: Instant) {
+  claim if succeeds { not @is_completed and (asked.force or @hazards.is_empty()) }
+
   if @is_completed { fail Refusal { message: "the run has completed" } }
   if not @run.jobs.is_empty() {
     fail Refusal { message: "a command still needs its outcome" }

@@ -86,6 +86,9 @@ fn read_locked(folder: Path) -> List<u8> {
 
 // Leaves out a last line that's torn. A kill can cut it short, and a power cut can put zeros in it.
 pub fn whole_lines(recorded: [u8]) -> [u8] {
+  claim recorded.starts_with(result)
+  claim every index in result.size..recorded.size - 1 { recorded[index] != '\n' }
+
   body = recorded.strip_suffix("\n") else recorded
   last_start = if body.find_last('\n') is some(at) { at + 1 } else { 0 }
   is_torn = not recorded.ends_with("\n") or recorded[last_start..].has(0)
@@ -94,6 +97,8 @@ pub fn whole_lines(recorded: [u8]) -> [u8] {
 
 // Drops a torn last line, and adds the events that begin a continuation. They're saved all or none.
 pub fn Journal.reopen(take trace: Trace, events: [Event], at: Instant) -> Journal {
+  claim before io.save(_, saved, _) { saved.starts_with(whole_lines((old trace).recorded)) }
+
   Trace { folder, lock, recorded } = take trace
   var text: Text = whole_lines(recorded).utf8() else fail io.error(file_in(folder), :not_utf8)
   var event_count = text.count("\n") - 1

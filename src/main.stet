@@ -23,6 +23,9 @@ import ./screen { Screen, Warnings }
 claim never uses exec.start except [commands.Commands.launch]
 claim never uses commands.Commands.launch except [runner.Runner.follow_chart]
 
+// Nothing is launched by a runner that hasn't locked its folder.
+claim before commands.Commands.launch(_, _) { io.lock(shared: false) returned _ }
+
 // A write that blocks would hold up every timeout, so there's none while a run is under way.
 claim never uses Log except [
   cli.report,
@@ -102,6 +105,9 @@ fn continue_run(file: cli.File, options: ContinueOptions) -> u8 {
 }
 
 fn print_plan(file: cli.File, options: ContinueOptions) -> u8 {
+  claim never uses programs
+  claim never uses files except [files.read, io.lock]
+
   folder = options.run.out.path()
   var past = read_history(folder, journal.peek(folder))
   now = Instant { time: Clock.now(), elapsed: past.elapsed }
