@@ -85,6 +85,12 @@ pub fn Chart.node(self, place: Place) -> read Node { @lanes[place.lane].nodes[pl
 
 // Finds any step but the failure step.
 pub fn Chart.find_step(self, name: Str) -> Place? {
+  claim if result is some(place) {
+    place.lane < @lanes.size
+      and @lanes[place.lane].nodes.get(place.index) is some(:step(step))
+      and step.action.name == name
+  }
+
   for lane in 0..@lanes.size {
     for index, node in @lanes[lane].nodes {
       if node is :step(step) and step.action.name == name { return Place { lane, index } }

@@ -74,8 +74,13 @@ spec fn Run.may_send(self, lane: Size, to: Size, done: [Text], redo: [Text]) -> 
   @tokens.get(lane)?.place == to or any mark: Mark {
     @is_asked_for(mark, done, redo)
       and mark.place.lane == lane
-      and to == @chart.lanes[lane].follow_jumps(mark.place.index + if mark.is_done { 1 } else { 0 })
+      and lane < @chart.lanes.size
+      and to == @destination(mark)
   }
+}
+
+spec fn Run.destination(self, mark: Mark) -> Size {
+  @chart.lanes[mark.place.lane].follow_jumps(mark.place.index + if mark.is_done { 1 } else { 0 })
 }
 
 spec fn Run.is_asked_for(self, mark: Mark, done: [Text], redo: [Text]) -> Bool {
@@ -136,6 +141,14 @@ fn Run.check_apart(self, marks: [Mark]) {
 
 fn Run.follow_mark(edit self, mark: Mark, now: Instant) {
   proved require @jobs.is_empty()
+  claim @jobs.is_empty() and identical(@chart, old @chart)
+  claim every lane, token in @tokens {
+    if lane == mark.place.lane {
+      token.place == (old self).destination(mark)
+    } else {
+      (old @tokens).get(lane)?.place == token.place
+    }
+  }
 
   Place { lane, index } = mark.place
   for dropped in @lanes_below(lane) { @tokens.swap_remove(dropped) }

@@ -130,6 +130,7 @@ pub fn Run.next(edit self, now: Instant) -> Event? {
       and not old @is_paused
       and old @phase is :running | :failing
       and @jobs.get(activation.lane)?.activation == activation
+      and @jobs[activation.lane].is_failure_step == (old @phase is :failing)
   }
 
   claim @is_paused == old @is_paused
@@ -186,6 +187,7 @@ pub fn Run.next(edit self, now: Instant) -> Event? {
     @jobs.get(lane) is some(kept)
       and kept.activation == job.activation
       and kept.deadline == job.deadline
+      and kept.is_failure_step == job.is_failure_step
   }
 
   claim if result is some(:finished(_)) { @phase is :over }
