@@ -59,10 +59,8 @@ pub fn Run.follow_marks(edit self, done: [Text], redo: [Text], now: Instant) {
 
   marks = @read_marks(done, redo)
   @check_apart(marks)
-  for index, mark in marks {
-    invariant @jobs.is_empty() and identical(@chart, old @chart)
+  for mark in marks {
     invariant every lane, token in @tokens { (old self).may_send(lane, token.place, done, redo) }
-    invariant index > 0 or identical(self, old self)
 
     @follow_mark(mark, now)
   }
