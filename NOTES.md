@@ -55,5 +55,6 @@ On continuing:
 - A change to a line's indentation is a difference, but space at its end isn't. If CHART stops short, the refusal names the line after its last. Any change to the text, even to a comment, is recorded as a changed chart.
 - `--grace` and `--watch` aren't carried over from the last run.
 - `--plan` makes every refusal but the one for `--force`. It prints nothing if all that's left is to record the run's completion.
+- A last line is torn if it has no line break, or has a NUL, as a power cut can leave.
 - A `lost` command has the exit `unknown`, and its end is the time of the continuation. The elapsed time leaves out the time between runners.
 - A runner locks its folder with flock until it has saved its trace, and `--plan` does while it reads. Earlier builds didn't, so a run also counts as going while any program has its trace open for writing.

@@ -1,5 +1,5 @@
 # stepchart
-Runs a procedure that's written as a step chart. Steps run shell commands, parallel splits run several branches at once, and selective splits pick one. If a step times out, the others are stopped and the chart's failure step runs. Every run leaves a trace that can be replayed.
+Runs a procedure that's written as a step chart. Steps run shell commands, parallel splits run several branches at once, and selective splits pick one. If a step times out, the others are stopped and the chart's failure step runs. Every run leaves a trace that can be replayed, and one that stops short can be continued.
 
 Build it with `stet build`, which writes tmp/main. Then, on Linux:
 
@@ -8,13 +8,13 @@ Build it with `stet build`, which writes tmp/main. Then, on Linux:
     PACK_SECONDS=30 tmp/main run examples/release.chart --out tmp/late --watch 2s
     tmp/main replay tmp/late/trace.jsonl
 
-The folder after `--out` gets trace.jsonl, which mustn't be there yet, and each command's output in NAME.log. A chart is code, and its commands have all your rights.
+The folder after `--out` gets trace.jsonl, which mustn't be there yet for `run`, and each command's output in NAME.log. A chart is code, and its commands have all your rights.
 
 | Exit code | Meaning |
 |-|-|
 | 0 | The chart completed, the check passed or the trace replayed |
 | 1 | The chart failed, or the trace is incomplete or doesn't replay |
-| 2 | A mistake in the chart or the command line, or a file that can't be used. Nothing was run |
+| 2 | A mistake in the chart or the command line, a file that can't be used, or a refusal to continue. Nothing was run |
 | 3 | The operator aborted |
 | 4 | The trace couldn't be saved, so it was printed to standard error |
 
@@ -59,6 +59,45 @@ When a condition fails the chart, its outcome is `failed`, no branch is taken, a
 
 `--watch 5s` prints the status regularly.
 
+## Continuing a run
+`continue CHART --out FOLDER` takes up a run that failed, was aborted or lost its runner. It has the options, controls and exit codes of `run`, starts unpaused, and can itself be continued. In the run into tmp/late above, `pack` timed out and `test` was stopped. This finishes it, without building again:
+
+    $ tmp/main continue examples/release.chart --out tmp/late --plan
+    line 7: step test
+    line 11: step pack
+    stepchart: --force is needed, since the failure step `roll-back` has started
+    $ tmp/main continue examples/release.chart --out tmp/late --force
+        5.0s  run continued with the same chart (examples/release.chart), by force
+        5.0s  test started
+        5.0s  pack started
+        ...
+       10.0s  run completed
+
+**A failure step may have undone finished steps, and `continue` won't run them again.** If `roll-back` removed what `build` made, add `--redo build`. Check that before you give `--force`.
+
+Each token goes on from where it stood:
+- A step that ended as `succeeded` or `allowed` is finished, even if that was just after the failure. Its exit code still counts in tests.
+- A step that failed, timed out, was stopped or has no outcome starts again, with its whole timeout. It may have done some or all of its work.
+- A select keeps a branch that it took. A select or a wait that took none starts over, with fresh conditions and its whole timeout.
+- A new failure runs the failure step again.
+
+To mend a command, CHART may differ from the chart last used in its `run`, `timeout`, `every` and `allow` lines, comments and blank lines. Recorded outcomes stand.
+
+| Option | What it does |
+|-|-|
+| `--done STEP` | Says that you did by hand the step at which a token stands. It counts as succeeded, and isn't launched |
+| `--redo STEP` | Moves a token back to STEP as a goto would, and drops any split that it waits on. STEP has to have started before, and be at or above that token, so it can't be in a split that has converged |
+| `--force` | Is needed if, since the run last began or continued, the failure step has started, or a step has no outcome or couldn't be killed. Make sure that nothing of such a step is still running |
+| `--plan` | Prints where each token would go on, and names the steps that call for `--force`. It launches and writes nothing |
+
+`--done` and `--redo` may be repeated, but not for the same token, or for one in a dropped split.
+
+`continue` also refuses a chart with any other change, a trace that's missing or doesn't replay as far as it goes, a completed run, and a run that's still going. A refusal exits with 2 and changes nothing. Of two commands that are given at once, only one runs.
+
+It can only go by the folder:
+- **A trace may be behind what happened.** A power cut can lose its last second, so check whether the steps that `--plan` shows have run. If the cut has put zeros before the last line, the trace is refused until you cut it off there. After exit code 4, first put the trace that was printed in the folder.
+- **A runner is noticed by its lock on the folder.** One whose folder has been removed and made again isn't noticed, and one on another machine may not be.
+
 ## Stopping a command
 A command is stopped, with all that it started, by one SIGTERM. A cleanup then has all of `--grace`, which is 5s by default, and whatever is left after that gets SIGKILL. The `run` line doesn't go on to its next command, unless it traps or ignores SIGTERM itself.
 
@@ -83,9 +122,11 @@ Every command that was being stopped has ended by then. But the failure step may
 The limit on open files bounds that, since the runner keeps about three open for each. With `ulimit -n` at 1,024, it's about 336. A command that's launched beyond that can't be run, which fails the chart, so raise the limit before you run a wider split.
 
 ## The trace
-Its first line is JSON that holds the chart and says which version of the rules the run followed, and each later line is an event, with a `sequence` number that counts from 1. An `ended` event has one activation's name, command, start, end, outcome and exit status. The outcomes are `succeeded`, `allowed`, `failed`, `timed_out` and `stopped`, and for a condition, `met` and `not_met`.
+Its first line is JSON that holds the chart and says which version of the rules the run followed, and each later line is an event, with a `sequence` number that counts from 1. An `ended` event has one activation's name, command, start, end, outcome and exit status. The outcomes are `succeeded`, `allowed`, `failed`, `timed_out`, `stopped` and `lost`, and for a condition, `met` and `not_met`.
 
-`replay` launches nothing. It prints the events, and checks that none is missing or out of order, that the elapsed time never runs backward, and that the chart would make each move, given the recorded exits, requests and times. It isn't a signature, so it can't notice an edit that describes another possible run. One such edit is to remove the moves just before a timeout and renumber the rest, since a runner that stalled would have skipped them too. Traces from before events were numbered still replay, and there the removal alone goes unnoticed.
+`continue` adds to the same trace and logs. It drops a torn last line, gives each command that had no outcome the outcome `lost`, and adds a `continued` event with its chart, its options and whether the chart changed. The numbers and the elapsed time go on from the last event. An older trace goes on under today's rules, and earlier builds can't replay a trace that has been continued.
+
+`replay` launches nothing. It prints the events, and checks that none is missing or out of order, that the elapsed time never runs backward, and that the chart would make each move, given the recorded exits, requests and times. It shows each continuation, and checks that it was allowed. It isn't a signature, so it can't notice an edit that describes another possible run. One such edit is to remove the moves just before a timeout and renumber the rest, since a runner that stalled would have skipped them too. Traces from before events were numbered still replay, and there the removal alone goes unnoticed.
 
 ## What's proved
 Of every chart that the parser accepts (src/parser.stet and src/chart.stet):
@@ -101,8 +142,15 @@ Of the engine (src/engine.stet and src/choice.stet), which decides each move, gi
 - No command is forgotten before its end is reported, and the run doesn't finish while one is left.
 - Nothing is launched in a pause or after an abort.
 
+Of continuing (src/continuing.stet, src/history.stet and the engine):
+- A step that ends as `succeeded` or `allowed` moves its token past it and leaves its exit code, even after a failure or an abort. No other end moves a token, and nor does the failure step's, or any move that the engine makes once the chart has been given up on.
+- A continuation has the same tokens in the same places, and the same exit codes. A split that has fired stays so, and a branch has only arrived if it had before. Apart from the failure step, a step only starts where its lane's token stands.
+- With no `--done` or `--redo`, that's all. With them, a token that's kept stays where it is, or goes just past a step that `--done` names, or back to one that `--redo` names.
+- What's saved as it begins starts with the old trace, less one last line at most. `--plan` starts no program, and only reads and locks files.
+
 Of the runner (src/runner.stet, src/commands.stet and src/journal.stet), which carries the moves out:
 - It launches only what the engine has just asked for, and no other code starts a program. The start is written to the trace file first, unless the disk refuses it.
+- It launches nothing before it has taken an exclusive lock.
 - After each launch, it looks for exits, and takes every request that's waiting, before it makes another move. A pause or an abort that it receives takes hold, and only a resume ends a pause.
 - It only reports an exit code or a signal that the process was seen to end with.
 - By the end of a run, every end that it saw has gone to the engine, and every outcome, move, pause, resume and abort that the engine gave is in the trace. The whole trace is then saved, or else printed to standard error.
@@ -110,9 +158,11 @@ Of the runner (src/runner.stet, src/commands.stet and src/journal.stet), which c
 The proofs stop at the calls that start, stop and watch processes, and that write files. They don't say that a run ends, or that the runner never panics.
 
 ## What's checked as it runs
-The runner checks at each launch that the branch has no process, and the engine checks that each end is of a command that it has launched. The parser checks that linking a jump or a select replaces no step or split. Each panics if it's wrong.
+The runner checks at each launch that the branch has no process, and the engine checks that each end is of a command that it has launched. The parser checks that linking a jump or a select replaces no step or split. A continuation checks that its chart has as many parts in each branch as the last. Each panics if it's wrong.
 
 ## What's only tested
 - The rest of reading a chart, such as which lines belong to which branch, which codes an `allow` line lists, and where a goto or the end of a select's branch leads.
 - That tokens move when they should and at no other time, which includes that nothing but its convergence takes a token past a split. Also that deadlines and wake-up times are set rightly, that each other outcome is the right one, and that the answers that a select holds are its conditions' outcomes, and fresh. On generated charts, test/model.tests compares the steps' start times with a plain model's, and test/runs.tests has test/referee.tests judge every move, among gotos, waits, failures, changing conditions, pauses and aborts.
+- The rest of continuing: rebuilding a run from its trace, comparing the charts, every refusal, which steps `--done` and `--redo` may name and which tokens they drop, and what `--plan` prints. So "no finished step runs again" and "nothing unfinished is passed over" are only proved in the parts above. test/runs.tests has the referee judge runs that are cut off at random and continued with random options.
+- That the lock is on the folder, lasts to the end and keeps other runners out. src/runner.tests and test/continue.py start several at once.
 - Starting and killing real processes, which includes that a stopped command's descendants have all ended when its end is reported, that a cleanup gets one SIGTERM and its time, and that a stopped line goes no further. Also getting the operator's keys and signals to the runner, the trace's JSON, and `replay`. src/runner.tests simulates whole runs with faults, and the scripts in test/ use real processes, signals and a terminal. Only slow/grace.sh, which is run by hand, tries a cleanup of over a minute.

@@ -100,3 +100,10 @@ expect_text out 'ship-canary succeeded'
 expect_exit 1 env PACK_SECONDS=30 "$PROGRAM" run "$example" --out late
 expect_text out 'roll-back succeeded'
 expect_exit 0 "$PROGRAM" replay late/trace.jsonl
+expect_exit 0 "$PROGRAM" continue "$example" --out late --plan
+printf 'line 7: step test\nline 11: step pack\n' | diff - out
+expect_text err 'the failure step `roll-back` has started'
+expect_exit 0 "$PROGRAM" continue "$example" --out late --force
+expect_text out 'ship-canary succeeded'
+echo compiling | diff - late/build.log
+expect_exit 0 "$PROGRAM" replay late/trace.jsonl
