@@ -1,8 +1,7 @@
 # Notes
 
 ## Open questions
-1. Should `continue` need `--force` whenever the trace has no end? A power cut may lose a trace's last second, and a full disk more, so a step can have run though its start isn't there. For now `continue` goes by the trace, as the ticket says, and would start that step without `--force`.
-2. May `--redo` go back to a step that I marked `--done`, and that the runner never launched? For now it's refused, since that step hasn't started.
+1. Should what a failed try left running be stopped before the next try? After `run pump & check`, each try that fails leaves another pump. For now nothing stops those, as with any command that ends by itself. Nor does the next try wait for a process of another user, or for those of a try whose helper was killed.
 
 ## Rules that must always hold
 1. Nothing after a parallel split starts until every one of its branches has reached the convergence.
@@ -15,6 +14,8 @@
 8. The failure step starts only when every command that was being stopped has ended.
 9. Continuing never runs a finished step again, unless a goto or my `--redo` goes back to it or above it.
 10. Continuing never passes over an unfinished step or parallel branch, unless my `--done` or `--redo` says so.
+11. A step with `retry N` gets at most N + 1 tries each time that a token comes to it or the run is continued.
+12. No try starts before it's due.
 
 ## Other rules
 SPEC.md is silent on these ten, and the owner has settled them:
@@ -24,7 +25,7 @@ SPEC.md is silent on these ten, and the owner has settled them:
 - In nested splits, a step's siblings are all the branches that are running, at every level.
 - If a sibling isn't seen to end, the failure step isn't started, and the run ends as failed. But a descendant that has become another user doesn't hold the failure step back.
 - A failure doesn't stop what earlier steps left running, since a step may start a server on purpose.
-- If the helper process that watches a command gets a SIGKILL, that counts as the command getting one, and the failure step starts.
+- If the helper process that watches a command gets a SIGKILL, that counts as the command getting one, and the failure step starts, unless the step has a try left.
 - A step's `allow any` covers a program that's killed, when the shell outlives it and exits with a code such as 137. With `run exec PROGRAM`, the step fails.
 - A trace isn't signed.
 - If a pause signal and a resume signal arrive together, the pause wins, since Linux doesn't say which was sent last. So a script that sends them in a row leaves the run paused, in either order. Typed requests keep their order.
@@ -37,20 +38,31 @@ And the rest:
 - A select reads its conditions one at a time, from the top, and only as far as it needs to. Each round reads them afresh, once a second by default. Each of those commands is in the trace, but isn't printed.
 - `STEP succeeded`, `failed` and `exited` are about the step's latest activation. All are false while it runs, and from the moment that a parallel split around it fires again.
 - Testing for an exit code that the step doesn't allow is a mistake in the chart.
-- A step that the runner has seen end isn't timed out afterward. If several reach their timeouts together, one has `timed_out` and the rest are `stopped`.
+- A step that the runner has seen end isn't timed out afterward. If several reach their timeouts together, each has `timed_out` until one of them fails the chart, and the rest are `stopped`.
 - A pause also holds conditions and the timeouts of waits. On resuming, each select starts over, with its whole timeout. If one of its conditions is still running then, the select waits for it to end, and doesn't use its answer.
 - A pause or an abort counts from when the runner receives it, which is when it enters the trace. A launch that's under way is completed first. All the requests that have come by then count before the next launch.
 - Input is read at up to 100 lines a second, so an `abort` that's typed after a flood of lines waits for them. A signal doesn't.
 - A command runs in the runner's folder, with its variables, and with no input or terminal. One that ends by itself may leave processes running, and nothing stops those later.
-- A command that's being stopped is held by SIGSTOP for a moment, and gets SIGCONT after its SIGTERM. With a `--grace` of over a minute, that moment is 0.2 s. A shell that doesn't halt, as in a disk call, gets its SIGTERM after a second, and requests wait meanwhile.
+- A command that's being stopped is held by SIGSTOP for a moment, and gets SIGCONT after its SIGTERM. With a `--grace` of over a minute, that moment is 0.2 s. A shell that doesn't halt, as in a disk call, gets its SIGTERM after a second, and requests and other branches wait meanwhile.
 - A command's log is appended to. If it can't be opened, the command still runs, and prints to the runner's output.
 - The run goes on if its input ends, its output is closed or stalls, or its disk fills.
 - The trace is written as the run goes, and saved again whole at the end. If something else is in its file by then, such as another run's trace, that's left alone, and the run exits with 4. If the runner is killed, so are its commands, and the trace has their starts but no outcomes until it's continued. A power cut may lose its last second.
 
+On retrying:
+- A try that's killed or can't be started is tried again, like one that exits with a bad code.
+- A try that isn't seen to end is the last, because of rule 4. The run ends as failed, with no failure step.
+- The delay counts from when the exit or the timeout enters the trace. If a try takes longer than that to stop, the next starts once it has ended.
+- A pause holds the next try, but not its delay. Resuming neither shortens the delay nor starts it or the count over.
+- Once the chart has failed or been aborted, there are no more tries.
+- A step has no exit code between its tries, so `succeeded`, `failed` and `exited` are all false then.
+- A step's first try is printed without a label.
+
 On continuing:
+- A trace has a recorded end if its last whole line says that the run has finished. Without one, `--force` is needed even if nothing was running, or nothing is left to launch.
+- `--redo` takes a step that an earlier continuation marked `--done` just as it takes one that has started.
 - A token stands where `--plan` shows it with no `--done` or `--redo`, and `--done` takes just those steps. That includes the step after a split whose branches have all finished. Until that split has converged, `--redo` can still go back into one of its branches.
 - The step that `--redo` names has no exit code from then until it ends again, so a branch that waits for it can't see its last one. Other steps keep theirs, as after a goto.
-- `--done` doesn't take the place of `--force`. A condition that has no outcome or couldn't be killed doesn't call for `--force`.
+- `--done` doesn't take the place of `--force`. A condition that couldn't be killed doesn't call for `--force`.
 - A failure step that was due but hadn't started is dropped.
 - A change to a line's indentation is a difference, but space at its end isn't. If CHART stops short, the refusal names the line after its last. Any change to the text, even to a comment, is recorded as a changed chart.
 - `--grace` and `--watch` aren't carried over from the last run.
