@@ -86,7 +86,7 @@ To mend a command, CHART may differ from the chart last used in its `run`, `time
 | Option | What it does |
 |-|-|
 | `--done STEP` | Says that you did by hand the step at which a token stands. It counts as succeeded, and isn't launched |
-| `--redo STEP` | Moves a token back to STEP as a goto would, and drops any split that it waits on. STEP has to have started before, and be at or above that token, so it can't be in a split that has converged |
+| `--redo STEP` | Moves a token back to STEP as a goto would, and drops any split that it waits on. STEP has to have started, or been marked `--done` in an earlier continuation. It also has to be at or above that token, so it can't be in a split that has converged |
 | `--force` | Is needed if, since the run last began or continued, the failure step has started, or a step has no outcome or couldn't be killed. Make sure that nothing of such a step is still running |
 | `--plan` | Prints where each token would go on, and names the steps that call for `--force`. It launches and writes nothing |
 

@@ -11,7 +11,8 @@ pub type History {
   pub readonly event_count: Int = 0,
   pub readonly elapsed: Duration = 0s,
   is_completed: Bool = false,
-  started: Set<Text> = Set(),
+  // The steps that have started, or have been marked done.
+  redoable: Set<Text> = Set(),
   // The steps that call for --force, each with its reason.
   hazards: Map<Text, Text> = Map(),
 }
@@ -26,7 +27,7 @@ pub fn History.note(edit self, event: Event, at: Instant) {
     :started(activation) => if @run.phase is :recovering {
       @hazards[activation.name] = "the failure step `{activation.name}` has started"
     } else {
-      @started.add(activation.name)
+      @redoable.add(activation.name)
     }
     :ended(ended) if ended.activation.kind is :step and ended.exit is :unknown => {
       name = ended.activation.name
@@ -34,7 +35,10 @@ pub fn History.note(edit self, event: Event, at: Instant) {
       @hazards[name] = "`{name}` {trouble}"
     }
     :finished(finished) => @is_completed = finished.verdict is :completed
-    :continued(_) => @hazards.clear()
+    :continued(continued) => {
+      @hazards.clear()
+      @redoable.extend(continued.done)
+    }
     else => {}
   }
 }
@@ -69,7 +73,7 @@ pub fn History.take_up(edit self, asked: Continued, now: Instant) {
 
   var run = @run.continued(mending.parse(asked.chart, last_used: @chart), asked.rules, now)
   run.follow_marks(asked.done, asked.redo, now)
-  if asked.redo.first_where(step => not @started.has(step)) is some(step) {
+  if asked.redo.first_where(step => not @redoable.has(step)) is some(step) {
     fail Refusal { message: "--redo {step}: that step has never started" }
   }
 

@@ -57,7 +57,7 @@ data RunOptions {
 data ContinueOptions {
   run: RunOptions,
   done: List<Text>,  // a step that a token stands at, and that you've done by hand
-  redo: List<Text>,  // a step that has started before, to move its token back to
+  redo: List<Text>,  // a step that has started or been marked done, to move its token back to
   force: Bool,       // go on though the failure step has started, or a step's end wasn't seen
   plan: Bool,        // only print where the run would go on
 }

@@ -445,3 +445,21 @@ test "a finished split can be gone back into until it has converged" {
     expect plan("--done last") == ""
   })
 }
+
+test "--redo may name a step that was marked done, though it never started" {
+  with_chart("step build\n run ok\nstep migrate\n run ok\nstep verify\n run bad", () => {
+    _ = run_command("run chart --out out")
+    write_file("out/trace.jsonl", saved_trace().cut_text(`"number":2`).0)
+    expect plan("--redo migrate") == "--redo migrate: that step has never started"
+    expect run_command("continue chart --out out --done migrate --force").exit_code == 1
+    if each(false, true) {
+      expect run_command("continue chart --out out").exit_code == 1
+    }
+
+    expect look("continue chart --out out --plan --redo migrate")
+      == CommandResult { stdout: "line 3: step migrate\n" }
+    expect story(run_command("continue chart --out out --redo migrate").stdout)
+      .contains("migrate to be redone, migrate started, migrate succeeded, verify started")
+    expect run_command("replay out/trace.jsonl").exit_code == 0
+  })
+}

@@ -40,6 +40,7 @@ pub type Referee {
   is_failure_step_owed: Bool = false,
   is_failure_step_running: Bool = false,
   started: Set<Text> = Set(),
+  marked_done: Set<Text> = Set(),
   pub readonly calls_for_force: Set<Text> = Set(),
 }
 
@@ -334,7 +335,8 @@ pub fn Referee.may_mark_done(self, name: Str) -> Bool {
 pub fn Referee.may_redo(self, name: Str) -> Bool {
   step = @step_named(name) else return false
   token = @tokens.get(step.branch) else return false
-  @started.has(name) and step.command.line <= (@line_of(token.point) else Int.max_value())
+  (@started.has(name) or @marked_done.has(name))
+    and step.command.line <= (@line_of(token.point) else Int.max_value())
 }
 
 pub fn Referee.allows(self, asked: Continued) -> Bool {
@@ -372,5 +374,6 @@ fn Referee.note_continuation(edit self, continued: Continued, now: Duration) {
     codes: @codes,
     launches: @launches,
     started: @started,
+    marked_done: @marked_done.union(Set.of(continued.done)),
   }
 }
