@@ -87,15 +87,15 @@ To mend a command, CHART may differ from the chart last used in its `run`, `time
 |-|-|
 | `--done STEP` | Says that you did by hand the step at which a token stands. It counts as succeeded, and isn't launched |
 | `--redo STEP` | Moves a token back to STEP as a goto would, and drops any split that it waits on. STEP has to have started, or been marked `--done` in an earlier continuation. It also has to be at or above that token, so it can't be in a split that has converged |
-| `--force` | Is needed if, since the run last began or continued, the failure step has started, or a step has no outcome or couldn't be killed. Make sure that nothing of such a step is still running |
-| `--plan` | Prints where each token would go on, and names the steps that call for `--force`. It launches and writes nothing |
+| `--force` | Is needed if the trace has no recorded end. It's also needed if, since the run last began or continued, the failure step has started, or a step has no outcome or couldn't be killed. Make sure that nothing of such a step is still running |
+| `--plan` | Prints where each token would go on, and says why `--force` is needed, if it is. It launches and writes nothing |
 
 `--done` and `--redo` may be repeated, but not for the same token, or for one in a dropped split.
 
 `continue` also refuses a chart with any other change, a trace that's missing or doesn't replay as far as it goes, a completed run, and a run that's still going. A refusal exits with 2 and changes nothing. Of two commands that are given at once, only one runs.
 
 It can only go by the folder:
-- **A trace may be behind what happened.** A power cut can lose its last second, so check whether the steps that `--plan` shows have run. If the cut has put zeros before the last line, the trace is refused until you cut it off there. After exit code 4, first put the trace that was printed in the folder.
+- **A trace may be behind what happened.** A power cut can lose its last second, and a full disk more. That's why one with no recorded end needs `--force`, so first check whether the steps that `--plan` shows have run. If the cut has put zeros before the last line, the trace is refused until you cut it off there. After exit code 4, first put the trace that was printed in the folder.
 - **A runner is noticed by its lock on the folder.** One whose folder has been removed and made again isn't noticed, and one on another machine may not be.
 
 ## Stopping a command
@@ -124,7 +124,7 @@ The limit on open files bounds that, since the runner keeps about three open for
 ## The trace
 Its first line is JSON that holds the chart and says which version of the rules the run followed, and each later line is an event, with a `sequence` number that counts from 1. An `ended` event has one activation's name, command, start, end, outcome and exit status. The outcomes are `succeeded`, `allowed`, `failed`, `timed_out`, `stopped` and `lost`, and for a condition, `met` and `not_met`.
 
-`continue` adds to the same trace and logs. It drops a torn last line, gives each command that had no outcome the outcome `lost`, and adds a `continued` event with its chart, its options and whether the chart changed. The numbers and the elapsed time go on from the last event. An older trace goes on under today's rules, and earlier builds can't replay a trace that has been continued.
+`continue` adds to the same trace and logs. It drops a torn last line, gives each command that had no outcome the outcome `lost`, and adds a `continued` event with its chart, its options and whether the chart changed. The numbers and the elapsed time go on from the last event. An older trace goes on under today's rules, and earlier builds can't replay a trace that this one has written or continued. One that they continued without `--force`, though it had no end, still replays.
 
 `replay` launches nothing. It prints the events, and checks that none is missing or out of order, that the elapsed time never runs backward, and that the chart would make each move, given the recorded exits, requests and times. It shows each continuation, and checks that it was allowed. It isn't a signature, so it can't notice an edit that describes another possible run. One such edit is to remove the moves just before a timeout and renumber the rest, since a runner that stalled would have skipped them too. Traces from before events were numbered still replay, and there the removal alone goes unnoticed.
 

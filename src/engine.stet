@@ -395,7 +395,7 @@ fn means_false(code: Int, condition: Condition, rules: Rules) -> Bool {
   match rules {
     :first => code is not 126 | 127
     :second => not is_shell_failure(code)
-    :third => code == 1 or (condition.allowed.has(code) and not is_shell_failure(code))
+    :third | :fourth => code == 1 or (condition.allowed.has(code) and not is_shell_failure(code))
   }
 }
 

@@ -27,9 +27,10 @@ pub type Kind = step | condition
 pub type Rules =
   | first   // A condition could answer though it was killed, or was launched before a pause.
   | second  // A condition was false on any exit code but 0, 126, 127 and 129 to 192.
-  | third
+  | third   // A trace with no recorded end could be continued without --force.
+  | fourth
 
-pub const latest_rules = Rules.third
+pub const latest_rules = Rules.fourth
 
 // One launch of a command. They're numbered from 1.
 pub data Activation {

@@ -1,7 +1,7 @@
 // What a run's events add up to, and whether it may be continued. `continue` and `replay` both go
 // by this, so a trace only replays if each of its continuations was allowed.
 import ./engine { Run }
-import ./events { Continued, Event, Instant }
+import ./events { Continued, Event, Instant, Rules, latest_rules }
 import ./mending
 import ./refusal { Refusal }
 
@@ -56,15 +56,21 @@ pub fn History.lose_jobs(edit self, now: Instant) -> List<Event> {
 }
 
 // Says why --force is needed, if it is. A command with no outcome counts once it has been lost.
-pub fn History.need_for_force(self) -> Text? {
-  if @hazards.is_empty() { return none }
+pub fn History.need_for_force(self, rules: Rules = latest_rules) -> Text? {
+  var reasons = @hazards.values()
+  if @run.phase is not :over and rules is not :first | :second | :third {
+    reasons.push("the trace has no recorded end, so it may be behind what happened")
+  }
 
-  "--force is needed, since {@hazards.values().join(", and ")}"
+  if reasons.is_empty() { return none }
+
+  "--force is needed, since {reasons.join(", and ")}"
 }
 
 // Puts a continuation in the place of `run`. It fails with a Mistake if the chart is at fault.
 pub fn History.take_up(edit self, asked: Continued, now: Instant) {
   claim if succeeds { not @is_completed and (asked.force or @hazards.is_empty()) }
+  claim if succeeds and asked.rules == latest_rules { asked.force or old @run.phase is :over }
 
   if @is_completed { fail Refusal { message: "the run has completed" } }
   if not @run.jobs.is_empty() {
@@ -77,7 +83,7 @@ pub fn History.take_up(edit self, asked: Continued, now: Instant) {
     fail Refusal { message: "--redo {step}: that step has never started" }
   }
 
-  if not asked.force and @need_for_force() is some(message) { fail Refusal { message } }
+  if not asked.force and @need_for_force(asked.rules) is some(message) { fail Refusal { message } }
 
   @run = run
   @chart = asked.chart

@@ -124,13 +124,16 @@ test "--force is needed each time that the failure step has started" {
   })
 }
 
+const no_end = "the trace has no recorded end, so it may be behind what happened"
+
 test "a step whose runner was killed is lost, and only starts again by force" {
   torn = each("", `{"event":"ended","ti`, "\u{0}\u{0}", "\u{0}\u{0}:0}}\n")
   with_chart(release, () => {
     kill_after(500ms, "run chart --out out")
     earlier = saved_trace()
     write_file("out/trace.jsonl", earlier + torn)
-    expect refusal("chart --out out") == "--force is needed, since `migrate` has no outcome"
+    expect refusal("chart --out out")
+      == "--force is needed, since `migrate` has no outcome, and {no_end}"
     expect story(run_command("continue chart --out out --force").stdout).starts_with(
       "migrate lost (its runner recorded no outcome), "
         + "run continued with the same chart (chart), by force, migrate started, "
@@ -142,10 +145,11 @@ test "a step whose runner was killed is lost, and only starts again by force" {
   })
 }
 
-test "a condition whose runner was killed is lost too, but needs no force" {
+test "a condition whose runner was killed is lost too, but isn't a reason for force" {
   with_chart("wait until up\nstep a\n run ok\ncondition up\n run ok", () => {
     kill_after(500ms, "run chart --out out")
-    expect run_command("continue chart --out out").exit_code == 0
+    expect refusal("chart --out out") == "--force is needed, since {no_end}"
+    expect run_command("continue chart --out out --force").exit_code == 0
     expect saved_trace().count(`"outcome":"lost"`) == 1
   })
 }
@@ -211,6 +215,7 @@ test "a continuation that can't be recorded is refused" {
 // Traces from earlier builds.
 const unnumbered: [u8] = embed "traces/unnumbered.jsonl"
 const broken_condition: [u8] = embed "traces/broken-condition.jsonl"
+const continued_without_force: [u8] = embed "traces/continued-without-force.jsonl"
 
 // Leaves the first lines of a trace in the folder, and its chart in the file named chart.
 fn restore(recorded: [u8], line_count: Size) {
@@ -237,8 +242,33 @@ test "an older run keeps the branch that it took, and otherwise goes on under to
     restore(broken_condition, line_count)
     Exec.register("/bin/sh", Script { code: 2 })
     given("true", 1s)
-    expect story(run_command("continue chart --out out").stdout).ends_with(ending)
+    expect story(run_command("continue chart --out out --force").stdout).ends_with(ending)
     expect run_command("replay out/trace.jsonl").exit_code == 0
+  })
+}
+
+test "a trace with no recorded end is only continued by force, though nothing was running" {
+  with_chart("", () => {
+    restore(continued_without_force, 3)
+    needed = "--force is needed, since {no_end}"
+    expect refusal("chart --out out") == needed
+    expect look("continue chart --out out --plan")
+      == CommandResult { stdout: "line 3: step migrate\n", stderr: "stepchart: {needed}\n" }
+
+    Exec.register("/bin/sh", Script {})
+    expect run_command("continue chart --out out --force").exit_code == 0
+    expect run_command("replay out/trace.jsonl").exit_code == 0
+    write_file("edited", saved_trace().replace(`"force":true`, `"force":false`))
+    expect run_command("replay edited").stderr.starts_with("stepchart: edited:4: ")
+  })
+}
+
+test "a trace that an earlier build continued without force still replays, and goes on" {
+  with_chart("", () => {
+    restore(continued_without_force, 7)
+    expect run_command("replay out/trace.jsonl").exit_code == 0
+    expect look("continue chart --out out --plan --redo migrate")
+      == CommandResult { stdout: "line 3: step migrate\n" }
   })
 }
 
@@ -377,7 +407,7 @@ fn plan(options: Str) -> Text {
 
 test "a step that was done by hand isn't launched, and a replay shows that" {
   with_torn_plant(() => {
-    needed = "--force is needed, since `vent` has no outcome"
+    needed = "--force is needed, since `vent` has no outcome, and {no_end}"
     expect look("continue chart --out out --plan --done dose") == CommandResult {
       stdout: "line 7: step hold\nline 12: wait until heat succeeded\nline 14: step vent\n",
       stderr: "stepchart: {needed}\n",

@@ -42,6 +42,7 @@ pub type Referee {
   started: Set<Text> = Set(),
   marked_done: Set<Text> = Set(),
   pub readonly calls_for_force: Set<Text> = Set(),
+  pub readonly has_finished: Bool = false,
 }
 
 pub fn Referee.new(take sketch: Sketch) -> Referee {
@@ -246,7 +247,7 @@ pub fn Referee.note(edit self, event: Event, now: Duration) {
       @is_failure_step_owed = false
       @is_failure_step_running = false
     }
-    :finished(_) => {}
+    :finished(_) => @has_finished = true
     :continued(continued) => @note_continuation(continued, now)
   }
 }
@@ -340,7 +341,7 @@ pub fn Referee.may_redo(self, name: Str) -> Bool {
 }
 
 pub fn Referee.allows(self, asked: Continued) -> Bool {
-  if not asked.force and not @calls_for_force.is_empty() { return false }
+  if not asked.force and not (@has_finished and @calls_for_force.is_empty()) { return false }
   if not asked.done.all(name => @may_mark_done(name)) { return false }
   if not asked.redo.all(name => @may_redo(name)) { return false }
 

@@ -239,7 +239,9 @@ fn Game.take_up(edit self) {
 
   expect @referee.processes.is_empty()
   expect past.run.lines_ahead() == @referee.plan()
-  named = (past.need_for_force() else "").split('`').list()
+  need = past.need_for_force() else ""
+  expect need.contains("no recorded end") == not @referee.has_finished
+  named = need.split('`').list()
   expect @referee.calls_for_force.all(step => named.has(step))
   expect named.size == 2 * @referee.calls_for_force.size + 1
 
