@@ -13,7 +13,12 @@ pub fn Allowed.has(self, code: Int) -> Bool {
   }
 }
 
-pub data Step { line: Int, action: Action, allowed: Allowed = :codes([]) }
+pub type RetryCount = Int where 1 <= it <= 100
+
+// A step that would fail the chart is tried up to `count` more times, each after `delay`.
+pub data Retry { count: RetryCount, delay: Duration }
+
+pub data Step { line: Int, action: Action, allowed: Allowed = :codes([]), retry: Retry? = none }
 
 pub fn Step.allows(self, code: Int) -> Bool { code == 0 or @allowed.has(code) }
 

@@ -23,10 +23,10 @@ pub fn parse(text: Str, last_used: Str) -> Chart {
 
 fn fixed_lines(text: Str) -> List<FlatLine> {
   outline.flat_lines(text)
-    .filter(line => line.keyword() is not "run" | "timeout" | "every" | "allow")
+    .filter(line => line.keyword() is not "run" | "timeout" | "every" | "allow" | "retry")
 }
 
 fn difference(line: Int, detail: Str) -> Mistake {
-  rule = "only `run`, `timeout`, `every` and `allow` lines may change"
+  rule = "only `run`, `timeout`, `every`, `allow` and `retry` lines may change"
   Mistake { line, message: "the chart last used {detail}, and {rule}" }
 }

@@ -1,14 +1,16 @@
 // Turns a chart's text into a Chart, or reports a mistake in it. README.md describes the format.
 import time
 import ./chart {
-  Action, Allowed, Arm, Chart, Condition, Fact, Lane, Node, Place, Select, Split, Step, Test,
-  are_branches_from, is_branch, is_shell_failure,
+  Action, Allowed, Arm, Chart, Condition, Fact, Lane, Node, Place, Retry, RetryCount, Select, Split,
+  Step, Test, are_branches_from, is_branch, is_shell_failure,
 }
 import ./outline { Line, Mistake }
 
 const name_bytes = ascii_set_where(c => c is 'a'..='z' | 'A'..='Z' | '0'..='9' | '_' | '-')
 
 const default_interval = 1s
+
+const command_settings: List<Str> = ["run", "timeout", "allow"]
 
 type Parser {
   lanes: List<Lane> = [],
@@ -40,7 +42,7 @@ pub fn parse(text: Str) -> Chart {
         if failure_step is not none { fail line.mistake("a chart has only one failure step") }
         ["step", name] =
           line.rest.words().list() else fail line.mistake("expected `failure step NAME`")
-        failure_step = parser.read_step(name, line)
+        failure_step = parser.read_step(name, line, command_settings)
       }
       "condition" => parser.conditions[line.rest] = parser.read_condition(line)
       else => sequence.push(line)
@@ -109,7 +111,7 @@ fn Parser.add_sequence(edit self, lane: Size, lines: [Line]) {
 }
 
 fn Parser.add_step(edit self, lane: Size, line: Line) {
-  step = @read_step(line.rest, line)
+  step = @read_step(line.rest, line, command_settings + ["retry"])
   @step_places[line.rest] = Place { lane, index: @lanes[lane].nodes.size }
   @lanes[lane].nodes.push(:step(step))
   @steps.push(line.rest)
@@ -296,13 +298,18 @@ spec fn are_lanes_for(lines: [Line], branches: [Size], first: Int, lanes: [Lane]
   }
 }
 
-fn Parser.read_step(edit self, name: Str, line: Line) -> Step {
-  check_settings(line.children, ["run", "timeout", "allow"])
-  Step { line: line.number, action: @read_action(name, line), allowed: read_allowed(line) }
+fn Parser.read_step(edit self, name: Str, line: Line, settings: [Str]) -> Step {
+  check_settings(line.children, settings)
+  Step {
+    line: line.number,
+    action: @read_action(name, line),
+    allowed: read_allowed(line),
+    retry: read_retry(line),
+  }
 }
 
 fn Parser.read_condition(edit self, line: Line) -> Condition {
-  Step { action, allowed, .. } = @read_step(line.rest, line)
+  Step { action, allowed, .. } = @read_step(line.rest, line, command_settings)
   if allowed is :codes(codes) and codes.first_where(is_shell_failure) is some(code) {
     given = setting(line, "allow") else panic("only that line lists codes")
     fail given.mistake("{code} can't mean false, as the program couldn't be run or was killed")
@@ -351,9 +358,32 @@ fn setting(line: Line, keyword: Str) -> read Line? {
 
 fn read_duration(line: Line, keyword: Str) -> Duration? {
   given = try setting(line, keyword)
-  if time.parse_duration(given.rest) is some(duration) and duration > 0s { return duration }
+  read_time(given.rest, given)
+}
 
-  fail given.mistake("expected a time above zero, such as 500ms, 30s or 1h30m")
+fn read_time(text: Str, line: Line) -> Duration {
+  if time.parse_duration(text) is some(duration) and duration > 0s { return duration }
+
+  fail line.mistake("expected a time above zero, such as 500ms, 30s or 1h30m")
+}
+
+fn read_retry(line: Line) -> Retry? {
+  given = try setting(line, "retry")
+  match given.rest.words().list() {
+    [count] => Retry { count: read_retry_count(count, given), delay: 0s }
+    [count, "after", ..] => Retry {
+      count: read_retry_count(count, given),
+      // A time may have spaces in it.
+      delay: read_time(given.rest.trim_prefix(count).trim().trim_prefix("after").trim(), given),
+    }
+    else => fail given.mistake("expected `retry N` or `retry N after TIME`")
+  }
+}
+
+fn read_retry_count(word: Str, line: Line) -> RetryCount {
+  if word.parse_digits(10) is some(number) and RetryCount.of(number) is some(count) { return count }
+
+  fail line.mistake("expected a number of retries from 1 to 100")
 }
 
 fn read_allowed(line: Line) -> Allowed {

@@ -33,7 +33,7 @@ test mistake_in {
   "step a\n run"                           => "2: `run` needs a value"
   "step a\n run x\n run y"                 => "3: `run` is given twice"
   "step a\n run x\n  y"                    => "3: nothing can be indented below `run`"
-  "step a\n run x\n timeuot 1s"            => "3: expected one of: run, timeout, allow"
+  "step a\n run x\n timeuot 1s"            => "3: expected one of: run, timeout, allow, retry"
   "step a\n run x\n timeout 0s"            => "3: expected a time above zero, such as 500ms, 30s or 1h30m"
   "step a\n run x\n timeout 5"             => "3: expected a time above zero, such as 500ms, 30s or 1h30m"
   "step a\n run x\n allow 256"             => "3: expected an exit code from 0 to 255"
@@ -95,4 +95,40 @@ test "a condition can't allow a code that the shell uses for a failure, though a
     } else {
       "no mistake"
     }
+}
+
+fn retry_of(setting: Str) -> Retry? {
+  :step(step) = parse("step a\n run x\n {setting}").lanes[0].nodes[0] else panic("it's a step")
+  step.retry
+}
+
+test retry_of {
+  ""                          => none
+  "retry 1"                   => Retry { count: 1, delay: 0s }
+  "retry 100 after 400ms"     => Retry { count: 100, delay: 400ms }
+  "retry  2\tafter  5min 30s" => Retry { count: 2, delay: 330s }
+}
+
+test "a retry's count is from 1 to 100" {
+  count = each("0", "101", "-1", "+1", "1.5", "two", "99999999999999999999")
+  expect mistake_after_a(" retry {count}{each("", " after 1s")}")
+    == "3: expected a number of retries from 1 to 100"
+}
+
+test "a retry's delay is a time above zero, as a timeout is" {
+  expect mistake_after_a(" retry 1 after {each("", "0s", "-1s", "5", "1s please")}")
+    == "3: expected a time above zero, such as 500ms, 30s or 1h30m"
+}
+
+test mistake_after_a {
+  " retry"                           => "3: `retry` needs a value"
+  " retry 2 1s"                      => "3: expected `retry N` or `retry N after TIME`"
+  " retry after 1s"                  => "3: expected `retry N` or `retry N after TIME`"
+  " retry 1\n retry 2"               => "4: `retry` is given twice"
+  "failure step b\n run x\n retry 2" => "5: expected one of: run, timeout, allow"
+  "condition up\n run x\n retry 2"   => "5: expected one of: run, timeout, allow"
+  "wait until a succeeded\n retry 2" => "4: expected one of: every, timeout"
+  "select\n retry 2"                 => "4: expected one of: when, otherwise, every, timeout"
+  "parallel\n retry 2"               => "4: expected `branch`"
+  "retry 2"                          => "3: expected one of: step, parallel, select, wait, goto"
 }
