@@ -3,12 +3,13 @@
 part continuing
 
 import ./chart {
-  Action, Chart, Condition, Node, Place, Select, Split, Step, has_step, is_shell_failure, main_lane,
+  Action, Chart, Condition, Node, Place, Retry, Select, Split, Step, has_step, is_shell_failure,
+  main_lane,
 }
 import ./choice { ExitCodes, Readings }
 import ./events {
-  Activation, Ended, Event, Exit, Finished, Instant, Kind, Outcome, Rules, Selected, Site, Verdict,
-  Waiting, latest_rules,
+  Activation, Attempt, Ended, Event, Exit, Finished, Instant, Kind, Outcome, Rules, Selected, Site,
+  Verdict, Waiting, latest_rules,
 }
 import ./refusal { Refusal }
 
@@ -28,9 +29,10 @@ type Stage =
 // Where a lane has got to.
 data Token {
   place: Size,
-  since: Duration,  // When it got there.
+  since: Duration,  // When it got there, or its step's last try failed.
   due: Duration,    // When it could first make its next move.
   stage: Stage = :ready,
+  tries: Int = 0,  // How often its step has been launched since it got there.
   // The rest are for a select.
   readings: Readings = Map(),
   is_reading_stale: Bool = false,  // Its condition has been running since before a pause.
@@ -269,9 +271,12 @@ pub fn Run.end_job(edit self, lane: Size, exit: Exit, now: Instant) -> Event {
 
   job = @jobs.swap_remove(lane) else panic("the lane has a job")
   outcome = job.outcome(exit, @rules)
-  if outcome is :failed { @halt("{job.activation.name} failed ({exit})") }
+  if outcome is :failed {
+    @retry_or_halt(lane, "{job.activation.name} failed ({exit})", now)
+  }
 
-  // The failure step mustn't start beside a process that may still be running.
+  // Neither another try nor the failure step may start beside a process that may still be running.
+  if exit is :unknown and @phase is :running { @halt("{job.activation.name} couldn't be killed") }
   if exit is :unknown and @phase is :failing { @phase = :ending(:failed) }
 
   match job.purpose {
@@ -330,6 +335,8 @@ pub fn Run.resume(edit self, now: Instant) -> Event? {
 
   // What a select has read may be hours old by now, so it starts over.
   for lane, edit token in @tokens {
+    if token.tries > 0 { continue }  // A step's next try is due when it was.
+
     token.since = now.elapsed
     token.due = now.elapsed
     token.readings.clear()
@@ -397,6 +404,28 @@ fn means_false(code: Int, condition: Condition, rules: Rules) -> Bool {
     :second => not is_shell_failure(code)
     :third | :fourth => code == 1 or (condition.allowed.has(code) and not is_shell_failure(code))
   }
+}
+
+// The lane's command has failed. If its step has a try left, this sets when that's due.
+fn Run.retry_or_halt(edit self, lane: Size, take reason: Text, now: Instant) {
+  if @phase is :running and @retry_at(lane) is some(retry) and @tokens[lane].tries <= retry.count {
+    edit token = @tokens[lane]
+    token.since = now.elapsed
+    token.due = now.elapsed + retry.delay
+  } else {
+    @halt(reason)
+  }
+}
+
+fn Run.retry_at(self, lane: Size) -> Retry? {
+  :step(step) = try @node_at(lane) else return none
+  step.retry
+}
+
+// Returns none unless the lane's token is at a step with a `retry` line.
+fn Run.next_attempt(self, lane: Size) -> Attempt? {
+  retry = try @retry_at(lane)
+  Attempt { number: @tokens[lane].tries + 1, of: retry.count + 1 }
 }
 
 // Gives up on the chart, or on its failure step.
@@ -616,11 +645,23 @@ fn Run.launch(edit self, lane: Size, take purpose: Purpose, now: Instant) -> Eve
     :condition(condition) => (Kind.condition, condition.action)
   }
 
+  is_failure_step = @phase is :recovering
+  attempt = if is_failure_step { none } else { @next_attempt(lane) }
+  if kind is :step and not is_failure_step { @tokens[lane].tries += 1 }
+
   @exit_codes.swap_remove(name)
   @launch_count += 1
-  activation = Activation { number: @launch_count, lane, kind, name, command, start: now.time }
+  activation = Activation {
+    number: @launch_count,
+    lane,
+    kind,
+    name,
+    command,
+    start: now.time,
+    attempt,
+  }
+
   deadline = timeout.map(limit => now.elapsed + limit)
-  is_failure_step = @phase is :recovering
   @jobs[lane] = Job { activation, purpose, since: now.elapsed, deadline, is_failure_step }
   :started(activation)
 }

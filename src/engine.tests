@@ -541,3 +541,102 @@ test "the step after a split can be marked done once every branch has finished" 
     expect play.go_on(done: ["b"]) fails Refusal { .. }
   }
 }
+
+const flaky_push = """
+  parallel
+    branch
+      step push
+        run x
+        timeout 10s
+        allow 3
+        retry 2 after 5s
+    branch
+      step index
+        run x
+      select
+        when push exited 3
+        when push succeeded
+        when push failed
+  failure step undo
+    run x
+  """
+
+// Push has failed once, at 1s, and index is running.
+fn between_tries() -> Play {
+  var play = Play(flaky_push)
+  _ = play.moves()
+  _ = play.wait(1s)
+  exit = each(Exit.code(1), Exit.signal(9), Exit.error("no shell"))
+  expect play.end("push", exit) == "push failed ({exit})"
+  play
+}
+
+test "a step is tried again after its delay, and tests see only its last exit code" {
+  (code, outcome, line) = each((0, "succeeded", 13), (3, "ended (exit code 3)", 12))
+  var play = between_tries()
+  expect play.end("index") == "index succeeded, waiting at line 11"
+  expect play.run.wake_time() == 6s
+  expect play.wait(5s - 1us) == "" and play.wait(1us) == "push started on try 2 of 3"
+  expect play.run.wake_time() == 16s
+  expect play.end("push", :code(code))
+    .starts_with("push {outcome} on try 2 of 3, took the branch at line {line}, ")
+}
+
+test "the chart fails when the last try does" {
+  var play = between_tries()
+  _ = play.wait(5s)
+  expect play.end("push", :code(1)) == "push failed (exit code 1) on try 2 of 3"
+  expect play.wait(5s) == "push started on try 3 of 3"
+  expect play.end("push", :code(2))
+    == "push failed (exit code 2) on try 3 of 3, index is being stopped"
+  expect play.end("index", :signal(15)) == "index stopped (signal 15), undo started"
+  expect play.end("undo") == "undo succeeded, run failed: push failed (exit code 2)"
+}
+
+test "a pause holds the next try, and changes neither when it's due nor its number" {
+  var play = between_tries()
+  _ = play.run.pause()
+  pause = each(2s, 1h)
+  expect play.wait(pause) == ""
+  _ = play.run.resume(play.now())
+  if pause < 5s { expect play.wait(3s - 1us) == "" }
+
+  expect play.wait(1us) == "push started on try 2 of 3"
+}
+
+test "there's no more trying once the chart has failed or been aborted" {
+  var play = between_tries()
+  if each(true, false) {
+    expect play.end("index", :code(1)) == "index failed (exit code 1), undo started"
+  } else {
+    _ = play.run.abort()
+    expect play.moves() == "index is being stopped"
+  }
+
+  expect play.wait(1h) == ""
+}
+
+test "the count starts afresh when a token comes back to the step" {
+  var play = Play("step a\n run x\n retry 1\ngoto a")
+  _ = play.moves()
+  for _ in 0..3 {
+    expect play.end("a", :code(1)) == "a failed (exit code 1), a started on try 2 of 2"
+    expect play.end("a") == "a succeeded on try 2 of 2, a started"
+  }
+}
+
+test "the count starts afresh in a continuation, whose first try has no delay" {
+  var play = between_tries()
+  _ = play.end("index", :code(1))
+  _ = play.end("undo")
+  expect play.go_on() == "push started, index started"
+  _ = play.end("push", :code(1))
+  expect play.wait(5s) == "push started on try 2 of 3"
+}
+
+test "a delay may be as long as any time" {
+  var play = Play("step a\n run x\n retry 1 after 10000y")
+  _ = play.moves()
+  _ = play.wait(1h)
+  expect play.end("a", :code(1)) == "a failed (exit code 1)" and play.wait(1000000h) == ""
+}

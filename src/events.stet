@@ -32,6 +32,9 @@ pub type Rules =
 
 pub const latest_rules = Rules.fourth
 
+// Which try this is, out of the most that its step can have.
+pub data Attempt { number: Int, of: Int }
+
 // One launch of a command. They're numbered from 1.
 pub data Activation {
   number: Int,
@@ -40,6 +43,7 @@ pub data Activation {
   name: Text,
   command: Text,
   start: Moment,
+  attempt: Attempt? = none,  // Only a step with a `retry` line has one.
 }
 
 pub data Ended {

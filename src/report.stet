@@ -3,7 +3,7 @@ import printf
 import time
 import unicode
 import ./engine { Run }
-import ./events { Continued, Event, Instant }
+import ./events { Activation, Attempt, Continued, Ended, Event, Instant }
 
 fn seconds(duration: Duration) -> Text { "{duration.float_seconds().to_fixed(1)}s" }
 
@@ -31,22 +31,10 @@ pub fn timeline_line(event: Event, at: Instant) -> Text {
 
 pub fn describe(event: Event) -> Text {
   match event {
-    :started(activation) => "{activation.name} started"
-    :timed_out(activation) => "{activation.name} reached its timeout"
-    :stopping(activation) => "{activation.name} is being stopped"
-    :ended(ended) => {
-      name = ended.activation.name
-      match ended.outcome {
-        :succeeded => "{name} succeeded"
-        :allowed => "{name} ended ({ended.exit})"
-        :met => "{name} is true"
-        :not_met => "{name} is false"
-        :failed => "{name} failed ({ended.exit})"
-        :timed_out => "{name} timed out ({ended.exit})"
-        :stopped => "{name} stopped ({ended.exit})"
-        :lost => "{name} lost (its runner recorded no outcome)"
-      }
-    }
+    :started(activation) => "{activation.name} started{retry_label(activation)}"
+    :timed_out(activation) => "{activation.name} reached its timeout{retry_label(activation)}"
+    :stopping(activation) => "{activation.name} is being stopped{retry_label(activation)}"
+    :ended(ended) => "{describe_end(ended)}{retry_label(ended.activation)}"
     :split(site) => "split at line {site.line}"
     :arrived(site) => "branch at line {site.line} is done"
     :converged(site) => "split at line {site.line} converged"
@@ -62,6 +50,29 @@ pub fn describe(event: Event) -> Text {
       "run {finished.verdict.name}{because}"
     }
     :continued(continued) => describe_continuation(continued)
+  }
+}
+
+fn describe_end(ended: Ended) -> Text {
+  name = ended.activation.name
+  match ended.outcome {
+    :succeeded => "{name} succeeded"
+    :allowed => "{name} ended ({ended.exit})"
+    :met => "{name} is true"
+    :not_met => "{name} is false"
+    :failed => "{name} failed ({ended.exit})"
+    :timed_out => "{name} timed out ({ended.exit})"
+    :stopped => "{name} stopped ({ended.exit})"
+    :lost => "{name} lost (its runner recorded no outcome)"
+  }
+}
+
+fn describe_attempt(attempt: Attempt) -> Text { "try {attempt.number} of {attempt.of}" }
+
+fn retry_label(activation: Activation) -> Text {
+  match activation.attempt {
+    some(attempt) if attempt.number > 1 => " on {describe_attempt(attempt)}"
+    else => ""
   }
 }
 
