@@ -205,9 +205,12 @@ pub fn Run.next(edit self, now: Instant) -> Event? {
   }
 
   match @phase {
-    :running if @is_paused => @time_out(now)
-    :running =>
-      @time_out(now) else @time_out_wait(now) else @move_token(now) else @notice_deadlock()
+    :running if @is_paused => @time_out(now) else @stop_job()
+    :running => @time_out(now)
+      else @stop_job()
+      else @time_out_wait(now)
+      else @move_token(now)
+      else @notice_deadlock()
     :failing => @stop_job() else @start_failure_step(now)
     :recovering => @time_out(now)
     :ending(verdict) => @stop_job() else @finish(verdict)
@@ -219,7 +222,7 @@ pub fn Run.next(edit self, now: Instant) -> Event? {
 pub fn Run.wake_time(self) -> Duration? {
   if @phase is not :running | :recovering { return none }
 
-  var times = @jobs.filter_map((_, job) => job.deadline)
+  var times = @jobs.filter_map((_, job) => if job.has_timed_out { none } else { job.deadline })
   if @phase is :running and not @is_paused {
     times += @tokens.filter_map((lane, _) => @wait_deadline(lane))
     times += @tokens.filter_map((lane, token) => if @can_move(lane) { token.due } else { none })
@@ -406,7 +409,8 @@ fn means_false(code: Int, condition: Condition, rules: Rules) -> Bool {
   }
 }
 
-// The lane's command has failed. If its step has a try left, this sets when that's due.
+// The lane's command has failed or timed out. If its step has a try left, this sets when that's
+// due.
 fn Run.retry_or_halt(edit self, lane: Size, take reason: Text, now: Instant) {
   if @phase is :running and @retry_at(lane) is some(retry) and @tokens[lane].tries <= retry.count {
     edit token = @tokens[lane]
@@ -441,9 +445,9 @@ fn Run.halt(edit self, take reason: Text) {
 
 fn Run.time_out(edit self, now: Instant) -> Event? {
   for lane, job in @jobs {
-    if job.deadline is some(deadline) and now.elapsed >= deadline {
+    if not job.has_timed_out and job.deadline is some(deadline) and now.elapsed >= deadline {
       activation = job.activation
-      @halt("{activation.name} timed out")
+      @retry_or_halt(lane, "{activation.name} timed out", now)
       @jobs[lane].has_timed_out = true
       return :timed_out(activation)
     }
@@ -471,11 +475,10 @@ fn Run.select_at(self, lane: Size) -> read Select? {
   select
 }
 
+// While the chart goes on, only a try that has timed out is stopped.
 fn Run.stop_job(edit self) -> Event? {
-  proved require @phase is not :running
-
   for _, edit job in @jobs {
-    if not job.is_stopping {
+    if not job.is_stopping and (job.has_timed_out or @phase is not :running) {
       job.is_stopping = true
       return :stopping(job.activation)
     }

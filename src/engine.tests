@@ -640,3 +640,53 @@ test "a delay may be as long as any time" {
   _ = play.wait(1h)
   expect play.end("a", :code(1)) == "a failed (exit code 1)" and play.wait(1000000h) == ""
 }
+
+test "a try that times out is stopped alone, and the next is due from its timeout" {
+  time_to_stop = each(2s, 8s)
+  var play = Play(flaky_push)
+  _ = play.moves()
+  expect play.wait(10s) == "push reached its timeout, push is being stopped"
+  expect play.run.wake_time() is none
+  expect play.end("index") == "index succeeded, waiting at line 11"
+  expect play.wait(time_to_stop) == ""
+  if time_to_stop < 5s {
+    expect play.end("push") == "push timed out (exit code 0)" and play.wait(3s - 1us) == ""
+    expect play.wait(1us) == "push started on try 2 of 3"
+  } else {
+    expect play.end("push") == "push timed out (exit code 0), push started on try 2 of 3"
+  }
+
+  expect play.run.wake_time() == play.elapsed + 10s
+}
+
+test "the chart fails as soon as the last try times out" {
+  var play = between_tries()
+  _ = play.wait(5s)
+  _ = play.end("push", :code(1))
+  _ = play.wait(5s)
+  expect play.wait(10s)
+    == "push reached its timeout on try 3 of 3, index is being stopped, "
+      + "push is being stopped on try 3 of 3"
+  _ = play.end("index")
+  expect play.end("push").ends_with("undo started")
+  expect play.end("undo") == "undo succeeded, run failed: push timed out"
+}
+
+test "a try that times out in a pause is stopped, and only once if the chart then fails" {
+  var play = Play(flaky_push)
+  _ = play.moves()
+  _ = play.run.pause()
+  expect play.wait(10s) == "push reached its timeout, push is being stopped"
+  _ = play.run.resume(play.now())
+  expect play.end("index", :code(1)) == "index failed (exit code 1)"
+  expect play.end("push", :signal(15)) == "push timed out (signal 15), undo started"
+}
+
+test "nothing starts beside a try that couldn't be killed" {
+  var play = Play(flaky_push)
+  _ = play.moves()
+  _ = play.wait(10s)
+  expect play.end("push", :unknown) == "push timed out (couldn't be killed), index is being stopped"
+  expect play.wait(1h) == ""
+  expect play.end("index") == "index stopped (exit code 0), run failed: push couldn't be killed"
+}

@@ -116,6 +116,9 @@ fn Runner.follow_chart(edit self) -> Verdict {
         @journal.flush()  // This comes first, so that a kill can't hide a launch.
         @commands.launch(activation)
 
+        // Other branches may keep the engine from resting while a try is being stopped.
+        @commands.terminate_stopped()
+
         // A launch takes a while, and what has happened meanwhile may rule out the next one.
         @listen(0s)
       }

@@ -236,3 +236,27 @@ test "whatever fails in a continuation, the trace keeps its lines and can be con
     },
   )
 }
+
+// Each try of push times out just as tick ends, and so just as tock is launched.
+test "a try starts only once the last has ended, and other branches go on meanwhile" {
+  has_faults = each(false, true)
+  text = """
+    parallel
+      branch
+        step push
+          run push 1h {each("0s", "1h")}
+          timeout 10s
+          retry 1
+      branch
+        step tick
+          run tick 10s 0s
+        step tock
+          run tock 2s 0s
+    failure step undo
+      run undo 1s 0s
+    """
+  simulate_run(text, has_faults, usual_exit_code: 1, _ => {})
+  tries = Census.started("push").calls.size
+  expect tries <= 2 and (has_faults or (tries == 2 and Census.finished("tock") called))
+  expect before Census.started(name, _, beside) { name != "undo" or beside.is_empty() }
+}
