@@ -376,6 +376,21 @@ pub fn Run.waits(self) -> List<Wait> {
   })
 }
 
+// A step that's between tries. Its last one failed or timed out at `since`.
+pub data NextTry { step: Text, attempt: Attempt, since: Duration, due: Duration }
+
+pub fn Run.next_tries(self) -> List<NextTry> {
+  if @phase is not :running { return [] }
+
+  @tokens.filter_map((lane, token) => {
+    :step(step) = try @node_at(lane) else return none
+    if token.tries == 0 or @jobs.has(lane) { return none }
+
+    attempt = @next_attempt(lane) else panic("only a step with a `retry` line outlasts a try")
+    NextTry { step: step.action.name, attempt, since: token.since, due: token.due }
+  })
+}
+
 fn Job.outcome(self, exit: Exit, rules: Rules) -> Outcome {
   if @has_timed_out { return :timed_out }
   if @is_stopping { return :stopped }

@@ -86,7 +86,8 @@ fn describe_continuation(continued: Continued) -> Text {
   text
 }
 
-// A heading, and then a row for each running command and each waiting token.
+// A heading, and then a row for each running command, each step that's between tries and each
+// waiting token.
 pub fn status(run: Run, now: Instant) -> Text {
   var rows = List<List<Text>>()
   for job in run.jobs.values().sorted_by(job => job.activation.number) {
@@ -94,12 +95,17 @@ pub fn status(run: Run, now: Instant) -> Text {
     rows.push(
       status_row(
         "{job.activation.kind.name} {job.activation.name}",
-        state,
+        "{state}{retry_label(job.activation)}",
         job.since,
         job.deadline,
         now,
       )
     )
+  }
+
+  for next in run.next_tries() {
+    state = "waiting for {describe_attempt(next.attempt)}"
+    rows.push(status_row("step {next.step}", state, next.since, next.due, now))
   }
 
   for wait in run.waits() {
