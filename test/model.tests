@@ -16,16 +16,22 @@ table Guard | text: Str        | is_true: Bool {
   neither   | "not no and yes" | true
 }
 
+type Few = Int where 1 <= it <= 3
+
+// A step has `retry count`. Its first tries exit with 1, but `failures` leaves it one that doesn't.
+data Flaky { count: Few, delay: Seconds?, failures: Few }
+
 type Part =
-  | step(work: Seconds, timeout: Seconds?)
+  | step(work: Seconds, timeout: Seconds?, Flaky?)
   | parallel(first: List<Part>, others: List<List<Part>>)
   | select(arms: List<(Guard, List<Part>)>, otherwise: List<Part>)
 
-// The chart's text, and what would happen if no step timed out.
+// The chart's text, and what would happen if no step's last try timed out.
 type Model {
   text: Text = "",
   work: Map<Text, Duration> = Map(),
-  starts: Map<Text, Duration> = Map(),
+  failures: Map<Text, Int> = Map(),
+  starts: List<(Duration, Text)> = [],
   timeouts: List<Duration> = [],
 }
 
@@ -34,13 +40,13 @@ fn Model.add(edit self, parts: [Part], depth: Int, start: Duration?) -> Duration
   var time = start
   for part in parts {
     match part {
-      :step(work, timeout) => time = @add_step(work, timeout, depth, time)
+      :step(work, timeout, flaky) => time = @add_step(work, timeout, flaky, depth, time)
       :parallel(first, others) => {
         @write(depth, "parallel")
         var ends = List<Duration>()
         for branch in [first] + others {
           @write(depth + 1, "branch")
-          if @add(branch + [:step(1, none)], depth + 2, time) is some(end) { ends.push(end) }
+          if @add(branch + [:step(1, none, none)], depth + 2, time) is some(end) { ends.push(end) }
         }
 
         time = ends.max()
@@ -67,6 +73,7 @@ fn Model.add_step(
   edit self,
   work: Seconds,
   timeout: Seconds?,
+  flaky: Flaky?,
   depth: Int,
   start: Duration?,
 ) -> Duration? {
@@ -75,13 +82,32 @@ fn Model.add_step(
   @write(depth, "step {name}")
   @write(depth + 1, "run x")
 
-  // Steps start on whole seconds, so a timeout never ties with one.
+  // Work takes whole seconds, so a timeout never ties with its end.
   limit = timeout.map(seconds => seconds * 1s + 500ms)
   if limit is some(time) { @write(depth + 1, "timeout {time}") }
 
-  began = try start
-  @starts[name] = began
-  if limit is some(time) and time < work * 1s { @timeouts.push(began + time) }
+  retries = flaky?.count else 0
+  delay = (flaky?.delay else 0) * 1s
+  @failures[name] = min(flaky?.failures else 0, retries)
+  if retries > 0 {
+    @write(depth + 1, if delay > 0s { "retry {retries} after {delay}" } else { "retry {retries}" })
+  }
+
+  var began = try start
+  @starts.push((began, name))
+  if limit is some(time) and time < work * 1s {
+    for _ in 0..retries {
+      began += time + max(delay, time_to_stop)
+      @starts.push((began, name))
+    }
+
+    @timeouts.push(began + time)
+  } else {
+    for _ in 0..@failures[name] {
+      began += work * 1s + delay
+      @starts.push((began, name))
+    }
+  }
 
   began + work * 1s
 }
@@ -107,14 +133,18 @@ fn play(model: Model) -> List<(Duration, Text)> {
       some(:started(it)) if it.kind is :condition =>
         ends[it.lane] = (elapsed, if it.name == "yes" { 0 } else { 1 })
       some(:started(it)) => {
+        is_failing =
+          seen.count(((_, name)) => name == it.name) < (model.failures.get(it.name) else 0)
         seen.push((elapsed, it.name))
-        ends[it.lane] = (elapsed + (model.work.get(it.name) else 0s), 0)
+        ends[it.lane] =
+          (elapsed + (model.work.get(it.name) else 0s), if is_failing { 1 } else { 0 })
       }
       some(:stopping(it)) => ends[it.lane] = (elapsed + time_to_stop, 0)
       some(:finished(finished)) => return seen + [(elapsed, copy finished.verdict.name)]
       some(_) => {}
       none => {
-        next_end = ends.values().map(end => end.0).min() else panic("the run hangs")
+        next_end =
+          ends.values().map(end => end.0).min() else run.wake_time() else panic("the run hangs")
         elapsed = min(next_end, run.wake_time() else next_end)
       }
     }
@@ -126,8 +156,8 @@ test "the engine starts the steps that the model does, at the same times" (parts
     text: "condition yes\n run x\ncondition no\n run x\nfailure step undo\n run x\n",
   }
 
-  end = model.add(parts + [:step(1, none)], 0, 0s) else panic("the top is reached")
-  var expected = model.starts.map((name, start) => (start, name))
+  end = model.add(parts + [:step(1, none, none)], 0, 0s) else panic("the top is reached")
+  var expected = model.starts
   if model.timeouts.min() is some(timeout) {
     expected.retain(((start, _)) => start < timeout)
     expected += [(timeout + time_to_stop, "undo"), (timeout + time_to_stop, "failed")]

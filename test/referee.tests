@@ -1,8 +1,8 @@
 // The rules of a run, as SPEC.md, README.md and NOTES.md give them, over a sketch. They don't say
 // which of several branches moves first, so a referee lists all the moves that are due.
 import /src/events {
-  Activation, Continued, Ended, Event, Exit, Finished, Instant, Kind, Outcome, Selected, Site,
-  Verdict, Waiting,
+  Activation, Attempt, Continued, Ended, Event, Exit, Finished, Instant, Kind, Outcome, Selected,
+  Site, Verdict, Waiting,
 }
 import ./sketch { Arm, Command, Part, PlacedStep, Point, Select, Sketch }
 
@@ -11,6 +11,8 @@ data Token {
   since: Duration,
   is_split: Bool = false,
   has_arrived: Bool = false,
+  failed_tries: Int = 0,
+  next_try: Duration = 0s,
   // The rest are for a select.
   answers: Map<Text, Bool> = Map(),
   rounds: Int = 0,
@@ -70,10 +72,17 @@ pub fn Referee.due_moves(self, now: Instant) -> List<Event> {
 
   late_commands = @processes.filter_map((_, process) => {
     is_late = now.elapsed - process.since >= try process.command.timeout
-    if is_late { Event.timed_out(process.activation) } else { none }
+    if is_late and process.stopped_as is none { Event.timed_out(process.activation) } else { none }
   })
 
-  if not late_commands.is_empty() or @is_paused or @is_failure_step_running { return late_commands }
+  if not late_commands.is_empty() { return late_commands }
+
+  stops = @processes.filter_map((_, process) => {
+    is_owed = process.stopped_as == :timed_out and not process.is_told_to_stop
+    if is_owed { Event.stopping(process.activation) } else { none }
+  })
+
+  if not stops.is_empty() or @is_paused or @is_failure_step_running { return stops }
 
   late_waits = @tokens.filter_map((lane, token) => {
     :select(select) = @part_at(lane) else return none
@@ -85,6 +94,7 @@ pub fn Referee.due_moves(self, now: Instant) -> List<Event> {
   if @is_stuck(now) { return [:stuck] }
 
   @tokens.filter_map((lane, token) => {
+    if now.elapsed < token.next_try { return none }
     if token.next_round is some(time) and now.elapsed < time { none } else { @move_of(lane, now) }
   })
 }
@@ -158,7 +168,30 @@ fn Referee.move_at_select(self, lane: Size, select: Select, now: Instant) -> Eve
 
 fn Referee.start(self, lane: Size, kind: Kind, command: Command, now: Instant) -> Event {
   name = command.name
-  :started(Activation { number: @launches + 1, lane, kind, name, command: name, start: now.time })
+  attempt: Attempt? = if command.max_tries > 1 {
+    Attempt { number: @tokens[lane].failed_tries + 1, of: command.max_tries }
+  } else {
+    none
+  }
+
+  :started(Activation {
+    number: @launches + 1,
+    lane,
+    kind,
+    name,
+    command: name,
+    start: now.time,
+    attempt,
+  })
+}
+
+// The command has ended badly, or has reached its timeout.
+fn Referee.note_mishap(edit self, lane: Size, command: Command, reason: Str, now: Duration) {
+  edit token = @tokens[lane]
+  if @verdict is not none or token.failed_tries + 1 >= command.max_tries { return @give_up(reason) }
+
+  token.failed_tries += 1
+  token.next_try = now + command.delay
 }
 
 fn Referee.give_up(edit self, reason: Str) {
@@ -201,7 +234,8 @@ pub fn Referee.note(edit self, event: Event, now: Duration) {
     :ended(ended) => @note_end(ended, now)
     :timed_out(activation) => {
       @processes[activation.lane].stopped_as = :timed_out
-      @give_up("{activation.name} timed out")
+      command = @processes[activation.lane].command
+      @note_mishap(activation.lane, command, "{activation.name} timed out", now)
     }
     :stopping(activation) => {
       edit process = @processes[activation.lane]
@@ -274,9 +308,13 @@ fn Referee.note_start(edit self, activation: Activation, now: Duration) {
 
 fn Referee.note_end(edit self, ended: Ended, now: Duration) {
   Activation { number, lane, kind, name, .. } = ended.activation
-  @processes.swap_remove(lane)
+  process = @processes.swap_remove(lane) else panic("it was running")
   @is_failure_step_running = false
-  if ended.outcome is :failed { @give_up("{name} failed ({ended.exit})") }
+  if ended.outcome is :failed {
+    @note_mishap(lane, process.command, "{name} failed ({ended.exit})", now)
+  }
+
+  if ended.exit is :unknown { @give_up("{name} couldn't be killed") }
   if ended.exit is :unknown { @is_failure_step_owed = false }
   if ended.exit is :unknown and kind is :step { @calls_for_force.add(name) }
 

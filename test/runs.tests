@@ -119,6 +119,8 @@ fn Game.choose_exit(edit self, process: Process) -> Exit {
     [:signal(15), :signal(15), :signal(9), :code(0), :code(1), :unknown]
   } else if @rng.chance(@mishap_rate) {
     sketch.exit_codes.map(code => Exit.code(code)) + [:signal(11), :error("no shell"), :unknown]
+  } else if process.command.max_tries > 1 and @rng.chance(0.4) {
+    [:code(2), :signal(11)]
   } else if process.activation.kind is :condition and @rng.chance(0.5) {
     [:code(0), :code(1)]
   } else {
@@ -159,6 +161,13 @@ fn features(event: Event, earlier: [(Instant, Event)]) -> List<Text> {
     :ended(ended) => ["outcome {ended.outcome.name}", "exit {ended.exit.name}"]
     :finished(finished) => ["verdict {finished.verdict.name}"]
     :started(activation) if activation.name == "undo" => ["failure step"]
+    :started(activation) if activation.attempt is some(attempt) and attempt.number > 1 => {
+      cause = earlier.last_where(
+        ((_, other)) => other is :ended(ended) and ended.activation.name == activation.name
+      )
+      some((_, :ended(last))) = cause else panic("a retry follows a try")
+      ["try {attempt.number}", "retry when {last.outcome.name}"]
+    }
     :waiting(waiting) if waiting.round > 2 => ["third round"]
     :converged(_) if earlier.any(((_, other)) => other == event) => ["convergence in a loop"]
     :converged(site) if site.lane > 0 => ["nested convergence"]
@@ -193,6 +202,9 @@ test "3,000 fixed runs are judged too, and they reach every kind of event many t
     "exit unknown",
     "failure step",
     "third round",
+    "try 4",
+    "retry when failed",
+    "retry when timed_out",
     "convergence in a loop",
     "nested convergence",
   ]

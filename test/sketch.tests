@@ -12,7 +12,14 @@ pub data Arm { line: Int, tests: List<Test>, first: Point }
 pub data Select { line: Int, arms: List<Arm>, interval: Duration, timeout: Duration? }
 
 // `allowed` lists the exit codes that let the chart go on, out of those in `exit_codes`.
-pub data Command { line: Int, name: Text, timeout: Duration?, allowed: List<Int> = [0] }
+pub data Command {
+  line: Int,
+  name: Text,
+  timeout: Duration?,
+  allowed: List<Int> = [0],
+  max_tries: Int = 1,
+  delay: Duration = 0s,
+}
 
 pub const exit_codes: List<Int> = [0, 1, 2, 127, 137, 255]
 
@@ -151,6 +158,13 @@ fn Pen.write_step(edit self, point: Point, after: Point, branch: Size, depth: In
       command.allowed = [0, 1]
     }
     else => {}
+  }
+
+  if @shape.chance(0.3) {
+    command.max_tries = @shape.between(2, 4)
+    command.delay = @shape.below(4) * 1s
+    spacing = if command.delay > 0s { " after {command.delay}" } else { "" }
+    _ = @write(depth + 1, "retry {command.max_tries - 1}{spacing}")
   }
 
   @steps.push(PlacedStep { command, branch, point })
