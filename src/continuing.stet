@@ -25,6 +25,9 @@ pub fn Run.continued(self, take chart: Chart, rules: Rules, now: Instant) -> Run
   // hasn't arrived is still waited for.
   claim every lane: Size { result.tokens.has(lane) == @tokens.has(lane) }
   claim every lane, token in result.tokens { goes_on_from(token, @tokens[lane]) }
+
+  // Each step has all of its tries, and the first is due at once.
+  claim every _, token in result.tokens { token.tries == 0 and token.due == now.elapsed }
   claim identical(result.exit_codes, @exit_codes)
   claim result.phase is :running and not result.is_paused
 

@@ -3,8 +3,7 @@
 part continuing
 
 import ./chart {
-  Action, Chart, Condition, Node, Place, Retry, Select, Split, Step, has_step, is_shell_failure,
-  main_lane,
+  Action, Chart, Condition, Node, Place, Select, Split, Step, has_step, is_shell_failure, main_lane,
 }
 import ./choice { ExitCodes, Readings }
 import ./events {
@@ -77,6 +76,7 @@ pub type Run {
   claim every method { old @phase is not :recovering or @phase is not :failing }
   // No run ends with a command that has no outcome.
   claim if @phase is :over { @jobs.is_empty() }
+  claim every lane, job in @jobs { job.activation.lane == lane }
   // No step is active twice, whether in one lane or in two.
   claim every lane, job in @jobs {
     every other_lane, other in @jobs {
@@ -99,8 +99,28 @@ pub type Run {
         and not @exit_codes.has(step.action.name)
     }
   }
-  // No command is cut short while the chart goes on, so none that was can give an answer.
-  claim every _, job in @jobs { @phase is not :running or not job.is_cut_short() }
+  // While the chart goes on, only a try that has timed out is cut short. So no command that was can
+  // give an answer.
+  claim every _, job in @jobs {
+    if @phase is :running and job.is_cut_short() {
+      job.has_timed_out and job.purpose is :step(step) and step.retry is not none
+    }
+  }
+  // A step gets at most N + 1 tries, and the chart only goes on with its last while that's running.
+  claim every lane, token in @tokens {
+    token.tries == 0
+      or (lane < @chart.lanes.size
+        and @chart.lanes[lane].nodes.get(token.place) is some(:step(step))
+        and 1 <= token.tries <= max_tries(step)
+        and if @phase is :running {
+          match @jobs.get(lane) {
+            some(job) => job.purpose == :step(step)
+              and not job.is_failure_step
+              and (not job.has_timed_out or token.tries < max_tries(step))
+            none => token.tries < max_tries(step)
+          }
+        })
+  }
   // A condition is judged by the `allow` line that the chart gives it.
   claim every _, job in @jobs {
     if job.purpose is :condition(condition) {
@@ -117,6 +137,45 @@ pub type Run {
         and not @jobs.has(lane)
     }
   }
+
+spec fn max_tries(step: Step) -> Int {
+  if step.retry is some(retry) { retry.count + 1 } else { 1 }
+}
+
+// What follows when the lane's command fails or times out. If it's a step with a try left, that's
+// due after its delay. Otherwise the chart fails.
+spec fn is_retried_or_failed(before: Run, after: Run, lane: Size, now: Instant) -> Bool {
+  if before.jobs.get(lane)?.purpose is some(:step(step))
+      and step.retry is some(retry)
+      and before.tokens.get(lane) is some(token)
+      and token.tries < max_tries(step) {
+    after.phase is :running
+      and after.tokens.get(lane) is some(kept)
+      and kept.tries == token.tries
+      and kept.due == now.elapsed + retry.delay
+  } else {
+    after.phase is :failing | :ending(:failed)
+  }
+}
+
+// Whether a token that has made a try is still at its step, with the same count and due time.
+spec fn keeps_tries(token: Token, later: Token?) -> Bool {
+  token.tries == 0
+    or (later is some(kept)
+      and kept.place == token.place
+      and kept.tries == token.tries
+      and kept.due == token.due)
+}
+
+// Whether this move is the lane's own, or is that of a split that lists the lane as a branch.
+spec fn Run.concerns(self, move: Event?, lane: Size) -> Bool {
+  match move {
+    some(:started(activation) | :timed_out(activation)) => activation.lane == lane
+    some(:split(site) | :converged(site)) =>
+      @node_at(site.lane) is some(:split(split)) and split.branches.has(lane)
+    else => false
+  }
+}
 
 pub fn Run.new(take chart: Chart, rules: Rules = latest_rules) -> Run {
   var run = Run { chart, rules, tokens: Map() }
@@ -147,15 +206,37 @@ pub fn Run.next(edit self, now: Instant) -> Event? {
   // A timeout is acted on before any other move.
   claim if old @phase is :running {
     every _, job in old @jobs {
-      if job.deadline is some(deadline) and deadline <= now.elapsed {
-        result is some(:timed_out(_)) and @phase is :failing | :ending(:failed)
+      if not job.has_timed_out and job.deadline is some(deadline) and deadline <= now.elapsed {
+        result is some(:timed_out(_))
       }
     }
   }
 
-  // After that, the engine doesn't rest until it has asked every command to stop.
+  // It fails the chart, unless the step has a try left, which is then due after its delay.
+  claim if old @phase is :running and result is some(:timed_out(activation)) {
+    is_retried_or_failed(old self, self, activation.lane, now)
+  }
+
+  // After a failure, the engine doesn't rest until it has asked every command to stop.
   claim if old @phase is :failing | :ending(_) and result is none {
     every _, job in @jobs { job.is_stopping }
+  }
+
+  // Nor does it until it has asked that of a try that has timed out, even in a pause.
+  claim if old @phase is :running and result is none {
+    every _, job in @jobs { job.is_stopping or not job.has_timed_out }
+  }
+
+  // No try starts before it's due, and each is counted.
+  claim if old @phase is :running and result is some(:started(activation)) {
+    activation.kind is :condition
+      or ((old @tokens)[activation.lane].due <= now.elapsed
+        and @tokens[activation.lane].tries == (old @tokens)[activation.lane].tries + 1)
+  }
+
+  // No other move changes a step's count, or when its next try is due.
+  claim every lane, token in old @tokens {
+    keeps_tries(token, @tokens.get(lane)) or (old self).concerns(result, lane)
   }
 
   // A command only counts as asked once a move has said to stop it.
@@ -269,10 +350,21 @@ pub fn Run.end_job(edit self, lane: Size, exit: Exit, now: Instant) -> Event {
   }
 
   claim every other: Size {
-    other == lane or @tokens.get(other)?.place == (old @tokens).get(other)?.place
+    other == lane or @tokens.get(other) == (old @tokens).get(other)
   }
 
-  job = @jobs.swap_remove(lane) else panic("the lane has a job")
+  // A failure fails the chart, unless its step has a try left, which is then due after its delay.
+  claim if old @phase is :running and result is :ended(ended) and ended.outcome is :failed {
+    exit is :unknown or is_retried_or_failed(old self, self, lane, now)
+  }
+
+  // The end of a try that has timed out doesn't bring the next one forward, or fail the chart.
+  claim if (old @jobs)[lane].has_timed_out {
+    @tokens.get(lane) == (old @tokens).get(lane)
+      and (exit is :unknown or old @phase is not :running or @phase is :running)
+  }
+
+  job = @jobs[lane]
   outcome = job.outcome(exit, @rules)
   if outcome is :failed {
     @retry_or_halt(lane, "{job.activation.name} failed ({exit})", now)
@@ -287,8 +379,8 @@ pub fn Run.end_job(edit self, lane: Size, exit: Exit, now: Instant) -> Event {
     // it.
     :step(step) => if outcome is :succeeded | :allowed and not job.is_failure_step {
       :code(code) = exit else panic("only an exit code finishes a step")
-      @exit_codes[step.action.name] = code
       @advance(lane, now)
+      @exit_codes[step.action.name] = code
     }
     :condition(condition) => if @phase is :running {
       edit token = @tokens[lane]
@@ -299,6 +391,7 @@ pub fn Run.end_job(edit self, lane: Size, exit: Exit, now: Instant) -> Event {
     }
   }
 
+  @jobs.swap_remove(lane)
   if @phase is :recovering { @phase = :ending(:failed) }
 
   job.ended(outcome, exit, now)
@@ -323,7 +416,7 @@ spec fn is_answer(exit: Exit, condition: Condition) -> Bool {
 // Holds every token, and the failure step. Commands that are running go on, and so do their
 // timeouts. Like `resume` and `abort`, it returns none if it would change nothing.
 pub fn Run.pause(edit self) -> Event? {
-  claim @is_paused and identical(@jobs, old @jobs)
+  claim @is_paused and identical(@jobs, old @jobs) and identical(@tokens, old @tokens)
 
   if @is_paused { return none }
 
@@ -333,6 +426,7 @@ pub fn Run.pause(edit self) -> Event? {
 
 pub fn Run.resume(edit self, now: Instant) -> Event? {
   claim not @is_paused and identical(@jobs, old @jobs)
+  claim every lane, token in old @tokens { keeps_tries(token, @tokens.get(lane)) }
 
   if not @is_paused { return none }
 
@@ -427,7 +521,10 @@ fn means_false(code: Int, condition: Condition, rules: Rules) -> Bool {
 // The lane's command has failed or timed out. If its step has a try left, this sets when that's
 // due.
 fn Run.retry_or_halt(edit self, lane: Size, take reason: Text, now: Instant) {
-  if @phase is :running and @retry_at(lane) is some(retry) and @tokens[lane].tries <= retry.count {
+  if @phase is :running
+      and @jobs[lane].purpose is :step(step)
+      and step.retry is some(retry)
+      and @tokens[lane].tries <= retry.count {
     edit token = @tokens[lane]
     token.since = now.elapsed
     token.due = now.elapsed + retry.delay
@@ -436,14 +533,10 @@ fn Run.retry_or_halt(edit self, lane: Size, take reason: Text, now: Instant) {
   }
 }
 
-fn Run.retry_at(self, lane: Size) -> Retry? {
-  :step(step) = try @node_at(lane) else return none
-  step.retry
-}
-
 // Returns none unless the lane's token is at a step with a `retry` line.
 fn Run.next_attempt(self, lane: Size) -> Attempt? {
-  retry = try @retry_at(lane)
+  :step(step) = try @node_at(lane) else return none
+  retry = try step.retry
   Attempt { number: @tokens[lane].tries + 1, of: retry.count + 1 }
 }
 
@@ -459,6 +552,15 @@ fn Run.halt(edit self, take reason: Text) {
 }
 
 fn Run.time_out(edit self, now: Instant) -> Event? {
+  claim if result is none { identical(self, old self) } else { result is some(:timed_out(_)) }
+  claim if old @phase is :running and result is some(:timed_out(activation)) {
+    is_retried_or_failed(old self, self, activation.lane, now)
+  }
+
+  claim every lane, token in old @tokens {
+    keeps_tries(token, @tokens.get(lane)) or (old self).concerns(result, lane)
+  }
+
   for lane, job in @jobs {
     if not job.has_timed_out and job.deadline is some(deadline) and now.elapsed >= deadline {
       activation = job.activation
@@ -492,6 +594,8 @@ fn Run.select_at(self, lane: Size) -> read Select? {
 
 // While the chart goes on, only a try that has timed out is stopped.
 fn Run.stop_job(edit self) -> Event? {
+  claim if result is none { identical(self, old self) } else { result is some(:stopping(_)) }
+
   for _, edit job in @jobs {
     if not job.is_stopping and (job.has_timed_out or @phase is not :running) {
       job.is_stopping = true
@@ -522,6 +626,9 @@ fn Run.finish(edit self, verdict: Verdict) -> Event? {
 // The token that has waited longest goes first, so that no lane can starve the others.
 fn Run.move_token(edit self, now: Instant) -> Event? {
   proved require @phase is :running
+  claim every lane, token in old @tokens {
+    keeps_tries(token, @tokens.get(lane)) or (old self).concerns(result, lane)
+  }
 
   movable =
     @tokens.filter_map((lane, token) => if @can_move(lane) { (token.due, lane) } else { none })
@@ -589,6 +696,10 @@ fn Run.arrive(edit self, lane: Size) -> Event {
 }
 
 fn Run.converge(edit self, lane: Size, split: Split, now: Instant) -> Event {
+  claim every other, token in old @tokens {
+    other == lane or split.branches.has(other) or @tokens.get(other) == token
+  }
+
   for branch in split.branches { @tokens.swap_remove(branch) }
 
   @advance(lane, now)
@@ -597,6 +708,10 @@ fn Run.converge(edit self, lane: Size, split: Split, now: Instant) -> Event {
 
 fn Run.select(edit self, lane: Size, select: Select, now: Instant) -> Event {
   proved require @phase is :running and not @has_arrived(lane)
+  proved require not @jobs.has(lane)
+    and @tokens.has(lane)
+    and lane < @chart.lanes.size
+    and @tokens[lane].tries == 0
 
   edit token = @tokens[lane]
   match choice.choose(select.arms, @exit_codes, token.readings) {
@@ -645,12 +760,19 @@ fn Run.put_token(edit self, lane: Size, place: Size, since: Duration) {
 fn Run.node_at(self, lane: Size) -> read Node? { @chart.lanes[lane].nodes.get(@tokens[lane].place) }
 
 fn Run.launch(edit self, lane: Size, take purpose: Purpose, now: Instant) -> Event {
-  proved require @phase is not :over and not @has_arrived(lane)
+  proved require @phase is :running | :recovering and not @has_arrived(lane)
   proved require if purpose is :step(step) {
     if @phase is :running {
       lane < @chart.lanes.size and has_step(@chart.lanes[lane], step.action.name)
     } else {
       @jobs.is_empty()
+    }
+  }
+
+  proved require if @phase is :running {
+    not @jobs.has(lane) and @tokens.has(lane) and lane < @chart.lanes.size and match purpose {
+      :step(step) => @node_at(lane) == :step(step)
+      :condition(_) => @tokens[lane].tries == 0
     }
   }
 

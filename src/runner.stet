@@ -91,6 +91,11 @@ fn Runner.follow_chart(edit self) -> Verdict {
   // Those that are being stopped get their SIGTERM as soon as the engine rests.
   claim after Run.next returned none { Commands.terminate_stopped called }
 
+  // If it doesn't rest, they get it before the runner next looks for exits.
+  claim before Commands.wait(_) {
+    after Commands.stop returned _ { Commands.terminate_stopped called }
+  }
+
   // Each end that's seen goes to the engine, and the outcome that it gives goes in the trace.
   claim is_every_end_traced()
 
