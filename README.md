@@ -1,5 +1,5 @@
 # stepchart
-Runs a procedure that's written as a step chart. Steps run shell commands, parallel splits run several branches at once, and selective splits pick one. If a step times out, the others are stopped and the chart's failure step runs. Every run leaves a trace that can be replayed, and one that stops short can be continued.
+Runs a procedure that's written as a step chart. Steps run shell commands, parallel splits run several branches at once, and selective splits pick one. If a step fails or times out, it can be tried again. Otherwise the others are stopped and the chart's failure step runs. Every run leaves a trace that can be replayed, and one that stops short can be continued.
 
 Build it with `stet build`, which writes tmp/main. Then, on Linux:
 
@@ -23,15 +23,32 @@ Lines run from top to bottom, and indentation shows what belongs to what. A line
 
 | Line | What's indented below it | What it does |
 |-|-|-|
-| `step NAME` | `run COMMAND`, and optionally `timeout 10m` and `allow 1 3` or `allow any` | Runs the command with /bin/sh. An exit code other than 0 fails the chart, unless it's allowed |
+| `step NAME` | `run COMMAND`, and optionally `timeout 10m`, `retry 2 after 30s`, and `allow 1 3` or `allow any` | Runs the command with /bin/sh. An exit code other than 0 fails the chart, unless it's allowed or the step has a try left |
 | `parallel` | `branch` lines, each with a sequence below it | Runs all the branches, and goes on once they've all ended |
 | `select` | `when TEST` lines and optionally a last `otherwise`, each with a sequence below it. Optionally `every 1s` and `timeout 5m` | Takes the first branch whose test is true, and waits if there's none |
 | `wait until TEST` | Optionally `every 1s` and `timeout 5m` | Waits for the test to be true |
 | `goto STEP` | | Jumps back or ahead to a step, but not into or out of a parallel branch |
 | `condition NAME` | `run COMMAND`, and optionally `timeout 5s` and `allow 7 22` or `allow any` | Declares a condition, which is true when its command exits with 0, and false on 1. Any other code fails the chart, unless it's allowed |
-| `failure step NAME` | As for a step | Declares the step that runs if the chart fails |
+| `failure step NAME` | As for a step, but not `retry` | Declares the step that runs if the chart fails |
 
 A TEST is a condition's name, `STEP succeeded`, `STEP failed` or `STEP exited CODE`. Put `not` before any of them, and join several with `and`. The last two lines in the table aren't indented, and may come anywhere.
+
+### Trying a step again
+    step push
+      run rsync -a build/ web:/srv/app/
+      timeout 5m
+      retry 2 after 30s
+
+**`retry` is only for commands that are safe to repeat.** A try that failed or timed out may have done some or all of its work, and nothing undoes that.
+
+With `retry N` or `retry N after TIME`, a step that would fail the chart, by its exit or its timeout, is tried up to N more times. N is from 1 to 100. Other branches go on meanwhile.
+- A try that times out is stopped. The next is due TIME after the exit or the timeout, or at once with no `after`, but waits for the last one to end. It has the step's whole timeout.
+- A try that succeeds, or exits with an allowed code, finishes the step. Tests see only that exit code.
+- If the last try fails or times out, the chart fails. It also fails if any try couldn't be killed, and then the failure step isn't run.
+- The count starts afresh whenever a token comes to the step, and on `continue`, where the first try has no delay.
+- A retry is printed as `push started on try 2 of 3`. Between tries, the status has `waiting for try 2 of 3`, with how much of the delay has passed.
+
+A try that ends by itself may leave processes running, as any command may, and they run on beside the next. So can the others that are listed under [What can still be running](#what-can-still-be-running-when-the-failure-step-starts).
 
 ### A condition's exit code
 | Code | Meaning |
@@ -81,7 +98,7 @@ Each token goes on from where it stood:
 - A select keeps a branch that it took. A select or a wait that took none starts over, with fresh conditions and its whole timeout.
 - A new failure runs the failure step again.
 
-To mend a command, CHART may differ from the chart last used in its `run`, `timeout`, `every` and `allow` lines, comments and blank lines. Recorded outcomes stand.
+To mend a command, CHART may differ from the chart last used in its `run`, `timeout`, `every`, `allow` and `retry` lines, comments and blank lines. Recorded outcomes stand.
 
 | Option | What it does |
 |-|-|
@@ -122,11 +139,11 @@ Every command that was being stopped has ended by then. But the failure step may
 The limit on open files bounds that, since the runner keeps about three open for each. With `ulimit -n` at 1,024, it's about 336. A command that's launched beyond that can't be run, which fails the chart, so raise the limit before you run a wider split.
 
 ## The trace
-Its first line is JSON that holds the chart and says which version of the rules the run followed, and each later line is an event, with a `sequence` number that counts from 1. An `ended` event has one activation's name, command, start, end, outcome and exit status. The outcomes are `succeeded`, `allowed`, `failed`, `timed_out`, `stopped` and `lost`, and for a condition, `met` and `not_met`.
+Its first line is JSON that holds the chart and says which version of the rules the run followed, and each later line is an event, with a `sequence` number that counts from 1. An `ended` event has one activation's name, command, start, end, outcome and exit status. The outcomes are `succeeded`, `allowed`, `failed`, `timed_out`, `stopped` and `lost`, and for a condition, `met` and `not_met`. Each try is an activation with its own outcome, and has an `attempt` such as `{"number":2,"of":3}` if its step has a `retry` line.
 
 `continue` adds to the same trace and logs. It drops a torn last line, gives each command that had no outcome the outcome `lost`, and adds a `continued` event with its chart, its options and whether the chart changed. The numbers and the elapsed time go on from the last event. An older trace goes on under today's rules, and earlier builds can't replay a trace that this one has written or continued. One that they continued without `--force`, though it had no end, still replays.
 
-`replay` launches nothing. It prints the events, and checks that none is missing or out of order, that the elapsed time never runs backward, and that the chart would make each move, given the recorded exits, requests and times. It shows each continuation, and checks that it was allowed. It isn't a signature, so it can't notice an edit that describes another possible run. One such edit is to remove the moves just before a timeout and renumber the rest, since a runner that stalled would have skipped them too. Traces from before events were numbered still replay, and there the removal alone goes unnoticed.
+`replay` launches nothing. It prints the events, and checks that none is missing or out of order, that the elapsed time never runs backward, and that the chart would make each move, given the recorded exits, requests and times. That includes the number and spacing of a step's tries. It shows each continuation, and checks that it was allowed. It isn't a signature, so it can't notice an edit that describes another possible run. One such edit is to remove the moves just before a timeout and renumber the rest, since a runner that stalled would have skipped them too. Traces from before events were numbered still replay, and there the removal alone goes unnoticed.
 
 ## What's proved
 Of every chart that the parser accepts (src/parser.stet and src/chart.stet):
@@ -137,15 +154,18 @@ Of the engine (src/engine.stet and src/choice.stet), which decides each move, gi
 - A convergence only fires when each branch of its split is past its last step and is running nothing. A split starts each of its branches from the top, in every round of a loop.
 - The branch that a select takes is the first whose test is true, going by the exit codes and the conditions' answers that it holds. It holds no exit code for a step that's running.
 - In a new run, the chart only goes on after a condition that exits with 0, 1 or a code that it allows, and never after 126, 127 or 129 to 192. No branch is taken once the chart has failed. While the chart is running, a condition that exits with one of its codes doesn't fail it, and is `met` on 0 and `not_met` otherwise.
-- Once a running step is past its deadline, the chart fails before it makes any other move, and every running command is asked to stop. After that only the failure step can start, at most once, and only when no command is left. It can't start after a command whose end wasn't seen.
+- Once a running step is past its deadline, the engine makes no move but a timeout. If the step has no try left, the chart fails, and every running command is asked to stop. After that only the failure step can start, at most once, and only when no command is left. It can't start after a command whose end wasn't seen.
+- A step with `retry N` gets at most N + 1 tries, and any other gets one. A try that fails or times out while there's one left doesn't fail the chart, unless its end wasn't seen. One that times out is asked to stop, even in a pause.
+- The next try is due the step's delay after that exit or timeout, and doesn't start sooner. A pause, a resume or another branch changes neither that time nor the count. Only the split around the step could, and that it doesn't fire again meanwhile is only tested.
 - No step is active twice at once, in one branch or in two, and a branch never launches a command while its last one is still running.
 - No command is forgotten before its end is reported, and the run doesn't finish while one is left.
 - Nothing is launched in a pause or after an abort.
 
 Of continuing (src/continuing.stet, src/history.stet and the engine):
 - A step that ends as `succeeded` or `allowed` moves its token past it and leaves its exit code, even after a failure or an abort. No other end moves a token, and nor does the failure step's, or any move that the engine makes once the chart has been given up on.
-- A continuation has the same tokens in the same places, and the same exit codes. A split that has fired stays so, and a branch has only arrived if it had before. Apart from the failure step, a step only starts where its lane's token stands.
+- A continuation has the same tokens in the same places, and the same exit codes. A split that has fired stays so, and a branch has only arrived if it had before. Each step has all of its tries, and the first is due at once. Apart from the failure step, a step only starts where its lane's token stands.
 - With no `--done` or `--redo`, that's all. With them, a token that's kept stays where it is, or goes just past a step that `--done` names, or back to one that `--redo` names.
+- Under today's rules, a run that hasn't finished is only continued with `--force`.
 - What's saved as it begins starts with the old trace, less one last line at most. `--plan` starts no program, and only reads and locks files.
 
 Of the runner (src/runner.stet, src/commands.stet and src/journal.stet), which carries the moves out:
@@ -161,8 +181,8 @@ The proofs stop at the calls that start, stop and watch processes, and that writ
 The runner checks at each launch that the branch has no process, and the engine checks that each end is of a command that it has launched. The parser checks that linking a jump or a select replaces no step or split. A continuation checks that its chart has as many parts in each branch as the last. Each panics if it's wrong.
 
 ## What's only tested
-- The rest of reading a chart, such as which lines belong to which branch, which codes an `allow` line lists, and where a goto or the end of a select's branch leads.
-- That tokens move when they should and at no other time, which includes that nothing but its convergence takes a token past a split. Also that deadlines and wake-up times are set rightly, that each other outcome is the right one, and that the answers that a select holds are its conditions' outcomes, and fresh. On generated charts, test/model.tests compares the steps' start times with a plain model's, and test/runs.tests has test/referee.tests judge every move, among gotos, waits, failures, changing conditions, pauses and aborts.
-- The rest of continuing: rebuilding a run from its trace, comparing the charts, every refusal, which steps `--done` and `--redo` may name and which tokens they drop, and what `--plan` prints. So "no finished step runs again" and "nothing unfinished is passed over" are only proved in the parts above. test/runs.tests has the referee judge runs that are cut off at random and continued with random options.
+- The rest of reading a chart, such as which lines belong to which branch, which codes an `allow` line lists, what a `retry` line says, and where a goto or the end of a select's branch leads.
+- That tokens move when they should and at no other time, which includes that nothing but its convergence takes a token past a split. Also that deadlines and wake-up times are set rightly, that a try does start once it's due, that each other outcome is the right one, and that the answers that a select holds are its conditions' outcomes, and fresh. On generated charts, test/model.tests compares the steps' start times with a plain model's, and test/runs.tests has test/referee.tests judge every move, among gotos, waits, failures, retries, changing conditions, pauses and aborts.
+- The rest of continuing: rebuilding a run from its trace, comparing the charts, every other refusal, which steps `--done` and `--redo` may name and which tokens they drop, and what `--plan` prints. So "no finished step runs again" and "nothing unfinished is passed over" are only proved in the parts above. test/runs.tests has the referee judge runs that are cut off at random and continued with random options.
 - That the lock is on the folder, lasts to the end and keeps other runners out. src/runner.tests and test/continue.py start several at once.
-- Starting and killing real processes, which includes that a stopped command's descendants have all ended when its end is reported, that a cleanup gets one SIGTERM and its time, and that a stopped line goes no further. Also getting the operator's keys and signals to the runner, the trace's JSON, and `replay`. src/runner.tests simulates whole runs with faults, and the scripts in test/ use real processes, signals and a terminal. Only slow/grace.sh, which is run by hand, tries a cleanup of over a minute.
+- Starting and killing real processes, which includes that a stopped command's descendants have all ended when its end is reported, that a cleanup gets one SIGTERM and its time, and that a stopped line goes no further. Also getting the operator's keys and signals to the runner, the trace's JSON, the labels, the status and `replay`. src/runner.tests simulates whole runs with faults, and the scripts in test/ use real processes, signals and a terminal. Only slow/grace.sh, which is run by hand, tries a cleanup of over a minute.
