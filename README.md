@@ -154,7 +154,7 @@ Of the engine (src/engine.stet and src/choice.stet), which decides each move, gi
 - A convergence only fires when each branch of its split is past its last step and is running nothing. A split starts each of its branches from the top, in every round of a loop.
 - The branch that a select takes is the first whose test is true, going by the exit codes and the conditions' answers that it holds. It holds no exit code for a step that's running.
 - In a new run, the chart only goes on after a condition that exits with 0, 1 or a code that it allows, and never after 126, 127 or 129 to 192. No branch is taken once the chart has failed. While the chart is running, a condition that exits with one of its codes doesn't fail it, and is `met` on 0 and `not_met` otherwise.
-- Once a running step is past its deadline, the engine makes no move but a timeout. If the step has no try left, the chart fails, and every running command is asked to stop. After that only the failure step can start, at most once, and only when no command is left. It can't start after a command whose end wasn't seen.
+- Once a running step is past its deadline, the engine times it out before it makes any move but another timeout. If the step has no try left, the chart fails, and every running command is asked to stop. After that only the failure step can start, at most once, and only when no command is left. It can't start after a command whose end wasn't seen.
 - A step with `retry N` gets at most N + 1 tries, and any other gets one. A try that fails or times out while there's one left doesn't fail the chart, unless its end wasn't seen. One that times out is asked to stop, even in a pause.
 - The next try is due the step's delay after that exit or timeout, and doesn't start sooner. A pause, a resume or another branch changes neither that time nor the count. Only the split around the step could, and that it doesn't fire again meanwhile is only tested.
 - No step is active twice at once, in one branch or in two, and a branch never launches a command while its last one is still running.
