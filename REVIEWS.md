@@ -1,0 +1,77 @@
+# Reviews
+
+## 2027-01-07, at 329ce48
+I found three bugs, all seen in the built program. None breaks SPEC.md's rules on convergence, choice, stopping or the trace.
+
+### What I tried
+- 1,500 random charts with real processes, nested splits, selects, gotos, timeouts and retries. They were paused, aborted or killed at random, and continued up to four times, with `--done`, `--redo` and graces from 0s to 2m. File locks showed no step running twice and no sibling beside the failure step, and every trace replayed as far as it went.
+- A trace cut at 113 places and continued, one that's 40 days long, and one of 11 MB. Splits 3,000 wide and 1,000 deep, and a check of 20,000 steps.
+- A stalled runner, a busy loop beside a try that ignores SIGTERM, a runner inside a step, nohup, closed streams, a terminal and a limit on file size.
+- Links, pipes, an `--out` folder that's moved or removed during the run, CR LF, names that aren't UTF-8, and odd times.
+
+I didn't try another user's processes, a real power cut or a cleanup of over a minute.
+
+### Bugs, worst first
+**1. A wait that can never end goes on forever if it names a condition first, so the failure step never runs.**
+
+    condition up
+      run true
+    step build
+      run exit 1
+      allow 1
+    wait until up and build succeeded
+    failure step undo
+      run true
+
+- Right answer: the chart fails, `undo` runs, and the exit code is 1. `build` can't run again, and NOTES.md says that a chart fails "if every token is waiting for something that can no longer happen". The program does just that, at once, with `wait until build succeeded and up`.
+- What it did: it printed `waiting at line 6`, and ran `up` every second until I aborted it after 30 s. `undo` never ran.
+
+**2. A wait or a select can time out, and set off the failure step, though its test is true.**
+
+This prints a chart in which `a` succeeds before the wait begins. It's within README.md's width for `ulimit -n 1024`. On a faster machine, shorten the timeout.
+
+    printf 'step a\n  run true\nparallel\n'
+    for i in $(seq 300); do printf '  branch\n    step s%s\n      run sleep 1\n' $i; done
+    printf '  branch\n    wait until a succeeded\n      timeout 300ms\n'
+    printf 'failure step undo\n  run true\n'
+
+- Right answer: the run completes, since the test was true for the whole of the wait. It does if that branch is written first.
+- What it did, in 5 runs of 5: `a succeeded` at 0.0s, and at 0.4s `undo` ran, with `run failed: the wait at line 905 timed out`.
+
+A narrow chart shows it too:
+
+    condition c
+      run sleep 1; false
+    parallel
+      branch
+        step a
+          run sleep 0.2
+      branch
+        select
+          timeout 0.8s
+          when a succeeded
+            step y
+              run true
+          when c
+            step x
+              run true
+
+- Right answer: `y` runs. README.md says that a select "takes the first branch whose test is true, and waits if there's none". The first was true from 0.2s, whatever `c` might say.
+- What it did: `a succeeded` at 0.2s, and `run failed: the wait at line 8 timed out` at 0.8s.
+
+**3. A command doesn't get the variables whose names begin with `STET_`.** This one is minor.
+- Input: a step with `run echo "[$STET_X] [$MY]"`, in a run that's started with `STET_X=1 MY=1`.
+- Right answer: `[1] [1]`. NOTES.md says that a command runs "in the runner's folder, with its variables".
+- What it did: it logged `[] [1]`, with no warning.
+
+### For the owner to decide
+I saw each of these. The notes admit most of them, but they could hurt.
+1. **After a command's helper is killed, its work goes on beside whatever comes next.** With `run (sleep 1; echo working) & kill -9 $PPID; wait`, the failure step ran before `working` was printed. With `retry 1`, two tries worked at once. With neither, `continue --plan` didn't ask for `--force`. The failure step's part is settled in NOTES.md. Should a retry or a continuation go ahead too?
+2. **Each failed try leaves its background processes.** `run sleep 9 & false` with `retry 2` had three running when the failure step started. This is the open question in NOTES.md.
+3. **A step that removes the `--out` folder, as a clean step may, ends the lock and the live trace.** A second `run` then ran the same step at the same time, and one of the two exited with 4. A runner that was killed after the removal left no trace at all. README.md warns of the lock, but not of the trace.
+4. **`continue` runs commands in the folder that it's started from.** A run that began in A and was continued from B ran the rest in B. There's no warning, and the trace doesn't record either folder.
+5. **After a stray Ctrl-D at the terminal, typed requests are ignored, with no warning.** I typed `abort`, and the next step still started. Ctrl-C still works.
+6. **A select that has a condition only notices a step's exit at its next round.** With `when c`, `when a succeeded`, `every 10s` and `timeout 2s`, it timed out 1.8 s after `a` had succeeded. Should it look once more before it gives up?
+7. **A mistake can pass for an answer.** The condition `cat no-such-file | grep -q hot` is false, so `otherwise` is taken. A step with `allow any` whose program doesn't exist is `allowed`, and the run completes.
+8. **A runner that's stopped as another runner's step interrupts its own steps' cleanups.** They get a SIGTERM from each runner, so a trap that was cleaning up was cut short and began again. README.md warns of this for programs such as `timeout`.
+9. **A step can overrun its timeout and still succeed, if the runner is stalled.** With the runner held by SIGSTOP, a 1.2 s step with `timeout 0.5s` succeeded, and the chart went on.
