@@ -146,27 +146,32 @@ Its first line is JSON that holds the chart and says which version of the rules 
 `replay` launches nothing. It prints the events, and checks that none is missing or out of order, that the elapsed time never runs backward, and that the chart would make each move, given the recorded exits, requests and times. That includes the number and spacing of a step's tries. It shows each continuation, and checks that it was allowed. It isn't a signature, so it can't notice an edit that describes another possible run. One such edit is to remove the moves just before a timeout and renumber the rest, since a runner that stalled would have skipped them too. Traces from before events were numbered still replay, and there the removal alone goes unnoticed.
 
 ## What's proved
-Of every chart that the parser accepts (src/parser.stet and src/chart.stet):
-- No step is in two branches.
-- A split lists one new branch for each `branch` line below it, and there's no branch that no split lists.
+A *token* marks how far the chart, or one of its parallel branches, has got. The proofs go by the exits and the times that are reported, and stop at the calls that start, stop and watch processes, and that write files. So a command counts as running until its end is reported, whatever it [leaves behind](#what-can-still-be-running-when-the-failure-step-starts). They don't say that a run ends, or that the runner never panics.
 
-Of the engine (src/engine.stet and src/choice.stet), which decides each move, given the exits and the times that it's told of:
-- A convergence only fires when each branch of its split is past its last step and is running nothing. A split starts each of its branches from the top, in every round of a loop.
-- The branch that a select takes is the first whose test is true, going by the exit codes and the conditions' answers that it holds. It holds no exit code for a step that's running.
-- In a new run, the chart only goes on after a condition that exits with 0, 1 or a code that it allows, and never after 126, 127 or 129 to 192. No branch is taken once the chart has failed. While the chart is running, a condition that exits with one of its codes doesn't fail it, and is `met` on 0 and `not_met` otherwise.
-- Once a running step is past its deadline, the engine times it out before it makes any move but another timeout. If the step has no try left, the chart fails, and every running command is asked to stop. After that only the failure step can start, at most once, and only when no command is left. It can't start after a command whose end wasn't seen.
-- A step with `retry N` gets at most N + 1 tries, and any other gets one. A try that fails or times out while there's one left doesn't fail the chart, unless its end wasn't seen. One that times out is asked to stop, even in a pause.
-- The next try is due the step's delay after that exit or timeout, and doesn't start sooner. A pause, a resume or another branch changes neither that time nor the count. Only the split around the step could, and that it doesn't fire again meanwhile is only tested.
-- No step is active twice at once, in one branch or in two, and a branch never launches a command while its last one is still running.
+Of every chart that the parser accepts (src/parser.stet and src/chart.stet):
+- No step is in two parallel branches.
+- A split has one branch for each `branch` line below it, and every parallel branch belongs to a split.
+
+Of the engine (src/engine.stet and src/choice.stet), which decides each move:
+- A convergence only fires when each branch of its split is past its last step and is running nothing. Each time that a split fires, its branches start from the top.
+- A select only takes the first branch whose test is true, going by the exit codes and the conditions' answers that it has. A step that's running has no exit code.
+- The chart only goes on after a condition that exits with 0, 1 or a code that it allows, and never after 126, 127 or 129 to 192. Such an answer doesn't fail a running chart, and is `met` on 0 and `not_met` otherwise.
+- While the chart is running, a step's timeout is acted on before any other move. The failure step's own timeout is only tested.
+- If a step times out or ends as `failed`, and has no try left, the chart fails, and every running command is asked to stop. Which outcome a step's exit code gets is only tested.
+- Once the chart has failed, no branch is taken, and only the failure step can start. It starts at most once, only when no command is running, and never after one that couldn't be killed. That it does start is only tested.
+- Each time that a token comes to a step, the step gets at most N + 1 tries with `retry N`, and one without. The next try doesn't start until its delay has passed since the exit or the timeout. A pause, a resume or another branch changes neither that time nor the count. Both rules rely on the split around the step not firing again between tries, which is only tested.
+- A try that fails or times out while there's another left doesn't fail the chart, unless it couldn't be killed. One that times out is asked to stop, even in a pause.
+- No step is active twice at once, and a branch runs one command at a time.
 - No command is forgotten before its end is reported, and the run doesn't finish while one is left.
 - Nothing is launched in a pause or after an abort.
 
-Of continuing (src/continuing.stet, src/history.stet and the engine):
-- A step that ends as `succeeded` or `allowed` moves its token past it and leaves its exit code, even after a failure or an abort. No other end moves a token, and nor does the failure step's, or any move that the engine makes once the chart has been given up on.
-- A continuation has the same tokens in the same places, and the same exit codes. A split that has fired stays so, and a branch has only arrived if it had before. Each step has all of its tries, and the first is due at once. Apart from the failure step, a step only starts where its lane's token stands.
-- With no `--done` or `--redo`, that's all. With them, a token that's kept stays where it is, or goes just past a step that `--done` names, or back to one that `--redo` names.
-- Under today's rules, a run that hasn't finished is only continued with `--force`.
-- What's saved as it begins starts with the old trace, less one last line at most. `--plan` starts no program, and only reads and locks files.
+Of continuing (src/continuing.stet, src/history.stet and the engine). Getting your options and the old run to this code is only tested.
+- A step that ends as `succeeded` or `allowed` moves its token past it and leaves its exit code, even after a failure or an abort. No other outcome moves a token, and nor does stopping the other commands or running the failure step.
+- With no `--done` or `--redo`, a continuation has the same tokens in the same places, and the same exit codes. A split that has fired stays fired, and a branch that hadn't reached its convergence is still waited for. Each step has all of its tries, and the first is due at once.
+- With those options, a token can only be moved to just past a step that `--done` names, or back to one that `--redo` names. That it is moved, which tokens are dropped and which exit codes are kept are only tested.
+- Apart from the failure step, a step only starts where a token stands.
+- A trace with no recorded end is only continued with `--force`.
+- A continuation begins by saving a trace that has all of the old one, less one last line at most. `--plan` starts no program, and only reads and locks files.
 
 Of the runner (src/runner.stet, src/commands.stet and src/journal.stet), which carries the moves out:
 - It launches only what the engine has just asked for, and no other code starts a program. The start is written to the trace file first, unless the disk refuses it.
@@ -175,14 +180,12 @@ Of the runner (src/runner.stet, src/commands.stet and src/journal.stet), which c
 - It only reports an exit code or a signal that the process was seen to end with.
 - By the end of a run, every end that it saw has gone to the engine, and every outcome, move, pause, resume and abort that the engine gave is in the trace. The whole trace is then saved, or else printed to standard error.
 
-The proofs stop at the calls that start, stop and watch processes, and that write files. They don't say that a run ends, or that the runner never panics.
-
 ## What's checked as it runs
 The runner checks at each launch that the branch has no process, and the engine checks that each end is of a command that it has launched. The parser checks that linking a jump or a select replaces no step or split. A continuation checks that its chart has as many parts in each branch as the last. Each panics if it's wrong.
 
 ## What's only tested
 - The rest of reading a chart, such as which lines belong to which branch, which codes an `allow` line lists, what a `retry` line says, and where a goto or the end of a select's branch leads.
-- That tokens move when they should and at no other time, which includes that nothing but its convergence takes a token past a split. Also that deadlines and wake-up times are set rightly, that a try does start once it's due, that each other outcome is the right one, and that the answers that a select holds are its conditions' outcomes, and fresh. On generated charts, test/model.tests compares the steps' start times with a plain model's, and test/runs.tests has test/referee.tests judge every move, among gotos, waits, failures, retries, changing conditions, pauses and aborts.
+- That tokens move when they should and at no other time, which includes that nothing but its convergence takes a token past a split. Also that deadlines and wake-up times are set rightly, that a try does start once it's due, that a chart that's stuck fails, that each outcome is right, apart from a condition's answer, and that the answers that a select has are its conditions' outcomes, and fresh. On generated charts, test/model.tests compares the steps' start times with a plain model's, and test/runs.tests has test/referee.tests judge every move, among gotos, waits, failures, retries, changing conditions, pauses and aborts.
 - The rest of continuing: rebuilding a run from its trace, comparing the charts, every other refusal, which steps `--done` and `--redo` may name and which tokens they drop, and what `--plan` prints. So "no finished step runs again" and "nothing unfinished is passed over" are only proved in the parts above. test/runs.tests has the referee judge runs that are cut off at random and continued with random options.
 - That the lock is on the folder, lasts to the end and keeps other runners out. src/runner.tests and test/continue.py start several at once.
 - Starting and killing real processes, which includes that a stopped command's descendants have all ended when its end is reported, that a cleanup gets one SIGTERM and its time, and that a stopped line goes no further. Also getting the operator's keys and signals to the runner, the trace's JSON, the labels, the status and `replay`. src/runner.tests simulates whole runs with faults, and the scripts in test/ use real processes, signals and a terminal. Only slow/grace.sh, which is run by hand, tries a cleanup of over a minute.
