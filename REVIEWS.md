@@ -75,3 +75,62 @@ I saw each of these. The notes admit most of them, but they could hurt.
 7. **A mistake can pass for an answer.** The condition `cat no-such-file | grep -q hot` is false, so `otherwise` is taken. A step with `allow any` whose program doesn't exist is `allowed`, and the run completes.
 8. **A runner that's stopped as another runner's step interrupts its own steps' cleanups.** They get a SIGTERM from each runner, so a trap that was cleaning up was cut short and began again. README.md warns of this for programs such as `timeout`.
 9. **A step can overrun its timeout and still succeed, if the runner is stalled.** With the runner held by SIGSTOP, a 1.2 s step with `timeout 0.5s` succeeded, and the chart went on.
+
+## 2027-01-07, second review, at c3ed226
+I looked where the review above didn't, and found three more bugs, all seen in the built program. The code hasn't changed since that review, so its bugs are still open.
+
+### What I tried
+- Job control at a terminal: Ctrl-Z, `bg` and `fg`, with the runner alone, in a pipeline, in a script and under make.
+- Cleanups of over a minute, in 18 combinations of line and grace. Each got the signals and the time that README.md gives it. Killing the runner killed its commands, with a short grace or a long one.
+- Up to 2,000 steps ending together, and up to 600 ending while the runner was suspended. 340,000 events of polling, with no leak of files or processes, and little slowing.
+- What a command inherits, a runner started with signals blocked or ignored, and steps that replace the runner's program or folder.
+- The largest times that are accepted, a chart of 70 MB, control characters, charts from pipes, odd `--out` paths, and `--redo` beside a waiting branch.
+
+I didn't try another user's processes, a real power cut or a change of the date.
+
+### Bugs, worst first
+**1. If a script or make started the runner, Ctrl-Z can switch off every timeout.**
+
+    step heat
+      run sleep 4; touch overheated
+      timeout 2s
+    step next
+      run true
+    failure step undo
+      run true
+
+Put `tmp/main run heat.chart --out out` in go.sh, with `echo $?` on the next line, and run `sh go.sh` from an interactive bash. Press Ctrl-Z in the first second, and type `status` and Enter. After five seconds, type `fg`, and then `resume`.
+
+- Right answer: `heat` is stopped at 2s, and `undo` runs on resuming. README.md offers Ctrl-Z as the way to pause, and NOTES.md says that in a pause "Timeouts still stop the running steps". That's what happens with no script.
+- What it did: it printed `paused`, and bash's prompt came back. Once I typed, the runner was suspended and `heat` wasn't, so `overheated` was made. Then came `heat succeeded` at 5.5s, `next` ran, `undo` didn't, and the exit code was 0.
+- That was in 3 runs of 5, and in one run each under make and with `bg` for `status`. With `stty tostop`, a run that's started with `&` misses its timeout in the same way, with nothing typed.
+- Gap 9 above is the same overrun, but there it took a SIGSTOP. Here the documented key leads to it.
+
+**2. If 33 or more steps end while the runner is held up, some that succeeded in time count as timed out or stopped, and `continue` runs them again.**
+
+    echo parallel
+    for i in $(seq 50); do
+      printf '  branch\n    step s%s\n      run sleep 1; echo s%s >> done\n      timeout 3s\n' $i $i
+    done
+    printf 'failure step undo\n  run true\n'
+
+Run the chart that this prints. Send the runner SIGSTOP at 0.5s, and SIGCONT at 4.5s. Bug 1 is another way for it to be suspended.
+
+- Right answer: the run completes, as it does with 32 branches. All 50 steps had exited with 0 by 2s, well within their timeouts.
+- What it did, in 5 runs of 5: `s50 timed out (exit code 0)`, 17 others were `stopped (exit code 0)`, `undo` ran, and the exit code was 1. `continue --force` then ran those 18 a second time, against NOTES.md's rule 9.
+- With no `timeout` lines, and a SIGTERM just before the SIGCONT, 18 were `stopped`, and `continue` ran them again without asking for `--force`. README.md allows that for a command that ends "just as it's about to be stopped", but these had ended over two seconds before the abort.
+
+**3. A command that writes to /dev/stderr erases its log, including the output of earlier tries.**
+- Input: a step with `run echo first; echo second > /dev/stderr`.
+- Right answer: both lines are in its log. README.md says that the log gets the command's output, and NOTES.md that it "is appended to". The same line shows both through a pipe.
+- What it did: the log held only `second`, with no warning. With `retry 1`, a warning that was printed that way in the second try erased all that the failed try had printed. A shell's `>> log 2>&1` has the same fault, but here the user didn't choose a file.
+
+### For the owner to decide
+I saw each of these. The first two follow the notes, but they could hurt.
+1. **After `--redo build`, another branch can ship on the old test result.** One branch was `build` and then `test`. The other was `wait until test succeeded and approved`, and then `ship`. I aborted after `test`, approved, and continued with `--redo build`. `ship` ran while `build` was running again, and then `test` failed. Should `--redo` also clear the exit codes of the steps that it goes back over?
+2. **`continue` doesn't look again at the wait before a step.** With `wait until safe` and then `step open`, `open` failed, and `safe` became false. `continue` ran `open` at once, without `--force`. `--redo` can't name a wait.
+3. **With a `--grace` of over a minute, the chart goes on for a while after a step is killed.** A step's shell got SIGKILL at 0.2s, and left a child with a 4 s cleanup. With `--grace 2m`, another branch started a new step at 1.0s, and the chart failed at 4.2s. With `--grace 30s` it failed at 0.2s, but the child was killed with no SIGTERM, so it didn't clean up.
+4. **A condition such as `pgrep -f my-server` is always true,** since it finds the shell that's running it. The select took that branch with no such server. It's false at a prompt, and README.md has no warning.
+5. **A failed rollback ends like a good one.** The exit code is 1, and the last line names only the first failure, so a calling script has to read the earlier lines or the trace.
+6. **The runner uses up a calling script's input.** A `while read host` loop over three hosts ran the chart for the first alone, and only printed `type status, pause, resume or abort`. It needs `< /dev/null`, which README.md doesn't say.
+7. **If a step removes the runner's folder and makes it again, later commands run in the one that's gone.** The next step couldn't find the file that had just been put there, and the failure step started in that removed folder too.
