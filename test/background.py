@@ -1,21 +1,22 @@
 #!/usr/bin/env python3
 # Runs the built program, $PROGRAM, from an interactive bash, which takes the terminal away from it.
+import itertools
 import json
 import os
 import pty
 import subprocess
 import time
+from concurrent.futures import ThreadPoolExecutor
 from contextlib import contextmanager
 from pathlib import Path
 
 PROGRAM = os.environ["PROGRAM"]
-CTRL_Z = "\x1a"
 
 
 # A terminal with an interactive bash, in a folder of its own.
 class Session:
-    def __init__(self, folder, terminal):
-        self.folder, self.terminal = folder, terminal
+    def __init__(self, folder, terminal, shell):
+        self.folder, self.terminal, self.shell = folder, terminal, shell
 
     def type(self, keys):
         os.write(self.terminal, keys.encode())
@@ -34,6 +35,16 @@ class Session:
     def wait_for(self, kind):
         self.wait_until(lambda: any(event["event"] == kind for event in self.events()), kind)
 
+    def press_ctrl_z(self):
+        self.type("\x1a")
+        self.wait_for("paused")
+        self.wait_until(lambda: os.tcgetpgrp(self.terminal) == self.shell, "prompt")
+
+    def bring_back(self):
+        job = int((self.folder / "job").read_text())
+        self.type("fg\n")
+        self.wait_until(lambda: os.tcgetpgrp(self.terminal) == job, "return to the foreground")
+
     # Types a line that the shell leaves unread for a while, as it does when it's busy.
     def type_ahead(self, line):
         self.type("touch busy; sleep 0.5; rm busy\n")
@@ -42,11 +53,11 @@ class Session:
 
 
 @contextmanager
-def session(name, files):
+def session(name, chart, script):
     folder = Path(name)
     folder.mkdir()
-    for file, text in files.items():
-        (folder / file).write_text(f"{text}\n")
+    (folder / "chart").write_text(chart)
+    (folder / "go.sh").write_text(f"echo $$ > job\n{script}\n")
     terminal, device = pty.openpty()
     shell = subprocess.Popen(
         ["setsid", "--ctty", "bash", "--norc", "-i"], stdin=device, stdout=device, stderr=device,
@@ -54,33 +65,79 @@ def session(name, files):
     )
     os.close(device)
     try:
-        yield Session(folder, terminal)
+        yield Session(folder, terminal, shell.pid)
     finally:
         os.close(terminal)
         shell.wait(30)
 
 
 def ctrl_z_in_a_script_leaves_the_timeout_on():
-    files = {
-        "chart": "step heat\n run sleep 60\n timeout 2s\nfailure step undo\n run touch undone",
-        "go.sh": '"$PROGRAM" run chart --out out\necho $? > code',
-    }
-    with session("script", files) as bash:
+    chart = "step heat\n run sleep 60\n timeout 2s\nfailure step undo\n run touch undone"
+    with session("script", chart, '"$PROGRAM" run chart --out out; echo $? > code') as bash:
         bash.type("sh go.sh\n")
         bash.wait_for("started")
-        bash.type(CTRL_Z)
-        bash.wait_for("paused")
+        bash.press_ctrl_z()
         bash.type_ahead("status")
         bash.wait_for("ended")
         assert bash.events()[-1]["outcome"] == "timed_out"
         assert not Path("script/undone").exists()
 
-        bash.type("fg\n")
-        time.sleep(0.5)
+        bash.bring_back()
         bash.type("resume\n")
         bash.wait_until(lambda: Path("script/code").exists(), "exit code")
         bash.wait_until(lambda: Path("script/code").read_text() == "1\n", "exit code of 1")
         assert Path("script/undone").exists()
 
 
-ctrl_z_in_a_script_leaves_the_timeout_on()
+# What else is in the runner's job. Linux suspends a whole job if any of it uses the terminal.
+SCRIPTS = {
+    "alone": "exec RUNNER",
+    "script": "RUNNER; echo $?",
+    "piped": "RUNNER | cat",
+    "reader": "RUNNER | { grep -m 1 started; head -n 1 < /dev/tty; cat; }",
+}
+
+
+# However the run comes to be in the background, and whatever uses the terminal then, its step is
+# stopped on time. Back in the foreground, it takes requests.
+def times_out_in_the_background(command, script, way, mode):
+    force = "--force" if command == "continue" else ""
+    runner = f'"$PROGRAM" {command} chart --out out --watch 500ms {force}'
+    chart = "step heat\n run sleep 60\n timeout 3s\nfailure step undo\n run sleep 60"
+    name = f"{command},{script},{way},{mode}"
+    with session(name, chart, SCRIPTS[script].replace("RUNNER", runner)) as bash:
+        if command == "continue":
+            (bash.folder / "out").mkdir()
+            header = {"chart_file": "chart", "chart": chart}
+            (bash.folder / "out/trace.jsonl").write_text(f"{json.dumps(header)}\n")
+
+        bash.type(f"stty {mode}; sh go.sh {'&' if way == 'ampersand' else ''}\n")
+        bash.wait_for("started")
+        if way != "ampersand":
+            bash.press_ctrl_z()
+        if way == "bg":
+            bash.type("bg\n")
+
+        bash.type_ahead("abort")  # This is the shell's, and the runner mustn't take it.
+        bash.wait_for("ended")
+        [ended] = [event for event in bash.events() if event["event"] == "ended"]
+        assert ended["outcome"] == "timed_out" and ended["duration"] < 8, (bash.folder, ended)
+
+        # The other reader may take one line.
+        bash.bring_back()
+        bash.type("status\nabort\nabort\n")
+        bash.wait_for("finished")
+        assert bash.events()[-1]["verdict"] == "aborted", bash.folder
+
+
+with ThreadPoolExecutor(20) as pool:
+    checks = [pool.submit(ctrl_z_in_a_script_leaves_the_timeout_on)] + [
+        pool.submit(times_out_in_the_background, command, script, way, mode)
+        for command, script, way, mode in itertools.product(
+            ["run", "continue"], SCRIPTS, ["ampersand", "ctrl-z", "bg"], ["tostop", "-tostop"]
+        )
+        if script != "alone" or way == "ampersand"  # Alone, it keeps the terminal after Ctrl-Z.
+    ]
+
+problems = [repr(check.exception()) for check in checks if check.exception()]
+assert not problems, "\n".join([f"{len(problems)} of {len(checks)} failed"] + problems)
