@@ -16,6 +16,7 @@
 10. Continuing never passes over an unfinished step or parallel branch, unless my `--done` or `--redo` says so.
 11. A step with `retry N` gets at most N + 1 tries each time that a token comes to it or the run is continued.
 12. No try starts before it's due.
+13. Neither Ctrl-Z nor running in the background keeps a timeout from stopping its step.
 
 ## Other rules
 SPEC.md is silent on these ten, and the owner has settled them:
@@ -42,6 +43,7 @@ And the rest:
 - A pause also holds conditions and the timeouts of waits. On resuming, each select starts over, with its whole timeout. If one of its conditions is still running then, the select waits for it to end, and doesn't use its answer.
 - A pause or an abort counts from when the runner receives it, which is when it enters the trace. A launch that's under way is completed first. All the requests that have come by then count before the next launch.
 - Input is read at up to 100 lines a second, so an `abort` that's typed after a flood of lines waits for them. A signal doesn't.
+- On a terminal, `run` and `continue` begin by starting this program again through /bin/sh, in the same process, to have SIGTTIN and SIGTTOU ignored. That needs /proc. Commands don't inherit it.
 - A command runs in the runner's folder, with its variables, and with no input or terminal. One that ends by itself may leave processes running, and nothing stops those later.
 - A command that's being stopped is held by SIGSTOP for a moment, and gets SIGCONT after its SIGTERM. With a `--grace` of over a minute, that moment is 0.2 s. A shell that doesn't halt, as in a disk call, gets its SIGTERM after a second, and requests and other branches wait meanwhile.
 - A command's log is appended to. If it can't be opened, the command still runs, and prints to the runner's output.

@@ -76,6 +76,8 @@ When a condition fails the chart, its outcome is `failed`, no branch is taken, a
 
 `--watch 5s` prints the status regularly.
 
+Steps time out in the background too. If a script or make started the runner, Ctrl-Z suspends that and gives you the shell, while the runner stays awake, paused. What you type is the shell's until `fg`, which doesn't resume the run. In the background the runner still prints, even under `stty tostop`.
+
 ## Continuing a run
 `continue CHART --out FOLDER` takes up a run that failed, was aborted or lost its runner. It has the options, controls and exit codes of `run`, starts unpaused, and can itself be continued. In the run into tmp/late above, `pack` timed out and `test` was stopped. This finishes it, without building again:
 
@@ -174,7 +176,7 @@ Of continuing (src/continuing.stet, src/history.stet and the engine). Getting yo
 - A continuation begins by saving a trace that has all of the old one, less one last line at most. `--plan` starts no program, and only reads and locks files.
 
 Of the runner (src/runner.stet, src/commands.stet and src/journal.stet), which carries the moves out:
-- It launches only what the engine has just asked for, and no other code starts a program. The start is written to the trace file first, unless the disk refuses it.
+- It launches only what the engine has just asked for, and no other code starts a program, except that on a terminal the runner first starts itself again. The start is written to the trace file first, unless the disk refuses it.
 - It launches nothing before it has taken an exclusive lock.
 - After each launch, it looks for exits, and takes every request that's waiting, before it makes another move. A pause or an abort that it receives takes hold, and only a resume ends a pause.
 - It only reports an exit code or a signal that the process was seen to end with.
@@ -188,4 +190,4 @@ The runner checks at each launch that the branch has no process, and the engine 
 - That tokens move when they should and at no other time, which includes that nothing but its convergence takes a token past a split. Also that deadlines and wake-up times are set rightly, that a try does start once it's due, that a chart that's stuck fails, that each outcome is right, apart from a condition's answer, and that the answers that a select has are its conditions' outcomes, and fresh. On generated charts, test/model.tests compares the steps' start times with a plain model's, and test/runs.tests has test/referee.tests judge every move, among gotos, waits, failures, retries, changing conditions, pauses and aborts.
 - The rest of continuing: rebuilding a run from its trace, comparing the charts, every other refusal, which steps `--done` and `--redo` may name and which tokens they drop, and what `--plan` prints. So "no finished step runs again" and "nothing unfinished is passed over" are only proved in the parts above. test/runs.tests has the referee judge runs that are cut off at random and continued with random options.
 - That the lock is on the folder, lasts to the end and keeps other runners out. src/runner.tests and test/continue.py start several at once.
-- Starting and killing real processes, which includes that a stopped command's descendants have all ended when its end is reported, that a cleanup gets one SIGTERM and its time, and that a stopped line goes no further. Also getting the operator's keys and signals to the runner, the trace's JSON, the labels, the status and `replay`. src/runner.tests simulates whole runs with faults, and the scripts in test/ use real processes, signals and a terminal. Only slow/grace.sh, which is run by hand, tries a cleanup of over a minute.
+- Starting and killing real processes, which includes that a stopped command's descendants have all ended when its end is reported, that a cleanup gets one SIGTERM and its time, and that a stopped line goes no further. Also getting the operator's keys and signals to the runner, keeping it awake in the background (test/background.py), the trace's JSON, the labels, the status and `replay`. src/runner.tests simulates whole runs with faults, and the scripts in test/ use real processes, signals and a terminal. Only slow/grace.sh, which is run by hand, tries a cleanup of over a minute.

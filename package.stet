@@ -5,5 +5,5 @@ limits src/main.stet
   may read args, /proc/self/stat, /proc/*/status
   may edit $--out
   may run /bin/sh -c -- *
-  only src/commands may use programs
-  only src/commands may use exec.any_program
+  only src/commands, src/job_control may use programs
+  only src/commands, src/job_control may use exec.any_program

@@ -143,8 +143,8 @@ fn exit_of(ended: exec.RunResult) -> Exit {
   }
 }
 
-// The runner's standard error, in a form that can be written without blocking. It's here because no
-// other module may use `Exec`.
+// The runner's standard error, in a form that can be written without blocking. It's here because
+// the limits keep `Exec` from its caller.
 pub fn error_stream() -> net.ConnId? {
   :ok(stream) = Exec.standard_stream(:error) else return none
   stream

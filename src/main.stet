@@ -9,6 +9,7 @@ import ./chart { Chart }
 import ./commands
 import ./events { Continued, Event, Instant }
 import ./history { History }
+import ./job_control
 import ./journal
 import ./outline { Mistake }
 import ./parser
@@ -22,6 +23,7 @@ import ./screen { Screen, Warnings }
 // Every command is started by the loop whose claims are in src/runner.stet.
 claim never uses exec.start except [commands.Commands.launch]
 claim never uses commands.Commands.launch except [runner.Runner.follow_chart]
+claim never uses exec.replace except [job_control.refuse_to_be_suspended]
 
 // Nothing is launched by a runner that hasn't locked its folder.
 claim before commands.Commands.launch(_, _) { io.lock(shared: false) returned _ }
@@ -89,12 +91,14 @@ fn parse_chart(file: cli.File, text: Str) -> Chart {
 }
 
 fn run_chart(file: cli.File, options: RunOptions) -> u8 {
+  job_control.refuse_to_be_suspended()
   text = io.read_text(file.path())
   header = journal.Header { chart_file: file.text(), chart: text, rules: events.latest_rules }
   operate(:fresh(parse_chart(file, text), header), options)
 }
 
 fn continue_run(file: cli.File, options: ContinueOptions) -> u8 {
+  job_control.refuse_to_be_suspended()
   folder = options.run.out.path()
   found = journal.Trace.open(folder)
   var past = read_history(folder, found.recorded)

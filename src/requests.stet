@@ -5,6 +5,7 @@ import sockets
 import system
 import tasks
 import unix { SignalKind }
+import ./job_control
 import ./screen
 
 pub type Request = status | pause | resume | abort | help
@@ -69,11 +70,23 @@ const max_lines_per_second = 100
 
 // The end of the input isn't a request, so that a run can be left unattended.
 fn relay_typing() {
-  // A background job that reads its terminal is suspended, and then nothing would time out.
-  while Terminal.is_terminal(:input) and is_in_background() {
-    if tasks.sleep(500ms) is not :woke { return }
-  }
+  is_terminal = Terminal.is_terminal(:input)
+  loop {
+    // In the background, what's typed is for the shell, and a read fails.
+    if not (is_terminal and job_control.is_in_background()) {
+      {
+        return read_requests()
+      } catch e {
+        if tasks.is_canceled() { return }
+        if not is_terminal { return screen.print("typed requests can't be read: {e}") }
+      }
+    }
 
+    if tasks.sleep(100ms) is not :woke { return }
+  }
+}
+
+fn read_requests() {
   var line_count = 0, counted_since = Clock.monotonic()
   io.each_stdin_line(line => {
     word = line.trim().utf8_lossy()
@@ -86,15 +99,5 @@ fn relay_typing() {
       line_count = 0
       counted_since = Clock.monotonic()
     }
-  }) catch e {
-    if not tasks.is_canceled() { screen.print("typed requests can't be read: {e}") }
-  }
-}
-
-// Whether the terminal belongs to another process group. Only Linux says.
-fn is_in_background() -> Bool {
-  stat = io.read_text("/proc/self/stat") catch _ { return false }
-  (_, some(fields)) = stat.cut_last(')') else return false
-  [_, _, group, _, _, foreground_group, ..] = fields.words().list() else return false
-  foreground_group != group and foreground_group != "-1"
+  })
 }

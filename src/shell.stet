@@ -1,5 +1,6 @@
 // Asks Linux what has become of a command's shell, which has been sent SIGSTOP.
 import io
+import ./proc
 
 // Until it has halted, it could still set a trap, `exec` a program or exit.
 pub type State =
@@ -9,7 +10,7 @@ pub type State =
 
 pub fn state_of(pid: Int) -> State {
   status = io.read_text("/proc/{pid}/status") catch _ { return :unseen }
-  match field(status, "State") {
+  match proc.field(status, "State") {
     some("T (stopped)" | "t (tracing stop)") => :halted(dies_of_sigterm(status))
     some("Z (zombie)") => :unseen
     else => :running
@@ -18,18 +19,7 @@ pub fn state_of(pid: Int) -> State {
 
 // Any program but the shell may take the signal by sigwait, which doesn't show here.
 fn dies_of_sigterm(status: Str) -> Bool {
-  field(status, "Name") == "sh"
-    and lacks_sigterm(field(status, "SigCgt"))
-    and lacks_sigterm(field(status, "SigIgn"))
-}
-
-fn field(status: Str, name: Str) -> Str? {
-  line = try status.lines().first_where(line => line.starts_with("{name}:"))
-  line.trim_prefix("{name}:").trim()
-}
-
-// A set of signals is written in hex, and SIGTERM is its 15th bit.
-fn lacks_sigterm(signals: Str?) -> Bool {
-  digits = signals else return false
-  digits.parse_digits(16) is some(bits) and bits & (1 << 14) == 0
+  proc.field(status, "Name") == "sh"
+    and proc.lacks_signal(status, "SigCgt", :term)
+    and proc.lacks_signal(status, "SigIgn", :term)
 }

@@ -130,8 +130,21 @@ def times_out_in_the_background(command, script, way, mode):
         assert bash.events()[-1]["verdict"] == "aborted", bash.folder
 
 
+# On a terminal, the program starts itself again.
+def the_runner_keeps_its_name_arguments_and_descriptors():
+    chart = "step look\n run cat /proc/$(cat job)/comm\n"
+    script = """ln -s "$PROGRAM" named; exec ./named run /dev/fd/3 --out out --grace '1m 1s' 3< chart"""
+    with session("same", chart, script) as bash:
+        bash.type("sh go.sh\n")
+        bash.wait_for("finished")
+        assert Path("same/out/look.log").read_text() == "named\n"
+
+
 with ThreadPoolExecutor(20) as pool:
-    checks = [pool.submit(ctrl_z_in_a_script_leaves_the_timeout_on)] + [
+    checks = [
+        pool.submit(ctrl_z_in_a_script_leaves_the_timeout_on),
+        pool.submit(the_runner_keeps_its_name_arguments_and_descriptors),
+    ] + [
         pool.submit(times_out_in_the_background, command, script, way, mode)
         for command, script, way, mode in itertools.product(
             ["run", "continue"], SCRIPTS, ["ampersand", "ctrl-z", "bg"], ["tostop", "-tostop"]
