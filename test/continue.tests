@@ -493,3 +493,46 @@ test "--redo may name a step that was marked done, though it never started" {
     expect run_command("replay out/trace.jsonl").exit_code == 0
   })
 }
+
+const signed_release = """
+  condition approved
+    run approval
+  parallel
+    branch
+      step fetch
+        run ok
+      step build
+        run ok
+      step test
+        run ok
+      step sign
+        run bad
+    branch
+      wait until fetch succeeded and test succeeded and approved
+        every 100ms
+      step ship
+        run ok
+  """
+
+// Sign fails before the release has been approved. Then it's approved, and sign is mended.
+fn with_unsigned_release(scene: fn()) {
+  with_chart(signed_release, () => {
+    given("approval", 10ms, code: 1)
+    expect run_command("run chart --out out").exit_code == 1
+    given("approval", 10ms)
+    write_file("chart", signed_release.replace("bad", "ok"))
+    scene()
+  })
+}
+
+fn steps_started(output: Str) -> List<Text> {
+  output.lines().filter_map(line => line[10..].strip_suffix(" started").map(name => copy name))
+}
+
+test "after --redo build, another branch waits for the new test" {
+  with_unsigned_release(() => {
+    ran = run_command("continue chart --out out --redo build")
+    expect ran.exit_code == 0 and steps_started(ran.stdout) == ["build", "test", "sign", "ship"]
+    expect run_command("replay out/trace.jsonl").exit_code == 0
+  })
+}
