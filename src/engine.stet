@@ -64,7 +64,7 @@ pub type Run {
   // These two are keyed by lane, so a lane has at most one of each.
   tokens: Map<Size, Token>,
   pub readonly jobs: Map<Size, Job> = Map(),
-  exit_codes: ExitCodes = Map(),
+  pub readonly exit_codes: ExitCodes = Map(),
   launch_count: Int = 0,
 }
   // A run never goes back to its chart after a failure, or to anything after an abort.

@@ -32,7 +32,7 @@ pub type Referee {
   // These two are keyed by the number of a branch, which is 0 outside any split.
   tokens: Map<Size, Token> = Map(),
   pub readonly processes: Map<Size, Process> = Map(),
-  codes: Map<Text, Int> = Map(),
+  pub readonly codes: Map<Text, Int> = Map(),
   launches: Int = 0,
   launches_before_resume: Int = 0,
   is_paused: Bool = false,
@@ -402,7 +402,8 @@ fn Referee.note_continuation(edit self, continued: Continued, now: Duration) {
       @codes[name] = 0
       @send(step.branch, after, now)
     } else {
-      @codes.swap_remove(name)
+      for undone in @sketch.steps_from(step) { @codes.swap_remove(undone) }
+
       @send(step.branch, step.point, now)
     }
   }

@@ -265,6 +265,7 @@ fn Game.take_up(edit self) {
       @run = past.run
       @record(:continued(asked))
       expect @run.lines_ahead() == @referee.plan()
+      expect @run.exit_codes == @referee.codes
       return
     }
   }

@@ -48,6 +48,19 @@ pub data Sketch {
 
 pub fn Sketch.text(self) -> Text { @lines.join("\n") }
 
+// This step, and those that are written below it in its branch, going by the text alone.
+pub fn Sketch.steps_from(self, first: PlacedStep) -> List<Text> {
+  var below = @lines[first.command.line - 1..]
+  if first.branch > 0 {
+    heading = @lines.filter(line => line.trim() == "branch")[first.branch - 1]
+    below = below[..below.find_where(line => depth_of(line) <= depth_of(heading)) else below.size]
+  }
+
+  below.filter_map(line => line.trim().strip_prefix("step ").map(name => copy name))
+}
+
+fn depth_of(line: Str) -> Int { line.size - line.trim_start().size }
+
 // No time in a sketch is longer than this, and each is a whole number of seconds.
 pub const longest_time = 12s
 
