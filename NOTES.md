@@ -17,6 +17,7 @@
 11. A step with `retry N` gets at most N + 1 tries each time that a token comes to it or the run is continued.
 12. No try starts before it's due.
 13. Neither Ctrl-Z nor running in the background keeps a timeout from stopping its step.
+14. After `--redo`, no test sees an old exit code of that step, or of one below it in its branch.
 
 ## Other rules
 SPEC.md is silent on these ten, and the owner has settled them:
@@ -63,7 +64,7 @@ On continuing:
 - A trace has a recorded end if its last whole line says that the run has finished. Without one, `--force` is needed even if nothing was running, or nothing is left to launch.
 - `--redo` takes a step that an earlier continuation marked `--done` just as it takes one that has started.
 - A token stands where `--plan` shows it with no `--done` or `--redo`, and `--done` takes just those steps. That includes the step after a split whose branches have all finished. Until that split has converged, `--redo` can still go back into one of its branches.
-- The step that `--redo` names has no exit code from then until it ends again, so a branch that waits for it can't see its last one. Other steps keep theirs, as after a goto.
+- If an earlier build's `--redo` left exit codes that today's would take away, the next continuation takes them away.
 - `--done` doesn't take the place of `--force`. A condition that couldn't be killed doesn't call for `--force`.
 - A failure step that was due but hadn't started is dropped.
 - A change to a line's indentation is a difference, but space at its end isn't. If CHART stops short, the refusal names the line after its last. Any change to the text, even to a comment, is recorded as a changed chart.

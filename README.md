@@ -111,6 +111,10 @@ To mend a command, CHART may differ from the chart last used in its `run`, `time
 
 `--done` and `--redo` may be repeated, but not for the same token, or for one in a dropped split.
 
+`--redo STEP` takes away the exit codes of STEP and of every step that's written below it in its parallel branch, or in the chart if it's in none, at any depth. Each has none until it ends again or is marked `--done`, so after `--redo build`, a branch at `wait until test succeeded` waits for the new test. Other steps keep theirs. A goto takes none away.
+
+**A branch that has already passed its wait isn't moved back.** If its token is at `ship`, that starts at once, beside the new build. `--plan` shows where it stands. To have it wait again, `--redo` a step above its wait too, or one above the whole split.
+
 `continue` also refuses a chart with any other change, a trace that's missing or doesn't replay as far as it goes, a completed run, and a run that's still going. A refusal exits with 2 and changes nothing. Of two commands that are given at once, only one runs.
 
 It can only go by the folder:
@@ -169,8 +173,9 @@ Of the engine (src/engine.stet and src/choice.stet), which decides each move:
 
 Of continuing (src/continuing.stet, src/history.stet and the engine). Getting your options and the old run to this code is only tested.
 - A step that ends as `succeeded` or `allowed` moves its token past it and leaves its exit code, even after a failure or an abort. No other outcome moves a token, and nor does stopping the other commands or running the failure step.
-- With no `--done` or `--redo`, a continuation has the same tokens in the same places, and the same exit codes. A split that has fired stays fired, and a branch that hadn't reached its convergence is still waited for. Each step has all of its tries, and the first is due at once.
+- With no `--done` or `--redo`, a continuation has the same tokens in the same places. It has the same exit codes too, less any that an earlier `--redo` went back over. A split that has fired stays fired, and a branch that hadn't reached its convergence is still waited for. Each step has all of its tries, and the first is due at once.
 - With those options, a token can only be moved to just past a step that `--done` names, or back to one that `--redo` names. That it is moved, which tokens are dropped and which exit codes are kept are only tested.
+- A continuation with `--redo` begins with no exit code for that step, or for any below it in its branch. Which steps are inside a split, and that they get no code until they end again, are only tested.
 - Apart from the failure step, a step only starts where a token stands.
 - A trace with no recorded end is only continued with `--force`.
 - A continuation begins by saving a trace that has all of the old one, less one last line at most. `--plan` starts no program, and only reads and locks files.

@@ -105,6 +105,31 @@ pub fn Chart.find_step(self, name: Str) -> Place? {
   none
 }
 
+// The steps that are written at or below this place in its lane, at any depth.
+pub fn Chart.steps_from(self, place: Place) -> List<Text> {
+  claim every name: Text { result.has(name) == @has_step_from(place, name) }
+
+  var names = List<Text>()
+  nodes = @lanes[place.lane].nodes
+  for index in place.index..nodes.size {
+    match nodes[index] {
+      :step(step) => names.push(step.action.name)
+      :split(split) => names.extend(split.steps)
+      :select(_) | :jump(_) => {}  // A select's arms follow it in the same lane.
+    }
+  }
+
+  names
+}
+
+pub spec fn Chart.has_step_from(self, place: Place, name: Str) -> Bool {
+  place.lane < @lanes.size and any index, node in @lanes[place.lane].nodes {
+    index >= place.index
+      and ((node is :step(step) and step.action.name == name)
+        or (node is :split(split) and split.steps.has(name)))
+  }
+}
+
 pub spec fn has_step(lane: Lane, name: Str) -> Bool {
   any node in lane.nodes { node is :step(step) and step.action.name == name }
 }

@@ -164,6 +164,14 @@ fn Run.follow_mark(edit self, mark: Mark, now: Instant) {
   }
 }
 
+pub fn Run.forget_exit_codes(edit self, steps: Set<Text>) {
+  claim every name: Text {
+    @exit_codes.get(name) == if steps.has(name) { none } else { (old @exit_codes).get(name) }
+  }
+
+  @exit_codes.retain((step, _) => not steps.has(step))
+}
+
 // The branches that the lane's token waits for, at any depth.
 fn Run.lanes_below(self, lane: Size) -> List<Size> {
   split = @fired_split(lane) else return []

@@ -55,7 +55,7 @@ pub data Job {
 spec fn Job.is_cut_short(self) -> Bool { @has_timed_out or @is_stopping }
 
 pub type Run {
-  chart: Chart,
+  pub readonly chart: Chart,
   rules: Rules,
   pub readonly phase: Phase = :running,
   pub readonly is_paused: Bool = false,
@@ -514,7 +514,8 @@ fn means_false(code: Int, condition: Condition, rules: Rules) -> Bool {
   match rules {
     :first => code is not 126 | 127
     :second => not is_shell_failure(code)
-    :third | :fourth => code == 1 or (condition.allowed.has(code) and not is_shell_failure(code))
+    :third | :fourth | :fifth =>
+      code == 1 or (condition.allowed.has(code) and not is_shell_failure(code))
   }
 }
 

@@ -28,9 +28,12 @@ pub type Rules =
   | first   // A condition could answer though it was killed, or was launched before a pause.
   | second  // A condition was false on any exit code but 0, 126, 127 and 129 to 192.
   | third   // A trace with no recorded end could be continued without --force.
-  | fourth
+  | fourth  // A --redo left the exit codes of the steps below its own.
+  | fifth
 
-pub const latest_rules = Rules.fourth
+pub const latest_rules = Rules.fifth
+
+pub fn Rules.is_before(self, other: Rules) -> Bool { Int(self) < Int(other) }
 
 // Which try this is, out of the most that its step can have.
 pub data Attempt { number: Int, of: Int }

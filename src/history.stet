@@ -13,6 +13,9 @@ pub type History {
   is_completed: Bool = false,
   // The steps that have started, or have been marked done.
   redoable: Set<Text> = Set(),
+  // The steps that a --redo has gone back over, and that haven't started or been marked done since.
+  // Earlier rules let them keep their exit codes, so they may still have those.
+  undone: Set<Text> = Set(),
   // The steps that call for --force, each with its reason.
   hazards: Map<Text, Text> = Map(),
 }
@@ -28,6 +31,7 @@ pub fn History.note(edit self, event: Event, at: Instant) {
       @hazards[activation.name] = "the failure step `{activation.name}` has started"
     } else {
       @redoable.add(activation.name)
+      @undone.swap_remove(activation.name)
     }
     :ended(ended) if ended.activation.kind is :step and ended.exit is :unknown => {
       name = ended.activation.name
@@ -58,7 +62,7 @@ pub fn History.lose_jobs(edit self, now: Instant) -> List<Event> {
 // Says why --force is needed, if it is. A command with no outcome counts once it has been lost.
 pub fn History.need_for_force(self, rules: Rules = latest_rules) -> Text? {
   var reasons = @hazards.values()
-  if @run.phase is not :over and rules is not :first | :second | :third {
+  if @run.phase is not :over and not rules.is_before(:fourth) {
     reasons.push("the trace has no recorded end, so it may be behind what happened")
   }
 
@@ -72,6 +76,14 @@ pub fn History.take_up(edit self, asked: Continued, now: Instant) {
   claim if succeeds { not @is_completed and (asked.force or @hazards.is_empty()) }
   claim if succeeds and asked.rules == latest_rules { asked.force or old @run.phase is :over }
 
+  // After a --redo, neither its step nor any below that in its branch has an exit code.
+  claim if succeeds and asked.rules == latest_rules {
+    every step in asked.redo {
+      @run.chart.find_step(step) is some(place)
+        and every name, _ in @run.exit_codes { not @run.chart.has_step_from(place, name) }
+    }
+  }
+
   if @is_completed { fail Refusal { message: "the run has completed" } }
   if not @run.jobs.is_empty() {
     fail Refusal { message: "a command still needs its outcome" }
@@ -84,6 +96,14 @@ pub fn History.take_up(edit self, asked: Continued, now: Instant) {
   }
 
   if not asked.force and @need_for_force(asked.rules) is some(message) { fail Refusal { message } }
+
+  for step in asked.done { @undone.swap_remove(step) }
+  for step in asked.redo {
+    place = run.chart.find_step(step) else panic("its token was moved there")
+    @undone.extend(run.chart.steps_from(place))
+  }
+
+  if not asked.rules.is_before(:fifth) { run.forget_exit_codes(@undone) }
 
   @run = run
   @chart = asked.chart

@@ -418,7 +418,7 @@ test "a step that was done by hand isn't launched, and a replay shows that" {
 
     ran = run_command("continue chart --out out --done dose --force")
     expect ran.exit_code == 0
-    started = ran.stdout.lines().filter_map(line => line[10..].strip_suffix(" started"))
+    started = steps_started(ran.stdout)
     expect started == ["hold", "vent", "seal", "empty"]
     replayed = run_command("replay out/trace.jsonl")
     expect replayed.exit_code == 0
@@ -454,7 +454,7 @@ test "--redo drops a split, which starts afresh when it fires again" {
   with_torn_plant(() => {
     write_file("chart", plant.replace("bad", "ok"))
     ran = run_command("continue chart --out out --redo fill --force")
-    started = ran.stdout.lines().filter_map(line => line[10..].strip_suffix(" started"))
+    started = steps_started(ran.stdout)
     expect started == ["fill", "heat", "dose", "vent", "hold", "seal", "empty"]
     replayed = run_command("replay out/trace.jsonl")
     expect replayed.exit_code == 0 and replayed.stdout.contains(", fill to be redone, ")
@@ -533,6 +533,23 @@ test "after --redo build, another branch waits for the new test" {
   with_unsigned_release(() => {
     ran = run_command("continue chart --out out --redo build")
     expect ran.exit_code == 0 and steps_started(ran.stdout) == ["build", "test", "sign", "ship"]
+    expect run_command("replay out/trace.jsonl").exit_code == 0
+  })
+}
+
+const redone_and_killed: [u8] = embed "traces/redone-and-killed.jsonl"
+
+test "an earlier build's --redo still replays, but today no branch sees the codes that it left" {
+  with_chart("", () => {
+    restore(redone_and_killed, 33)
+    expect run_command("replay out/trace.jsonl").exit_code == 0
+
+    restore(redone_and_killed, 19)  // Build is being redone.
+    given("false", 1s)
+    given("true", 1s)
+    given("sleep 0.2", 5s)
+    ran = run_command("continue chart --out out --force")
+    expect steps_started(ran.stdout) == ["build", "test", "sign", "ship"]
     expect run_command("replay out/trace.jsonl").exit_code == 0
   })
 }
