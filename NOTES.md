@@ -1,7 +1,7 @@
 # Notes
 
 ## Open questions
-1. Should what a failed try left running be stopped before the next try? After `run pump & check`, each try that fails leaves another pump. For now nothing stops those, as with any command that ends by itself. Nor does the next try wait for a process of another user, or for those of a try whose helper was killed.
+None.
 
 ## Rules that must always hold
 1. Nothing after a parallel split starts until every one of its branches has reached the convergence.
@@ -20,14 +20,15 @@
 14. After `--redo`, no test sees an old exit code of that step, or of one below it in its branch.
 
 ## Other rules
-SPEC.md is silent on these ten, and the owner has settled them:
+SPEC.md is silent on these eleven, and the owner has settled them:
 - An abort doesn't run the failure step. An operator who aborts wants nothing more to start.
 - A pause holds back the failure step, since someone may have paused in order to work on the plant. Timeouts still stop the running steps.
 - A step's exit code other than 0 does the same as a timeout, unless the step allows that code.
 - In nested splits, a step's siblings are all the branches that are running, at every level.
 - If a sibling isn't seen to end, the failure step isn't started, and the run ends as failed. But a descendant that has become another user doesn't hold the failure step back.
 - A failure doesn't stop what earlier steps left running, since a step may start a server on purpose.
-- If the helper process that watches a command gets a SIGKILL, that counts as the command getting one, and the failure step starts, unless the step has a try left.
+- If the helper process that watches a command gets a SIGKILL, that counts as the command getting one, and the failure step starts.
+- What a failed try leaves running when it ends by itself isn't stopped, as with any other command.
 - A step's `allow any` covers a program that's killed, when the shell outlives it and exits with a code such as 137. With `run exec PROGRAM`, the step fails.
 - A trace isn't signed.
 - If a pause signal and a resume signal arrive together, the pause wins, since Linux doesn't say which was sent last. So a script that sends them in a row leaves the run paused, in either order. Typed requests keep their order.
@@ -52,7 +53,8 @@ And the rest:
 - The trace is written as the run goes, and saved again whole at the end. If something else is in its file by then, such as another run's trace, that's left alone, and the run exits with 4. If the runner is killed, so are its commands, and the trace has their starts but no outcomes until it's continued. A power cut may lose its last second.
 
 On retrying:
-- A try that's killed or can't be started is tried again, like one that exits with a bad code.
+- A try that can't be started, or is killed by any signal but SIGKILL, is tried again, like one that exits with a bad code. So is one whose shell outlives a killed program and exits with 137.
+- The next try doesn't wait for a process of another user.
 - A try that isn't seen to end is the last, because of rule 4. The run ends as failed, with no failure step.
 - The delay counts from when the exit or the timeout enters the trace. If a try takes longer than that to stop, the next starts once it has ended.
 - A pause holds the next try, but not its delay. Resuming neither shortens the delay nor starts it or the count over.
@@ -65,7 +67,7 @@ On continuing:
 - `--redo` takes a step that an earlier continuation marked `--done` just as it takes one that has started.
 - A token stands where `--plan` shows it with no `--done` or `--redo`, and `--done` takes just those steps. That includes the step after a split whose branches have all finished. Until that split has converged, `--redo` can still go back into one of its branches.
 - If an earlier build's `--redo` left exit codes that today's would take away, the next continuation takes them away.
-- `--done` doesn't take the place of `--force`. A condition that couldn't be killed doesn't call for `--force`.
+- `--done` doesn't take the place of `--force`. A condition that couldn't be killed, or got SIGKILL, doesn't call for `--force`. A step that got SIGKILL under an earlier build does, unless a later try finished it.
 - A failure step that was due but hadn't started is dropped.
 - A change to a line's indentation is a difference, but space at its end isn't. If CHART stops short, the refusal names the line after its last. Any change to the text, even to a comment, is recorded as a changed chart.
 - `--grace` and `--watch` aren't carried over from the last run.

@@ -45,10 +45,13 @@ With `retry N` or `retry N after TIME`, a step that would fail the chart, by its
 - A try that times out is stopped. The next is due TIME after the exit or the timeout, or at once with no `after`, but waits for the last one to end. It has the step's whole timeout.
 - A try that succeeds, or exits with an allowed code, finishes the step. Tests see only that exit code.
 - If the last try fails or times out, the chart fails. It also fails if any try couldn't be killed, and then the failure step isn't run.
+- A try whose helper gets SIGKILL is the last, since its work may go on. The chart fails, the failure step runs, and `continue` needs `--force`. The helper is the process named stet-exec that watches each command.
 - The count starts afresh whenever a token comes to the step, and on `continue`, where the first try has no delay.
 - A retry is printed as `push started on try 2 of 3`. Between tries, the status has `waiting for try 2 of 3`, with how much of the delay has passed.
 
-A try that ends by itself may leave processes running, as any command may, and they run on beside the next. So can the others that are listed under [What can still be running](#what-can-still-be-running-when-the-failure-step-starts).
+**The runner can't tell a SIGKILL to the helper from one to the command itself,** so it treats both alike, as after `run exec PROGRAM` runs out of memory. Its own SIGKILL at the end of the grace doesn't count. One that it only sees after the grace, as when it was suspended, passes for its own.
+
+A try that ends by itself may leave processes running, as any command may, and they run on beside the next. So can [those of another user](#what-can-still-be-running-when-the-failure-step-starts).
 
 ### A condition's exit code
 | Code | Meaning |
@@ -106,7 +109,7 @@ To mend a command, CHART may differ from the chart last used in its `run`, `time
 |-|-|
 | `--done STEP` | Says that you did by hand the step at which a token stands. It counts as succeeded, and isn't launched |
 | `--redo STEP` | Moves a token back to STEP as a goto would, and drops any split that it waits on. STEP has to have started, or been marked `--done` in an earlier continuation. It also has to be at or above that token, so it can't be in a split that has converged |
-| `--force` | Is needed if the trace has no recorded end. It's also needed if, since the run last began or continued, the failure step has started, or a step has no outcome or couldn't be killed. Make sure that nothing of such a step is still running |
+| `--force` | Is needed if the trace has no recorded end. It's also needed if, since the run last began or continued, the failure step has started, or a step has no outcome, couldn't be killed, or got a SIGKILL that wasn't the runner's. Make sure that nothing of such a step is still running |
 | `--plan` | Prints where each token would go on, and says why `--force` is needed, if it is. It launches and writes nothing |
 
 `--done` and `--redo` may be repeated, but not for the same token, or for one in a dropped split.
@@ -145,7 +148,7 @@ Every command that was being stopped has ended by then. But the failure step may
 The limit on open files bounds that, since the runner keeps about three open for each. With `ulimit -n` at 1,024, it's about 336. A command that's launched beyond that can't be run, which fails the chart, so raise the limit before you run a wider split.
 
 ## The trace
-Its first line is JSON that holds the chart and says which version of the rules the run followed, and each later line is an event, with a `sequence` number that counts from 1. An `ended` event has one activation's name, command, start, end, outcome and exit status. The outcomes are `succeeded`, `allowed`, `failed`, `timed_out`, `stopped` and `lost`, and for a condition, `met` and `not_met`. Each try is an activation with its own outcome, and has an `attempt` such as `{"number":2,"of":3}` if its step has a `retry` line.
+Its first line is JSON that holds the chart and says which version of the rules the run followed, and each later line is an event, with a `sequence` number that counts from 1. An `ended` event has one activation's name, command, start, end, outcome and exit status. The outcomes are `succeeded`, `allowed`, `failed`, `timed_out`, `stopped` and `lost`, and for a condition, `met` and `not_met`. Each try is an activation with its own outcome, and has an `attempt` such as `{"number":2,"of":3}` if its step has a `retry` line. The exit `killed_in_grace` is a SIGKILL that came while the command was being stopped, before the runner's own was due. `killed_at_start` means that the helper went before it had said whether the command started, which counts as a SIGKILL to it.
 
 `continue` adds to the same trace and logs. It drops a torn last line, gives each command that had no outcome the outcome `lost`, and adds a `continued` event with its chart, its options and whether the chart changed. The numbers and the elapsed time go on from the last event. An older trace goes on under today's rules, and earlier builds can't replay a trace that this one has written or continued. One that they continued without `--force`, though it had no end, still replays.
 
@@ -166,7 +169,8 @@ Of the engine (src/engine.stet and src/choice.stet), which decides each move:
 - If a step times out or ends as `failed`, and has no try left, the chart fails, and every running command is asked to stop. Which outcome a step's exit code gets is only tested.
 - Once the chart has failed, no branch is taken, and only the failure step can start. It starts at most once, only when no command is running, and never after one that couldn't be killed. That it does start is only tested.
 - Each time that a token comes to a step, the step gets at most N + 1 tries with `retry N`, and one without. The next try doesn't start until its delay has passed since the exit or the timeout. A pause, a resume or another branch changes neither that time nor the count. Both rules rely on the split around the step not firing again between tries, which is only tested.
-- A try that fails or times out while there's another left doesn't fail the chart, unless it couldn't be killed. One that times out is asked to stop, even in a pause.
+- A try that fails or times out while there's another left doesn't fail the chart, unless it couldn't be killed or got a SIGKILL that wasn't the runner's. One that times out is asked to stop, even in a pause.
+- After such a SIGKILL the chart doesn't go on, so there's no other try. Telling it from the runner's own, while a command is being stopped, is only tested.
 - No step is active twice at once, and a branch runs one command at a time.
 - No command is forgotten before its end is reported, and the run doesn't finish while one is left.
 - Nothing is launched in a pause or after an abort.
@@ -177,7 +181,7 @@ Of continuing (src/continuing.stet, src/history.stet and the engine). Getting yo
 - With those options, a token can only be moved to just past a step that `--done` names, or back to one that `--redo` names. That it is moved, which tokens are dropped and which exit codes are kept are only tested.
 - A continuation with `--redo` begins with no exit code for that step, or for any below it in its branch. Which steps are inside a split, and that they get no code until they end again, are only tested.
 - Apart from the failure step, a step only starts where a token stands.
-- A trace with no recorded end is only continued with `--force`.
+- A trace with no recorded end is only continued with `--force`. So is a run in which the engine has noted a step as killed by such a SIGKILL.
 - A continuation begins by saving a trace that has all of the old one, less one last line at most. `--plan` starts no program, and only reads and locks files.
 
 Of the runner (src/runner.stet, src/commands.stet and src/journal.stet), which carries the moves out:

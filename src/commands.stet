@@ -13,6 +13,7 @@ pub type Commands {
   log_folder: Path,
   grace: Duration,
   stopped: List<Size> = [],  // The lanes that have had their SIGSTOP, and not yet their SIGTERM.
+  grace_ends: Map<Size, MonotonicTime> = Map(),  // For the lanes that have had their SIGTERM.
 }
 
 // After a SIGTERM to its group, this is how long a tree waits for the descendants of a shell that
@@ -90,6 +91,8 @@ pub fn Commands.terminate_stopped(edit self) {
 }
 
 fn Commands.terminate(edit self, lane: Size, child: exec.ChildId, state: shell.State) {
+  @grace_ends[lane] = Clock.monotonic() + @grace
+
   // A tree signals the processes that have left its group first, so a script could see its child
   // die and go on to its next command. The SIGCONT that ends this hold comes with the library's
   // stop, and wouldn't reach what a shell that ended by itself had left.
@@ -117,23 +120,28 @@ pub fn Commands.next_end(edit self) -> (Size, Exit)? {
   claim if result is some((_, exit)) { last exit_of returned exit_seen and exit_seen == exit }
 
   :exited(lane, ended) = try @processes.next() else panic("a command has no pipes")
-  (lane, exit_of(ended))
+  is_in_grace = @grace_ends.swap_remove(lane) is some(end) and Clock.monotonic() < end
+  (lane, exit_of(ended, is_in_grace))
 }
 
-fn exit_of(ended: exec.RunResult) -> Exit {
+fn exit_of(ended: exec.RunResult, is_in_grace: Bool = false) -> Exit {
   // Any answer but `unknown` lets the failure step start, so it has to be what was really seen.
   claim match result {
     :code(code) => ended.status == :exited(code) or ended.stop_result == :exited(code)
     :signal(signal) => ended.status == :killed(signal) or ended.stop_result == :killed(signal)
+    :killed_at_start => ended.status is :failed(:other)
+    :killed_in_grace =>
+      is_in_grace and (ended.status == :killed(9) or ended.stop_result == :killed(9))
     :error(_) => ended.status is :not_runnable | :failed(_)
     :unknown => ended.status is not :exited(_) | :killed(_) | :not_runnable | :failed(_)
       and ended.stop_result is not some(:exited(_) | :killed(_))
   }
 
-  match ended.status {
+  exit: Exit = match ended.status {
     :exited(code) => :code(code)
     :killed(signal) => :signal(signal)
     :not_runnable => :error("/bin/sh isn't a program")
+    :failed(:other) => :killed_at_start  // The library can't tell whether it ran.
     :failed(error) => :error("{error}")
     :canceled | :timed_out | :needs_terminal | :too_large => match ended.stop_result {
       some(:exited(code)) => :code(code)
@@ -141,6 +149,8 @@ fn exit_of(ended: exec.RunResult) -> Exit {
       some(:gone | :timed_out) | none => :unknown
     }
   }
+
+  if is_in_grace and exit is :signal(9) { :killed_in_grace } else { exit }
 }
 
 // The runner's standard error, in a form that can be written without blocking. It's here because

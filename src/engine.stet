@@ -52,6 +52,12 @@ pub data Job {
   is_stopping: Bool = false,
 }
 
+// Whether the command got a SIGKILL that wasn't the runner's. The same exit is reported if it was
+// the helper that got it, and then all that the command started may still be running.
+fn Job.is_killed_by_another(self, exit: Exit) -> Bool {
+  exit is :killed_at_start | :killed_in_grace or (exit is :signal(9) and not @is_stopping)
+}
+
 spec fn Job.is_cut_short(self) -> Bool { @has_timed_out or @is_stopping }
 
 pub type Run {
@@ -65,6 +71,8 @@ pub type Run {
   tokens: Map<Size, Token>,
   pub readonly jobs: Map<Size, Job> = Map(),
   pub readonly exit_codes: ExitCodes = Map(),
+  // The unfinished steps that got a SIGKILL from elsewhere, and whose work may be going on.
+  pub readonly killed_steps: Set<Text> = Set(),
   launch_count: Int = 0,
 }
   // A run never goes back to its chart after a failure, or to anything after an abort.
@@ -324,6 +332,14 @@ pub fn Run.end_job(edit self, lane: Size, exit: Exit, now: Instant) -> Event {
   // A process that may still be running keeps the failure step, and any other, from starting.
   claim if exit is :unknown { @phase is :ending(_) }
 
+  // After a SIGKILL that the runner didn't send, the chart doesn't go on, so there's no other try.
+  claim if exit is :killed_at_start | :killed_in_grace
+      or (exit is :signal(9) and not (old @jobs)[lane].is_stopping) {
+    (@rules != latest_rules or @phase is not :running)
+      and ((old @jobs)[lane].purpose is not :step(_)
+        or @killed_steps.has((old @jobs)[lane].activation.name))
+  }
+
   // The chart only goes on after a condition that has given an answer.
   claim if (old @jobs)[lane].purpose is :condition(condition) and @rules == latest_rules {
     @phase is not :running or is_answer(exit, condition)
@@ -355,18 +371,31 @@ pub fn Run.end_job(edit self, lane: Size, exit: Exit, now: Instant) -> Event {
 
   // A failure fails the chart, unless its step has a try left, which is then due after its delay.
   claim if old @phase is :running and result is :ended(ended) and ended.outcome is :failed {
-    exit is :unknown or is_retried_or_failed(old self, self, lane, now)
+    exit is :unknown
+      or if (old @jobs)[lane].is_killed_by_another(exit) and not @rules.is_before(:fifth) {
+        @phase is :failing | :ending(:failed)
+      } else {
+        is_retried_or_failed(old self, self, lane, now)
+      }
   }
 
   // The end of a try that has timed out doesn't bring the next one forward, or fail the chart.
   claim if (old @jobs)[lane].has_timed_out {
     @tokens.get(lane) == (old @tokens).get(lane)
-      and (exit is :unknown or old @phase is not :running or @phase is :running)
+      and (exit is :unknown
+        or (old @jobs)[lane].is_killed_by_another(exit)
+        or old @phase is not :running
+        or @phase is :running)
   }
 
   job = @jobs[lane]
   outcome = job.outcome(exit, @rules)
-  if outcome is :failed {
+  is_killed = job.is_killed_by_another(exit)
+  if is_killed and job.purpose is :step(_) { @killed_steps.add(job.activation.name) }
+
+  if is_killed and @phase is :running and not @rules.is_before(:fifth) {
+    @halt("{job.activation.name} failed ({exit})")
+  } else if outcome is :failed {
     @retry_or_halt(lane, "{job.activation.name} failed ({exit})", now)
   }
 
@@ -381,6 +410,7 @@ pub fn Run.end_job(edit self, lane: Size, exit: Exit, now: Instant) -> Event {
       :code(code) = exit else panic("only an exit code finishes a step")
       @advance(lane, now)
       @exit_codes[step.action.name] = code
+      @killed_steps.swap_remove(step.action.name)  // Earlier rules tried such a step again.
     }
     :condition(condition) => if @phase is :running {
       edit token = @tokens[lane]

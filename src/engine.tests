@@ -566,7 +566,7 @@ fn between_tries() -> Play {
   var play = Play(flaky_push)
   _ = play.moves()
   _ = play.wait(1s)
-  exit = each(Exit.code(1), Exit.signal(9), Exit.error("no shell"))
+  exit = each(Exit.code(1), Exit.code(137), Exit.signal(15), Exit.error("no shell"))
   expect play.end("push", exit) == "push failed ({exit})"
   play
 }
@@ -689,4 +689,27 @@ test "nothing starts beside a try that couldn't be killed" {
   expect play.end("push", :unknown) == "push timed out (couldn't be killed), index is being stopped"
   expect play.wait(1h) == ""
   expect play.end("index") == "index stopped (exit code 0), run failed: push couldn't be killed"
+}
+
+test "a try that gets a SIGKILL from elsewhere is the last, and the failure step runs" {
+  var play = Play(flaky_push)
+  _ = play.moves()
+  if each(true, false) {
+    expect play.end("push", :signal(9)) == "push failed (signal 9), index is being stopped"
+  } else {
+    _ = play.wait(10s)
+    expect play.end("push", :killed_in_grace)
+      == "push timed out (signal 9, before its grace was over), index is being stopped"
+  }
+
+  expect play.end("index", :signal(9)) == "index stopped (signal 9), undo started"
+  expect play.run.killed_steps.keys() == ["push"]
+}
+
+test "a try that the runner has to kill is followed by the next" {
+  var play = Play(flaky_push)
+  _ = play.moves()
+  _ = play.wait(10s)
+  _ = play.wait(5s)
+  expect play.end("push", :signal(9)) == "push timed out (signal 9), push started on try 2 of 3"
 }

@@ -6,9 +6,14 @@ import time
 // continued. Timeouts use it, since the date may be changed.
 pub data Instant is Json { time: Moment, elapsed: time.Seconds }
 
-// How a process ended. `error` means that it couldn't be run, and `unknown` that it wasn't seen to
-// end, though it was killed or its runner is gone.
-pub type Exit = code(Int) | signal(Int) | error(Text) | unknown
+// How a process ended.
+pub type Exit =
+  | code(Int)
+  | signal(Int)
+  | killed_at_start  // Its helper went before it had said whether the command had started.
+  | killed_in_grace  // It got SIGKILL while it was being stopped, before the runner's own was due.
+  | error(Text)      // It couldn't be run.
+  | unknown          // It wasn't seen to end, though it was killed or its runner is gone.
 
 // What a command's end means for the chart.
 pub type Outcome =
@@ -28,7 +33,7 @@ pub type Rules =
   | first   // A condition could answer though it was killed, or was launched before a pause.
   | second  // A condition was false on any exit code but 0, 126, 127 and 129 to 192.
   | third   // A trace with no recorded end could be continued without --force.
-  | fourth  // A --redo left the exit codes of the steps below its own.
+  | fourth  // A --redo left the exit codes below its step, and a SIGKILL was like any signal.
   | fifth
 
 pub const latest_rules = Rules.fifth
@@ -110,6 +115,8 @@ Exit is Shown {
     match self {
       :code(code) => "exit code {code}"
       :signal(number) => "signal {number}"
+      :killed_at_start => "its helper was lost as it started"
+      :killed_in_grace => "signal 9, before its grace was over"
       :error(reason) => "couldn't be run: {reason}"
       :unknown => "couldn't be killed"
     }

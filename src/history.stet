@@ -61,7 +61,14 @@ pub fn History.lose_jobs(edit self, now: Instant) -> List<Event> {
 
 // Says why --force is needed, if it is. A command with no outcome counts once it has been lost.
 pub fn History.need_for_force(self, rules: Rules = latest_rules) -> Text? {
+  claim if rules == latest_rules and not @run.killed_steps.is_empty() { result is not none }
+
   var reasons = @hazards.values()
+  if not rules.is_before(:fifth) {
+    reasons += @run.killed_steps.keys()
+      .map(step => "`{step}` got SIGKILL, or its helper did, so its work may still be running")
+  }
+
   if @run.phase is not :over and not rules.is_before(:fourth) {
     reasons.push("the trace has no recorded end, so it may be behind what happened")
   }
@@ -74,7 +81,9 @@ pub fn History.need_for_force(self, rules: Rules = latest_rules) -> Text? {
 // Puts a continuation in the place of `run`. It fails with a Mistake if the chart is at fault.
 pub fn History.take_up(edit self, asked: Continued, now: Instant) {
   claim if succeeds { not @is_completed and (asked.force or @hazards.is_empty()) }
-  claim if succeeds and asked.rules == latest_rules { asked.force or old @run.phase is :over }
+  claim if succeeds and asked.rules == latest_rules {
+    asked.force or (old @run.phase is :over and (old @run.killed_steps).is_empty())
+  }
 
   // After a --redo, neither its step nor any below that in its branch has an exit code.
   claim if succeeds and asked.rules == latest_rules {

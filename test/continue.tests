@@ -553,3 +553,15 @@ test "an earlier build's --redo still replays, but today no branch sees the code
     expect run_command("replay out/trace.jsonl").exit_code == 0
   })
 }
+
+test "a step that got SIGKILL under an earlier build needs force, unless a later try finished it" {
+  with_chart("", () => {
+    restore(redone_and_killed, 3)
+    expect refusal("chart --out out").starts_with(
+      "--force is needed, since `pump` got SIGKILL, or its helper did, so its work may still be "
+    )
+
+    restore(redone_and_killed, 17)
+    expect look("continue chart --out out --plan").stderr == ""
+  })
+}

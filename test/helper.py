@@ -30,6 +30,15 @@ def a_try_whose_helper_is_killed_is_the_last():
         assert (refused.returncode, refused.stdout) == (2, "") and "--force" in refused.stderr
 
 
+# On a busy machine, this often comes before the helper has said that the command has started.
+def so_is_one_that_kills_its_helper_at_once():
+    with tempfile.TemporaryDirectory(dir=".") as folder:
+        Path(folder, "chart").write_text("step pump\n run kill -9 $PPID; sleep 1\n retry 1\n")
+        ran = call(folder, "run", "chart", "--out", "out")
+        assert ran.returncode == 1 and "try 2" not in ran.stdout, ran.stdout
+        assert call(folder, "continue", "chart", "--out", "out").returncode == 2, ran.stdout
+
+
 # The work outlasts SIGTERM, and goes on until its folder is removed. $1 is the helper.
 WORK = """
 echo >> tries
@@ -83,6 +92,7 @@ with ThreadPoolExecutor(16) as pool:
         pool.submit(the_work_is_only_started_again_by_force, *case)
         for case in itertools.product(LINES, MOMENTS, ["", "retry 1"], ["30s", "2m"])
     ]
+    checks += [pool.submit(so_is_one_that_kills_its_helper_at_once) for _ in range(100)]
 
 problems = [repr(check.exception()) for check in checks if check.exception()]
 assert not problems, "\n".join([f"{len(problems)} of {len(checks)} failed"] + problems)

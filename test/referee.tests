@@ -44,6 +44,7 @@ pub type Referee {
   started: Set<Text> = Set(),
   marked_done: Set<Text> = Set(),
   pub readonly calls_for_force: Set<Text> = Set(),
+  pub readonly killed: Set<Text> = Set(),  // These call for force too.
   pub readonly has_finished: Bool = false,
 }
 
@@ -310,6 +311,14 @@ fn Referee.note_end(edit self, ended: Ended, now: Duration) {
   Activation { number, lane, kind, name, .. } = ended.activation
   process = @processes.swap_remove(lane) else panic("it was running")
   @is_failure_step_running = false
+
+  // The runner only sends SIGKILL at the end of a grace. Any other may have hit the helper.
+  if ended.exit is :killed_at_start | :killed_in_grace
+      or (ended.exit is :signal(9) and not process.is_told_to_stop) {
+    @give_up("{name} failed ({ended.exit})")
+    if kind is :step { @killed.add(name) }
+  }
+
   if ended.outcome is :failed {
     @note_mishap(lane, process.command, "{name} failed ({ended.exit})", now)
   }
@@ -379,7 +388,8 @@ pub fn Referee.may_redo(self, name: Str) -> Bool {
 }
 
 pub fn Referee.allows(self, asked: Continued) -> Bool {
-  if not asked.force and not (@has_finished and @calls_for_force.is_empty()) { return false }
+  is_safe = @has_finished and @calls_for_force.is_empty() and @killed.is_empty()
+  if not asked.force and not is_safe { return false }
   if not asked.done.all(name => @may_mark_done(name)) { return false }
   if not asked.redo.all(name => @may_redo(name)) { return false }
 

@@ -116,9 +116,10 @@ fn Game.hear_request(edit self, now: Instant) {
 
 fn Game.choose_exit(edit self, process: Process) -> Exit {
   exits: List<Exit> = if process.is_told_to_stop {
-    [:signal(15), :signal(15), :signal(9), :code(0), :code(1), :unknown]
+    [:signal(15), :signal(15), :signal(9), :killed_in_grace, :code(0), :code(1), :unknown]
   } else if @rng.chance(@mishap_rate) {
-    sketch.exit_codes.map(code => Exit.code(code)) + [:signal(11), :error("no shell"), :unknown]
+    sketch.exit_codes.map(code => Exit.code(code))
+      + [:signal(9), :signal(11), :killed_at_start, :error("no shell"), :unknown]
   } else if process.command.max_tries > 1 and @rng.chance(0.4) {
     [:code(2), :signal(11)]
   } else if process.activation.kind is :condition and @rng.chance(0.5) {
@@ -198,6 +199,8 @@ test "3,000 fixed runs are judged too, and they reach every kind of event many t
     "resumed",
     "aborted",
     "exit signal",
+    "exit killed_at_start",
+    "exit killed_in_grace",
     "exit error",
     "exit unknown",
     "failure step",
@@ -255,7 +258,8 @@ fn Game.take_up(edit self) {
   expect need.contains("no recorded end") == not @referee.has_finished
   named = need.split('`').list()
   expect @referee.calls_for_force.all(step => named.has(step))
-  expect named.size == 2 * @referee.calls_for_force.size + 1
+  expect @referee.killed.all(step => need.contains("`{step}` got SIGKILL"))
+  expect named.size == 2 * (@referee.calls_for_force.size + @referee.killed.size) + 1
 
   loop {
     asked = @choose_options()
