@@ -41,7 +41,7 @@ And the rest:
 - A select reads its conditions one at a time, from the top, and only as far as it needs to. Each round reads them afresh, once a second by default. Each of those commands is in the trace, but isn't printed.
 - `STEP succeeded`, `failed` and `exited` are about the step's latest activation. All are false while it runs, and from the moment that a parallel split around it fires again.
 - Testing for an exit code that the step doesn't allow is a mistake in the chart.
-- A step that the runner has seen end isn't timed out afterward. If several reach their timeouts together, each has `timed_out` until one of them fails the chart, and the rest are `stopped`.
+- Before it acts on a timeout, an abort or a failure, the runner finds every command that has ended, and each counts by its own exit. It can't tell when they ended, so a step that overran while the runner was held by SIGSTOP, and has ended, isn't timed out. If several reach their timeouts together, each has `timed_out` until one of them fails the chart, and the rest are `stopped`.
 - A pause also holds conditions and the timeouts of waits. On resuming, each select starts over, with its whole timeout. If one of its conditions is still running then, the select waits for it to end, and doesn't use its answer.
 - A pause or an abort counts from when the runner receives it, which is when it enters the trace. A launch that's under way is completed first. All the requests that have come by then count before the next launch.
 - Input is read at up to 100 lines a second, so an `abort` that's typed after a flood of lines waits for them. A signal doesn't.

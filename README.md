@@ -199,4 +199,4 @@ The runner checks at each launch that the branch has no process, and the engine 
 - That tokens move when they should and at no other time, which includes that nothing but its convergence takes a token past a split. Also that deadlines and wake-up times are set rightly, that a try does start once it's due, that a chart that's stuck fails, that each outcome is right, apart from a condition's answer, and that the answers that a select has are its conditions' outcomes, and fresh. On generated charts, test/model.tests compares the steps' start times with a plain model's, and test/runs.tests has test/referee.tests judge every move, among gotos, waits, failures, retries, changing conditions, pauses and aborts.
 - The rest of continuing: rebuilding a run from its trace, comparing the charts, every other refusal, which steps `--done` and `--redo` may name and which tokens they drop, and what `--plan` prints. So "no finished step runs again" and "nothing unfinished is passed over" are only proved in the parts above. test/runs.tests has the referee judge runs that are cut off at random and continued with random options.
 - That the lock is on the folder, lasts to the end and keeps other runners out. src/runner.tests and test/continue.py start several at once.
-- Starting and killing real processes, which includes that a stopped command's descendants have all ended when its end is reported, that a cleanup gets one SIGTERM and its time, and that a stopped line goes no further. Also getting the operator's keys and signals to the runner, keeping it awake in the background (test/background.py), the trace's JSON, the labels, the status and `replay`. src/runner.tests simulates whole runs with faults, and the scripts in test/ use real processes, signals and a terminal. Only slow/grace.sh, which is run by hand, tries a cleanup of over a minute.
+- Starting and killing real processes, which includes that a stopped command's descendants have all ended when its end is reported, that a cleanup gets one SIGTERM and its time, that a stopped line goes no further, and that a runner that was held up finds every command that has ended (test/stall.py). Also getting the operator's keys and signals to the runner, keeping it awake in the background (test/background.py), the trace's JSON, the labels, the status and `replay`. src/runner.tests simulates whole runs with faults, and the scripts in test/ use real processes, signals and a terminal. Only slow/grace.sh, which is run by hand, tries a cleanup of over a minute.

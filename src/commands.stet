@@ -12,9 +12,13 @@ pub type Commands {
   processes: children.Children<Size>,
   log_folder: Path,
   grace: Duration,
+  running: Map<Size, exec.ChildId> = Map(),
+  ends: Deque<End> = Deque(),
   stopped: List<Size> = [],  // The lanes that have had their SIGSTOP, and not yet their SIGTERM.
   grace_ends: Map<Size, MonotonicTime> = Map(),  // For the lanes that have had their SIGTERM.
 }
+
+data End { lane: Size, result: exec.RunResult, is_in_grace: Bool }
 
 // After a SIGTERM to its group, this is how long a tree waits for the descendants of a shell that
 // has exited. Then it kills them, or with `ends_group`, sends them another SIGTERM and waits on.
@@ -50,6 +54,8 @@ pub fn Commands.launch(edit self, activation: Activation) {
   if not @processes.add(activation.lane, started, stop: stop) {
     panic("a lane runs one command at a time")
   }
+
+  if @processes.child(activation.lane) is some(child) { @running[activation.lane] = child }
 }
 
 // A command runs even if it can't have a log, since a full disk may be why the failure step is
@@ -115,13 +121,28 @@ fn Commands.terminate(edit self, lane: Size, child: exec.ChildId, state: shell.S
 // Waits until a command has ended. Canceling it loses nothing.
 pub fn Commands.wait(edit self) { @processes.wait() }
 
-// Returns the lane and the exit of a command that `wait` has seen end.
+// Finds every command that has ended by now. One `wait` only finds so many.
+pub fn Commands.gather_ends(edit self) {
+  loop {
+    while @processes.next() is some(news) {
+      :exited(lane, result) = take news else panic("a command has no pipes")
+      @running.swap_remove(lane)
+      is_in_grace = @grace_ends.swap_remove(lane) is some(end) and Clock.monotonic() < end
+      @ends.push_back(End { lane, result, is_in_grace })
+    }
+
+    if not @running.any((_, child) => Exec.has_ended(child)) { return }
+
+    @processes.wait()
+  }
+}
+
+// Returns the lane and the exit of a command that `gather_ends` has found.
 pub fn Commands.next_end(edit self) -> (Size, Exit)? {
   claim if result is some((_, exit)) { last exit_of returned exit_seen and exit_seen == exit }
 
-  :exited(lane, ended) = try @processes.next() else panic("a command has no pipes")
-  is_in_grace = @grace_ends.swap_remove(lane) is some(end) and Clock.monotonic() < end
-  (lane, exit_of(ended, is_in_grace))
+  end = try @ends.pop_front()
+  (end.lane, exit_of(end.result, end.is_in_grace))
 }
 
 fn exit_of(ended: exec.RunResult, is_in_grace: Bool = false) -> Exit {

@@ -309,15 +309,24 @@ pub fn Run.next(edit self, now: Instant) -> Event? {
 
 // The time at which `next` will have a move to make, even if nothing else happens.
 pub fn Run.wake_time(self) -> Duration? {
-  if @phase is not :running | :recovering { return none }
-
-  var times = @jobs.filter_map((_, job) => if job.has_timed_out { none } else { job.deadline })
+  var times = @timeouts()
   if @phase is :running and not @is_paused {
-    times += @tokens.filter_map((lane, _) => @wait_deadline(lane))
     times += @tokens.filter_map((lane, token) => if @can_move(lane) { token.due } else { none })
   }
 
   times.min()
+}
+
+// The times at which a command or a wait would time out.
+pub fn Run.timeouts(self) -> List<Duration> {
+  if @phase is not :running | :recovering { return [] }
+
+  var times = @jobs.filter_map((_, job) => if job.has_timed_out { none } else { job.deadline })
+  if @phase is :running and not @is_paused {
+    times += @tokens.filter_map((lane, _) => @wait_deadline(lane))
+  }
+
+  times
 }
 
 // Takes note that the lane's command has ended.

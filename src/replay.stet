@@ -82,12 +82,15 @@ fn may_follow(edit run: Run, previous: Entry?, entry: Entry) -> Bool {
   not is_loss(last.event.value) and not skips_a_move(edit run, last, entry)
 }
 
-// The runner only listens for inputs as it begins, after a launch, or when the engine has no move
-// to make. All that it hears in one turn has the same time.
+// The runner only listens for inputs as it begins, after a launch, before a timeout, or when the
+// engine has no move to make. All that it hears in one turn has the same time.
 fn skips_a_move(edit run: Run, last: Entry, entry: Entry) -> Bool {
   could_hear = last.event.value is :started(_) | :continued(_)
     or (is_input(last.event.value) and last.at == entry.at)
-  is_input(entry.event.value) and not could_hear and run.next(last.at.value) is not none
+  is_input(entry.event.value)
+    and not could_hear
+    and not run.timeouts().any(time => time <= entry.at.value.elapsed)
+    and run.next(last.at.value) is not none
 }
 
 // Returns what the engine does in the place of a recorded event.

@@ -21,7 +21,8 @@ type Runner {
   commands: Commands,
   journal: Journal,
   began: MonotonicTime,
-  elapsed_before: Duration,  // Under earlier runners.
+  elapsed_before: Duration,    // Under earlier runners.
+  heard_until: Duration = 0s,  // The engine has been told of every command that had ended by then.
 }
 
 pub data Summary { verdict: Verdict, is_trace_saved: Bool }
@@ -108,6 +109,14 @@ fn Runner.follow_chart(edit self) -> Verdict {
     invariant is_every_end_traced() and last requests.next returned none
 
     now = @now()
+
+    // A timeout stops commands, and any of them may have ended while the runner was held up.
+    if @run.timeouts().any(time => @heard_until < time <= now.elapsed) {
+      @commands.terminate_stopped()
+      @listen(0s)
+      continue
+    }
+
     event = @run.next(now) else {
       @commands.terminate_stopped()
       @journal.flush()
@@ -153,6 +162,8 @@ fn Runner.listen(edit self, limit: Duration) {
   claim is_every_request_answered() and last requests.next returned none
 
   _ = tasks.race(() => @commands.wait(), requests.wait, () => tasks.sleep(limit))
+  @heard_until = @now().elapsed
+  @commands.gather_ends()
 
   now = @now()
   while @commands.next_end() is some((lane, exit)) {

@@ -82,6 +82,17 @@ test "a move that one end allows can't be put off until after a later end" {
   expect problem_in(recorder.lines) == problem
 }
 
+test "an end may come between two moves only if a timeout is due" {
+  (end, problem) =
+    each((5s, "none"), (4s, "6: this doesn't follow from the chart and the lines above"))
+  var recorder = Recorder("{two_branches}\n   timeout 5s")
+  recorder.make_moves(at(0s))
+  recorder.end(1, at(1s))
+  recorder.end(2, at(end))
+  recorder.make_moves(at(end))
+  expect problem_in(recorder.lines) == problem
+}
+
 // A real run's trace, from a build that didn't number the events.
 const unnumbered: [u8] = embed "traces/unnumbered.jsonl"
 
