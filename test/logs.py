@@ -1,8 +1,10 @@
 #!/usr/bin/env python3
 # Checks what real commands leave in their logs.
+import itertools
 import os
 import subprocess
 import tempfile
+import time
 from contextlib import contextmanager
 from pathlib import Path
 
@@ -35,4 +37,70 @@ def writing_to_dev_stderr_keeps_the_log():
         assert words(folder, "seen") == "one two three four five".split() * 2, words(folder, "seen")
 
 
-writing_to_dev_stderr_keeps_the_log()
+WAYS = [
+    "echo {}",
+    "echo {} >&2",
+    "echo {} > /dev/stdout",
+    "echo {} >> /dev/stderr",
+    "echo {} 1<> /dev/stderr",
+    "echo {} > /dev/fd/2",
+    "echo {} > /proc/$$/fd/1",
+    "echo {} | tee /dev/stderr > /dev/null",
+    "echo {} | dd of=/dev/stdout status=none",
+    "echo {} > word; cp word /dev/stderr",
+    "truncate -s 0 /dev/stdout 2> /dev/null; echo {}",
+]
+EVERY_PAIR = [way for pair in itertools.product(WAYS, WAYS) for way in pair]
+PRINT = "; ".join(way.format(index) for index, way in enumerate(EVERY_PAIR))
+PRINTED = [str(index) for index in range(len(EVERY_PAIR))]
+
+
+# The command `a` prints in every way, after every other. `look` is the next command to start.
+def every_kind_of_command_keeps_all_that_it_prints():
+    look = "step look\n run cp out/a.log seen\n"
+    for chart, exit_code, times in [
+        (f"step a\n run {PRINT}\n{look}", 0, 1),
+        (f"condition a\n run {PRINT}\nwait until a\nwait until a\n{look}", 0, 2),
+        (f"step a\n run {PRINT}; false\n retry 2\nfailure {look}", 1, 3),
+        (f"step a\n run {PRINT}; kill -9 $$\nfailure {look}", 1, 1),
+        (f"step a\n run trap '{PRINT}; exit' TERM; sleep 60 & wait\n timeout 2s\nfailure {look}", 1, 1),
+    ]:
+        with ran(chart, exit_code) as folder:
+            assert words(folder, "seen") == PRINTED * times, (chart[:12], chart[-60:])
+
+
+# Whatever a step leaves running, the next finds all that it printed, and isn't kept waiting for it.
+def a_log_is_complete_before_the_next_step_starts():
+    for leftover, count in [("true", 30), ("sleep 20", 30), ("timeout 10 yes", 3)]:
+        steps = "".join(
+            f"step a{i}\n run {leftover} & echo $! > pid; seq 100000; echo end\n"
+            f"step look{i}\n run grep -q end out/a{i}.log && {{ kill $(cat pid) || [ '{leftover}' = true ]; }}\n"
+            for i in range(count)
+        )
+        with ran(steps):
+            pass
+
+
+def what_a_step_leaves_running_logs_on_after_the_runner_has_gone():
+    line = "echo early; (until [ -e go ]; do sleep 0.05; done; echo late > /dev/stderr) &"
+    with ran(f"step serve\n run {line}\n timeout 20s\n") as folder:
+        (folder / "go").touch()
+        deadline = time.monotonic() + 30
+        while "late" not in words(folder, "out/serve.log") and time.monotonic() < deadline:
+            time.sleep(0.02)
+        assert words(folder, "out/serve.log") == ["early", "late"]
+
+
+problems = []
+for check in [
+    writing_to_dev_stderr_keeps_the_log,
+    every_kind_of_command_keeps_all_that_it_prints,
+    a_log_is_complete_before_the_next_step_starts,
+    what_a_step_leaves_running_logs_on_after_the_runner_has_gone,
+]:
+    try:
+        check()
+    except AssertionError as error:
+        problems.append(f"{check.__name__}: {error}")
+
+assert not problems, "\n".join(problems)
