@@ -18,6 +18,7 @@ None.
 12. No try starts before it's due.
 13. Neither Ctrl-Z nor running in the background keeps a timeout from stopping its step.
 14. After `--redo`, no test sees an old exit code of that step, or of one below it in its branch.
+15. Nothing that a command prints erases any of its log.
 
 ## Other rules
 SPEC.md is silent on these eleven, and the owner has settled them:
@@ -48,7 +49,8 @@ And the rest:
 - On a terminal, `run` and `continue` begin by starting this program again through /bin/sh, in the same process, to have SIGTTIN and SIGTTOU ignored. That needs /proc. Commands don't inherit it.
 - A command runs in the runner's folder, with its variables, and with no input or terminal. One that ends by itself may leave processes running, and nothing stops those later.
 - A command that's being stopped is held by SIGSTOP for a moment, and gets SIGCONT after its SIGTERM. With a `--grace` of over a minute, that moment is 0.2 s. A shell that doesn't halt, as in a disk call, gets its SIGTERM after a second, and requests and other branches wait meanwhile.
-- A command's log is appended to. If it can't be opened, the command still runs, and prints to the runner's output.
+- A command's log is appended to. If it can't be opened, or its copier can't be started, the command still runs, and prints to the runner's output. What's printed while the disk is full is lost, and the command isn't told.
+- While a log catches up with a command that has ended, requests and other branches wait. After 5 s, the run goes on with a warning.
 - The run goes on if its input ends, its output is closed or stalls, or its disk fills.
 - The trace is written as the run goes, and saved again whole at the end. If something else is in its file by then, such as another run's trace, that's left alone, and the run exits with 4. If the runner is killed, so are its commands, and the trace has their starts but no outcomes until it's continued. A power cut may lose its last second.
 

@@ -144,8 +144,13 @@ Every command that was being stopped has ended by then. But the failure step may
 - **The processes of a command whose helper was killed.** A process named stet-exec watches each command. If it gets SIGKILL, the command counts as killed, but all that it started may live on.
 - **Those of another user,** as under sudo, which the runner may not signal. They're given up on about 10 s after the SIGKILL, with a warning.
 
+## Logs
+A command prints to a pipe, and a `cat` copies that to the end of its log. So `> /dev/stderr`, `> /dev/stdout` and `tee /dev/stderr` add to the log like any other output, in order.
+- What a command printed is in its log before the next step starts. If the copying takes over 5 s, as on a stalled disk, the run goes on with a warning.
+- A process that a step leaves running doesn't hold it up, and goes on logging after the runner has exited. Its `cat`, and a shell that starts that again if a write fails, stay until then. If both are killed, the process gets SIGPIPE when it next prints.
+
 ## How many commands can run at once
-The limit on open files bounds that, since the runner keeps about three open for each. With `ulimit -n` at 1,024, it's about 336. A command that's launched beyond that can't be run, which fails the chart, so raise the limit before you run a wider split.
+The limit on open files bounds that, since the runner keeps about three open for each. With `ulimit -n` at 1,024, it's about 336. A command that's launched beyond that can't be run, which fails the chart, so raise the limit before you run a wider split. Each command also takes three processes besides its own: its helper, and two for its log.
 
 ## The trace
 Its first line is JSON that holds the chart and says which version of the rules the run followed, and each later line is an event, with a `sequence` number that counts from 1. An `ended` event has one activation's name, command, start, end, outcome and exit status. The outcomes are `succeeded`, `allowed`, `failed`, `timed_out`, `stopped` and `lost`, and for a condition, `met` and `not_met`. Each try is an activation with its own outcome, and has an `attempt` such as `{"number":2,"of":3}` if its step has a `retry` line. The exit `killed_in_grace` is a SIGKILL that came while the command was being stopped, before the runner's own was due. `killed_at_start` means that the helper went before it had said whether the command started, which counts as a SIGKILL to it.
@@ -185,7 +190,7 @@ Of continuing (src/continuing.stet, src/history.stet and the engine). Getting yo
 - A continuation begins by saving a trace that has all of the old one, less one last line at most. `--plan` starts no program, and only reads and locks files.
 
 Of the runner (src/runner.stet, src/commands.stet and src/journal.stet), which carries the moves out:
-- It launches only what the engine has just asked for, and no other code starts a program, except that on a terminal the runner first starts itself again. The start is written to the trace file first, unless the disk refuses it.
+- It launches only what the engine has just asked for, and no other code starts a program, except to copy a log, or to start the runner itself again on a terminal. The start is written to the trace file first, unless the disk refuses it.
 - It launches nothing before it has taken an exclusive lock.
 - After each launch, it looks for exits, and takes every request that's waiting, before it makes another move. A pause or an abort that it receives takes hold, and only a resume ends a pause.
 - It only reports an exit code or a signal that the process was seen to end with.
@@ -199,4 +204,5 @@ The runner checks at each launch that the branch has no process, and the engine 
 - That tokens move when they should and at no other time, which includes that nothing but its convergence takes a token past a split. Also that deadlines and wake-up times are set rightly, that a try does start once it's due, that a chart that's stuck fails, that each outcome is right, apart from a condition's answer, and that the answers that a select has are its conditions' outcomes, and fresh. On generated charts, test/model.tests compares the steps' start times with a plain model's, and test/runs.tests has test/referee.tests judge every move, among gotos, waits, failures, retries, changing conditions, pauses and aborts.
 - The rest of continuing: rebuilding a run from its trace, comparing the charts, every other refusal, which steps `--done` and `--redo` may name and which tokens they drop, and what `--plan` prints. So "no finished step runs again" and "nothing unfinished is passed over" are only proved in the parts above. test/runs.tests has the referee judge runs that are cut off at random and continued with random options.
 - That the lock is on the folder, lasts to the end and keeps other runners out. src/runner.tests and test/continue.py start several at once.
+- All that's said of logs, which test/logs.py tries with real processes.
 - Starting and killing real processes, which includes that a stopped command's descendants have all ended when its end is reported, that a cleanup gets one SIGTERM and its time, that a stopped line goes no further, and that a runner that was held up finds every command that has ended (test/stall.py). Also getting the operator's keys and signals to the runner, keeping it awake in the background (test/background.py), the trace's JSON, the labels, the status and `replay`. src/runner.tests simulates whole runs with faults, and the scripts in test/ use real processes, signals and a terminal. Only slow/grace.sh, which is run by hand, tries a cleanup of over a minute.

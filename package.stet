@@ -2,8 +2,8 @@ stet 55 sha384:26ddffcae810c9e652173bd82c143449b901fbec22662ef3d37be99e9c436ea6b
 
 // All that this program may access. If its code needs more, stet check says what to add.
 limits src/main.stet
-  may read args, /proc/self/stat, /proc/*/status
+  may read args, /proc/self/stat, /proc/*/status, /proc/*/io, /proc/*/task/*/children
   may edit $--out
   may run /bin/sh -c -- *
-  only src/commands, src/job_control may use programs
-  only src/commands, src/job_control may use exec.any_program
+  only src/commands, src/job_control, src/logs may use programs
+  only src/commands, src/job_control, src/logs may use exec.any_program

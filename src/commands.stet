@@ -1,16 +1,15 @@
 // The processes that a run has launched, at most one for each lane.
 import children
 import exec
-import io
 import net
 import tasks
 import ./events { Activation, Exit }
-import ./screen
+import ./logs { Logs }
 import ./shell
 
 pub type Commands {
   processes: children.Children<Size>,
-  log_folder: Path,
+  logs: Logs,
   grace: Duration,
   running: Map<Size, exec.ChildId> = Map(),
   ends: Deque<End> = Deque(),
@@ -34,13 +33,18 @@ fn Commands.has_long_grace(self) -> Bool { @grace > tree_patience }
 
 // `grace` is the time between SIGTERM and SIGKILL.
 pub fn Commands.new(log_folder: Path, grace: Duration) -> Commands {
-  Commands { processes: children.Children<Size>.new(max_queued_bytes: 0), log_folder, grace }
+  Commands {
+    processes: children.Children<Size>.new(max_queued_bytes: 0),
+    logs: Logs(log_folder),
+    grace,
+  }
 }
 
 // If the command can't be started, that's reported by `next_end`, like any other end.
 pub fn Commands.launch(edit self, activation: Activation) {
+  log = @logs.open(activation.lane, activation.name)
   options = exec.Start {
-    output: @open_log(activation.name),
+    output: if log is some(pipe) { :conn(pipe.id()) } else { :inherit },
     error: :same_as_output,
     // A command that's stopped has only ended once all of its descendants have. But one that ends
     // by itself may leave a server running.
@@ -56,18 +60,6 @@ pub fn Commands.launch(edit self, activation: Activation) {
   }
 
   if @processes.child(activation.lane) is some(child) { @running[activation.lane] = child }
-}
-
-// A command runs even if it can't have a log, since a full disk may be why the failure step is
-// needed.
-fn Commands.open_log(self, name: Str) -> exec.Stdio {
-  log: Path = "{@log_folder}/{name}.log"
-  _ = io.open_to_write(log, durable: false) catch e {
-    screen.warn("the output of {name} isn't being logged: {e}")
-    return :inherit
-  }
-
-  :file(log, :append)
 }
 
 // Halts the command's shell at once. `terminate_stopped` has to follow.
@@ -121,7 +113,8 @@ fn Commands.terminate(edit self, lane: Size, child: exec.ChildId, state: shell.S
 // Waits until a command has ended. Canceling it loses nothing.
 pub fn Commands.wait(edit self) { @processes.wait() }
 
-// Finds every command that has ended by now. One `wait` only finds so many.
+// Finds every command that has ended by now, and lets its log catch up. One `wait` only finds so
+// many.
 pub fn Commands.gather_ends(edit self) {
   loop {
     while @processes.next() is some(news) {
@@ -130,6 +123,8 @@ pub fn Commands.gather_ends(edit self) {
       is_in_grace = @grace_ends.swap_remove(lane) is some(end) and Clock.monotonic() < end
       @ends.push_back(End { lane, result, is_in_grace })
     }
+
+    for end in @ends { @logs.close(end.lane) }
 
     if not @running.any((_, child) => Exec.has_ended(child)) { return }
 

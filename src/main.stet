@@ -11,6 +11,7 @@ import ./events { Continued, Event, Instant }
 import ./history { History }
 import ./job_control
 import ./journal
+import ./logs
 import ./outline { Mistake }
 import ./parser
 import ./refusal { Refusal }
@@ -23,6 +24,7 @@ import ./screen { Screen, Warnings }
 // Every command is started by the loop whose claims are in src/runner.stet.
 claim never uses exec.start except [commands.Commands.launch]
 claim never uses commands.Commands.launch except [runner.Runner.follow_chart]
+claim never uses exec.start_detached except [logs.Logs.open]
 claim never uses exec.replace except [job_control.refuse_to_be_suspended]
 
 // Nothing is launched by a runner that hasn't locked its folder.

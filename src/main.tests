@@ -7,13 +7,17 @@ import server/scenarios {
   CommandResult, HostProcess, main_host, read_file, run_command, set_disk_fault, power_loss,
   start_command, wait, write_file,
 }
+import /test/machine { fake_the_copiers, launched }
 import ./requests { Request }
 
 with scenarios
 
 // Runs a scene on a machine that has this text in a file named chart.
 fn with_chart(text: Str, scene: fn()) {
-  scenarios.run(main, autostart: false, files: [("chart", text)], scene)
+  scenarios.run(main, autostart: false, files: [("chart", text)], () => {
+    fake_the_copiers()
+    scene()
+  })
 }
 
 test "check accepts a good chart silently" {
@@ -67,7 +71,7 @@ const build_and_ship = """
     run tidy
   """
 
-test "a run prints its progress, and keeps each step's output" {
+test "a run prints its progress, and not its steps' output" {
   with_chart(build_and_ship, () => {
     sim.set_max_delay(0ms)
     given("make", Script { steps: [:stdout("compiling\n"), :sleep(2s)] })
@@ -80,7 +84,6 @@ test "a run prints its progress, and keeps each step's output" {
       "   12.0s  run completed\n",
     ]
     expect run_command("run chart --out out") == CommandResult { stdout: progress.join("") }
-    expect read_file("out/build.log") == "compiling\n"
   })
 }
 
@@ -96,12 +99,12 @@ test "a step that ignores SIGTERM is killed after the grace period" {
   })
 }
 
-const first_fake_pid = 4000001
+const first_shell_pid = 4000002  // Its copier is started before it.
 
 // Sets what /proc says of the first command's shell.
 fn describe_shell(state: Str, caught_signals: Str) {
   write_file(
-    "/proc/{first_fake_pid}/status",
+    "/proc/{first_shell_pid}/status",
     "Name:\tsh\nState:\t{state}\nSigIgn:\t0\nSigCgt:\t{caught_signals}\n",
   )
 }
@@ -145,7 +148,7 @@ test "the run goes on if its reader goes away" {
     for command in ["make", "upload"] { given(command, takes(1s)) }
     process = start_command("run chart --out out")
     process.close_output()
-    expect process.wait_for_exit(1m) == 0 and Exec.calls.last()?.last() == "upload"
+    expect process.wait_for_exit(1m) == 0 and launched().last() == "upload"
     expect process.stderr().starts_with("stepchart: nothing more will be printed: ")
   })
 }
@@ -319,7 +322,7 @@ test "the operator pauses and resumes, by typing or by signals" {
     wait(1s)
     if is_typed { process.type_text("pause\n") } else { process.signal(:usr1) }
     wait(5m)
-    expect Exec.calls.size == 1
+    expect launched().size == 1
     if is_typed { process.type_text("resume\n") } else { process.signal(:usr2) }
     expect process.wait_for_exit(1m) == 0
     expect story(process.stdout())
@@ -357,7 +360,7 @@ test "a replay shows what happened, and launches nothing" {
     sim.set_max_delay(0ms)
     record_a_run()
     replayed = run_command("replay out/trace.jsonl")
-    expect replayed.exit_code == 0 and Exec.calls.size == 2
+    expect replayed.exit_code == 0 and launched().size == 2
     expect replayed.stdout.starts_with("2027-03-01T09:00:00.")
     expect replayed.stdout.lines().map(line => line[25..]) == [
       "    0.0s  build started",
@@ -445,7 +448,7 @@ test "a split launches no more branches once one has failed" {
   with_chart(wide_split(), () => {
     given("first", Script { runnable: false })
     given("work", takes(1h))
-    expect run_command("run chart --out out").exit_code == 1 and Exec.calls.size == 1
+    expect run_command("run chart --out out").exit_code == 1 and launched().size == 1
   })
 }
 
@@ -459,7 +462,7 @@ test "a split launches no more branches after a pause or an abort" {
     process.signal(signal)
     set_disk_fault(:ok)
     wait(1m)
-    expect Exec.calls.size == 3
+    expect launched().size == 3
   })
 }
 
@@ -473,7 +476,7 @@ fn launches_after(operator: fn(HostProcess)) -> Int {
   operator(process)
   set_disk_fault(:ok)
   wait(1m)
-  Exec.calls.size
+  launched().size
 }
 
 test "an abort that's typed after another request lets nothing more start" {
@@ -539,7 +542,7 @@ test "the failure step doesn't start beside a sibling that was never seen to end
     for _ in 0..4 { Exec.signal.answer_next(:done) }
 
     ran = run_command("run chart --out out")
-    expect ran.exit_code == 1 and Exec.calls.size == 2
+    expect ran.exit_code == 1 and launched().size == 2
     expect story(ran.stdout)
       .ends_with("stuck stopped (couldn't be killed), run failed: build failed (exit code 1)")
     expect run_command("replay out/trace.jsonl").exit_code == 0

@@ -10,6 +10,7 @@ import server/scenarios {
   HostProcess, process_with_pid, read_file, run_command, start_command, wait, wait_for,
 }
 import ./journal { Entry }
+import ./logs { copier_script }
 import ./main
 
 // Each fake command signs in here as it starts, with the names of the others that are alive.
@@ -39,6 +40,8 @@ fn is_no_step_active_twice() -> Bool { Set.of(living()).size == living().size }
 // Stands in for /bin/sh. A command is a name, how long it works, and how long it takes to stop.
 fn fake_shell() -> u8 {
   command = Env.args().last() else panic("the shell is given a command")
+  if command == copier_script { return 0 }
+
   [name, work, linger] = "{command}".words().map(word => copy word) else panic("it has three words")
   Census.started(name, Process.pid(), living())
   sockets.receive_signals([:term], signals => {
@@ -90,7 +93,7 @@ fn check_trace() {
     expect ended.count(other => other == name) >= Census.started(name).calls.size
   }
 
-  expect ended.size == Exec.spawn.calls.size
+  expect ended.size == Exec.spawn.calls.count(call => call.args.run.words().last() != copier_script)
   expect run_command("replay out/trace.jsonl").exit_code == 0
 }
 

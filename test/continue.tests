@@ -6,6 +6,7 @@ import server/scenarios {
   CommandResult, main_host, read_file, run_command, set_disk_fault, start_command, wait, write_file,
 }
 import /src/main
+import ./machine { fake_the_copiers, launched }
 
 with scenarios
 
@@ -13,6 +14,7 @@ with scenarios
 fn with_chart(text: Str, scene: fn()) {
   scenarios.run(main.main, autostart: false, files: [("chart", text)], () => {
     sim.set_max_delay(0ms)
+    fake_the_copiers()
     given("ok", 1s)
     given("bad", 1s, code: 1)
     given("hang", 1h)
@@ -22,9 +24,7 @@ fn with_chart(text: Str, scene: fn()) {
 
 // Says what the command with this text does.
 fn given(command: Str, time: Duration, code: Int = 0) {
-  Exec.register("/bin/sh", Script { steps: [:stdout("{command}\n"), :sleep(time)], code }, [
-    command,
-  ])
+  Exec.register("/bin/sh", Script { steps: [:sleep(time)], code }, [command])
 }
 
 // The progress lines, without their times.
@@ -72,7 +72,7 @@ const release = """
 
 const paged_release = "{release}\nfailure step page\n  run ok"
 
-test "a failed run goes on from the step that failed, in the same trace and logs" {
+test "a failed run goes on from the step that failed, in the same trace" {
   with_chart(release, () => {
     expect run_command("run chart --out out").exit_code == 1
     earlier = saved_trace()
@@ -88,7 +88,6 @@ test "a failed run goes on from the step that failed, in the same trace and logs
     ]
     expect run_command("continue mended --out out --grace 7s")
       == CommandResult { stdout: progress.join("") }
-    expect read_file("out/pack.log") == "bad\nok\n" and read_file("out/migrate.log") == "ok\n"
 
     added = (saved_trace().strip_prefix(earlier) else "").lines().map(line => json.parse(line))
     expect added.map(line => line.at("sequence").int()) == [6, 7, 8, 9, 10, 11]
@@ -160,7 +159,7 @@ test "a step that couldn't be killed only starts again by force" {
 
     expect run_command("run chart --out out").exit_code == 1
     expect refusal("chart --out out") == "--force is needed, since `stuck` couldn't be killed"
-    expect run_command("continue chart --out out --force").exit_code == 1 and Exec.calls.size == 2
+    expect run_command("continue chart --out out --force").exit_code == 1 and launched().size == 2
   })
 }
 

@@ -2,6 +2,7 @@
 # Checks what real commands leave in their logs.
 import itertools
 import os
+import resource
 import subprocess
 import tempfile
 import time
@@ -91,12 +92,61 @@ def what_a_step_leaves_running_logs_on_after_the_runner_has_gone():
         assert words(folder, "out/serve.log") == ["early", "late"]
 
 
+def a_continuation_adds_to_the_same_logs():
+    chart = "step migrate\n run echo ok\nstep pack\n run echo bad; false\n"
+    with ran(chart, 1) as folder:
+        (folder / "chart").write_text(chart.replace("bad; false", "ok > /dev/stdout"))
+        arguments = [PROGRAM, "continue", "chart", "--out", "out"]
+        subprocess.run(arguments, cwd=folder, stdin=subprocess.DEVNULL, capture_output=True, check=True)
+        assert (folder / "out/pack.log").read_text() == "bad\nok\n"
+        assert (folder / "out/migrate.log").read_text() == "ok\n"
+
+
+# Sets $runner, and $cat to the process that copies the first step's output.
+FIND = (
+    "runner=$(awk '/^PPid/ { print $2 }' /proc/$PPID/status); "
+    "read copier _ < /proc/$runner/task/$runner/children; "
+    "until [ -n \"$cat\" ]; do read cat _ < /proc/$copier/task/$copier/children; done"
+)
+
+
+def a_step_prints_on_through_any_trouble():
+    for trouble, after in [
+        ("kill -STOP $runner", "kill -CONT $runner"),
+        ("kill -TERM $copier $cat", ":"),
+        ("kill -KILL $cat; sleep 0.2", ":"),
+    ]:
+        with ran(f"step a\n run {FIND}; {trouble}; seq 100000; {after}\n") as folder:
+            assert len(words(folder, "out/a.log")) == 100000, trouble
+
+
+def the_next_step_waits_for_a_slow_copier():
+    line = f"{FIND}; kill -STOP $cat; echo end; (sleep 0.5; kill -CONT $cat; sleep 2) &"
+    with ran(f"step a\n run {line}\nstep look\n run grep -q end out/a.log\n"):
+        pass
+
+
+# The limit on a file's size stands in for a full disk.
+def a_step_outlasts_a_log_that_cannot_grow():
+    limit = resource.getrlimit(resource.RLIMIT_FSIZE)
+    resource.setrlimit(resource.RLIMIT_FSIZE, (100_000, limit[1]))
+    try:
+        with ran("step a\n run seq 100000\n") as folder:
+            assert (folder / "out/a.log").stat().st_size == 100_000
+    finally:
+        resource.setrlimit(resource.RLIMIT_FSIZE, limit)
+
+
 problems = []
 for check in [
     writing_to_dev_stderr_keeps_the_log,
     every_kind_of_command_keeps_all_that_it_prints,
     a_log_is_complete_before_the_next_step_starts,
     what_a_step_leaves_running_logs_on_after_the_runner_has_gone,
+    a_continuation_adds_to_the_same_logs,
+    a_step_prints_on_through_any_trouble,
+    the_next_step_waits_for_a_slow_copier,
+    a_step_outlasts_a_log_that_cannot_grow,
 ]:
     try:
         check()

@@ -3,6 +3,7 @@ import exec { Script }
 import sim
 import server/scenarios { CommandResult, read_file, run_command, start_command, wait, write_file }
 import /src/main
+import ./machine { fake_the_copiers, launched }
 
 with scenarios
 
@@ -10,6 +11,7 @@ with scenarios
 fn with_chart(text: Str, scene: fn()) {
   scenarios.run(main.main, autostart: false, files: [("chart", text)], () => {
     sim.set_max_delay(0ms)
+    fake_the_copiers()
     Exec.register("/bin/sh", takes(1s))
     scene()
   })
@@ -47,9 +49,6 @@ test "the status shows a step that's between tries, and which try is running" {
   })
 }
 
-// The commands that have been launched, in order.
-fn launched() -> Text { Exec.calls.filter_map(call => call.last()).join(" ") }
-
 const release = """
   parallel
     branch
@@ -71,7 +70,7 @@ test "a release outlasts two dropped connections, and the run and its replay lab
   with_chart(release, () => {
     given("push", [takes(100ms, code: 1), takes(100ms, code: 1)])
     ran = run_command("run chart --out out")
-    expect ran.exit_code == 0 and launched() == "push index push push tell"
+    expect ran.exit_code == 0 and launched().join(" ") == "push index push push tell"
 
     tries = [
       "    0.0s  push started",
@@ -97,7 +96,7 @@ test "a continuation counts afresh, by the mended chart's retry line" {
     expect run_command("run chart --out out").exit_code == 1
     write_file("mended", text.replace("retry 1", "retry 2 after 100ms"))
     expect run_command("continue mended --out out --force").exit_code == 0
-    expect launched() == "build push push undo push push push"
+    expect launched().join(" ") == "build push push undo push push push"
     expect run_command("replay out/trace.jsonl").exit_code == 0
   })
 }
@@ -119,7 +118,8 @@ test "a try that times out is followed by one whose allowed code picks the branc
     """
   with_chart(text, () => {
     given("fetch", [takes(30s), takes(300ms, code: 3)])
-    expect run_command("run chart --out out").exit_code == 0 and launched() == "fetch fetch look"
+    expect run_command("run chart --out out").exit_code == 0
+      and launched().join(" ") == "fetch fetch look"
     saved = read_file("out/trace.jsonl") else ""
     expect saved.count(`"outcome":"timed_out"`) == 1 and saved.count(`"outcome":"allowed"`) == 1
     expect run_command("replay out/trace.jsonl").exit_code == 0
@@ -144,7 +144,7 @@ test "a step in a loop has all of its tries in each round" {
     given("dose", [takes(1s, code: 1), takes(1s), takes(1s, code: 1)])
     given("enough", [takes(1s, code: 1)])
     expect run_command("run chart --out out").exit_code == 0
-    expect launched() == "dose dose stir enough dose dose stir enough"
+    expect launched().join(" ") == "dose dose stir enough dose dose stir enough"
   })
 }
 
