@@ -182,7 +182,7 @@ Of the engine (src/engine.stet and src/choice.stet), which decides each move:
 
 Of continuing (src/continuing.stet, src/history.stet and the engine). Getting your options and the old run to this code is only tested.
 - A step that ends as `succeeded` or `allowed` moves its token past it and leaves its exit code, even after a failure or an abort. No other outcome moves a token, and nor does stopping the other commands or running the failure step.
-- With no `--done` or `--redo`, a continuation has the same tokens in the same places. It has the same exit codes too, less any that an earlier `--redo` went back over. A split that has fired stays fired, and a branch that hadn't reached its convergence is still waited for. Each step has all of its tries, and the first is due at once.
+- With no `--done` or `--redo`, a continuation has the same tokens in the same places. It starts from the same exit codes, and that it then takes away only those that an earlier `--redo` went back over is only tested. A split that has fired stays fired, and a branch that hadn't reached its convergence is still waited for. Each step has all of its tries, and the first is due at once.
 - With those options, a token can only be moved to just past a step that `--done` names, or back to one that `--redo` names. That it is moved, which tokens are dropped and which exit codes are kept are only tested.
 - A continuation with `--redo` begins with no exit code for that step, or for any below it in its branch. Which steps are inside a split, and that they get no code until they end again, are only tested.
 - Apart from the failure step, a step only starts where a token stands.

@@ -58,6 +58,15 @@ fn Job.is_killed_by_another(self, exit: Exit) -> Bool {
   exit is :killed_at_start | :killed_in_grace or (exit is :signal(9) and not @is_stopping)
 }
 
+// The claims say it for themselves, so that a slip above can't let them off.
+spec fn is_foreign_kill(job: Job, exit: Exit) -> Bool {
+  match exit {
+    :signal(number) => number == 9 and not job.is_stopping
+    :killed_at_start | :killed_in_grace => true
+    :code(_) | :error(_) | :unknown => false
+  }
+}
+
 spec fn Job.is_cut_short(self) -> Bool { @has_timed_out or @is_stopping }
 
 pub type Run {
@@ -342,8 +351,7 @@ pub fn Run.end_job(edit self, lane: Size, exit: Exit, now: Instant) -> Event {
   claim if exit is :unknown { @phase is :ending(_) }
 
   // After a SIGKILL that the runner didn't send, the chart doesn't go on, so there's no other try.
-  claim if exit is :killed_at_start | :killed_in_grace
-      or (exit is :signal(9) and not (old @jobs)[lane].is_stopping) {
+  claim if is_foreign_kill((old @jobs)[lane], exit) {
     (@rules != latest_rules or @phase is not :running)
       and ((old @jobs)[lane].purpose is not :step(_)
         or @killed_steps.has((old @jobs)[lane].activation.name))
@@ -381,7 +389,7 @@ pub fn Run.end_job(edit self, lane: Size, exit: Exit, now: Instant) -> Event {
   // A failure fails the chart, unless its step has a try left, which is then due after its delay.
   claim if old @phase is :running and result is :ended(ended) and ended.outcome is :failed {
     exit is :unknown
-      or if (old @jobs)[lane].is_killed_by_another(exit) and not @rules.is_before(:fifth) {
+      or if is_foreign_kill((old @jobs)[lane], exit) and not @rules.is_before(:fifth) {
         @phase is :failing | :ending(:failed)
       } else {
         is_retried_or_failed(old self, self, lane, now)
@@ -392,7 +400,7 @@ pub fn Run.end_job(edit self, lane: Size, exit: Exit, now: Instant) -> Event {
   claim if (old @jobs)[lane].has_timed_out {
     @tokens.get(lane) == (old @tokens).get(lane)
       and (exit is :unknown
-        or (old @jobs)[lane].is_killed_by_another(exit)
+        or is_foreign_kill((old @jobs)[lane], exit)
         or old @phase is not :running
         or @phase is :running)
   }

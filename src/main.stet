@@ -62,7 +62,7 @@ data ContinueOptions {
   run: RunOptions,
   done: List<Text>,  // a step that a token stands at, and that you've done by hand
   redo: List<Text>,  // a step that has started or been marked done, to move its token back to
-  force: Bool,       // go on though the failure step has started, or an end wasn't recorded
+  force: Bool,       // go on though the failure step has started, or a step may still be running
   plan: Bool,        // only print where the run would go on
 }
 

@@ -75,7 +75,9 @@ fn Runner.follow_chart(edit self) -> Verdict {
 
   // After each launch, the runner looks for exits and requests before it asks for another move.
   claim before Run.next(_, _) {
-    after Commands.launch returned _ { Commands.wait called and requests.next called }
+    after Commands.launch returned _ {
+      Commands.wait called and Commands.gather_ends called and requests.next called
+    }
   }
 
   // It makes no move until it has taken every request that's waiting.
