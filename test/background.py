@@ -47,8 +47,8 @@ class Session:
 
     # Types a line that the shell leaves unread for a while, as it does when it's busy.
     def type_ahead(self, line):
-        self.type("touch busy; sleep 0.5; rm busy\n")
-        self.wait_until((self.folder / "busy").exists, "prompt")
+        self.type("touch busy; sleep 0.5\n")
+        self.wait_until((self.folder / "busy").exists, "busy shell")
         self.type(f"{line}\n")
 
 
@@ -94,7 +94,7 @@ SCRIPTS = {
     "alone": "exec RUNNER",
     "script": "RUNNER; echo $?",
     "piped": "RUNNER | cat",
-    "reader": "RUNNER | { grep -m 1 started; head -n 1 < /dev/tty; cat; }",
+    "reader": "RUNNER | { until [ -e busy ]; do sleep 0.1; done; head -n 1 < /dev/tty; cat; }",
 }
 
 
@@ -107,9 +107,10 @@ def times_out_in_the_background(command, script, way, mode):
     name = f"{command},{script},{way},{mode}"
     with session(name, chart, SCRIPTS[script].replace("RUNNER", runner)) as bash:
         if command == "continue":
-            (bash.folder / "out").mkdir()
+            # Another thread's fork could keep the file open, and the run would seem to be going.
             header = {"chart_file": "chart", "chart": chart}
-            (bash.folder / "out/trace.jsonl").write_text(f"{json.dumps(header)}\n")
+            (bash.folder / "header").write_text(f"{json.dumps(header)}\n")
+            bash.type("mkdir out; cp header out/trace.jsonl; ")
 
         bash.type(f"stty {mode}; sh go.sh {'&' if way == 'ampersand' else ''}\n")
         bash.wait_for("started")

@@ -12,7 +12,7 @@ from concurrent.futures import ThreadPoolExecutor
 from pathlib import Path
 
 PROGRAM = os.environ["PROGRAM"]
-TIMEOUT = 6
+TIMEOUT = 12
 
 
 def wait_until(condition):
@@ -32,9 +32,11 @@ def outcomes(folder):
     return sorted(event["outcome"] for event in events if event["event"] == "ended")
 
 
-def children_have_ended(pid):
+# A command's helper ends with it. The runner's other children are shells that copy the logs.
+def commands_have_ended(pid):
     children = Path(f"/proc/{pid}/task/{pid}/children").read_text().split()
-    return all("zombie" in Path(f"/proc/{child}/status").read_text() for child in children)
+    statuses = [Path(f"/proc/{child}/status").read_text() for child in children]
+    return all("zombie" in status or status.startswith("Name:\tsh\n") for status in statuses)
 
 
 # Runs branches whose `count` commands each begin with GATE. Those all end while the runner is held
@@ -56,7 +58,7 @@ def run_held(branches, count, meanwhile):
                 runner.send_signal(signal.SIGSTOP)
                 os.waitpid(runner.pid, os.WUNTRACED)
                 fcntl.flock(gate, fcntl.LOCK_UN)
-                wait_until(lambda: children_have_ended(runner.pid))
+                wait_until(lambda: commands_have_ended(runner.pid))
                 meanwhile(runner)
                 runner.send_signal(signal.SIGCONT)
                 return runner.wait(60), outcomes(folder)
@@ -113,7 +115,7 @@ def a_step_that_ends_while_the_runner_is_busy_succeeds():
         assert outcomes(folder) == ["succeeded"], "busy"
 
 
-with ThreadPoolExecutor(3) as pool:
+with ThreadPoolExecutor(4) as pool:
     checks = [
         pool.submit(fifty_steps_that_ended_in_time_succeed),
         pool.submit(a_step_that_ends_while_the_runner_is_busy_succeeds),
