@@ -25,7 +25,7 @@ Lines run from top to bottom, and indentation shows what belongs to what. A line
 |-|-|-|
 | `step NAME` | `run COMMAND`, and optionally `timeout 10m`, `retry 2 after 30s`, and `allow 1 3` or `allow any` | Runs the command with /bin/sh. An exit code other than 0 fails the chart, unless it's allowed or the step has a try left |
 | `parallel` | `branch` lines, each with a sequence below it | Runs all the branches, and goes on once they've all ended |
-| `select` | `when TEST` lines and optionally a last `otherwise`, each with a sequence below it. Optionally `every 1s` and `timeout 5m` | Takes the first branch whose test is true, and waits if there's none |
+| `select` | `when TEST` lines and optionally a last `otherwise`, each with a sequence below it. Optionally `every 1s` and `timeout 5m` | Takes the first branch whose test is true. If there's none, it waits, and reads its conditions again as often as `every` says, or once a second |
 | `wait until TEST` | Optionally `every 1s` and `timeout 5m` | Waits for the test to be true |
 | `goto STEP` | | Jumps back or ahead to a step, but not into or out of a parallel branch |
 | `condition NAME` | `run COMMAND`, and optionally `timeout 5s` and `allow 7 22` or `allow any` | Declares a condition, which is true when its command exits with 0, and false on 1. Any other code fails the chart, unless it's allowed |
@@ -153,11 +153,18 @@ A command prints to a pipe, and a `cat` copies that to the end of its log. So `>
 The limit on open files bounds that, since the runner keeps about three open for each. With `ulimit -n` at 1,024, it's about 336. A command that's launched beyond that can't be run, which fails the chart, so raise the limit before you run a wider split. Each command also takes three processes besides its own: its helper, and two for its log.
 
 ## The trace
-Its first line is JSON that holds the chart and says which version of the rules the run followed, and each later line is an event, with a `sequence` number that counts from 1. An `ended` event has one activation's name, command, start, end, outcome and exit status. The outcomes are `succeeded`, `allowed`, `failed`, `timed_out`, `stopped` and `lost`, and for a condition, `met` and `not_met`. Each try is an activation with its own outcome, and has an `attempt` such as `{"number":2,"of":3}` if its step has a `retry` line. The exit `killed_in_grace` is a SIGKILL that came while the command was being stopped, before the runner's own was due. `killed_at_start` means that the helper went before it had said whether the command started, which counts as a SIGKILL to it.
+Its first line is JSON that holds the chart, and each later line is an event, with a `sequence` number that counts from 1. An `ended` event has one activation's name, command, start, end, outcome and exit status. The outcomes are `succeeded`, `allowed`, `failed`, `timed_out`, `stopped` and `lost`, and for a condition, `met` and `not_met`. Each try is an activation with its own outcome, and has an `attempt` such as `{"number":2,"of":3}` if its step has a `retry` line. The exit `killed_in_grace` is a SIGKILL that came while the command was being stopped, before the runner's own was due. `killed_at_start` means that the helper went before it had said whether the command started, which counts as a SIGKILL to it.
 
-`continue` adds to the same trace and logs. It drops a torn last line, gives each command that had no outcome the outcome `lost`, and adds a `continued` event with its chart, its options and whether the chart changed. The numbers and the elapsed time go on from the last event. An older trace goes on under today's rules, and earlier builds can't replay a trace that this one has written or continued. One that they continued without `--force`, though it had no end, still replays.
+`continue` adds to the same trace and logs. It drops a torn last line, gives each command that had no outcome the outcome `lost`, and adds a `continued` event with its chart, its options and whether the chart changed. The numbers and the elapsed time go on from the last event.
 
-`replay` launches nothing. It prints the events, and checks that none is missing or out of order, that the elapsed time never runs backward, and that the chart would make each move, given the recorded exits, requests and times. That includes the number and spacing of a step's tries. It shows each continuation, and checks that it was allowed. It isn't a signature, so it can't notice an edit that describes another possible run. One such edit is to remove the moves just before a timeout and renumber the rest, since a runner that stalled would have skipped them too. Traces from before events were numbered still replay, and there the removal alone goes unnoticed.
+`replay` launches nothing. It prints the events, and checks that none is missing or out of order, that the elapsed time never runs backward, and that the chart would make each move, given the recorded exits, requests and times. That includes the number and spacing of a step's tries. It shows each continuation, and checks that it was allowed. It isn't a signature, so it can't notice an edit that describes another possible run. One such edit is to remove the moves just before a timeout and renumber the rest, since a runner that stalled would have skipped them too.
+
+### Traces from earlier builds
+A trace's first line says which version of the rules its run followed, and so does each `continued` event.
+- An old trace replays by the rules that it followed. That includes one that an earlier build continued without `--force`, though it had no recorded end.
+- If its events have no numbers, `replay` doesn't notice that the moves just before a timeout have been removed.
+- It's continued under today's rules. So a step that got SIGKILL calls for `--force`, unless a later try finished it, and the continuation takes away any exit codes that an earlier `--redo` left and today's would not.
+- A build that has older rules can't replay a trace that this one has written or continued.
 
 ## What's proved
 A *token* marks how far the chart, or one of its parallel branches, has got. The proofs go by the exits and the times that are reported, and stop at the calls that start, stop and watch processes, and that write files. So a command counts as running until its end is reported, whatever it [leaves behind](#what-can-still-be-running-when-the-failure-step-starts). They don't say that a run ends, or that the runner never panics.
