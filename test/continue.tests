@@ -536,6 +536,45 @@ test "after --redo build, another branch waits for the new test" {
   })
 }
 
+test "--redo takes away the exit code of a step that's deep in a split that has converged" {
+  text = """
+    step build
+      run ok
+    select
+      when test succeeded
+        step stale
+          run bad
+      otherwise
+    parallel
+      branch
+        parallel
+          branch
+            step test
+              run ok
+    step sign
+      run sign
+    """
+  with_chart(text, () => {
+    given("sign", 1s, code: 1)
+    expect run_command("run chart --out out").exit_code == 1
+    given("sign", 1s)
+    ran = run_command("continue chart --out out --redo build")
+    expect ran.exit_code == 0 and steps_started(ran.stdout) == ["build", "test", "sign"]
+  })
+}
+
+test "a run that's aborted in a pause needs no force, and its step can be marked done" {
+  with_chart("step heat\n run hang\nstep look\n run ok\nfailure step drain\n run bad", () => {
+    process = start_command("run chart --out out")
+    wait(each(0s, 1s))
+    process.type_text("pause\nabort\n")
+    expect process.wait_for_exit(1m) == 3
+    ran = run_command("continue chart --out out --done heat")
+    expect ran.exit_code == 0 and steps_started(ran.stdout) == ["look"]
+    expect not launched().has("bad")
+  })
+}
+
 const redone_and_killed: [u8] = embed "traces/redone-and-killed.jsonl"
 
 test "an earlier build's --redo still replays, but today no branch sees the codes that it left" {

@@ -114,6 +114,23 @@ test "a trace is judged by the rules that its run followed" {
     == "{line}: this doesn't follow from the chart and the lines above"
 }
 
+const killed_across_pause: [u8] = embed "traces/killed-across-pause.jsonl"
+
+test "in the first rules, a condition that was killed after a pause is still false" {
+  var timeline = ""
+  replay.replay(killed_across_pause, edit timeline)
+  expect timeline.lines() == [
+    "2027-01-07T12:00:00.000Z     0.0s  hot started",
+    "2027-01-07T12:00:01.000Z     1.0s  paused, so nothing new starts until you resume",
+    "2027-01-07T12:00:02.000Z     2.0s  resumed",
+    "2027-01-07T12:00:03.000Z     3.0s  hot is false",
+    "2027-01-07T12:00:03.000Z     3.0s  took the branch at line 5",
+    "2027-01-07T12:00:03.000Z     3.0s  heat started",
+    "2027-01-07T12:00:04.000Z     4.0s  heat succeeded",
+    "2027-01-07T12:00:04.000Z     4.0s  run completed",
+  ]
+}
+
 // A trace of the second rules, whose condition exits with 2.
 const broken_condition: [u8] = embed "traces/broken-condition.jsonl"
 

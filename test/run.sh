@@ -40,6 +40,42 @@ expect_text out 'undo succeeded'
 expect_exit 0 "$PROGRAM" replay timeout/trace.jsonl
 printf 'said\ncomplained\n' | diff - timeout/hang.log
 
+# The failure step waits for the cleanup of a sibling in a nested split. Its trace isn't overwritten.
+cat > plant.chart <<'END'
+parallel
+  branch
+    step heat
+      run exec sleep 30
+      timeout 1s
+  branch
+    parallel
+      branch
+        step stir
+          run trap 'sleep 0.5; echo parked >> did; exit' TERM; sleep 30 & wait
+      branch
+        step dose
+          run echo dose >> did
+step empty
+  run echo empty >> did
+failure step drain
+  run echo drain >> did
+END
+expect_exit 1 "$PROGRAM" run plant.chart --out plant
+expect_exit 2 "$PROGRAM" run plant.chart --out plant
+expect_text err exists
+[ ! -s out ]
+printf 'dose\nparked\ndrain\n' | diff - did
+
+# The runner's own SIGKILL, at the end of the grace, doesn't rule out another try.
+cat > push.chart <<'END'
+step push
+  run echo try >> tries; test $(wc -l < tries) -eq 2 || { trap '' TERM; exec sleep 30; }
+  timeout 1s
+  retry 1
+END
+expect_exit 0 "$PROGRAM" run push.chart --out push --grace 300ms
+printf 'try\ntry\n' | diff - tries
+
 # A step that cleans the run's folder away doesn't keep the next from running, or lose the trace.
 cat > clean.chart <<'END'
 step clean
