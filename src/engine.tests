@@ -1,4 +1,5 @@
 // Each test plays the commands by hand, and expects all of the moves that follow.
+import /test/instants { at }
 import ./parser
 import ./report
 
@@ -6,9 +7,7 @@ type Play { run: Run, elapsed: Duration = 0s }
 
 fn Play.new(chart_text: Str) -> Play { Play { run: Run.new(parser.parse(chart_text)) } }
 
-fn Play.now(self) -> Instant {
-  Instant { time: Moment.epoch() + @elapsed, elapsed: @elapsed }
-}
+fn Play.now(self) -> Instant { at(@elapsed) }
 
 // Makes every move that can be made now.
 fn Play.moves(edit self) -> Text {

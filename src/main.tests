@@ -4,21 +4,13 @@ import json
 import sim
 import unix { SignalKind }
 import server/scenarios {
-  CommandResult, HostProcess, main_host, read_file, run_command, set_disk_fault, power_loss,
-  start_command, wait, write_file,
+  CommandResult, HostProcess, main_host, run_command, set_disk_fault, power_loss, start_command,
+  wait, write_file,
 }
-import /test/machine { fake_the_copiers, launched }
+import /test/machine { given, given_at_first, launched, saved_trace, story, takes, with_chart }
 import ./requests { Request }
 
 with scenarios
-
-// Runs a scene on a machine that has this text in a file named chart.
-fn with_chart(text: Str, scene: fn()) {
-  scenarios.run(main, autostart: false, files: [("chart", text)], () => {
-    fake_the_copiers()
-    scene()
-  })
-}
 
 test "check accepts a good chart silently" {
   with_chart("step a\n  run x", () => { expect run_command("check chart") == CommandResult {} })
@@ -52,14 +44,6 @@ test "check refuses a condition that allows 127, at its allow line" {
       == CommandResult { exit_code: 2, stderr: "stepchart: {message}\n" }
   })
 }
-
-// Says what the command with this text does.
-fn given(command: Str, script: Script) { Exec.register("/bin/sh", script, [command]) }
-
-fn takes(time: Duration, code: Int = 0) -> Script { Script { steps: [:sleep(time)], code } }
-
-// The progress lines, without their times.
-fn story(output: Str) -> Text { output.lines().map(line => line[10..]).join(", ") }
 
 const build_and_ship = """
   step build
@@ -153,9 +137,7 @@ test "the run goes on if its reader goes away" {
   })
 }
 
-fn trace_lines() -> List<Text> {
-  (read_file("out/trace.jsonl") else "").lines().map(line => copy line)
-}
+fn trace_lines() -> List<Text> { saved_trace().lines().map(line => copy line) }
 
 test "the trace has the chart, and each command's start, end and outcome" {
   with_chart("step a\n run x", () => {
@@ -196,7 +178,7 @@ test "whatever takes a trace's place in a run, neither it nor the trace is lost"
     write_file("out/trace.jsonl", other)
 
     expect process.wait_for_exit(1m) == if own_text.is_empty() { 0 } else { 4 }
-    saved = read_file("out/trace.jsonl") else ""
+    saved = saved_trace()
     expect saved.starts_with(other)
     whole = if own_text.is_empty() { saved } else { process.stderr() }
     expect whole.count(`"outcome":"succeeded"`) == 2 and whole.count(`"verdict":"completed"`) == 1
@@ -237,7 +219,7 @@ fn outcomes() -> List<Text> {
 test "a wait polls its condition quietly, and each poll is in the trace" {
   with_chart("condition up\n run ping\nwait until up\nstep a\n run x", () => {
     for command in ["ping", "x"] { given(command, Script {}) }
-    for _ in 0..2 { Exec.register_once("/bin/sh", Script { code: 1 }, ["ping"]) }
+    given_at_first("ping", List.filled(2, Script { code: 1 }))
 
     expect story(run_command("run chart --out out").stdout)
       == "waiting at line 3, took the branch at line 3, a started, a succeeded, run completed"
@@ -248,7 +230,7 @@ test "a wait polls its condition quietly, and each poll is in the trace" {
 test "a wait polls on through the codes that its condition allows, and its trace replays" {
   with_chart("condition up\n run curl\n allow 7 22\nwait until up\nstep a\n run x", () => {
     for command in ["curl", "x"] { given(command, Script {}) }
-    for code in [7, 1, 22] { Exec.register_once("/bin/sh", Script { code }, ["curl"]) }
+    given_at_first("curl", [7, 1, 22].map(code => Script { code }))
 
     expect run_command("run chart --out out").exit_code == 0
     expect outcomes() == ["not_met", "not_met", "not_met", "met", "succeeded"]
@@ -452,20 +434,6 @@ test "a split launches no more branches once one has failed" {
   })
 }
 
-test "a split launches no more branches after a pause or an abort" {
-  signal = each(SignalKind.usr1, SignalKind.term)
-  with_chart(wide_split(), () => {
-    for command in ["first", "work"] { given(command, takes(1h)) }
-    stall_launch("s2")
-    process = start_command("run chart --out out")
-    wait(500ms)
-    process.signal(signal)
-    set_disk_fault(:ok)
-    wait(1m)
-    expect launched().size == 3
-  })
-}
-
 // Runs a wide split, and returns how many branches it launches if `operator` acts while the third
 // is being launched.
 fn launches_after(operator: fn(HostProcess)) -> Int {
@@ -477,6 +445,13 @@ fn launches_after(operator: fn(HostProcess)) -> Int {
   set_disk_fault(:ok)
   wait(1m)
   launched().size
+}
+
+test "a split launches no more branches after a pause or an abort" {
+  signal = each(SignalKind.usr1, SignalKind.term)
+  with_chart(wide_split(), () => {
+    expect launches_after(process => process.signal(signal)) == 3
+  })
 }
 
 test "an abort that's typed after another request lets nothing more start" {

@@ -9,6 +9,7 @@ import unix
 import server/scenarios {
   HostProcess, process_with_pid, read_file, run_command, start_command, wait, wait_for,
 }
+import /test/machine { saved_trace }
 import ./journal { Entry }
 import ./logs { copier_script }
 import ./main
@@ -55,36 +56,46 @@ fn fake_shell() -> u8 {
   0
 }
 
-// Runs a chart, and checks the rules that hold for every run. Without faults, only the order of
-// tasks varies, so the run has to end with `usual_exit_code`.
-fn simulate_run(text: Str, has_faults: Bool, usual_exit_code: Int, operators: fn(HostProcess)) {
-  kinds: List<sim.FaultKind> = if has_faults { sim.FaultKind.all } else { [] }
+// Runs a scene on a machine that has this text in a file named chart, and `fake_shell` for a shell.
+fn with_fake_shell(text: Str, scene: fn()) {
   scenarios.run(
     main.main,
     autostart: false,
     files: [("chart", text)],
     other_programs: _ => fake_shell(),
-    () => {
-      // A machine that stalls for seconds would rightly time a step out.
-      if not has_faults { sim.set_max_delay(100ms) }
+    scene,
+  )
+}
 
-      exit_code = always(is_no_step_active_twice, () => simulate(only: kinds, () => {
+fn fault_kinds(has_faults: Bool) -> List<sim.FaultKind> {
+  if has_faults { sim.FaultKind.all } else { [] }
+}
+
+// Runs a chart, and checks the rules that hold for every run. Without faults, only the order of
+// tasks varies, so the run has to end with `usual_exit_code`.
+fn simulate_run(text: Str, has_faults: Bool, usual_exit_code: Int, operators: fn(HostProcess)) {
+  with_fake_shell(text, () => {
+    // A machine that stalls for seconds would rightly time a step out.
+    if not has_faults { sim.set_max_delay(100ms) }
+
+    exit_code = always(
+      is_no_step_active_twice,
+      () => simulate(only: fault_kinds(has_faults), () => {
         process = start_command("run chart --out out")
         operators(process)
         process.wait_for_exit(3h)
-      }))
+      }),
+    )
 
-      expect exit_code is not none and living().is_empty()
-      expect has_faults or exit_code == usual_exit_code
-      if exit_code is some(0 | 1 | 3) { check_trace() }
-    },
-  )
+    expect exit_code is not none and living().is_empty()
+    expect has_faults or exit_code == usual_exit_code
+    if exit_code is some(0 | 1 | 3) { check_trace() }
+  })
 }
 
 // Every launch has an outcome, and the whole trace replays.
 fn check_trace() {
-  text = read_file("out/trace.jsonl") else ""
-  ended = text.lines()[1..].filter_map(line => {
+  ended = saved_trace().lines()[1..].filter_map(line => {
     :ended(end) = json.decode<Entry>(line).event.value else return none
     end.activation.name
   })
@@ -192,52 +203,42 @@ fn start_release(signal: unix.SignalKind?) -> HostProcess {
 
 test "of the runners that are started on a folder at once, only one launches anything" {
   (signal, has_faults) = (each(none, some(unix.SignalKind.term), some(:kill)), each(false, true))
-  kinds: List<sim.FaultKind> = if has_faults { sim.FaultKind.all } else { [] }
   commands = [
     "continue chart --out out --force",
     "continue chart --out out --force",
     "run chart --out out",
   ]
-  scenarios.run(
-    main.main,
-    autostart: false,
-    files: [("chart", release)],
-    other_programs: _ => fake_shell(),
-    () => {
-      sim.set_max_delay(100ms)
-      first = start_release(signal)
-      exit_codes = always(is_no_step_active_twice, () => simulate(only: kinds, () => {
+  with_fake_shell(release, () => {
+    sim.set_max_delay(100ms)
+    first = start_release(signal)
+    exit_codes = always(
+      is_no_step_active_twice,
+      () => simulate(only: fault_kinds(has_faults), () => {
         processes = commands.map(command => start_command(command)) + [first]
         processes.map(process => process.wait_for_exit(1h) else panic("it ends"))
-      }))
+      }),
+    )
 
-      expect Census.started("migrate").calls.size == 1
-      if not has_faults {
-        expect exit_codes.count(code => code == 0) == 1 and exit_codes.count(code => code == 2) >= 2
-        expect Census.started("pack").calls.size == if signal is none { 1 } else { 2 }
-        check_trace()
-      }
-    },
-  )
+    expect Census.started("migrate").calls.size == 1
+    if not has_faults {
+      expect exit_codes.count(code => code == 0) == 1 and exit_codes.count(code => code == 2) >= 2
+      expect Census.started("pack").calls.size == if signal is none { 1 } else { 2 }
+      check_trace()
+    }
+  })
 }
 
 test "whatever fails in a continuation, the trace keeps its lines and can be continued" {
-  scenarios.run(
-    main.main,
-    autostart: false,
-    files: [("chart", release)],
-    other_programs: _ => fake_shell(),
-    () => {
-      _ = start_release(:term)
-      earlier = read_file("out/trace.jsonl") else panic("the run has left a trace")
-      _ = simulate(() => start_command("continue chart --out out").wait_for_exit(1h))
-      last = start_command("continue chart --out out --force")
-      expect last.wait_for_exit(1h) == 0 or last.stderr() == "stepchart: the run has completed\n"
-      expect (read_file("out/trace.jsonl") else "").starts_with(earlier)
-      expect run_command("replay out/trace.jsonl").exit_code == 0
-      expect Census.started("migrate").calls.size == 1 and Census.finished("ship") called
-    },
-  )
+  with_fake_shell(release, () => {
+    _ = start_release(:term)
+    earlier = read_file("out/trace.jsonl") else panic("the run has left a trace")
+    _ = simulate(() => start_command("continue chart --out out").wait_for_exit(1h))
+    last = start_command("continue chart --out out --force")
+    expect last.wait_for_exit(1h) == 0 or last.stderr() == "stepchart: the run has completed\n"
+    expect saved_trace().starts_with(earlier)
+    expect run_command("replay out/trace.jsonl").exit_code == 0
+    expect Census.started("migrate").calls.size == 1 and Census.finished("ship") called
+  })
 }
 
 // Each try of push times out just as tick ends, and so just as tock is launched.

@@ -5,32 +5,20 @@ import sim
 import server/scenarios {
   CommandResult, main_host, read_file, run_command, set_disk_fault, start_command, wait, write_file,
 }
-import /src/main
-import ./machine { fake_the_copiers, launched }
+import ./machine { given, given_any_other, launched, saved_trace, story, takes, with_chart }
 
 with scenarios
 
-// Runs a scene on a machine that has this text in a file named chart.
-fn with_chart(text: Str, scene: fn()) {
-  scenarios.run(main.main, autostart: false, files: [("chart", text)], () => {
+// Runs a scene with exact times, whose chart may use the commands ok, bad and hang.
+fn with_stock_commands(chart: Str, scene: fn()) {
+  with_chart(chart, () => {
     sim.set_max_delay(0ms)
-    fake_the_copiers()
-    given("ok", 1s)
-    given("bad", 1s, code: 1)
-    given("hang", 1h)
+    given("ok", takes(1s))
+    given("bad", takes(1s, code: 1))
+    given("hang", takes(1h))
     scene()
   })
 }
-
-// Says what the command with this text does.
-fn given(command: Str, time: Duration, code: Int = 0) {
-  Exec.register("/bin/sh", Script { steps: [:sleep(time)], code }, [command])
-}
-
-// The progress lines, without their times.
-fn story(output: Str) -> Text { output.lines().map(line => line[10..]).join(", ") }
-
-fn saved_trace() -> Text { read_file("out/trace.jsonl") else "" }
 
 // The fake disk also lists files that have lost their names, under keys that begin with a NUL.
 fn files() -> Map<Text, List<u8>> {
@@ -73,7 +61,7 @@ const release = """
 const paged_release = "{release}\nfailure step page\n  run ok"
 
 test "a failed run goes on from the step that failed, in the same trace" {
-  with_chart(release, () => {
+  with_stock_commands(release, () => {
     expect run_command("run chart --out out").exit_code == 1
     earlier = saved_trace()
     write_file("mended", release.replace("bad", "ok"))
@@ -100,7 +88,7 @@ test "a failed run goes on from the step that failed, in the same trace" {
 }
 
 test "--force is needed each time that the failure step has started" {
-  with_chart(paged_release, () => {
+  with_stock_commands(paged_release, () => {
     needed = "--force is needed, since the failure step `page` has started"
     _ = run_command("run chart --out out")
     expect refusal("chart --out out") == needed
@@ -127,7 +115,7 @@ const no_end = "the trace has no recorded end, so it may be behind what happened
 
 test "a step whose runner was killed is lost, and only starts again by force" {
   torn = each("", `{"event":"ended","ti`, "\u{0}\u{0}", "\u{0}\u{0}:0}}\n")
-  with_chart(release, () => {
+  with_stock_commands(release, () => {
     kill_after(500ms, "run chart --out out")
     earlier = saved_trace()
     write_file("out/trace.jsonl", earlier + torn)
@@ -145,7 +133,7 @@ test "a step whose runner was killed is lost, and only starts again by force" {
 }
 
 test "a condition whose runner was killed is lost too, but isn't a reason for force" {
-  with_chart("wait until up\nstep a\n run ok\ncondition up\n run ok", () => {
+  with_stock_commands("wait until up\nstep a\n run ok\ncondition up\n run ok", () => {
     kill_after(500ms, "run chart --out out")
     expect refusal("chart --out out") == "--force is needed, since {no_end}"
     expect run_command("continue chart --out out --force").exit_code == 0
@@ -154,7 +142,7 @@ test "a condition whose runner was killed is lost too, but isn't a reason for fo
 }
 
 test "a step that couldn't be killed only starts again by force" {
-  with_chart("step stuck\n run hang\n timeout 1s", () => {
+  with_stock_commands("step stuck\n run hang\n timeout 1s", () => {
     for _ in 0..4 { Exec.signal.answer_next(:done) }
 
     expect run_command("run chart --out out").exit_code == 1
@@ -164,7 +152,7 @@ test "a step that couldn't be killed only starts again by force" {
 }
 
 test "a trace that's missing or doesn't replay is refused" {
-  with_chart(release, () => {
+  with_stock_commands(release, () => {
     expect refusal("chart --out out") == "out/: no such file or folder"
     write_file("out/other", "")
     expect refusal("chart --out out") == "out/trace.jsonl: no such file or folder"
@@ -185,7 +173,7 @@ test "a trace that's missing or doesn't replay is refused" {
 
 test "a run that's still going is refused, paused or not" {
   (typed, is_continued) = (each("", "pause\n"), each(false, true))
-  with_chart(release.replace("bad", "hang"), () => {
+  with_stock_commands(release.replace("bad", "hang"), () => {
     if is_continued { kill_after(2s, "run chart --out out") }
 
     process = start_command(
@@ -204,7 +192,7 @@ test "a run that's still going is refused, paused or not" {
 }
 
 test "a continuation that can't be recorded is refused" {
-  with_chart(release, () => {
+  with_stock_commands(release, () => {
     _ = run_command("run chart --out out")
     set_disk_fault(:full)
     expect refusal("chart --out out").starts_with("out/trace.jsonl: ")
@@ -225,10 +213,10 @@ fn restore(recorded: [u8], line_count: Size) {
 
 test "a trace with no numbers can be continued from any line" {
   line_count = each(1..=14)
-  with_chart("", () => {
+  with_stock_commands("", () => {
     restore(unnumbered, line_count)
     earlier = saved_trace()
-    Exec.register("/bin/sh", Script {})
+    given_any_other(Script {})
     expect run_command("continue chart --out out --force").exit_code == 0
     expect saved_trace().starts_with(earlier)
     expect run_command("replay out/trace.jsonl").exit_code == 0
@@ -237,24 +225,24 @@ test "a trace with no numbers can be continued from any line" {
 
 test "an older run keeps the branch that it took, and otherwise goes on under today's rules" {
   (line_count, ending) = each((3, "run failed: hot failed (exit code 2)"), (4, "run completed"))
-  with_chart("", () => {
+  with_stock_commands("", () => {
     restore(broken_condition, line_count)
-    Exec.register("/bin/sh", Script { code: 2 })
-    given("true", 1s)
+    given_any_other(Script { code: 2 })
+    given("true", takes(1s))
     expect story(run_command("continue chart --out out --force").stdout).ends_with(ending)
     expect run_command("replay out/trace.jsonl").exit_code == 0
   })
 }
 
 test "a trace with no recorded end is only continued by force, though nothing was running" {
-  with_chart("", () => {
+  with_stock_commands("", () => {
     restore(continued_without_force, 3)
     needed = "--force is needed, since {no_end}"
     expect refusal("chart --out out") == needed
     expect look("continue chart --out out --plan")
       == CommandResult { stdout: "line 3: step migrate\n", stderr: "stepchart: {needed}\n" }
 
-    Exec.register("/bin/sh", Script {})
+    given_any_other(Script {})
     expect run_command("continue chart --out out --force").exit_code == 0
     expect run_command("replay out/trace.jsonl").exit_code == 0
     write_file("edited", saved_trace().replace(`"force":true`, `"force":false`))
@@ -263,7 +251,7 @@ test "a trace with no recorded end is only continued by force, though nothing wa
 }
 
 test "a trace that an earlier build continued without force still replays, and goes on" {
-  with_chart("", () => {
+  with_stock_commands("", () => {
     restore(continued_without_force, 7)
     expect run_command("replay out/trace.jsonl").exit_code == 0
     expect look("continue chart --out out --plan --redo migrate")
@@ -295,8 +283,8 @@ const canary_release = """
   """
 
 test "a release is planned and continued with a mended chart, but not with another" {
-  with_chart(canary_release, () => {
-    given("three", 1s, code: 3)
+  with_stock_commands(canary_release, () => {
+    given("three", takes(1s, code: 3))
     mended = canary_release.replace("hang\n      timeout 5s", "ok")
     write_file("fixed.chart", "# Packing no longer hangs.\n\n{mended}")
     write_file("other.chart", canary_release.replace("exited 3", "failed"))
@@ -337,7 +325,7 @@ const nested = """
   """
 
 test "a plan says where each token would go on, wherever the trace stops" {
-  with_chart(nested, () => {
+  with_stock_commands(nested, () => {
     expect run_command("run chart --out out").exit_code == 0
     whole = saved_trace()
     var plans = List<Text>()
@@ -385,8 +373,8 @@ const plant = """
 
 // Dose fails as heat ends, and the trace is torn while vent is being stopped.
 fn with_torn_plant(scene: fn()) {
-  with_chart(plant, () => {
-    given("slow", 1m)
+  with_stock_commands(plant, () => {
+    given("slow", takes(1m))
     expect run_command("run chart --out out").exit_code == 1
     (kept, _) = saved_trace().cut_text(`"event":"stopping"`)
     write_file("out/trace.jsonl", kept)
@@ -461,7 +449,7 @@ test "--redo drops a split, which starts afresh when it fires again" {
 }
 
 test "a finished split can be gone back into until it has converged" {
-  with_chart(nested, () => {
+  with_stock_commands(nested, () => {
     _ = run_command("run chart --out out")
     whole = saved_trace()
     write_file("out/trace.jsonl", whole.cut_text(`"event":"converged"`).0)
@@ -476,7 +464,7 @@ test "a finished split can be gone back into until it has converged" {
 }
 
 test "--redo may name a step that was marked done, though it never started" {
-  with_chart("step build\n run ok\nstep migrate\n run ok\nstep verify\n run bad", () => {
+  with_stock_commands("step build\n run ok\nstep migrate\n run ok\nstep verify\n run bad", () => {
     _ = run_command("run chart --out out")
     write_file("out/trace.jsonl", saved_trace().cut_text(`"number":2`).0)
     expect plan("--redo migrate") == "--redo migrate: that step has never started"
@@ -515,10 +503,10 @@ const signed_release = """
 
 // Sign fails before the release has been approved. Then it's approved, and sign is mended.
 fn with_unsigned_release(scene: fn()) {
-  with_chart(signed_release, () => {
-    given("approval", 10ms, code: 1)
+  with_stock_commands(signed_release, () => {
+    given("approval", takes(10ms, code: 1))
     expect run_command("run chart --out out").exit_code == 1
-    given("approval", 10ms)
+    given("approval", takes(10ms))
     write_file("chart", signed_release.replace("bad", "ok"))
     scene()
   })
@@ -554,38 +542,41 @@ test "--redo takes away the exit code of a step that's deep in a split that has 
     step sign
       run sign
     """
-  with_chart(text, () => {
-    given("sign", 1s, code: 1)
+  with_stock_commands(text, () => {
+    given("sign", takes(1s, code: 1))
     expect run_command("run chart --out out").exit_code == 1
-    given("sign", 1s)
+    given("sign", takes(1s))
     ran = run_command("continue chart --out out --redo build")
     expect ran.exit_code == 0 and steps_started(ran.stdout) == ["build", "test", "sign"]
   })
 }
 
 test "a run that's aborted in a pause needs no force, and its step can be marked done" {
-  with_chart("step heat\n run hang\nstep look\n run ok\nfailure step drain\n run bad", () => {
-    process = start_command("run chart --out out")
-    wait(each(0s, 1s))
-    process.type_text("pause\nabort\n")
-    expect process.wait_for_exit(1m) == 3
-    ran = run_command("continue chart --out out --done heat")
-    expect ran.exit_code == 0 and steps_started(ran.stdout) == ["look"]
-    expect not launched().has("bad")
-  })
+  with_stock_commands(
+    "step heat\n run hang\nstep look\n run ok\nfailure step drain\n run bad",
+    () => {
+      process = start_command("run chart --out out")
+      wait(each(0s, 1s))
+      process.type_text("pause\nabort\n")
+      expect process.wait_for_exit(1m) == 3
+      ran = run_command("continue chart --out out --done heat")
+      expect ran.exit_code == 0 and steps_started(ran.stdout) == ["look"]
+      expect not launched().has("bad")
+    },
+  )
 }
 
 const redone_and_killed: [u8] = embed "traces/redone-and-killed.jsonl"
 
 test "an earlier build's --redo still replays, but today no branch sees the codes that it left" {
-  with_chart("", () => {
+  with_stock_commands("", () => {
     restore(redone_and_killed, 33)
     expect run_command("replay out/trace.jsonl").exit_code == 0
 
     restore(redone_and_killed, 19)  // Build is being redone.
-    given("false", 1s)
-    given("true", 1s)
-    given("sleep 0.2", 5s)
+    given("false", takes(1s))
+    given("true", takes(1s))
+    given("sleep 0.2", takes(5s))
     ran = run_command("continue chart --out out --force")
     expect steps_started(ran.stdout) == ["build", "test", "sign", "ship"]
     expect run_command("replay out/trace.jsonl").exit_code == 0
@@ -593,7 +584,7 @@ test "an earlier build's --redo still replays, but today no branch sees the code
 }
 
 test "a step that got SIGKILL under an earlier build needs force, unless a later try finished it" {
-  with_chart("", () => {
+  with_stock_commands("", () => {
     restore(redone_and_killed, 3)
     expect refusal("chart --out out").starts_with(
       "--force is needed, since `pump` got SIGKILL, or its helper did, so its work may still be "

@@ -1,8 +1,8 @@
 // Compares the engine with a plain model, on generated charts. The model has no tokens. It works
 // out when each step starts by recursion over the chart's shape.
 import /src/engine { Run }
-import /src/events { Instant }
 import /src/parser
+import ./instants { at }
 
 type Seconds = Int where 1 <= it <= 6
 
@@ -121,7 +121,7 @@ fn play(model: Model) -> List<(Duration, Text)> {
   var run = Run.new(parser.parse(model.text)), elapsed = 0s
   var seen = List<(Duration, Text)>(), ends = Map<Size, (Duration, Int)>()
   loop {
-    now = Instant { time: Moment.epoch() + elapsed, elapsed }
+    now = at(elapsed)
     for lane, (end, code) in copy ends {
       if end <= elapsed {
         _ = run.end_job(lane, :code(code), now)

@@ -5,6 +5,7 @@ import /src/events { Continued, Event, Instant, latest_rules }
 import /src/journal { Header }
 import /src/parser
 import /src/replay
+import ./instants { at }
 
 fn problem_in(lines: [Text]) -> Text {
   var timeline = ""
@@ -19,8 +20,6 @@ fn Recorder.new(chart: Str) -> Recorder {
   header = Header { chart_file: "chart", chart, rules: latest_rules }
   Recorder { run: Run.new(parser.parse(chart)), lines: ["{json.encode(header)}\n"] }
 }
-
-fn at(elapsed: Duration) -> Instant { Instant { time: Moment.epoch() + elapsed, elapsed } }
 
 fn Recorder.make_moves(edit self, now: Instant) {
   while @run.next(now) is some(event) { @lines.push(journal.entry_line(event, now, @lines.size)) }

@@ -1,32 +1,22 @@
 // These tests retry steps through the real main, on a simulated machine.
-import exec { Script }
 import sim
-import server/scenarios { CommandResult, read_file, run_command, start_command, wait, write_file }
-import /src/main
-import ./machine { fake_the_copiers, launched }
+import server/scenarios { CommandResult, run_command, start_command, wait, write_file }
+import ./machine { given_any_other, given_at_first, launched, saved_trace, takes, with_chart }
 
 with scenarios
 
-// Runs a scene on a machine that has this text in a file named chart.
-fn with_chart(text: Str, scene: fn()) {
-  scenarios.run(main.main, autostart: false, files: [("chart", text)], () => {
+// Runs a scene with exact times, whose commands succeed after a second unless it says otherwise.
+fn with_quick_commands(chart: Str, scene: fn()) {
+  with_chart(chart, () => {
     sim.set_max_delay(0ms)
-    fake_the_copiers()
-    Exec.register("/bin/sh", takes(1s))
+    given_any_other(takes(1s))
     scene()
   })
 }
 
-fn takes(time: Duration, code: Int = 0) -> Script { Script { steps: [:sleep(time)], code } }
-
-// Says what the next launches of a command do. Any other succeeds after a second.
-fn given(command: Str, scripts: [Script]) {
-  for script in scripts { Exec.register_once("/bin/sh", script, [command]) }
-}
-
 test "the status shows a step that's between tries, and which try is running" {
-  with_chart("step push\n run push\n timeout 1m\n retry 2 after 10s", () => {
-    given("push", [takes(1s, code: 1), takes(5s)])
+  with_quick_commands("step push\n run push\n timeout 1m\n retry 2 after 10s", () => {
+    given_at_first("push", [takes(1s, code: 1), takes(5s)])
     process = start_command("run chart --out out --watch 4s")
     wait(5s)
     process.type_text("pause\n")
@@ -67,8 +57,8 @@ const release = """
   """
 
 test "a release outlasts two dropped connections, and the run and its replay label the retries" {
-  with_chart(release, () => {
-    given("push", [takes(100ms, code: 1), takes(100ms, code: 1)])
+  with_quick_commands(release, () => {
+    given_at_first("push", [takes(100ms, code: 1), takes(100ms, code: 1)])
     ran = run_command("run chart --out out")
     expect ran.exit_code == 0 and launched().join(" ") == "push index push push tell"
 
@@ -91,8 +81,8 @@ test "a release outlasts two dropped connections, and the run and its replay lab
 
 test "a continuation counts afresh, by the mended chart's retry line" {
   text = "step build\n run build\nstep push\n run push\n retry 1\nfailure step undo\n run undo"
-  with_chart(text, () => {
-    given("push", List.filled(4, takes(1s, code: 1)))
+  with_quick_commands(text, () => {
+    given_at_first("push", List.filled(4, takes(1s, code: 1)))
     expect run_command("run chart --out out").exit_code == 1
     write_file("mended", text.replace("retry 1", "retry 2 after 100ms"))
     expect run_command("continue mended --out out --force").exit_code == 0
@@ -116,11 +106,11 @@ test "a try that times out is followed by one whose allowed code picks the branc
         step wrong
           run wrong
     """
-  with_chart(text, () => {
-    given("fetch", [takes(30s), takes(300ms, code: 3)])
+  with_quick_commands(text, () => {
+    given_at_first("fetch", [takes(30s), takes(300ms, code: 3)])
     expect run_command("run chart --out out").exit_code == 0
       and launched().join(" ") == "fetch fetch look"
-    saved = read_file("out/trace.jsonl") else ""
+    saved = saved_trace()
     expect saved.count(`"outcome":"timed_out"`) == 1 and saved.count(`"outcome":"allowed"`) == 1
     expect run_command("replay out/trace.jsonl").exit_code == 0
   })
@@ -140,29 +130,32 @@ test "a step in a loop has all of its tries in each round" {
     condition enough
       run enough
     """
-  with_chart(text, () => {
-    given("dose", [takes(1s, code: 1), takes(1s), takes(1s, code: 1)])
-    given("enough", [takes(1s, code: 1)])
+  with_quick_commands(text, () => {
+    given_at_first("dose", [takes(1s, code: 1), takes(1s), takes(1s, code: 1)])
+    given_at_first("enough", [takes(1s, code: 1)])
     expect run_command("run chart --out out").exit_code == 0
     expect launched().join(" ") == "dose dose stir enough dose dose stir enough"
   })
 }
 
 test "check refuses a retry line on the failure step" {
-  with_chart("step push\n  run true\nfailure step roll-back\n  run true\n  retry 2\n", () => {
-    stderr = "stepchart: chart:5: expected one of: run, timeout, allow\n"
-    expect run_command("check chart") == CommandResult { exit_code: 2, stderr }
-  })
+  with_quick_commands(
+    "step push\n  run true\nfailure step roll-back\n  run true\n  retry 2\n",
+    () => {
+      stderr = "stepchart: chart:5: expected one of: run, timeout, allow\n"
+      expect run_command("check chart") == CommandResult { exit_code: 2, stderr }
+    },
+  )
 }
 
 test "a replay notices a try that came too soon, or a try too many or too few" {
   (count, delay, line) = each((2, 11s, 4), (1, 10s, 6), (3, 10s, 8))
-  with_chart("step push\n run push\n retry 2 after 10s", () => {
-    given("push", List.filled(3, takes(1s, code: 1)))
+  with_quick_commands("step push\n run push\n retry 2 after 10s", () => {
+    given_at_first("push", List.filled(3, takes(1s, code: 1)))
     expect run_command("run chart --out out").exit_code == 1
 
     // The labels are changed to suit the chart, so that only the tries themselves are at fault.
-    edited = (read_file("out/trace.jsonl") else "")
+    edited = saved_trace()
       .replace("retry 2 after 10s", "retry {count} after {delay}")
       .replace(`"of":3`, "\"of\":{count + 1}")
     write_file("edited", edited)

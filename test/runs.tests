@@ -8,6 +8,7 @@ import /src/history { History }
 import /src/journal { Header }
 import /src/parser
 import /src/replay
+import ./instants { at }
 import ./referee { Process, Referee }
 import ./sketch
 
@@ -25,8 +26,6 @@ type Game {
   elapsed: Duration = 0s,
   events: List<(Instant, Event)> = [],
 }
-
-fn at(elapsed: Duration) -> Instant { Instant { time: Moment.epoch() + elapsed, elapsed } }
 
 fn Game.new(seed: u64) -> Game {
   drawn = sketch.draw(seed)
