@@ -3,95 +3,72 @@
 import os
 import signal
 import subprocess
-import time
-from pathlib import Path
 
-PROGRAM = os.environ["PROGRAM"]
+from harness import CONTINUE, REPLAY, RUN, Folder, run_checks
 
 
-def start(*arguments):
-    return subprocess.Popen(
-        [PROGRAM, *arguments], stdin=subprocess.DEVNULL, stdout=subprocess.DEVNULL,
-        stderr=subprocess.PIPE, text=True,
-    )
+def what_a_step_left_running_does_not_keep_the_folder_locked():
+    chart = "step pump\n run sleep 60 & echo $! > pump.pid\nstep check\n run test -e mended\n"
+    with Folder(chart) as folder:
+        folder.expect_exit(1, *RUN)
+        folder.callback(os.kill, int(folder.read("pump.pid")), signal.SIGTERM)
+        folder.write("mended")
+        folder.expect_exit(0, *CONTINUE)
 
-
-def expect_exit(code, *arguments):
-    process = start(*arguments)
-    _, errors = process.communicate(timeout=60)
-    assert process.returncode == code, f"{arguments}: exit code {process.returncode}: {errors}"
-    return errors
-
-
-def wait_until(condition):
-    deadline = time.monotonic() + 60
-    while not condition():
-        assert time.monotonic() < deadline, "timed out"
-        time.sleep(0.01)
-
-
-def lines_of(name):
-    return Path(name).read_text().splitlines() if Path(name).exists() else []
-
-
-# A process that an earlier step has left running doesn't keep the folder locked.
-Path("pump.chart").write_text(
-    "step pump\n run sleep 60 & echo $! > pump.pid\nstep check\n run test -e mended\n"
-)
-expect_exit(1, "run", "pump.chart", "--out", "pump")
-Path("mended").touch()
-try:
-    expect_exit(0, "continue", "pump.chart", "--out", "pump")
-finally:
-    os.kill(int(Path("pump.pid").read_text()), signal.SIGTERM)
 
 # Each time that the runner is killed, eight try to take its place. The step fails if it's active
 # already, since it can't have its lock then.
-Path("race.chart").write_text(
-    "step migrate\n run echo >> migrated\n"
-    "step work\n run flock -n work.lock sh -c 'echo >> worked; until [ -e go ]; do sleep 0.05; done'\n"
-)
-again = ["continue", "race.chart", "--out", "race", "--force"]
-runners = [start("run", "race.chart", "--out", "race") for _ in range(8)]
-try:
-    for count in range(1, 11):
-        wait_until(lambda: sum(runner.poll() == 2 for runner in runners) == 7)
-        wait_until(lambda: len(lines_of("worked")) == count)
-        [winner] = [runner for runner in runners if runner.poll() is None]
-        if count == 10:
-            break
+def only_one_of_eight_runners_launches_anything():
+    chart = (
+        "step migrate\n run echo >> migrated\n"
+        "step work\n run flock -n work.lock sh -c 'echo >> worked; until [ -e go ]; do sleep 0.05; done'\n"
+    )
+    again = [*CONTINUE, "--force"]
+    with Folder(chart) as folder:
+        for count in range(1, 11):
+            arguments = RUN if count == 1 else again
+            runners = [folder.start(*arguments, stderr=subprocess.DEVNULL) for _ in range(8)]
+            folder.wait_until(lambda: sum(runner.poll() == 2 for runner in runners) == 7, "refusals")
+            folder.wait_until(lambda: folder.read("worked") == "\n" * count, "work")
+            [winner] = [runner for runner in runners if runner.poll() is None]
+            if count < 10:
+                winner.kill()
+                winner.wait()
 
-        winner.kill()
-        winner.wait()
-        runners = [start(*again) for _ in range(8)]
+        winner.send_signal(signal.SIGUSR1)
+        folder.wait_until(lambda: folder.events()[-1]["event"] == "paused", "pause")
+        assert "still going" in folder.expect_exit(2, *again).stderr
+        winner.send_signal(signal.SIGUSR2)
+        folder.write("go")
+        assert winner.wait(60) == 0
 
-    winner.send_signal(signal.SIGUSR1)
-    wait_until(lambda: '"paused"' in lines_of("race/trace.jsonl")[-1])
-    assert "still going" in expect_exit(2, *again)
-    winner.send_signal(signal.SIGUSR2)
-    Path("go").touch()
-    assert winner.wait(timeout=60) == 0
-finally:
-    for runner in runners:
-        runner.kill()
+        assert folder.read("migrated") == "\n" and folder.read("worked") == "\n" * 10
+        assert folder.outcomes().count("lost") == 9
+        folder.expect_exit(0, *REPLAY)
 
-assert len(lines_of("migrated")) == 1 and len(lines_of("worked")) == 10
-assert Path("race/trace.jsonl").read_text().count('"outcome":"lost"') == 9
-expect_exit(0, "replay", "race/trace.jsonl")
 
-# A runner of an earlier build takes no lock, but has its trace open.
-Path("old.chart").write_text("step check\n run false\n")
-expect_exit(1, "run", "old.chart", "--out", "old")
-with open("old/trace.jsonl", "a"):
-    assert "still going" in expect_exit(2, "continue", "old.chart", "--out", "old", "--force")
+# A runner of an earlier build takes no lock.
+def a_run_is_still_going_while_its_trace_is_open():
+    with Folder("step check\n run false\n") as folder:
+        folder.expect_exit(1, *RUN)
+        with open(folder.path / "out/trace.jsonl", "a"):
+            assert "still going" in folder.expect_exit(2, *CONTINUE, "--force").stderr
 
-# A split of 1,000 branches, each of which is marked done but the first.
-Path("wide.chart").write_text(
-    "parallel\n" + "".join(f" branch\n  step s{i}\n   run test -e wide.ok\n" for i in range(1000))
-)
-expect_exit(1, "run", "wide.chart", "--out", "wide")
-Path("wide.ok").touch()
-earlier = lines_of("wide/trace.jsonl")
-expect_exit(0, "continue", "wide.chart", "--out", "wide", *[f"--done=s{i}" for i in range(1, 1000)])
-assert sum('"event":"started"' in line for line in lines_of("wide/trace.jsonl")[len(earlier):]) == 1
-expect_exit(0, "replay", "wide/trace.jsonl")
+
+def all_but_one_of_a_thousand_branches_are_marked_done():
+    branches = "".join(f" branch\n  step s{i}\n   run test -e mended\n" for i in range(1000))
+    with Folder(f"parallel\n{branches}") as folder:
+        folder.expect_exit(1, *RUN)
+        folder.write("mended")
+        earlier_starts = len(folder.events("started"))
+        folder.expect_exit(0, *CONTINUE, *[f"--done=s{i}" for i in range(1, 1000)])
+        assert len(folder.events("started")) == earlier_starts + 1
+        folder.expect_exit(0, *REPLAY)
+
+
+run_checks([
+    what_a_step_left_running_does_not_keep_the_folder_locked,
+    only_one_of_eight_runners_launches_anything,
+    a_run_is_still_going_while_its_trace_is_open,
+    all_but_one_of_a_thousand_branches_are_marked_done,
+])

@@ -1,49 +1,24 @@
 #!/usr/bin/env python3
 # Retries steps that have real processes.
-import json
-import os
-import subprocess
-from pathlib import Path
-
-PROGRAM = os.environ["PROGRAM"]
+from harness import REPLAY, RUN, Folder, run_checks
 
 
-def expect_exit(code, *arguments):
-    ran = subprocess.run(
-        [PROGRAM, *arguments], stdin=subprocess.DEVNULL, capture_output=True, text=True, timeout=60
-    )
-    assert ran.returncode == code, f"{arguments}: exit code {ran.returncode}: {ran.stdout[-2000:]}"
-    return ran.stdout
+def tries_are_spaced_by_the_commands_own_clocks():
+    chart = "step push\n run date +%s%N >> times; test $(wc -l < times) -ge 3\n retry 2 after 400ms\n"
+    with Folder(chart) as folder:
+        folder.expect_exit(0, *RUN)
+        folder.expect_exit(0, *REPLAY)
+        times = [int(line) for line in folder.read("times").split()]
+        assert len(times) == 3 and all(b - a >= 400_000_000 for a, b in zip(times, times[1:])), times
 
 
-# Runs a chart, and returns the outcomes of each step. Its trace has to replay.
-def run(name, code, chart, *options):
-    Path(f"{name}.chart").write_text(chart)
-    expect_exit(code, "run", f"{name}.chart", "--out", name, *options)
-    expect_exit(0, "replay", f"{name}/trace.jsonl")
-    outcomes = {}
-    for line in Path(f"{name}/trace.jsonl").read_text().splitlines():
-        entry = json.loads(line)
-        if entry.get("event") == "ended":
-            outcomes.setdefault(entry["activation"]["name"], []).append(entry["outcome"])
-
-    return outcomes
-
-
-# By the commands' own clocks, the tries are as far apart as the chart says.
-run("spaced", 0, "step push\n run date +%s%N >> times; test $(wc -l < times) -ge 3\n"
-    " retry 2 after 400ms\n")
-times = [int(line) for line in Path("times").read_text().split()]
-assert len(times) == 3 and all(b - a >= 400_000_000 for a, b in zip(times, times[1:])), times
-
-# A try is stopped though another branch never rests. The next can only have the lock once all that
-# the last one started has ended.
-for name, grace, trap in [("plain", "5s", ":"), ("deaf", "300ms", "trap '' TERM"), ("long", "2m", ":")]:
-    outcomes = run(name, 0, f"""
+# The next try can only have the lock once all that the last one started has ended.
+def a_try_is_stopped_though_another_branch_never_rests(grace, trap):
+    chart = f"""
 parallel
   branch
     step hang
-      run {trap}; flock -n lock sh -c 'if mkdir {name}.tried; then setsid sleep 100; fi'
+      run {trap}; flock -n lock sh -c 'if mkdir tried; then setsid sleep 100; fi'
       timeout 2s
       retry 1
   branch
@@ -53,13 +28,29 @@ parallel
       when not hang succeeded
         goto spin
       otherwise
-""", "--grace", grace)
-    assert outcomes["hang"] == ["timed_out", "succeeded"], (name, outcomes["hang"])
+"""
+    with Folder(chart) as folder:
+        folder.expect_exit(0, *RUN, "--grace", grace)
+        folder.expect_exit(0, *REPLAY)
+        assert folder.outcomes("hang") == ["timed_out", "succeeded"], folder.outcomes("hang")
 
-# Steps that end by themselves just as they time out are retried like any other, up to the limit.
-branches = "".join(
-    f" branch\n  step s{i}\n   run sleep 0.0{i}; false\n   timeout 30ms\n   retry 100\n"
-    for i in range(1, 6)
-)
-outcomes = run("racing", 1, f"parallel\n{branches}")
-assert max(len(tries) for tries in outcomes.values()) == 101, outcomes
+
+def steps_that_end_just_as_they_time_out_are_retried_up_to_the_limit():
+    branches = "".join(
+        f" branch\n  step s{i}\n   run sleep 0.0{i}; false\n   timeout 30ms\n   retry 100\n"
+        for i in range(1, 6)
+    )
+    with Folder(f"parallel\n{branches}") as folder:
+        folder.expect_exit(1, *RUN)
+        folder.expect_exit(0, *REPLAY)
+        tries = [len(folder.outcomes(f"s{i}")) for i in range(1, 6)]
+        assert max(tries) == 101, tries
+
+
+run_checks([
+    tries_are_spaced_by_the_commands_own_clocks,
+    (a_try_is_stopped_though_another_branch_never_rests, "5s", ":"),
+    (a_try_is_stopped_though_another_branch_never_rests, "300ms", "trap '' TERM"),
+    (a_try_is_stopped_though_another_branch_never_rests, "2m", ":"),
+    steps_that_end_just_as_they_time_out_are_retried_up_to_the_limit,
+])
