@@ -1,6 +1,7 @@
 # What the Python scripts here share. It has no #! line, so that it isn't run as one of them.
 import json
 import os
+import pty
 import subprocess
 import tempfile
 import time
@@ -71,6 +72,23 @@ class Folder(ExitStack):
 
     def wait_for(self, kind, count=1):
         self.wait_until(lambda: len(self.events(kind)) >= count, f"`{kind}` event")
+
+
+# A folder with an interactive shell in it, on a terminal of its own.
+class Terminal(Folder):
+    def __init__(self, shell, chart, patience):
+        super().__init__(chart, patience)
+        self.terminal, device = pty.openpty()
+        self.shell = subprocess.Popen(
+            ["setsid", "--ctty", *shell, "-i"], stdin=device, stdout=device, stderr=device,
+            cwd=self.path, env={**os.environ, "HISTFILE": "/dev/null"},
+        )
+        os.close(device)
+        self.callback(self.shell.wait, 30)
+        self.callback(os.close, self.terminal)
+
+    def type(self, keys):
+        os.write(self.terminal, keys.encode())
 
 
 # Runs every check, and then fails with the problems of all of them. A check is a function, or a

@@ -2,34 +2,19 @@
 # Holds the runner up while its commands end. Each has to count by its own exit.
 import fcntl
 import itertools
-import json
 import os
 import signal
 import subprocess
-import tempfile
 import time
-from concurrent.futures import ThreadPoolExecutor
 from pathlib import Path
 
-PROGRAM = os.environ["PROGRAM"]
+from harness import REPLAY, RUN, Folder, run_checks
+
 TIMEOUT = 12
-
-
-def wait_until(condition):
-    deadline = time.monotonic() + 60
-    while not condition():
-        assert time.monotonic() < deadline, "timed out"
-        time.sleep(0.02)
 
 
 def branch(name, command, setting):
     return f" branch\n  step {name}\n   run {command}\n   {setting}\n"
-
-
-def outcomes(folder):
-    subprocess.run([PROGRAM, "replay", "out/trace.jsonl"], cwd=folder, check=True, capture_output=True)
-    events = map(json.loads, Path(folder, "out/trace.jsonl").read_text().splitlines()[1:])
-    return sorted(event["outcome"] for event in events if event["event"] == "ended")
 
 
 # A command's helper ends with it. The runner's other children are shells that copy the logs.
@@ -45,25 +30,19 @@ GATE = "echo >> ready; flock -s gate true"
 
 
 def run_held(branches, count, meanwhile):
-    with tempfile.TemporaryDirectory(dir=".") as folder, open(f"{folder}/gate", "w") as gate:
+    with Folder(f"parallel\n{branches}") as folder, open(folder.path / "gate", "w") as gate:
         fcntl.flock(gate, fcntl.LOCK_EX)
-        Path(folder, "ready").touch()
-        Path(folder, "chart").write_text(f"parallel\n{branches}")
-        with subprocess.Popen(
-            [PROGRAM, "run", "chart", "--out", "out"], cwd=folder, stdin=subprocess.PIPE,
-            stdout=subprocess.DEVNULL,
-        ) as runner:
-            try:
-                wait_until(lambda: Path(folder, "ready").stat().st_size == count)
-                runner.send_signal(signal.SIGSTOP)
-                os.waitpid(runner.pid, os.WUNTRACED)
-                fcntl.flock(gate, fcntl.LOCK_UN)
-                wait_until(lambda: commands_have_ended(runner.pid))
-                meanwhile(runner)
-                runner.send_signal(signal.SIGCONT)
-                return runner.wait(60), outcomes(folder)
-            finally:
-                runner.kill()
+        runner = folder.start(*RUN, stdin=subprocess.PIPE)
+        folder.wait_until(lambda: len(folder.read("ready")) == count, "start of every command")
+        runner.send_signal(signal.SIGSTOP)
+        os.waitpid(runner.pid, os.WUNTRACED)
+        fcntl.flock(gate, fcntl.LOCK_UN)
+        folder.wait_until(lambda: commands_have_ended(runner.pid), "end of every command")
+        meanwhile(runner)
+        runner.send_signal(signal.SIGCONT)
+        exit_code = runner.wait(60)
+        folder.expect_exit(0, *REPLAY)
+        return exit_code, sorted(folder.outcomes())
 
 
 def outlast_the_timeout(_):
@@ -77,7 +56,7 @@ def fifty_steps_that_ended_in_time_succeed():
 
 
 def type_abort(runner):
-    runner.stdin.write(b"abort\n")
+    runner.stdin.write("abort\n")
     runner.stdin.flush()
 
 
@@ -102,27 +81,20 @@ def each_counts_by_its_own_exit(count, trouble):
     branches += "".join(branch(f"s{i}", f"{GATE}; sleep 0.2", setting) for i in range(1, count))
     got = run_held(branches + other, count, meanwhile)
     expected = ["failed"] * first_code + ["succeeded"] * (count - first_code)
-    assert got == (exit_code, expected), (count, trouble, got[0], set(got[1]))
+    assert got == (exit_code, expected), (got[0], set(got[1]))
 
 
 # The runner can also be held up by its own moves. It makes thousands here, with no launch.
 def a_step_that_ends_while_the_runner_is_busy_succeeds():
-    with tempfile.TemporaryDirectory(dir=".") as folder:
-        waits = " branch\n  wait until quick succeeded\n" * 6000
-        Path(folder, "chart").write_text(f"parallel\n{branch('quick', 'sleep 0.1', 'timeout 1s')}{waits}")
-        arguments = [PROGRAM, "run", "chart", "--out", "out"]
-        subprocess.run(arguments, cwd=folder, stdin=subprocess.DEVNULL, stdout=subprocess.DEVNULL)
-        assert outcomes(folder) == ["succeeded"], "busy"
+    waits = " branch\n  wait until quick succeeded\n" * 6000
+    chart = f"parallel\n{branch('quick', 'sleep 0.1', 'timeout 1s')}{waits}"
+    with Folder(chart, patience=300) as folder:
+        folder.expect_exit(0, *RUN)
+        folder.expect_exit(0, *REPLAY)
+        assert folder.outcomes() == ["succeeded"]
 
 
-with ThreadPoolExecutor(4) as pool:
-    checks = [
-        pool.submit(fifty_steps_that_ended_in_time_succeed),
-        pool.submit(a_step_that_ends_while_the_runner_is_busy_succeeds),
-    ] + [
-        pool.submit(each_counts_by_its_own_exit, count, trouble)
-        for count, trouble in itertools.product([2, 33, 150], TROUBLES)
-    ]
-
-problems = [repr(check.exception()) for check in checks if check.exception()]
-assert not problems, "\n".join([f"{len(problems)} of {len(checks)} failed"] + problems)
+checks = [fifty_steps_that_ended_in_time_succeed, a_step_that_ends_while_the_runner_is_busy_succeeds]
+for count, trouble in itertools.product([2, 33, 150], TROUBLES):
+    checks.append((each_counts_by_its_own_exit, count, trouble))
+run_checks(checks, at_once=4)

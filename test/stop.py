@@ -2,15 +2,10 @@
 # However a `run` line starts a script, stopping it sends the script one SIGTERM, lets it finish its
 # cleanup, and runs no more of the line. The failure step comes after that.
 # The argument is how many seconds a cleanup takes. slow/grace.sh passes over a minute.
-import json
-import os
-import subprocess
 import sys
-import tempfile
-from concurrent.futures import ThreadPoolExecutor
-from pathlib import Path
 
-PROGRAM = os.environ["PROGRAM"]
+from harness import RUN, Folder, run_checks
+
 CLEANUP = int(sys.argv[1]) if sys.argv[1:] else 1
 
 WORK = "sh -c 'touch ready; exec sleep 300'"
@@ -73,56 +68,44 @@ child.wait()
 
 # Stops the line once it's at work. Returns the log, the line's exit, and how long it took to stop.
 def stop(line, grace):
-    with tempfile.TemporaryDirectory(dir=".") as name:
-        folder = Path(name)
-        for file, text in {**SCRIPTS, "sigwait.py": SIGWAIT}.items():
-            (folder / file).write_text(f"{text}\n")
-        (folder / "chart").write_text(
-            f"parallel\n branch\n  step heat\n   run {line}\n"
-            " branch\n  step break\n   run until [ -e ready ]; do sleep 0.05; done; false\n"
-            "failure step undo\n"
-            ' run [ -e pid ] && kill -0 "$(cat pid)" && echo alive >> log; echo undo >> log\n'
-        )
-        ran = subprocess.run(
-            [PROGRAM, "run", "chart", "--out", "out", "--grace", grace],
-            cwd=folder, stdin=subprocess.DEVNULL, stdout=subprocess.DEVNULL, timeout=200,
-        )
-        assert ran.returncode == 1, line
-        events = map(json.loads, (folder / "out/trace.jsonl").read_text().splitlines()[1:])
-        stopping, ended = [
-            event for event in events
-            if event["event"] == "stopping" or event.get("outcome") == "stopped"
-        ]
-        log = (folder / "log").read_text().split()
-        return log, ended["exit"], ended["elapsed"] - stopping["elapsed"]
+    chart = (
+        f"parallel\n branch\n  step heat\n   run {line}\n"
+        " branch\n  step break\n   run until [ -e ready ]; do sleep 0.05; done; false\n"
+        "failure step undo\n"
+        ' run [ -e pid ] && kill -0 "$(cat pid)" && echo alive >> log; echo undo >> log\n'
+    )
+    with Folder(chart, patience=200) as folder:
+        for name, text in {**SCRIPTS, "sigwait.py": SIGWAIT}.items():
+            folder.write(name, f"{text}\n")
+        folder.expect_exit(1, *RUN, "--grace", grace)
+        [stopping] = folder.events("stopping")
+        [ended] = [end for end in folder.events("ended") if end["outcome"] == "stopped"]
+        return folder.read("log").split(), ended["exit"], ended["elapsed"] - stopping["elapsed"]
 
 
 def cleans_up(line, grace, expected_exit):
     log, exit, seconds = stop(line, grace)
-    assert (log, exit) == (["term", "cooled", "undo"], expected_exit), f"`{line}`: {log}, {exit}"
-    assert CLEANUP <= seconds < CLEANUP + 20, f"`{line}` took {seconds} s"
+    assert (log, exit) == (["term", "cooled", "undo"], expected_exit), (log, exit)
+    assert CLEANUP <= seconds < CLEANUP + 20, seconds
 
 
 def goes_no_further(line, grace):
     log, exit, _ = stop(line, grace)
-    assert (log, exit) == (["undo"], {"signal": 15}), f"`{line}`, {grace}: {log}, {exit}"
+    assert (log, exit) == (["undo"], {"signal": 15}), (log, exit)
 
 
 def is_killed(line, expected_exit):
     log, exit, seconds = stop(line, f"{CLEANUP}s")
-    assert (log, exit) == (["undo"], expected_exit), f"`{line}`: {log}, {exit}"
-    assert CLEANUP <= seconds < CLEANUP + 20, f"`{line}` took {seconds} s"
+    assert (log, exit) == (["undo"], expected_exit), (log, exit)
+    assert CLEANUP <= seconds < CLEANUP + 20, seconds
 
 
-with ThreadPoolExecutor(100) as pool:
-    checks = [
-        pool.submit(is_killed, "sh stubborn; sh next", {"signal": 15}),
-        pool.submit(is_killed, "exec sh stubborn", {"signal": 9}),
-    ]
-    for grace in [grace for grace in [50, 120] if grace > CLEANUP]:
-        for lines, exit in [(PLAIN_LINES, {"signal": 15}), (HANDLING_LINES, {"code": 0})]:
-            checks += [pool.submit(cleans_up, line, f"{grace}s", exit) for line in lines]
-        checks += [pool.submit(goes_no_further, line, f"{grace}s") for line in SCATTERING_LINES]
-
-problems = [repr(check.exception()) for check in checks if check.exception()]
-assert not problems, "\n".join(problems)
+checks = [
+    (is_killed, "sh stubborn; sh next", {"signal": 15}),
+    (is_killed, "exec sh stubborn", {"signal": 9}),
+]
+for grace in [grace for grace in [50, 120] if grace > CLEANUP]:
+    for lines, exit in [(PLAIN_LINES, {"signal": 15}), (HANDLING_LINES, {"code": 0})]:
+        checks += [(cleans_up, line, f"{grace}s", exit) for line in lines]
+    checks += [(goes_no_further, line, f"{grace}s") for line in SCATTERING_LINES]
+run_checks(checks, at_once=100)
