@@ -352,18 +352,18 @@ pub fn Run.end_job(edit self, lane: Size, exit: Exit, now: Instant) -> Event {
 
   // After a SIGKILL that the runner didn't send, the chart doesn't go on, so there's no other try.
   claim if is_foreign_kill((old @jobs)[lane], exit) {
-    (@rules != latest_rules or @phase is not :running)
+    (not @rules.are_todays() or @phase is not :running)
       and ((old @jobs)[lane].purpose is not :step(_)
         or @killed_steps.has((old @jobs)[lane].activation.name))
   }
 
   // The chart only goes on after a condition that has given an answer.
-  claim if (old @jobs)[lane].purpose is :condition(condition) and @rules == latest_rules {
+  claim if (old @jobs)[lane].purpose is :condition(condition) and @rules.are_todays() {
     @phase is not :running or is_answer(exit, condition)
   }
 
   // An answer never fails the chart, and is true on 0 and false otherwise.
-  claim if (old @jobs)[lane].purpose is :condition(condition) and @rules == latest_rules {
+  claim if (old @jobs)[lane].purpose is :condition(condition) and @rules.are_todays() {
     if old @phase is :running and is_answer(exit, condition) {
       @phase is :running
         and result is :ended(ended)
@@ -389,7 +389,7 @@ pub fn Run.end_job(edit self, lane: Size, exit: Exit, now: Instant) -> Event {
   // A failure fails the chart, unless its step has a try left, which is then due after its delay.
   claim if old @phase is :running and result is :ended(ended) and ended.outcome is :failed {
     exit is :unknown
-      or if is_foreign_kill((old @jobs)[lane], exit) and not @rules.is_before(:fifth) {
+      or if is_foreign_kill((old @jobs)[lane], exit) and @rules.are_todays() {
         @phase is :failing | :ending(:failed)
       } else {
         is_retried_or_failed(old self, self, lane, now)
@@ -410,7 +410,7 @@ pub fn Run.end_job(edit self, lane: Size, exit: Exit, now: Instant) -> Event {
   is_killed = job.is_killed_by_another(exit)
   if is_killed and job.purpose is :step(_) { @killed_steps.add(job.activation.name) }
 
-  if is_killed and @phase is :running and not @rules.is_before(:fifth) {
+  if is_killed and @phase is :running and not @rules.has_quirk(:sigkill_is_like_any_signal) {
     @halt("{job.activation.name} failed ({exit})")
   } else if outcome is :failed {
     @retry_or_halt(lane, "{job.activation.name} failed ({exit})", now)
@@ -484,7 +484,7 @@ pub fn Run.resume(edit self, now: Instant) -> Event? {
     token.since = now.elapsed
     token.due = now.elapsed
     token.readings.clear()
-    token.is_reading_stale = @jobs.has(lane) and @rules is not :first
+    token.is_reading_stale = @jobs.has(lane) and not @rules.has_quirk(:answer_outlasts_pause)
   }
 
   @is_paused = false
@@ -558,12 +558,10 @@ fn Job.outcome(self, exit: Exit, rules: Rules) -> Outcome {
 // Whether a condition's exit code, which isn't 0, is an answer. Taking a condition that broke for
 // false would pick a later branch.
 fn means_false(code: Int, condition: Condition, rules: Rules) -> Bool {
-  match rules {
-    :first => code is not 126 | 127
-    :second => not is_shell_failure(code)
-    :third | :fourth | :fifth =>
-      code == 1 or (condition.allowed.has(code) and not is_shell_failure(code))
-  }
+  if rules.has_quirk(:killed_condition_is_false) and code is 129..=192 { return true }
+  if rules.has_quirk(:broken_condition_is_false) and not is_shell_failure(code) { return true }
+
+  code == 1 or (condition.allowed.has(code) and not is_shell_failure(code))
 }
 
 // The lane's command has failed or timed out. If its step has a try left, this sets when that's

@@ -28,17 +28,31 @@ pub type Outcome =
 
 pub type Kind = step | condition
 
-// The rules that a run follows. A new run has the latest, and a replay has those of its trace.
-pub type Rules =
-  | first   // A condition could answer though it was killed, or was launched before a pause.
-  | second  // A condition was false on any exit code but 0, 126, 127 and 129 to 192.
-  | third   // A trace with no recorded end could be continued without --force.
-  | fourth  // A --redo left the exit codes below its step, and a SIGKILL was like any signal.
-  | fifth
+// The versions of the rules. A run or a continuation always follows the latest, and its trace says
+// so. The earlier ones are only here so that an old trace replays as it ran.
+pub type Rules = first | second | third | fourth | fifth
 
 pub const latest_rules = Rules.fifth
 
-pub fn Rules.is_before(self, other: Rules) -> Bool { Int(self) < Int(other) }
+// What earlier rules did differently, and the last version that did it.
+pub table Quirk              | last_version: Rules {
+  killed_condition_is_false  | :first   // Its shell exited with a code from 129 to 192.
+  answer_outlasts_pause      | :first   // A condition answered though it began before the pause.
+  broken_condition_is_false  | :second  // It exited with a code such as 2, and didn't allow that.
+  no_end_needs_no_force      | :third   // A trace with no recorded end didn't call for --force.
+  redo_keeps_codes_below     | :fourth  // A --redo only took away the exit code of its own step.
+  sigkill_is_like_any_signal | :fourth  // The step was tried again, and didn't call for --force.
+}
+
+// What's done when this is true only serves old traces. What's done otherwise is today's rule.
+pub fn Rules.has_quirk(self, quirk: Quirk) -> Bool {
+  claim if @are_todays() { not result }
+
+  Int(self) <= Int(quirk.last_version)
+}
+
+// A claim that asks this is about every new run, and leaves out the replay of an old one.
+pub spec fn Rules.are_todays(self) -> Bool { self == latest_rules }
 
 // Which try this is, out of the most that its step can have.
 pub data Attempt { number: Int, of: Int }

@@ -61,15 +61,15 @@ pub fn History.lose_jobs(edit self, now: Instant) -> List<Event> {
 
 // Says why --force is needed, if it is. A command with no outcome counts once it has been lost.
 pub fn History.need_for_force(self, rules: Rules = latest_rules) -> Text? {
-  claim if rules == latest_rules and not @run.killed_steps.is_empty() { result is not none }
+  claim if rules.are_todays() and not @run.killed_steps.is_empty() { result is not none }
 
   var reasons = @hazards.values()
-  if not rules.is_before(:fifth) {
+  if not rules.has_quirk(:sigkill_is_like_any_signal) {
     reasons += @run.killed_steps.keys()
       .map(step => "`{step}` got SIGKILL, or its helper did, so its work may still be running")
   }
 
-  if @run.phase is not :over and not rules.is_before(:fourth) {
+  if @run.phase is not :over and not rules.has_quirk(:no_end_needs_no_force) {
     reasons.push("the trace has no recorded end, so it may be behind what happened")
   }
 
@@ -81,12 +81,12 @@ pub fn History.need_for_force(self, rules: Rules = latest_rules) -> Text? {
 // Puts a continuation in the place of `run`. It fails with a Mistake if the chart is at fault.
 pub fn History.take_up(edit self, asked: Continued, now: Instant) {
   claim if succeeds { not @is_completed and (asked.force or @hazards.is_empty()) }
-  claim if succeeds and asked.rules == latest_rules {
+  claim if succeeds and asked.rules.are_todays() {
     asked.force or (old @run.phase is :over and (old @run.killed_steps).is_empty())
   }
 
   // After a --redo, neither its step nor any below that in its branch has an exit code.
-  claim if succeeds and asked.rules == latest_rules {
+  claim if succeeds and asked.rules.are_todays() {
     every step in asked.redo {
       @run.chart.find_step(step) is some(place)
         and every name, _ in @run.exit_codes { not @run.chart.has_step_from(place, name) }
@@ -112,7 +112,7 @@ pub fn History.take_up(edit self, asked: Continued, now: Instant) {
     @undone.extend(run.chart.steps_from(place))
   }
 
-  if not asked.rules.is_before(:fifth) { run.forget_exit_codes(@undone) }
+  if not asked.rules.has_quirk(:redo_keeps_codes_below) { run.forget_exit_codes(@undone) }
 
   @run = run
   @chart = asked.chart
