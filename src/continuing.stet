@@ -11,6 +11,8 @@ pub fn Run.lose_job(edit self, lane: Size, now: Instant) -> Event {
   claim identical(@tokens, old @tokens)
 
   job = @jobs.swap_remove(lane) else panic("the lane has a job")
+  if job.purpose is :step(_) { @hazards.add(:lost, job.activation.name) }
+
   @phase = :ending(:failed)
   job.ended(:lost, :unknown, now)
 }

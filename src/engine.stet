@@ -10,6 +10,7 @@ import ./events {
   Activation, Attempt, Ended, Event, Exit, Finished, Instant, Kind, Outcome, Rules, Selected, Site,
   Verdict, Waiting, latest_rules,
 }
+import ./hazards { Hazards }
 import ./refusal { Refusal }
 
 pub type Phase =
@@ -80,8 +81,7 @@ pub type Run {
   tokens: Map<Size, Token>,
   pub readonly jobs: Map<Size, Job> = Map(),
   pub readonly exit_codes: ExitCodes = Map(),
-  // The unfinished steps that got a SIGKILL from elsewhere, and whose work may be going on.
-  pub readonly killed_steps: Set<Text> = Set(),
+  pub readonly hazards: Hazards = Hazards(),
   launch_count: Int = 0,
 }
   // A run never goes back to its chart after a failure, or to anything after an abort.
@@ -354,7 +354,7 @@ pub fn Run.end_job(edit self, lane: Size, exit: Exit, now: Instant) -> Event {
   claim if is_foreign_kill((old @jobs)[lane], exit) {
     (not @rules.are_todays() or @phase is not :running)
       and ((old @jobs)[lane].purpose is not :step(_)
-        or @killed_steps.has((old @jobs)[lane].activation.name))
+        or @hazards.has(:killed, (old @jobs)[lane].activation.name))
   }
 
   // The chart only goes on after a condition that has given an answer.
@@ -408,7 +408,8 @@ pub fn Run.end_job(edit self, lane: Size, exit: Exit, now: Instant) -> Event {
   job = @jobs[lane]
   outcome = job.outcome(exit, @rules)
   is_killed = job.is_killed_by_another(exit)
-  if is_killed and job.purpose is :step(_) { @killed_steps.add(job.activation.name) }
+  if is_killed and job.purpose is :step(_) { @hazards.add(:killed, job.activation.name) }
+  if exit is :unknown and job.purpose is :step(_) { @hazards.add(:unkillable, job.activation.name) }
 
   if is_killed and @phase is :running and not @rules.has_quirk(:sigkill_is_like_any_signal) {
     @halt("{job.activation.name} failed ({exit})")
@@ -427,7 +428,11 @@ pub fn Run.end_job(edit self, lane: Size, exit: Exit, now: Instant) -> Event {
       :code(code) = exit else panic("only an exit code finishes a step")
       @advance(lane, now)
       @exit_codes[step.action.name] = code
-      @killed_steps.swap_remove(step.action.name)  // Earlier rules tried such a step again.
+
+      // Only then can a step that was killed go on to finish.
+      if @rules.has_quirk(:sigkill_is_like_any_signal) {
+        @hazards.remove(:killed, step.action.name)
+      }
     }
     :condition(condition) => if @phase is :running {
       edit token = @tokens[lane]
@@ -659,6 +664,7 @@ fn Run.start_failure_step(edit self, now: Instant) -> Event? {
 
   step = @chart.failure_step else panic("only a chart with a failure step can be failing")
   @phase = :recovering
+  @hazards.add(:failure_step_started, step.action.name)
   @launch(main_lane, :step(step), now)
 }
 

@@ -702,7 +702,10 @@ test "a try that gets a SIGKILL from elsewhere is the last, and the failure step
   }
 
   expect play.end("index", :signal(9)) == "index stopped (signal 9), undo started"
-  expect play.run.killed_steps.keys() == ["push"]
+  expect play.run.hazards.reasons(latest_rules) == [
+    "the failure step `undo` has started",
+    "`push` got SIGKILL, or its helper did, so its work may still be running",
+  ]
 }
 
 test "a try that the runner has to kill is followed by the next" {

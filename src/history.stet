@@ -16,8 +16,6 @@ pub type History {
   // The steps that a --redo has gone back over, and that haven't started or been marked done since.
   // Earlier rules let them keep their exit codes, so they may still have those.
   undone: Set<Text> = Set(),
-  // The steps that call for --force, each with its reason.
-  hazards: Map<Text, Text> = Map(),
 }
 
 pub fn History.new(take run: Run, take chart: Text) -> History { History { run, chart } }
@@ -27,22 +25,12 @@ pub fn History.note(edit self, event: Event, at: Instant) {
   @event_count += 1
   @elapsed = at.elapsed
   match event {
-    :started(activation) => if @run.phase is :recovering {
-      @hazards[activation.name] = "the failure step `{activation.name}` has started"
-    } else {
+    :started(activation) if @run.phase is not :recovering => {
       @redoable.add(activation.name)
       @undone.swap_remove(activation.name)
     }
-    :ended(ended) if ended.activation.kind is :step and ended.exit is :unknown => {
-      name = ended.activation.name
-      trouble = if ended.outcome is :lost { "has no outcome" } else { "couldn't be killed" }
-      @hazards[name] = "`{name}` {trouble}"
-    }
     :finished(finished) => @is_completed = finished.verdict is :completed
-    :continued(continued) => {
-      @hazards.clear()
-      @redoable.extend(continued.done)
-    }
+    :continued(continued) => @redoable.extend(continued.done)
     else => {}
   }
 }
@@ -61,14 +49,9 @@ pub fn History.lose_jobs(edit self, now: Instant) -> List<Event> {
 
 // Says why --force is needed, if it is. A command with no outcome counts once it has been lost.
 pub fn History.need_for_force(self, rules: Rules = latest_rules) -> Text? {
-  claim if rules.are_todays() and not @run.killed_steps.is_empty() { result is not none }
+  claim if result is none { @run.hazards.are_harmless(rules) }
 
-  var reasons = @hazards.values()
-  if not rules.has_quirk(:sigkill_is_like_any_signal) {
-    reasons += @run.killed_steps.keys()
-      .map(step => "`{step}` got SIGKILL, or its helper did, so its work may still be running")
-  }
-
+  var reasons = @run.hazards.reasons(rules)
   if @run.phase is not :over and not rules.has_quirk(:no_end_needs_no_force) {
     reasons.push("the trace has no recorded end, so it may be behind what happened")
   }
@@ -80,9 +63,10 @@ pub fn History.need_for_force(self, rules: Rules = latest_rules) -> Text? {
 
 // Puts a continuation in the place of `run`. It fails with a Mistake if the chart is at fault.
 pub fn History.take_up(edit self, asked: Continued, now: Instant) {
-  claim if succeeds { not @is_completed and (asked.force or @hazards.is_empty()) }
-  claim if succeeds and asked.rules.are_todays() {
-    asked.force or (old @run.phase is :over and (old @run.killed_steps).is_empty())
+  claim if succeeds { not @is_completed }
+  claim if succeeds and not asked.force {
+    (old @run.hazards).are_harmless(asked.rules)
+      and (old @run.phase is :over or not asked.rules.are_todays())
   }
 
   // After a --redo, neither its step nor any below that in its branch has an exit code.
