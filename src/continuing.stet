@@ -56,6 +56,7 @@ data Mark { step: Text, place: Place, is_done: Bool }
 fn Mark.option(self) -> Text { "{if @is_done { "--done" } else { "--redo" }} {@step}" }
 
 // Moves the tokens as --done and --redo say. Each is judged by where the tokens stood before any.
+// The exit codes that --redo takes away are left to `History.take_away_exit_codes`.
 pub fn Run.follow_marks(edit self, done: [Text], redo: [Text], now: Instant) {
   require @jobs.is_empty()
 
@@ -160,8 +161,6 @@ fn Run.follow_mark(edit self, mark: Mark, now: Instant) {
     @exit_codes[mark.step] = 0
     @put_token(lane, index + 1, now.elapsed)
   } else {
-    // Its launch would do this, but another branch may move first, and mustn't see its last result.
-    @exit_codes.swap_remove(mark.step)
     @put_token(lane, index, now.elapsed)
   }
 }

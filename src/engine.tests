@@ -392,9 +392,9 @@ test "an abort stops the failure step" {
 }
 
 // Continues a run that has stopped, and makes its first moves.
-fn Play.go_on(edit self, done: [Text] = [], redo: [Text] = []) -> Text {
+fn Play.go_on(edit self, done: [Text] = []) -> Text {
   @run = @run.continued(@run.chart, latest_rules, @now())
-  @run.follow_marks(done, redo, @now())
+  @run.follow_marks(done, [], @now())
   @moves()
 }
 
@@ -509,23 +509,6 @@ test "a step that's marked done has succeeded" {
   _ = play.moves()
   _ = play.end("a", :code(1))
   expect play.go_on(done: ["a"]) == "took the branch at line 3, run completed"
-}
-
-test "a branch that waits for a redone step doesn't see its last result" {
-  var play = Play("""
-    parallel
-      branch
-        step dose
-          run x
-        wait until heat succeeded
-      branch
-        step heat
-          run x
-    """)
-  _ = play.moves()
-  _ = play.end("heat")
-  _ = play.end("dose", :code(1))
-  expect play.go_on(done: ["dose"], redo: ["heat"]) == "waiting at line 5, heat started"
 }
 
 test "the step after a split can be marked done once every branch has finished" {

@@ -14,7 +14,6 @@ pub type History {
   // The steps that have started, or have been marked done.
   redoable: Set<Text> = Set(),
   // The steps that a --redo has gone back over, and that haven't started or been marked done since.
-  // Earlier rules let them keep their exit codes, so they may still have those.
   undone: Set<Text> = Set(),
 }
 
@@ -90,14 +89,24 @@ pub fn History.take_up(edit self, asked: Continued, now: Instant) {
 
   if not asked.force and @need_for_force(asked.rules) is some(message) { fail Refusal { message } }
 
-  for step in asked.done { @undone.swap_remove(step) }
-  for step in asked.redo {
-    place = run.chart.find_step(step) else panic("its token was moved there")
-    @undone.extend(run.chart.steps_from(place))
-  }
-
-  if not asked.rules.has_quirk(:redo_keeps_codes_below) { run.forget_exit_codes(@undone) }
-
   @run = run
   @chart = asked.chart
+  @take_away_exit_codes(asked)
+}
+
+// This is all that --redo does to exit codes. A step's launch would take its code away too, but
+// another branch may move first, and mustn't see its last result.
+fn History.take_away_exit_codes(edit self, asked: Continued) {
+  for step in asked.done { @undone.swap_remove(step) }
+  for step in asked.redo {
+    place = @run.chart.find_step(step) else panic("its token was moved there")
+    @undone.extend(@run.chart.steps_from(place))
+  }
+
+  if asked.rules.has_quirk(:redo_keeps_codes_below) {
+    // The rest stay in `undone`, so a later continuation under today's rules takes theirs away.
+    @run.forget_exit_codes(Set.of(asked.redo))
+  } else {
+    @run.forget_exit_codes(@undone)
+  }
 }

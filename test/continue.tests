@@ -524,6 +524,25 @@ test "after --redo build, another branch waits for the new test" {
   })
 }
 
+test "a branch that waits for a redone step doesn't see its last result" {
+  text = """
+    parallel
+      branch
+        step dose
+          run late
+        wait until heat succeeded
+      branch
+        step heat
+          run ok
+    """
+  with_stock_commands(text, () => {
+    given("late", takes(2s, code: 1))
+    expect run_command("run chart --out out").exit_code == 1
+    expect story(run_command("continue chart --out out --done dose --redo heat").stdout)
+      .contains("heat to be redone, waiting at line 5, heat started, heat succeeded, ")
+  })
+}
+
 test "--redo takes away the exit code of a step that's deep in a split that has converged" {
   text = """
     step build
