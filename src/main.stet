@@ -7,8 +7,8 @@ import system
 import tasks
 import ./chart { Chart }
 import ./commands
+import ./engine { Run }
 import ./events { Continued, Event, Instant }
-import ./history { History }
 import ./job_control
 import ./journal
 import ./logs
@@ -101,41 +101,44 @@ fn run_chart(file: cli.File, options: RunOptions) -> u8 {
 
 fn continue_run(file: cli.File, options: ContinueOptions) -> u8 {
   job_control.refuse_to_be_suspended()
-  folder = options.run.out.path()
-  found = journal.Trace.open(folder)
-  var past = read_history(folder, found.recorded)
-  now = Instant { time: Clock.now(), elapsed: past.elapsed }
-  var opening = past.lose_jobs(now)
-  opening.push(take_up(edit past, file, options, now))
-  operate(:continued(take past.run, found, opening, now), options.run)
+  found = journal.Trace.open(options.run.out.path())
+  Continuation { run, opening, at, .. } = prepare_continuation(found.recorded, file, options)
+  operate(:continued(run, found, opening, at), options.run)
 }
 
 fn print_plan(file: cli.File, options: ContinueOptions) -> u8 {
   claim never uses programs
   claim never uses files except [files.read, io.lock]
 
-  folder = options.run.out.path()
-  var past = read_history(folder, journal.peek(folder))
-  now = Instant { time: Clock.now(), elapsed: past.elapsed }
-  _ = past.lose_jobs(now)
-  warning = past.need_for_force()
-  _ = take_up(edit past, file, options, now)
-  io.write_stdout(report.plan(past.run, past.chart))
-  if warning is some(message) { complain(0, message) } else { 0 }
+  planned = prepare_continuation(journal.peek(options.run.out.path()), file, options)
+  io.write_stdout(report.plan(planned.run, planned.chart))
+  if planned.need_for_force is some(message) { complain(0, message) } else { 0 }
 }
 
-fn read_history(folder: Path, recorded: [u8]) -> History {
-  replay.read(recorded, (_, _) => {}) catch mistake {
-    fail refusal_for(journal.file_in(folder).display(), mistake)
+// A run that's ready to go on. Nothing of it has been written or launched.
+data Continuation {
+  run: Run,
+  chart: Text,
+  opening: List<Event>,  // The trace gets these first.
+  at: Instant,
+  need_for_force: Text?,
+}
+
+// Fails if the recorded run can't be continued with this chart and these options.
+fn prepare_continuation(recorded: [u8], file: cli.File, options: ContinueOptions) -> Continuation {
+  var past = replay.read(recorded, (_, _) => {}) catch mistake {
+    fail refusal_for(journal.file_in(options.run.out.path()).display(), mistake)
   }
-}
 
-fn take_up(edit past: History, file: cli.File, options: ContinueOptions, now: Instant) -> Event {
-  text = io.read_text(file.path())
-  continued = Continued {
+  at = Instant { time: Clock.now(), elapsed: past.elapsed }
+  var opening = past.lose_jobs(at)
+  need_for_force = past.need_for_force()
+
+  chart = io.read_text(file.path())
+  asked = Continued {
     chart_file: file.text(),
-    chart: text,
-    is_chart_changed: text != past.chart,
+    chart,
+    is_chart_changed: chart != past.chart,
     rules: events.latest_rules,
     done: options.done,
     redo: options.redo,
@@ -144,8 +147,9 @@ fn take_up(edit past: History, file: cli.File, options: ContinueOptions, now: In
     watch: options.run.watch,
   }
 
-  past.take_up(continued, now) catch Mistake(mistake) { fail refusal_for(file.text(), mistake) }
-  :continued(continued)
+  past.take_up(asked, at) catch Mistake(mistake) { fail refusal_for(file.text(), mistake) }
+  opening.push(:continued(asked))
+  Continuation { run: take past.run, chart, opening, at, need_for_force }
 }
 
 // Runs the chart under the operator's control, and returns the exit code.
