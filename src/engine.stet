@@ -1,6 +1,6 @@
 // The rules of a run. This module starts nothing and reads no clock. Its caller says what has
 // happened and when, and carries out the events that `Run.next` returns.
-part continuing
+part continuing, ending
 
 import ./chart {
   Action, Chart, Condition, Node, Place, Select, Split, Step, has_step, is_shell_failure, main_lane,
@@ -51,21 +51,6 @@ pub data Job {
   is_failure_step: Bool,  // It runs in the main lane, but has nothing to do with that lane's token.
   has_timed_out: Bool = false,
   is_stopping: Bool = false,
-}
-
-// Whether the command got a SIGKILL that wasn't the runner's. The same exit is reported if it was
-// the helper that got it, and then all that the command started may still be running.
-fn Job.is_killed_by_another(self, exit: Exit) -> Bool {
-  exit is :killed_at_start | :killed_in_grace or (exit is :signal(9) and not @is_stopping)
-}
-
-// The claims say it for themselves, so that a slip above can't let them off.
-spec fn is_foreign_kill(job: Job, exit: Exit) -> Bool {
-  match exit {
-    :signal(number) => number == 9 and not job.is_stopping
-    :killed_at_start | :killed_in_grace => true
-    :code(_) | :error(_) | :unknown => false
-  }
 }
 
 spec fn Job.is_cut_short(self) -> Bool { @has_timed_out or @is_stopping }
@@ -338,133 +323,6 @@ pub fn Run.timeouts(self) -> List<Duration> {
   times
 }
 
-// Takes note that the lane's command has ended.
-pub fn Run.end_job(edit self, lane: Size, exit: Exit, now: Instant) -> Event {
-  require @jobs.has(lane)
-  claim result is :ended(ended)
-    and ended.activation == (old @jobs)[lane].activation
-    and ended.exit == exit
-  claim not @jobs.has(lane) and @is_paused == old @is_paused
-  claim every other: Size { other == lane or @jobs.get(other) == (old @jobs).get(other) }
-
-  // A process that may still be running keeps the failure step, and any other, from starting.
-  claim if exit is :unknown { @phase is :ending(_) }
-
-  // After a SIGKILL that the runner didn't send, the chart doesn't go on, so there's no other try.
-  claim if is_foreign_kill((old @jobs)[lane], exit) {
-    (not @rules.are_todays() or @phase is not :running)
-      and ((old @jobs)[lane].purpose is not :step(_)
-        or @hazards.has(:killed, (old @jobs)[lane].activation.name))
-  }
-
-  // The chart only goes on after a condition that has given an answer.
-  claim if (old @jobs)[lane].purpose is :condition(condition) and @rules.are_todays() {
-    @phase is not :running or is_answer(exit, condition)
-  }
-
-  // An answer never fails the chart, and is true on 0 and false otherwise.
-  claim if (old @jobs)[lane].purpose is :condition(condition) and @rules.are_todays() {
-    if old @phase is :running and is_answer(exit, condition) {
-      @phase is :running
-        and result is :ended(ended)
-        and ended.outcome == if exit is :code(0) { :met } else { :not_met }
-    }
-  }
-
-  // A finished step's token goes past it, even after a failure. No other end moves a token.
-  claim if result is :ended(ended) {
-    if ended.outcome is :succeeded | :allowed and not (old @jobs)[lane].is_failure_step {
-      @tokens[lane].place == @chart.lanes[lane].follow_jumps((old @tokens)[lane].place + 1)
-        and exit is :code(code)
-        and @exit_codes.get(ended.activation.name) == code
-    } else {
-      @tokens.get(lane)?.place == (old @tokens).get(lane)?.place
-    }
-  }
-
-  claim every other: Size {
-    other == lane or @tokens.get(other) == (old @tokens).get(other)
-  }
-
-  // A failure fails the chart, unless its step has a try left, which is then due after its delay.
-  claim if old @phase is :running and result is :ended(ended) and ended.outcome is :failed {
-    exit is :unknown
-      or if is_foreign_kill((old @jobs)[lane], exit) and @rules.are_todays() {
-        @phase is :failing | :ending(:failed)
-      } else {
-        is_retried_or_failed(old self, self, lane, now)
-      }
-  }
-
-  // The end of a try that has timed out doesn't bring the next one forward, or fail the chart.
-  claim if (old @jobs)[lane].has_timed_out {
-    @tokens.get(lane) == (old @tokens).get(lane)
-      and (exit is :unknown
-        or is_foreign_kill((old @jobs)[lane], exit)
-        or old @phase is not :running
-        or @phase is :running)
-  }
-
-  job = @jobs[lane]
-  outcome = job.outcome(exit, @rules)
-  is_killed = job.is_killed_by_another(exit)
-  if is_killed and job.purpose is :step(_) { @hazards.add(:killed, job.activation.name) }
-  if exit is :unknown and job.purpose is :step(_) { @hazards.add(:unkillable, job.activation.name) }
-
-  if is_killed and @phase is :running and not @rules.has_quirk(:sigkill_is_like_any_signal) {
-    @halt("{job.activation.name} failed ({exit})")
-  } else if outcome is :failed {
-    @retry_or_halt(lane, "{job.activation.name} failed ({exit})", now)
-  }
-
-  // Neither another try nor the failure step may start beside a process that may still be running.
-  if exit is :unknown and @phase is :running { @halt("{job.activation.name} couldn't be killed") }
-  if exit is :unknown and @phase is :failing { @phase = :ending(:failed) }
-
-  match job.purpose {
-    // A step is finished even if the chart has failed meanwhile, so a continuation goes on after
-    // it.
-    :step(step) => if outcome is :succeeded | :allowed and not job.is_failure_step {
-      :code(code) = exit else panic("only an exit code finishes a step")
-      @advance(lane, now)
-      @exit_codes[step.action.name] = code
-
-      // Only then can a step that was killed go on to finish.
-      if @rules.has_quirk(:sigkill_is_like_any_signal) {
-        @hazards.remove(:killed, step.action.name)
-      }
-    }
-    :condition(condition) => if @phase is :running {
-      edit token = @tokens[lane]
-      if not token.is_reading_stale { token.readings[condition.action.name] = outcome is :met }
-
-      token.is_reading_stale = false
-      token.due = now.elapsed
-    }
-  }
-
-  @jobs.swap_remove(lane)
-  if @phase is :recovering { @phase = :ending(:failed) }
-
-  job.ended(outcome, exit, now)
-}
-
-fn Job.ended(self, outcome: Outcome, exit: Exit, now: Instant) -> Event {
-  duration = now.elapsed - @since
-  :ended(Ended { activation: @activation, end: now.time, duration, outcome, exit })
-}
-
-// Whether a condition that ends like this has said true or false, in README.md's words.
-spec fn is_answer(exit: Exit, condition: Condition) -> Bool {
-  match (exit, condition.allowed) {
-    (:code(0 | 1), _) => true
-    (:code(126 | 127 | 129..=192), _) => false
-    (:code(_), :every_code) => true
-    (:code(code), :codes(listed)) => listed.has(code)
-    else => false
-  }
-}
-
 // Holds every token, and the failure step. Commands that are running go on, and so do their
 // timeouts. Like `resume` and `abort`, it returns none if it would change nothing.
 pub fn Run.pause(edit self) -> Event? {
@@ -537,51 +395,18 @@ pub fn Run.next_tries(self) -> List<NextTry> {
   })
 }
 
-fn Job.outcome(self, exit: Exit, rules: Rules) -> Outcome {
-  if @has_timed_out { return :timed_out }
-  if @is_stopping { return :stopped }
+// Returns none unless the lane's command is a step that gets another try if this one fails.
+fn Run.retry_delay(self, lane: Size) -> Duration? {
+  if @phase is not :running { return none }
 
-  :code(code) = exit else return :failed
-  match @purpose {
-    :step(step) => if code == 0 {
-      :succeeded
-    } else if step.allows(code) {
-      :allowed
-    } else {
-      :failed
-    }
-    :condition(condition) => if code == 0 {
-      :met
-    } else if means_false(code, condition, rules) {
-      :not_met
-    } else {
-      :failed
-    }
-  }
+  :step(step) = @jobs[lane].purpose else return none
+  retry = try step.retry
+  if @tokens[lane].tries <= retry.count { retry.delay } else { none }
 }
 
-// Whether a condition's exit code, which isn't 0, is an answer. Taking a condition that broke for
-// false would pick a later branch.
-fn means_false(code: Int, condition: Condition, rules: Rules) -> Bool {
-  if rules.has_quirk(:killed_condition_is_false) and code is 129..=192 { return true }
-  if rules.has_quirk(:broken_condition_is_false) and not is_shell_failure(code) { return true }
-
-  code == 1 or (condition.allowed.has(code) and not is_shell_failure(code))
-}
-
-// The lane's command has failed or timed out. If its step has a try left, this sets when that's
-// due.
-fn Run.retry_or_halt(edit self, lane: Size, take reason: Text, now: Instant) {
-  if @phase is :running
-      and @jobs[lane].purpose is :step(step)
-      and step.retry is some(retry)
-      and @tokens[lane].tries <= retry.count {
-    edit token = @tokens[lane]
-    token.since = now.elapsed
-    token.due = now.elapsed + retry.delay
-  } else {
-    @halt(reason)
-  }
+fn Token.await_next_try(edit self, delay: Duration, now: Instant) {
+  @since = now.elapsed
+  @due = now.elapsed + delay
 }
 
 // Returns none unless the lane's token is at a step with a `retry` line.
@@ -592,7 +417,7 @@ fn Run.next_attempt(self, lane: Size) -> Attempt? {
 }
 
 // Gives up on the chart, or on its failure step.
-fn Run.halt(edit self, take reason: Text) {
+fn Run.give_up(edit self, take reason: Text?) {
   if @reason is none { @reason = reason }
 
   match @phase {
@@ -615,7 +440,11 @@ fn Run.time_out(edit self, now: Instant) -> Event? {
   for lane, job in @jobs {
     if not job.has_timed_out and job.deadline is some(deadline) and now.elapsed >= deadline {
       activation = job.activation
-      @retry_or_halt(lane, "{activation.name} timed out", now)
+      match @retry_delay(lane) {
+        some(delay) => @tokens[lane].await_next_try(delay, now)
+        none => @give_up("{activation.name} timed out")
+      }
+
       @jobs[lane].has_timed_out = true
       return :timed_out(activation)
     }
@@ -629,7 +458,7 @@ fn Run.time_out_wait(edit self, now: Instant) -> Event? {
     .first_where(lane => @wait_deadline(lane) is some(deadline) and now.elapsed >= deadline)
   select = @select_at(lane) else panic("only a select has a deadline")
   site = Site { lane, line: select.line }
-  @halt("the wait at line {site.line} timed out")
+  @give_up("the wait at line {site.line} timed out")
   :wait_timed_out(site)
 }
 
@@ -796,7 +625,7 @@ fn Run.select(edit self, lane: Size, select: Select, now: Instant) -> Event {
 fn Run.notice_deadlock(edit self) -> Event? {
   if not @jobs.is_empty() or @wake_time() is not none { return none }
 
-  @halt("the chart is stuck")
+  @give_up("the chart is stuck")
   :stuck
 }
 
