@@ -11,11 +11,18 @@ pub type Commands {
   processes: children.Children<Size>,
   logs: Logs,
   grace: Duration,
-  running: Map<Size, exec.ChildId> = Map(),
+  // These are keyed by lane. `processes` can't list its children, and `gather_ends` has to ask
+  // after every one. A command that couldn't be started is only in `processes`.
+  running: Map<Size, Command> = Map(),
   ends: Deque<End> = Deque(),
-  stopped: List<Size> = [],  // The lanes that have had their SIGSTOP, and not yet their SIGTERM.
-  grace_ends: Map<Size, MonotonicTime> = Map(),  // For the lanes that have had their SIGTERM.
 }
+
+data Command { child: exec.ChildId, stage: Stage = :working }
+
+type Stage =
+  | working
+  | suspending  // Its shell has had its SIGSTOP, and not yet its SIGTERM.
+  | terminating(grace_end: MonotonicTime)
 
 data End { lane: Size, result: exec.RunResult, is_in_grace: Bool }
 
@@ -23,8 +30,8 @@ data End { lane: Size, result: exec.RunResult, is_in_grace: Bool }
 // has exited. Then it kills them, or with `ends_group`, sends them another SIGTERM and waits on.
 const tree_patience = 60s
 
-// A process usually halts within a millisecond, but one that's stuck in a disk call may never.
-const max_time_to_halt = 1s
+// SIGSTOP usually takes effect within a millisecond, but may never if a process is in a disk call.
+const max_time_to_suspend = 1s
 
 // A tree doesn't say when it has signaled what a killed shell left. It usually takes a millisecond.
 const time_for_tree_to_signal = 200ms
@@ -59,44 +66,44 @@ pub fn Commands.launch(edit self, activation: Activation) {
     panic("a lane runs one command at a time")
   }
 
-  if @processes.child(activation.lane) is some(child) { @running[activation.lane] = child }
+  if @processes.child(activation.lane) is some(child) {
+    @running[activation.lane] = Command { child }
+  }
 }
 
-// Halts the command's shell at once. `terminate_stopped` has to follow.
+// Begins to stop a command, by suspending its shell. `terminate_suspended` has to follow.
 pub fn Commands.stop(edit self, activation: Activation) {
-  child = @processes.child(activation.lane) else return
-  _ = Exec.signal(child, :stop, group: false)
-  @stopped.push(activation.lane)
+  edit command = @running.get(activation.lane) else return
+  _ = Exec.signal(command.child, :stop, group: false)
+  command.stage = :suspending
 }
 
-// Sends SIGTERM to each command that `stop` was called for, as soon as its shell has halted.
-pub fn Commands.terminate_stopped(edit self) {
-  claim @stopped.is_empty()
+// Sends SIGTERM to each command that `stop` was called for, as soon as its shell is suspended.
+pub fn Commands.terminate_suspended(edit self) {
+  claim every _, command in @running { command.stage is not :suspending }
 
-  deadline = Clock.monotonic() + max_time_to_halt
-  while not @stopped.is_empty() {
+  deadline = Clock.monotonic() + max_time_to_suspend
+  while @running.any((_, command) => command.stage is :suspending) {
     is_late = tasks.sleep(1ms) is not :woke or Clock.monotonic() >= deadline
-    for lane in replace(edit @stopped, []) {
-      child = @processes.child(lane) else panic("only `wait` removes a child")
-      state = shell.state_of(Exec.pid(child))
-      if state is :running and not is_late {
-        @stopped.push(lane)
-      } else {
-        @terminate(lane, child, state)
-      }
+    for lane, command in copy @running {
+      if command.stage is not :suspending { continue }
+
+      state = shell.state_of(Exec.pid(command.child))
+      if state is not :running or is_late { @terminate(lane, state) }
     }
   }
 }
 
-fn Commands.terminate(edit self, lane: Size, child: exec.ChildId, state: shell.State) {
-  @grace_ends[lane] = Clock.monotonic() + @grace
+fn Commands.terminate(edit self, lane: Size, state: shell.State) {
+  child = @running[lane].child
+  @running[lane].stage = :terminating(Clock.monotonic() + @grace)
 
   // A tree signals the processes that have left its group first, so a script could see its child
-  // die and go on to its next command. The SIGCONT that ends this hold comes with the library's
-  // stop, and wouldn't reach what a shell that ended by itself had left.
-  if state is :halted(_) { _ = Exec.signal(child, :stop, group: true) }
+  // die and go on to its next command. The SIGCONT that undoes this SIGSTOP comes with the
+  // library's stop, and wouldn't reach what a shell that ended by itself had left.
+  if state is :suspended(_) { _ = Exec.signal(child, :stop, group: true) }
 
-  if @has_long_grace() and state is :halted(true) {
+  if @has_long_grace() and state is :suspended(true) {
     // If the shell alone is killed, its tree sends all the rest their only SIGTERM, and gives them
     // the whole grace. A process that handled the signal would seem to end by itself, and they'd be
     // left running.
@@ -119,14 +126,14 @@ pub fn Commands.gather_ends(edit self) {
   loop {
     while @processes.next() is some(news) {
       :exited(lane, result) = take news else panic("a command has no pipes")
-      @running.swap_remove(lane)
-      is_in_grace = @grace_ends.swap_remove(lane) is some(end) and Clock.monotonic() < end
+      stage = @running.swap_remove(lane)?.stage
+      is_in_grace = stage is some(:terminating(grace_end)) and Clock.monotonic() < grace_end
       @ends.push_back(End { lane, result, is_in_grace })
     }
 
     for end in @ends { @logs.close(end.lane) }
 
-    if not @running.any((_, child) => Exec.has_ended(child)) { return }
+    if not @running.any((_, command) => Exec.has_ended(command.child)) { return }
 
     @processes.wait()
   }

@@ -93,7 +93,7 @@ fn describe_shell(state: Str, caught_signals: Str) {
   )
 }
 
-test "a shell gets SIGTERM alone only if it has halted with no trap" {
+test "a shell gets SIGTERM alone only if it's suspended with no trap" {
   // The library sends these, and the last once the command has ended.
   library_stop = "cont to all, cont to all, kill to all"
   (state, caught_signals, expected) = each(

@@ -92,11 +92,11 @@ fn Runner.follow_chart(edit self) -> Verdict {
   claim after Run.next returned some(event) { Journal.add(_, event) called }
 
   // Those that are being stopped get their SIGTERM as soon as the engine rests.
-  claim after Run.next returned none { Commands.terminate_stopped called }
+  claim after Run.next returned none { Commands.terminate_suspended called }
 
   // If it doesn't rest, they get it before the runner next looks for exits.
   claim before Commands.wait(_) {
-    after Commands.stop returned _ { Commands.terminate_stopped called }
+    after Commands.stop returned _ { Commands.terminate_suspended called }
   }
 
   // Each end that's seen goes to the engine, and the outcome that it gives goes in the trace.
@@ -114,13 +114,13 @@ fn Runner.follow_chart(edit self) -> Verdict {
 
     // A timeout stops commands, and any of them may have ended while the runner was held up.
     if @run.timeouts().any(time => @heard_until < time <= now.elapsed) {
-      @commands.terminate_stopped()
+      @commands.terminate_suspended()
       @listen(0s)
       continue
     }
 
     event = @run.next(now) else {
-      @commands.terminate_stopped()
+      @commands.terminate_suspended()
       @journal.flush()
       @listen(@run.wake_time().map(time => time - @now().elapsed) else forever)
       continue
@@ -133,7 +133,7 @@ fn Runner.follow_chart(edit self) -> Verdict {
         @commands.launch(activation)
 
         // Other branches may keep the engine from resting while a try is being stopped.
-        @commands.terminate_stopped()
+        @commands.terminate_suspended()
 
         // A launch takes a while, and what has happened meanwhile may rule out the next one.
         @listen(0s)

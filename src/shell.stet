@@ -2,16 +2,16 @@
 import io
 import ./proc
 
-// Until it has halted, it could still set a trap, `exec` a program or exit.
+// Until it's suspended, it could still set a trap, `exec` a program or exit.
 pub type State =
   | running
-  | halted(dies_of_sigterm: Bool)  // That's only true of what's still a shell, with no trap for it.
-  | unseen                         // It has ended, or /proc can't be read.
+  | suspended(dies_of_sigterm: Bool)  // That's only so if it's still a shell, with no trap for it.
+  | unseen                            // It has ended, or /proc can't be read.
 
 pub fn state_of(pid: Int) -> State {
   status = io.read_text("/proc/{pid}/status") catch _ { return :unseen }
   match proc.field(status, "State") {
-    some("T (stopped)" | "t (tracing stop)") => :halted(dies_of_sigterm(status))
+    some("T (stopped)" | "t (tracing stop)") => :suspended(dies_of_sigterm(status))
     some("Z (zombie)") => :unseen
     else => :running
   }

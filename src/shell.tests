@@ -11,17 +11,17 @@ fn describe(name: Str, state: Str, caught: Int = 0x10002, ignored: Int = 0) {
 test "a shell dies of SIGTERM unless it traps or ignores that very signal" {
   signal = each(1..=32)
   describe("sh", "T (stopped)", caught: 1 << (signal - 1))
-  expect state_of(7) == :halted(signal != 15)
+  expect state_of(7) == :suspended(signal != 15)
   describe("sh", "T (stopped)", ignored: 1 << (signal - 1))
-  expect state_of(7) == :halted(signal != 15)
+  expect state_of(7) == :suspended(signal != 15)
 }
 
 test "another program isn't counted on to die of SIGTERM" {
   describe("tini", "T (stopped)", caught: 0)
-  expect state_of(7) == :halted(false)
+  expect state_of(7) == :suspended(false)
 }
 
-test "nothing is concluded of a shell that hasn't halted" {
+test "nothing is concluded of a shell that isn't suspended" {
   expect state_of(7) == :unseen
   describe("sh", "Z (zombie)")
   expect state_of(7) == :unseen
