@@ -68,13 +68,7 @@ pub fn History.take_up(edit self, asked: Continued, now: Instant) {
       and (old @run.phase is :over or not asked.rules.are_todays())
   }
 
-  // After a --redo, neither its step nor any below that in its branch has an exit code.
-  claim if succeeds and asked.rules.are_todays() {
-    every step in asked.redo {
-      @run.chart.find_step(step) is some(place)
-        and every name, _ in @run.exit_codes { not @run.chart.has_step_from(place, name) }
-    }
-  }
+  claim if succeeds and asked.rules.are_todays() { has_no_codes_from(@run, asked.redo) }
 
   if @is_completed { fail Refusal { message: "the run has completed" } }
   if not @run.jobs.is_empty() {
@@ -97,6 +91,8 @@ pub fn History.take_up(edit self, asked: Continued, now: Instant) {
 // This is all that --redo does to exit codes. A step's launch would take its code away too, but
 // another branch may move first, and mustn't see its last result.
 fn History.take_away_exit_codes(edit self, asked: Continued) {
+  claim if asked.rules.are_todays() { has_no_codes_from(@run, asked.redo) }
+
   for step in asked.done { @undone.swap_remove(step) }
   for step in asked.redo {
     place = @run.chart.find_step(step) else panic("its token was moved there")
@@ -108,5 +104,13 @@ fn History.take_away_exit_codes(edit self, asked: Continued) {
     @run.forget_exit_codes(Set.of(asked.redo))
   } else {
     @run.forget_exit_codes(@undone)
+  }
+}
+
+// Whether each of these steps, and every one below it in its branch, has no exit code.
+spec fn has_no_codes_from(run: Run, steps: [Text]) -> Bool {
+  every step in steps {
+    run.chart.find_step(step) is some(place)
+      and every name, _ in run.exit_codes { not run.chart.has_step_from(place, name) }
   }
 }
