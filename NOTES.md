@@ -21,7 +21,7 @@ None.
 ## Other rules
 These are the ones that neither SPEC.md nor README.md gives. The owner has settled the first four:
 - A pause holds back the failure step too, since someone may have paused in order to work on the plant.
-- If a command that's being stopped isn't seen to end, the run ends as failed, with no failure step.
+- If a sibling or a try that's being stopped isn't seen to end, the run ends as failed, with no failure step.
 - A step's `allow any` covers a program that's killed, when the shell outlives it and exits with a code such as 137. With `run exec PROGRAM`, the step fails.
 - If a pause signal and a resume signal arrive together, the pause wins, since Linux doesn't say which was sent last. So a script that sends them in a row leaves the run paused, in either order. Typed requests keep their order.
 

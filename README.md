@@ -1,14 +1,66 @@
 # stepchart
-Runs a procedure that's written as a step chart. Steps run shell commands, parallel splits run several branches at once, and selective splits pick one. If a step fails or times out, it can be tried again. Otherwise the others are stopped and the chart's failure step runs. Every run leaves a trace that can be replayed, and one that stops short can be continued.
+stepchart runs a procedure, such as a release or a plant's start-up, that you've written as a chart of steps. Each step runs a shell command. A chart can run several branches at once, pick one branch of several, or wait for a condition. If a step fails or times out, it can be tried again. Otherwise the other steps are stopped, and the chart's failure step runs. Every run leaves a trace that can be replayed, and a run that stops short can be continued.
 
-Build it with `stet build`, which writes tmp/main. Then, on Linux:
+## A first run
+This chart is examples/short.chart. It builds, then tests and packs at the same time, and ships once both are done.
 
-    tmp/main check examples/release.chart
-    tmp/main run examples/release.chart --out tmp/release
-    PACK_SECONDS=30 tmp/main run examples/release.chart --out tmp/late --watch 2s
-    tmp/main replay tmp/late/trace.jsonl
+    step build
+      run sleep 1
+    parallel
+      branch
+        step test
+          run sleep 5
+      branch
+        step pack
+          run sleep "${PACK_SECONDS:-0.2}"
+          timeout 4s
+    step ship
+      run echo shipped
+    failure step roll-back
+      run echo rolling back
 
-The folder after `--out` gets trace.jsonl, which mustn't be there yet for `run`, and each command's output in NAME.log. A chart is code, and its commands have all your rights.
+On Linux, `stet build` builds the program as tmp/main. `check` looks for mistakes in a chart, and prints nothing if there are none. `run` runs it:
+
+    $ tmp/main check examples/short.chart
+    $ tmp/main run examples/short.chart --out tmp/good
+        0.0s  build started
+        1.0s  build succeeded
+        1.0s  split at line 3
+        1.0s  test started
+        1.0s  pack started
+        1.2s  pack succeeded
+        1.2s  branch at line 7 is done
+        6.0s  test succeeded
+        6.0s  branch at line 4 is done
+        6.0s  split at line 3 converged
+        6.0s  ship started
+        6.0s  ship succeeded
+        6.0s  run completed
+
+The runner keeps its place in the chart with *tokens*. One token starts at the top and moves down. A `parallel` line is a *split*, which *fires* when the token comes to it, and gives each branch a token of its own. The split *converges* once all of those have reached the ends of their branches, and then the first token goes on.
+
+If packing takes too long, the runner stops both branches, and then runs the failure step:
+
+    $ PACK_SECONDS=30 tmp/main run examples/short.chart --out tmp/late
+        0.0s  build started
+        1.0s  build succeeded
+        1.0s  split at line 3
+        1.0s  test started
+        1.0s  pack started
+        5.0s  pack reached its timeout
+        5.0s  test is being stopped
+        5.0s  pack is being stopped
+        5.0s  test stopped (signal 15)
+        5.0s  pack timed out (signal 15)
+        5.0s  roll-back started
+        5.0s  roll-back succeeded
+        5.0s  run failed: pack timed out
+
+The folder after `--out` gets each command's output in NAME.log, and the run's trace in trace.jsonl. `run` refuses a folder that already has a trace. `tmp/main replay tmp/late/trace.jsonl` prints what happened again, and checks it against the chart.
+
+**A chart is code, and its commands have all your rights.** Read the [known limits](#known-limits) before you rely on one.
+
+The program's exit code says how it went:
 
 | Exit code | Meaning |
 |-|-|
@@ -19,7 +71,7 @@ The folder after `--out` gets trace.jsonl, which mustn't be there yet for `run`,
 | 4 | The trace couldn't be saved, so it was printed to standard error |
 
 ## Charts
-Lines run from top to bottom, and indentation shows what belongs to what. A line that begins with # is a comment. See [examples/release.chart](examples/release.chart).
+Lines run from top to bottom, and indentation shows what belongs to what. A line that begins with # is a comment. [examples/release.chart](examples/release.chart) is a longer chart, with a select and a wait.
 
 | Line | What's indented below it | What it does |
 |-|-|-|
@@ -45,15 +97,17 @@ With `retry N` or `retry N after TIME`, a step that would fail the chart, by its
 - A try that times out is stopped. The next is due TIME after the exit or the timeout, or at once with no `after`, but waits for the last one to end. It has the step's whole timeout.
 - A try that succeeds, or exits with an allowed code, finishes the step. Tests see only that exit code.
 - If the last try fails or times out, the chart fails. It also fails if any try couldn't be killed, and then the failure step isn't run.
-- A try whose helper gets SIGKILL is the last, since its work may go on. The chart fails, the failure step runs, and `continue` needs `--force`. The helper is the process named stet-exec that watches each command.
+- Each command is watched by a *helper*, which is a process named stet-exec. A try whose helper gets SIGKILL is the last, since its work may go on. The chart fails, the failure step runs, and `continue` needs `--force`.
 - The count starts afresh whenever a token comes to the step, and on `continue`, where the first try has no delay.
 - A retry is printed as `push started on try 2 of 3`. Between tries, the status has `waiting for try 2 of 3`, with how much of the delay has passed.
 
-**The runner can't tell a SIGKILL to the helper from one to the command itself,** so it treats both alike, as after `run exec PROGRAM` runs out of memory. Its own SIGKILL at the end of the grace doesn't count. One that it only sees after the grace, as when it was suspended, passes for its own.
+**The runner can't tell a SIGKILL to the helper from one to the command itself,** so it treats both alike, as after `run exec PROGRAM` runs out of memory. Its own SIGKILL, at the end of the [grace that a stopped command gets](#stopping-a-command), doesn't count. One that it only sees after the grace, as when it was suspended, passes for its own.
 
 A try that ends by itself may leave processes running, as any command may, and they run on beside the next. So can [those of another user](#what-can-still-be-running-when-the-failure-step-starts).
 
 ### A condition's exit code
+A condition answers by its command's exit code.
+
 | Code | Meaning |
 |-|-|
 | 0 | True, whatever is allowed |
@@ -63,17 +117,19 @@ A try that ends by itself may leave processes running, as any command may, and t
 
 When a condition fails the chart, its outcome is `failed`, no branch is taken, all that's running is stopped, and the failure step runs. It's the same under `not` and in `wait until`. But a command that exits with 1 when it breaks, as `cat temp | grep -q hot` does with no such file, still counts as false.
 
-**A chart that polls with curl or ssh now needs an `allow` line,** since they say "not yet" by other codes. Without one, the first poll that's refused fails the chart. For ssh, write `allow 255`, and for curl, something like this:
+**A chart that polls with curl or ssh needs an `allow` line,** since they say "not yet" by other codes. Without one, the first poll that's refused fails the chart. For ssh, write `allow 255`, and for curl, something like this:
 
     condition up
       run curl -fsS http://localhost:8080/health
       allow 7 22
 
 ## While it runs
+You can control a run from its terminal, or by signals.
+
 | To | Type this and Enter | Or send |
 |-|-|-|
 | See the active steps and their elapsed times | `status`, or nothing | |
-| Hold new activations | `pause` | Ctrl-Z or SIGUSR1 |
+| Let nothing new start | `pause` | Ctrl-Z or SIGUSR1 |
 | Go on | `resume` | SIGUSR2 |
 | Stop everything, with no failure step | `abort` | Ctrl-C, SIGTERM, SIGHUP or SIGQUIT |
 
@@ -84,12 +140,12 @@ Steps time out in the background too. If a script or make started the runner, Ct
 ## Continuing a run
 `continue CHART --out FOLDER` takes up a run that failed, was aborted or lost its runner. It has the options, controls and exit codes of `run`, starts unpaused, and can itself be continued. In the run into tmp/late above, `pack` timed out and `test` was stopped. This finishes it, without building again:
 
-    $ tmp/main continue examples/release.chart --out tmp/late --plan
-    line 7: step test
-    line 11: step pack
+    $ tmp/main continue examples/short.chart --out tmp/late --plan
+    line 5: step test
+    line 8: step pack
     stepchart: --force is needed, since the failure step `roll-back` has started
-    $ tmp/main continue examples/release.chart --out tmp/late --force
-        5.0s  run continued with the same chart (examples/release.chart), by force
+    $ tmp/main continue examples/short.chart --out tmp/late --force
+        5.0s  run continued with the same chart (examples/short.chart), by force
         5.0s  test started
         5.0s  pack started
         ...
@@ -120,7 +176,7 @@ To mend a command, CHART may differ from the chart last used in its `run`, `time
 
 `continue` also refuses a chart with any other change, a trace that's missing or doesn't replay as far as it goes, a completed run, and a run that's still going. A refusal exits with 2 and changes nothing. Of two commands that are given at once, only one runs.
 
-It can only go by the folder:
+`continue` only knows what's in the folder:
 - **A trace may be behind what happened.** A power cut can lose its last second, and a full disk more. That's why one with no recorded end needs `--force`, so first check whether the steps that `--plan` shows have run. If the cut has put zeros before the last line, the trace is refused until you cut it off there. After exit code 4, first put the trace that was printed in the folder.
 - **A runner is noticed by its lock on the folder.** One whose folder has been removed and made again isn't noticed, and one on another machine may not be.
 
@@ -141,7 +197,7 @@ With any grace, a program that passes signals on, such as `timeout`, sends its c
 ### What can still be running when the failure step starts
 Every command that was being stopped has ended by then. But the failure step may have to deal with these:
 - **What a finished step left behind.** After `run pump &`, the pump runs on. That includes a command that ends by itself just as it's about to be stopped, whose outcome is `stopped`.
-- **The processes of a command whose helper was killed.** A process named stet-exec watches each command. If it gets SIGKILL, the command counts as killed, but all that it started may live on.
+- **The processes of a command whose helper was killed.** If the helper gets SIGKILL, the command counts as killed, but all that it started may live on.
 - **Those of another user,** as under sudo, which the runner may not signal. They're given up on about 10 s after the SIGKILL, with a warning.
 
 ## Logs
@@ -150,10 +206,21 @@ A command prints to a pipe, and a `cat` copies that to the end of its log. So `>
 - A process that a step leaves running doesn't hold it up, and goes on logging after the runner has exited. Its `cat`, and a shell that starts that again if a write fails, stay until then. If both are killed, the process gets SIGPIPE when it next prints.
 
 ## How many commands can run at once
-The limit on open files bounds that, since the runner keeps about three open for each. With `ulimit -n` at 1,024, it's about 336. A command that's launched beyond that can't be run, which fails the chart, so raise the limit before you run a wider split. Each command also takes three processes besides its own: its helper, and two for its log.
+The limit on open files bounds how many commands can run at once, since the runner keeps about three open for each. With `ulimit -n` at 1,024, it's about 336. A command that's launched beyond that can't be run, which fails the chart, so raise the limit before you run a wider split. Each command also takes three processes besides its own: its helper, and two for its log.
+
+## Known limits
+- **A wait that can never end polls forever if it names a condition first.** `wait until up and build succeeded` keeps running `up`, though `build` has ended with another code and can't run again, so the failure step never runs. Write `wait until build succeeded and up`, which fails the chart as stuck, or give the wait a `timeout`.
+- **A select or a wait can time out though a test is true.** One that has a condition only sees a step's exit at its next round, so keep its `timeout` well above its `every` plus the time that its conditions take. The time that a wide split takes to launch its branches also counts against the timeout, so allow for that, or write the waiting branch first.
+- **Commands don't get variables whose names begin with `STET_`.** Pass the value under another name, and set the variable in the line, as in `run STET_X="$MY_X" ./deploy`.
+- **The runner reads its input.** In a loop such as `while read host`, it uses up the lines that were meant for the loop, so give it `< /dev/null`. After Ctrl-D, typed requests are ignored with no warning, even `abort`. Ctrl-C, Ctrl-Z and signals still work.
+- **Commands run in the folder that the runner is started from, and that goes for `continue` too.** The trace doesn't record the folder, so start `continue` from the same one as `run`.
+- **`continue` doesn't look again at a wait that was passed.** After `wait until safe`, a step that failed starts again at once, even if `safe` has become false. `--redo` a step above the wait, or have the step's own command check too.
+- **A step that removes the `--out` folder ends the live trace as well as the lock.** A second runner can then run the same steps at the same time. The trace is saved again when the run ends, but a runner that's killed before then leaves none. Keep that folder outside all that a step cleans.
+- **`pgrep -f NAME` finds the condition's own shell,** so it's always true. Write `pgrep -f '[m]y-server'`, which doesn't match its own line.
+- **A failure step that fails leaves the same exit code and last line as one that succeeds.** To tell them apart, read that step's own line of the output, or the outcome in its `ended` event in the trace.
 
 ## The trace
-Its first line is JSON that holds the chart, and each later line is an event, with a `sequence` number that counts from 1. An `ended` event has one activation's name, command, start, end, outcome and exit status. The outcomes are `succeeded`, `allowed`, `failed`, `timed_out`, `stopped` and `lost`, and for a condition, `met` and `not_met`. Each try is an activation with its own outcome, and has an `attempt` such as `{"number":2,"of":3}` if its step has a `retry` line. The exit `killed_in_grace` is a SIGKILL that came while the command was being stopped, before the runner's own was due. `killed_at_start` means that the helper went before it had said whether the command started, which counts as a SIGKILL to it.
+The trace's first line is JSON that holds the chart, and each later line is an event, with a `sequence` number that counts from 1. Each launch of a command is an *activation*, and an `ended` event has its name, command, start, end, outcome and exit status. The outcomes are `succeeded`, `allowed`, `failed`, `timed_out`, `stopped` and `lost`, and for a condition, `met` and `not_met`. Each try is an activation with its own outcome, and has an `attempt` such as `{"number":2,"of":3}` if its step has a `retry` line. The exit `killed_in_grace` is a SIGKILL that came while the command was being stopped, before the runner's own was due. `killed_at_start` means that the helper went before it had said whether the command started, which counts as a SIGKILL to it.
 
 `continue` adds to the same trace and logs. It drops a torn last line, gives each command that had no outcome the outcome `lost`, and adds a `continued` event with its chart, its options and whether the chart changed. The numbers and the elapsed time go on from the last event.
 
@@ -167,36 +234,36 @@ A trace's first line says which version of the rules its run followed, and so do
 - A build that has older rules can't replay a trace that this one has written or continued.
 
 ## What's proved
-A *token* marks how far the chart, or one of its parallel branches, has got. The proofs go by the exits and the times that are reported, and stop at the calls that start, stop and watch processes, and that write files. So a command counts as running until its end is reported, whatever it [leaves behind](#what-can-still-be-running-when-the-failure-step-starts). They don't say that a run ends, or that the runner never panics.
+The compiler proves these for every chart and every order of events. The proofs go by the exits and the times that are reported, and stop at the calls that start, stop and watch processes, and that write files. So a command counts as running until its end is reported, whatever it [leaves behind](#what-can-still-be-running-when-the-failure-step-starts). They don't say that a run ends, or that the runner never panics. They're about today's rules, and not those of an old trace. [What's only tested](#whats-only-tested) says what each group leaves out.
 
-Of every chart that the parser accepts (src/parser.stet and src/chart.stet):
+These hold of every chart that the parser accepts (src/parser.stet and src/chart.stet):
 - No step is in two parallel branches.
 - A split has one branch for each `branch` line below it, and every parallel branch belongs to a split.
 
-Of the engine (src/engine.stet and src/choice.stet), which decides each move:
-- A convergence only fires when each branch of its split is past its last step and is running nothing. Each time that a split fires, its branches start from the top.
+These hold of the engine, which decides each move (src/engine.stet, src/ending.stet and src/choice.stet):
+- A split only converges when each of its branches is past its last step and is running nothing. Each time that a split fires, its branches start from the top.
 - A select only takes the first branch whose test is true, going by the exit codes and the conditions' answers that it has. A step that's running has no exit code.
-- The chart only goes on after a condition that exits with 0, 1 or a code that it allows, and never after 126, 127 or 129 to 192. Such an answer doesn't fail a running chart, and is `met` on 0 and `not_met` otherwise.
-- While the chart is running, a step's timeout is acted on before any other move. The failure step's own timeout is only tested.
-- If a step times out or ends as `failed`, and has no try left, the chart fails, and every running command is asked to stop. Which outcome a step's exit code gets is only tested.
-- Once the chart has failed, no branch is taken, and only the failure step can start. It starts at most once, only when no command is running, and never after one that couldn't be killed. That it does start is only tested.
-- Each time that a token comes to a step, the step gets at most N + 1 tries with `retry N`, and one without. The next try doesn't start until its delay has passed since the exit or the timeout. A pause, a resume or another branch changes neither that time nor the count. Both rules rely on the split around the step not firing again between tries, which is only tested.
-- A try that fails or times out while there's another left doesn't fail the chart, unless it couldn't be killed or got a SIGKILL that wasn't the runner's. One that times out is asked to stop, even in a pause.
-- After such a SIGKILL the chart doesn't go on, so there's no other try. Telling it from the runner's own, while a command is being stopped, is only tested.
+- The chart only goes on after a condition that exits with 0, 1 or a code that it allows, and never after 126, 127 or 129 to 192. An answer doesn't fail a running chart, and is `met` on 0 and `not_met` otherwise.
+- While the chart is running, a step's timeout is acted on before any other move.
+- If a step times out or ends as `failed`, and has no try left, the chart fails, and every running command is asked to stop.
+- Once the chart has failed, no branch is taken, and only the failure step can start. It starts at most once, only when no command is running, and never after one that couldn't be killed.
+- Each time that a token comes to a step, the step gets at most N + 1 tries with `retry N`, and one without. The next try doesn't start until its delay has passed since the exit or the timeout. A pause, a resume or another branch changes neither that time nor the count. All of this assumes that the split around the step doesn't fire again between tries.
+- A try that fails or times out while there's another left doesn't fail the chart, unless it couldn't be killed or is reported to have had a SIGKILL that wasn't the runner's. In those two cases the chart fails, so there's no other try.
+- A try that times out is asked to stop, even in a pause.
 - No step is active twice at once, and a branch runs one command at a time.
 - No command is forgotten before its end is reported, and the run doesn't finish while one is left.
 - Nothing is launched in a pause or after an abort.
 
-Of continuing (src/continuing.stet, src/history.stet and the engine). Getting your options and the old run to this code is only tested.
+These hold of continuing, given the options and the old run (src/continuing.stet, src/history.stet, src/hazards.stet and the engine):
 - A step that ends as `succeeded` or `allowed` moves its token past it and leaves its exit code, even after a failure or an abort. No other outcome moves a token, and nor does stopping the other commands or running the failure step.
-- With no `--done` or `--redo`, a continuation has the same tokens in the same places. It starts from the same exit codes, and that it then takes away only those that an earlier `--redo` went back over is only tested. A split that has fired stays fired, and a branch that hadn't reached its convergence is still waited for. Each step has all of its tries, and the first is due at once.
-- With those options, a token can only be moved to just past a step that `--done` names, or back to one that `--redo` names. That it is moved, which tokens are dropped and which exit codes are kept are only tested.
-- A continuation with `--redo` begins with no exit code for that step, or for any below it in its branch. Which steps are inside a split, and that they get no code until they end again, are only tested.
+- With no `--done` or `--redo`, a continuation has the same tokens in the same places. A split that has fired stays fired, and a branch that hadn't reached its convergence is still waited for. Each step has all of its tries, and the first is due at once.
+- With those options, a token can only be moved to just past a step that `--done` names, or back to one that `--redo` names.
+- A continuation is given the old run's exit codes, before any are taken away. With `--redo`, it begins with none for that step, or for any below it in its branch.
 - Apart from the failure step, a step only starts where a token stands.
-- A trace with no recorded end is only continued with `--force`. So is a run in which the engine has noted a step as killed by such a SIGKILL.
+- A trace with no recorded end is only continued with `--force`. So is a run in which the engine has a note of a step that calls for it. The engine makes such a note when a step couldn't be killed, or is reported to have had a SIGKILL that wasn't the runner's.
 - A continuation begins by saving a trace that has all of the old one, less one last line at most. `--plan` starts no program, and only reads and locks files.
 
-Of the runner (src/runner.stet, src/commands.stet and src/journal.stet), which carries the moves out:
+These hold of the runner, which carries the moves out (src/runner.stet, src/commands.stet and src/journal.stet):
 - It launches only what the engine has just asked for, and no other code starts a program, except to copy a log, or to start the runner itself again on a terminal. The start is written to the trace file first, unless the disk refuses it.
 - It launches nothing before it has taken an exclusive lock.
 - After each launch, it looks for exits, and takes every request that's waiting, before it makes another move. A pause or an abort that it receives takes hold, and only a resume ends a pause.
@@ -207,9 +274,28 @@ Of the runner (src/runner.stet, src/commands.stet and src/journal.stet), which c
 The runner checks at each launch that the branch has no process, and the engine checks that each end is of a command that it has launched. The parser checks that linking a jump or a select replaces no step or split. A continuation checks that its chart has as many parts in each branch as the last. Each panics if it's wrong.
 
 ## What's only tested
-- The rest of reading a chart, such as which lines belong to which branch, which codes an `allow` line lists, what a `retry` line says, and where a goto or the end of a select's branch leads.
-- That tokens move when they should and at no other time, which includes that nothing but its convergence takes a token past a split. Also that deadlines and wake-up times are set rightly, that a try does start once it's due, that a chart that's stuck fails, that each outcome is right, apart from a condition's answer, and that the answers that a select has are its conditions' outcomes, and fresh. On generated charts, test/model.tests compares the steps' start times with a plain model's, and test/runs.tests has test/referee.tests judge every move, among gotos, waits, failures, retries, changing conditions, pauses and aborts.
-- The rest of continuing: rebuilding a run from its trace, comparing the charts, every other refusal, which steps `--done` and `--redo` may name and which tokens they drop, and what `--plan` prints. So "no finished step runs again" and "nothing unfinished is passed over" are only proved in the parts above. test/runs.tests has the referee judge runs that are cut off at random and continued with random options.
-- That the lock is on the folder, lasts to the end and keeps other runners out. src/runner.tests and test/continue.py start several at once.
-- All that's said of logs, which test/logs.py tries with real processes.
-- Starting and killing real processes, which includes that a stopped command's descendants have all ended when its end is reported, that a cleanup gets one SIGTERM and its time, that a stopped line goes no further, and that a runner that was held up finds every command that has ended (test/stall.py). Also getting the operator's keys and signals to the runner, keeping it awake in the background (test/background.py), the trace's JSON, the labels, the status and `replay`. src/runner.tests simulates whole runs with faults, and the scripts in test/ use real processes, signals and a terminal. Only slow/grace.sh, which is run by hand, tries a cleanup of over a minute.
+The rest of reading a chart is only tested. That includes which lines belong to which branch, which steps are inside a split, which codes an `allow` line lists, what a `retry` line says, and where a goto or the end of a select's branch leads.
+
+On generated charts, test/model.tests compares the steps' start times with a plain model's. test/runs.tests has test/referee.tests judge every move, among gotos, waits, failures, retries, changing conditions, pauses and aborts. They test these rules of the engine:
+- Tokens move when they should and at no other time. So nothing but its convergence takes a token past a split, and a split doesn't fire again between the tries of a step inside it.
+- Deadlines and wake-up times are set rightly, and the failure step's own timeout is acted on.
+- A try does start once it's due, and so does the failure step. A chart that's stuck fails, within the [known limits](#known-limits).
+- Each step gets the right outcome for its exit.
+- The answers that a select has are its conditions' outcomes, and are fresh.
+
+"No finished step runs again" and "nothing unfinished is passed over" are only proved in the parts above. test/continue.tests tests the rest of continuing, and so does the referee, on runs that are cut off at random and continued with random options:
+- The run is rebuilt rightly from its trace, your options reach it, and the charts are compared rightly.
+- `--done` and `--redo` take just the steps that they should, do move their tokens, and drop the right ones.
+- Only the exit codes that a `--redo` went back over are taken away, and those steps get none until they end again or are marked `--done`.
+- The engine notes a failure step that has started and a step that has no outcome, and keeps each note until the run is continued.
+- Every other refusal is made, and `--plan` prints the right places.
+
+All that depends on real processes and files is only tested. src/runner.tests simulates whole runs with faults, and the scripts in test/ use real processes, signals and a terminal:
+- The lock is on the folder, lasts to the end and keeps other runners out. src/runner.tests and test/continue.py start several at once.
+- A stopped command's descendants have all ended when its end is reported, a cleanup gets one SIGTERM and its time, and a stopped line goes no further (test/stop.py). Only slow/grace.sh, which is run by hand, tries a cleanup of over a minute.
+- A SIGKILL that comes while a command is being stopped is told from the runner's own (test/killed_helper.py).
+- A runner that was held up finds every command that has ended (test/stall.py).
+- The operator's keys and signals reach the runner (test/controls.py), and it stays awake in the background (test/background.py).
+- Logs behave as this page says (test/logs.py).
+
+The trace's JSON, the progress lines, the status, `replay` and the rules of old traces are only tested too.

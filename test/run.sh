@@ -129,7 +129,18 @@ expect_text out 'hot failed (exit code 2)'
 expect_exit 0 sh -c 'test -e drained && test ! -e cooled && test ! -e heated'
 expect_exit 0 "$PROGRAM" replay oven/trace.jsonl
 
-# README.md's example, both ways.
+# README.md's first chart.
+example="$(dirname "$0")/../examples/short.chart"
+expect_exit 0 "$PROGRAM" check "$example"
+expect_exit 0 "$PROGRAM" run "$example" --out good
+expect_text good/ship.log shipped
+expect_exit 1 env PACK_SECONDS=30 "$PROGRAM" run "$example" --out overdue
+expect_text out 'run failed: pack timed out'
+expect_exit 0 "$PROGRAM" continue "$example" --out overdue --plan
+printf 'line 5: step test\nline 8: step pack\n' | diff - out
+expect_exit 0 "$PROGRAM" continue "$example" --out overdue --force
+
+# Its longer one, both ways.
 example="$(dirname "$0")/../examples/release.chart"
 expect_exit 0 "$PROGRAM" run "$example" --out release
 expect_text out 'ship-canary succeeded'
